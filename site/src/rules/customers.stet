@@ -1,0 +1,55 @@
+// What's known about a customer before anything changes.
+import json { Json }
+import time { Date }
+import ./calendar { FormDate, months_after }
+import ./money { Price }
+
+pub table Feature | label: Str {
+  guests          | "Guest access"
+  api             | "API access"
+  custom_domain   | "Custom domain"
+  single_sign_on  | "Single sign-on"
+  audit_log       | "Audit log"
+  phone_support   | "Phone support"
+}
+
+pub table OldPlan | label: Str {
+  solo            | "Solo"
+  classic         | "Classic"
+  classic_plus    | "Classic Plus"
+}
+
+pub table Billing | months: Int {
+  monthly         | 1
+  yearly          | 12
+}
+
+pub data Customer {
+  key id: Int,
+  name: Text,
+  plan: OldPlan,
+  price: Price,
+  seats: Int,
+  features: List<Feature>,  // The ones that they really use.
+  billing: Billing,
+  renews_on: FormDate,
+  guaranteed_through: FormDate? = none,  // The last day on which their price is promised.
+}
+
+pub Customer is Json
+
+pub fn Customer.is_guaranteed_on(self, day: Date) -> Bool {
+  @guaranteed_through is some(last_day) and day <= last_day
+}
+
+// Each renewal is counted from the first, so one on the 31st comes back after a short month.
+pub fn Customer.first_renewal_from(self, day: Date) -> Date {
+  claim result >= day
+
+  var months = 0
+  loop {
+    renewal = months_after(@renews_on, months)
+    if renewal >= day { return renewal }
+    months += @billing.months
+  }
+}

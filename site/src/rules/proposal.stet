@@ -1,0 +1,119 @@
+// What the product manager fills in. A proposal may be wrong in any way: finding out how is the job
+// of review.stet.
+import json { Json }
+import time { Date }
+import ./calendar { FormDate, days_after }
+import ./customers { Billing, Customer, Feature, OldPlan }
+import ./money { Percent, Price }
+
+pub type Seats = Int where it >= 1, "Enter 1 or more, or leave it blank."
+pub type NoticeDays = Int where 0 <= it <= 3650, "Enter from 0 to 3,650 days."
+pub type Months = Int where 1 <= it <= 120, "Enter from 1 to 120 months."
+pub type Reason = Text where not it.is_blank(), "Give a reason."
+
+pub data Plan {
+  key id: Int,
+  name: Text = "",
+  price: Price = 0,
+  seat_limit: Seats? = none,
+  features: List<Feature> = [],
+}
+
+// Whom a move claims. A customer has to meet every condition, and a blank one is always met.
+pub data Audience {
+  plan: OldPlan? = none,
+  billing: Billing? = none,
+  min_seats: Seats? = none,
+  max_seats: Seats? = none,
+  uses_any: List<Feature> = [],
+  uses_none: List<Feature> = [],
+}
+
+pub table Timing | label: Str {
+  at_renewal     | "At their next renewal"
+  at_start       | "On the day that moves begin"
+}
+
+// What a move does about a price guarantee that's still running.
+pub table GuaranteePolicy | label: Str {
+  hold                    | "Move them, but hold their price"
+  wait                    | "Wait until it has ended"
+  ignore                  | "Charge the new price anyway"
+}
+
+pub data Move {
+  key id: Int,
+  audience: Audience = Audience {},
+  plan_id: Int? = none,
+  timing: Timing = :at_renewal,
+  guarantees: GuaranteePolicy = :hold,
+  discount: Percent = 0,
+  discount_months: Months = 3,
+}
+
+// A decision about one customer, which comes before any move's conditions.
+pub type Exception = exempt(reason: Reason) | assign(move_id: Int)
+
+pub data Schedule { notice_on: FormDate, notice_days: NoticeDays, starts_on: FormDate }
+
+pub data Proposal {
+  retiring: List<OldPlan> = [],
+  explanation: Text = "",
+  schedule: Schedule,
+  plans: List<Plan> = [],
+  moves: List<Move> = [],
+  exceptions: Map<Int, Exception> = Map(),  // By the customer's id.
+}
+
+pub Proposal is Json
+
+pub fn Plan.title(self) -> Text {
+  if @name.is_blank() { "Unnamed plan {@id}" } else { @name }
+}
+
+pub fn Plan.has_room_for(self, customer: Customer) -> Bool {
+  customer.seats <= (@seat_limit else return true)
+}
+
+pub fn Move.title(self) -> Text { "Move {@id}" }
+
+pub fn Audience.includes(self, customer: Customer) -> Bool {
+  if @plan is some(plan) and customer.plan != plan { return false }
+  if @billing is some(billing) and customer.billing != billing { return false }
+  if @min_seats is some(least) and customer.seats < least { return false }
+  if @max_seats is some(most) and customer.seats > most { return false }
+  if @uses_none.any(feature => customer.features.has(feature)) { return false }
+  @uses_any.is_empty() or @uses_any.any(feature => customer.features.has(feature))
+}
+
+// The first day on which customers have had their full notice.
+pub fn Schedule.notice_ends_on(self) -> Date { days_after(@notice_on, @notice_days) }
+
+pub fn Proposal.destination(self, move: Move) -> Plan? {
+  @plans.first_where(plan => plan.id == move.plan_id)
+}
+
+pub fn Proposal.add_plan(edit self) {
+  @plans.push(Plan { id: (@plans.map(plan => plan.id).max() else 0) + 1 })
+}
+
+pub fn Proposal.add_move(edit self) {
+  @moves.push(Move { id: (@moves.map(move => move.id).max() else 0) + 1 })
+}
+
+// An id can be used again, so nothing may go on pointing at one that's been removed.
+pub fn Proposal.remove_plan(edit self, id: Int) {
+  claim every move in @moves { move.plan_id != id }
+
+  @plans.retain(plan => plan.id != id)
+  for edit move in @moves {
+    if move.plan_id == id { move.plan_id = none }
+  }
+}
+
+pub fn Proposal.remove_move(edit self, id: Int) {
+  claim every _, exception in @exceptions { exception != :assign(id) }
+
+  @moves.retain(move => move.id != id)
+  @exceptions.retain((_, exception) => exception != :assign(id))
+}
