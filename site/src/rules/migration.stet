@@ -1,0 +1,92 @@
+// What one move would do to one customer: when they'd go, what they'd pay, and what they'd lose.
+import time { Date }
+import ./calendar { days_after, later, months_after }
+import ./customers { Customer, Feature }
+import ./money { Price, discounted }
+import ./proposal { Move, Plan, Schedule }
+
+// The customer pays their old price until `charged_from`, then the discounted one until
+// `full_price_from`, and then the plan's own.
+pub type Migration {
+  pub readonly customer: Customer,
+  pub readonly move: Move,
+  pub readonly plan: Plan,
+  pub readonly moves_on: Date,
+  pub readonly charged_from: Date,
+  pub readonly full_price_from: Date,
+}
+  claim @moves_on <= @charged_from <= @full_price_from
+
+pub fn Migration.new(customer: Customer, move: Move, plan: Plan, starts_on: Date) -> Migration {
+  claim result.customer == customer and result.move == move and result.plan == plan
+  claim result.moves_on >= starts_on
+  claim if move.guarantees != :ignore { not result.breaks_guarantee() }
+
+  earliest = if move.guarantees == :wait { past_guarantee(customer, starts_on) } else { starts_on }
+  moves_on = match move.timing {
+    :at_renewal => customer.first_renewal_from(earliest)
+    :at_start => earliest
+  }
+
+  // A discount starts once a held price has ended, so that the hold uses none of it up.
+  charged_from = if move.guarantees == :hold and plan.price > customer.price {
+    past_guarantee(customer, moves_on)
+  } else {
+    moves_on
+  }
+
+  discount_months = if move.discount == 0 { 0 } else { move.discount_months }
+  full_price_from = months_after(charged_from, discount_months)
+  Migration { customer, move, plan, moves_on, charged_from, full_price_from }
+}
+
+// The first day from `day` on that the customer's guarantee doesn't cover.
+fn past_guarantee(customer: Customer, day: Date) -> Date {
+  claim result >= day and not customer.is_guaranteed_on(result)
+
+  last_day = customer.guaranteed_through else return day
+  later(day, days_after(last_day, 1))
+}
+
+pub fn Migration.is_price_held(self) -> Bool { @moves_on < @charged_from }
+
+pub fn Migration.has_discount(self) -> Bool { @charged_from < @full_price_from }
+
+pub fn Migration.discounted_price(self) -> Price { discounted(@plan.price, @move.discount) }
+
+pub fn Migration.price_on(self, day: Date) -> Price {
+  if day < @charged_from { return @customer.price }
+  if day < @full_price_from { @discounted_price() } else { @plan.price }
+}
+
+// The first day on which the customer pays more than they do now. A discount can put it off.
+pub fn Migration.first_rise(self) -> Date? {
+  claim every day: Date {
+    (@price_on(day) > @customer.price) == (result is some(rise) and rise <= day)
+  }
+
+  if @plan.price <= @customer.price { return none }
+  if @discounted_price() > @customer.price { @charged_from } else { @full_price_from }
+}
+
+pub fn Migration.breaks_guarantee(self) -> Bool {
+  @first_rise() is some(rise) and @customer.is_guaranteed_on(rise)
+}
+
+// Even a move to a cheaper plan needs the full notice, since it may take a feature away.
+pub fn Migration.is_notice_late(self, schedule: Schedule) -> Bool {
+  @days_of_notice(schedule) < schedule.notice_days
+}
+
+pub fn Migration.days_of_notice(self, schedule: Schedule) -> Int {
+  time.days_between(schedule.notice_on, @moves_on)
+}
+
+// These are always in the same order, so that customers who lose the same ones share a notice.
+pub fn Migration.lost_features(self) -> List<Feature> {
+  claim every feature: Feature {
+    result.has(feature) == (@customer.features.has(feature) and not @plan.features.has(feature))
+  }
+
+  Feature.all.filter(feature => @customer.features.has(feature) and not @plan.features.has(feature))
+}
