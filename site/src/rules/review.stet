@@ -1,0 +1,93 @@
+// The dry run, which applies a proposal to every customer whom it affects.
+import ./customers { Customer }
+import ./migration { Migration }
+import ./money { Price }
+import ./proposal { Move, Plan, Proposal, Reason, Schedule }
+
+// Why a customer has nowhere to go.
+pub type Stranding = unclaimed | no_plan(Move) | too_large(Move, Plan)
+
+pub type Outcome = moved(Migration) | exempt(Reason) | stranded(Stranding) | contested(List<Move>)
+
+pub data Case { customer: Customer, outcome: Outcome }
+
+// What can stop a case from being approved. Losing a feature doesn't, since the notice says so.
+pub table Fault  | label: Str {
+  stranded       | "Stranded"
+  contested      | "Claimed twice"
+  broken_promise | "Broken promise"
+  late_notice    | "Late notice"
+}
+
+pub fn review(proposal: Proposal, customers: [Customer]) -> List<Case> {
+  claim result.map(case => case.customer) == customers.filter(it => proposal.retiring.has(it.plan))
+  claim every case in result { is_decided_by(proposal, case) }
+
+  affected = customers.filter(customer => proposal.retiring.has(customer.plan))
+  affected.map(customer => Case { customer, outcome: decide(proposal, customer) })
+}
+
+// Nobody is moved or let off by default, and no move wins just by coming first.
+pub spec fn is_decided_by(proposal: Proposal, case: Case) -> Bool {
+  claims = proposal.moves.filter(move => is_claimed(proposal, move, case.customer))
+  match case.outcome {
+    :moved(migration) => claims == [migration.move]
+      and proposal.destination(migration.move) == migration.plan
+      and migration.customer == case.customer
+      and if migration.plan.seat_limit is some(limit) { case.customer.seats <= limit }
+    :exempt(reason) => proposal.exceptions.get(case.customer.id) == :exempt(reason)
+    :contested(moves) => moves == claims and claims.size >= 2
+    :stranded(:unclaimed) => claims.is_empty()
+    :stranded(:no_plan(move)) => claims == [move] and proposal.destination(move) is none
+    :stranded(:too_large(move, plan)) => claims == [move] and not plan.has_room_for(case.customer)
+  }
+}
+
+pub fn is_claimed(proposal: Proposal, move: Move, customer: Customer) -> Bool {
+  match proposal.exceptions.get(customer.id) {
+    some(:exempt(_)) => false
+    some(:assign(move_id)) => move.id == move_id
+    none => move.audience.includes(customer)
+  }
+}
+
+fn decide(proposal: Proposal, customer: Customer) -> Outcome {
+  claim is_decided_by(proposal, Case { customer, outcome: result })
+
+  if proposal.exceptions.get(customer.id) is some(:exempt(reason)) { return :exempt(reason) }
+  claims = proposal.moves.filter(move => is_claimed(proposal, move, customer))
+  match claims {
+    [] => :stranded(:unclaimed)
+    [move] => try_move(proposal, move, customer)
+    else => :contested(claims)
+  }
+}
+
+// What would happen if this were the only move to claim the customer.
+pub fn try_move(proposal: Proposal, move: Move, customer: Customer) -> Outcome {
+  plan = proposal.destination(move) else return :stranded(:no_plan(move))
+  if not plan.has_room_for(customer) { return :stranded(:too_large(move, plan)) }
+  :moved(Migration(customer, move, plan, proposal.schedule.starts_on))
+}
+
+pub fn Case.has(self, fault: Fault, schedule: Schedule) -> Bool {
+  match fault {
+    :stranded => @outcome is :stranded(_)
+    :contested => @outcome is :contested(_)
+    :broken_promise => @outcome is :moved(migration) and migration.breaks_guarantee()
+    :late_notice => @outcome is :moved(migration) and migration.is_notice_late(schedule)
+  }
+}
+
+pub fn Case.faults(self, schedule: Schedule) -> List<Fault> {
+  Fault.all.filter(fault => @has(fault, schedule))
+}
+
+pub fn Case.migration(self) -> Migration? {
+  if @outcome is :moved(migration) { migration } else { none }
+}
+
+// What they'll pay once any hold and discount are over.
+pub fn Case.final_price(self) -> Price {
+  if @outcome is :moved(migration) { migration.plan.price } else { @customer.price }
+}
