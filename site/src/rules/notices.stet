@@ -1,0 +1,40 @@
+// Customers share a notice only if their terms are the same, so its wording is true of them all.
+import ./migration { Migration }
+import ./wording { Terms, terms_of }
+
+pub data Notice { terms: Terms, recipients: List<Migration> }
+
+pub fn group_notices(migrations: [Migration]) -> List<Notice> {
+  // Everyone gets a notice, only one, and one that has their own terms.
+  claim every migration in migrations {
+    any notice in result { notice.recipients.has(migration) }
+  }
+
+  claim every later in 0..result.size {
+    every earlier in 0..later { result[earlier].terms != result[later].terms }
+  }
+
+  claim every notice in result {
+    every migration in notice.recipients {
+      migrations.has(migration) and terms_of(migration) == notice.terms
+    }
+  }
+
+  var notices = List<Notice>()
+  for i, migration in migrations {
+    invariant every done in migrations[..i] {
+      any notice in notices { notice.terms == terms_of(done) }
+    }
+
+    invariant every notice in notices {
+      notice.recipients == migrations.filter(other => terms_of(other) == notice.terms)
+    }
+
+    terms = terms_of(migration)
+    if notices.any(notice => notice.terms == terms) { continue }
+    recipients = migrations.filter(other => terms_of(other) == terms)
+    notices.push(Notice { terms, recipients })
+  }
+
+  notices
+}

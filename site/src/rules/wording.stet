@@ -1,0 +1,140 @@
+// The words of a notice. They come from the terms, which a group shares, and from details that are
+// each customer's own. One function writes both a group's wording and a customer's letter.
+import ./calendar { days_after, long_date }
+import ./customers { Feature }
+import ./migration { Migration }
+import ./money { Percent, Price, dollars }
+import ./proposal { Months, Plan }
+
+pub table PriceChange | comparison: Str {
+  higher              | "more than"
+  same                | "the same as"
+  lower               | "less than"
+}
+
+pub data Discount { percent: Percent, months: Months, price: Price }
+
+pub data Terms {
+  plan: Plan,
+  change: PriceChange,
+  is_price_held: Bool,
+  discount: Discount?,
+  lost: List<Feature>,
+}
+
+// The defaults are the blanks that a group's wording shows.
+data Details {
+  name: Text = "[customer]",
+  old_plan: Text = "[current plan]",
+  old_price: Text = "[current price]",
+  moves_on: Text = "[move date]",
+  held_through: Text = "[last guaranteed day]",
+  discount_from: Text = "[discount date]",
+  full_price_from: Text = "[new price date]",
+}
+
+pub fn terms_of(migration: Migration) -> Terms {
+  (now, then) = (migration.customer.price, migration.plan.price)
+  discount = Discount {
+    percent: migration.move.discount,
+    months: migration.move.discount_months,
+    price: migration.discounted_price(),
+  }
+
+  Terms {
+    plan: migration.plan,
+    change: if then > now { :higher } else if then < now { :lower } else { :same },
+    is_price_held: migration.is_price_held(),
+    discount: if migration.has_discount() { discount } else { none },
+    lost: migration.lost_features(),
+  }
+}
+
+fn details_of(migration: Migration) -> Details {
+  Details {
+    name: migration.customer.name,
+    old_plan: migration.customer.plan.label,
+    old_price: dollars(migration.customer.price),
+    moves_on: long_date(migration.moves_on),
+    held_through: long_date(days_after(migration.charged_from, -1)),
+    discount_from: long_date(migration.charged_from),
+    full_price_from: long_date(migration.full_price_from),
+  }
+}
+
+pub fn letter(migration: Migration, explanation: Str) -> Text {
+  // The text itself names every feature that the customer uses and that their new plan lacks.
+  claim every feature in migration.customer.features {
+    migration.plan.features.has(feature) or result.contains(feature.label)
+  }
+
+  write(terms_of(migration), details_of(migration), explanation)
+}
+
+pub fn Terms.wording(self, explanation: Str) -> Text {
+  claim every feature in @lost { result.contains(feature.label) }
+
+  write(self, Details {}, explanation)
+}
+
+fn write(terms: Terms, details: Details, explanation: Str) -> Text {
+  claim every feature in terms.lost { result.contains(feature.label) }
+
+  var text = "Dear {details.name},\n\n{about_move(terms.plan, details)}\n\n"
+  if not explanation.is_blank() { text.add("{explanation.trim()}\n\n") }
+  text.add("{about_price(terms, details)}\n\n")
+  text.add(about_features(terms, details))
+  text.add("\n\nThank you for staying with us.")
+  text
+}
+
+fn about_move(plan: Plan, details: Details) -> Text {
+  room = if plan.seat_limit is some(limit) {
+    "room for {limit.with_noun("seat", "seats")}"
+  } else {
+    "no limit on seats"
+  }
+
+  "We’re retiring {details.old_plan}. On {details.moves_on}, your account will move to "
+    + "{plan.title()}, which has {room}."
+}
+
+fn about_price(terms: Terms, details: Details) -> Text {
+  var text = "{terms.plan.title()} costs {dollars(terms.plan.price)} a month, which is "
+    + "{terms.change.comparison} the {details.old_price} that you pay now. "
+
+  if terms.is_price_held {
+    text.add("Your price is guaranteed, so it stays as it is through {details.held_through}. ")
+  }
+
+  if terms.discount is some(discount) {
+    text.add("From {details.discount_from}, you’ll get {discount.percent}% off for ")
+    text.add(
+      "{discount.months.with_noun("month", "months")}, and pay {dollars(discount.price)} a month. "
+    )
+  }
+
+  text.add("From {details.full_price_from}, you’ll pay {dollars(terms.plan.price)} a month. ")
+  text.add("Any change in the middle of a billing period is prorated.")
+  text
+}
+
+fn about_features(terms: Terms, details: Details) -> Text {
+  claim every feature in terms.lost { result.contains(feature.label) }
+
+  if terms.lost.is_empty() {
+    return "{terms.plan.title()} has every feature that you use today."
+  }
+
+  var text = "{terms.plan.title()} doesn’t have everything that you use today. "
+    + "On {details.moves_on}, you will lose:"
+
+  for i, feature in terms.lost {
+    invariant every named in terms.lost[..i] { text.contains(named.label) }
+
+    text.add("\n• ")
+    text.add(feature.label)
+  }
+
+  text
+}

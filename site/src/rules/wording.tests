@@ -1,0 +1,42 @@
+import ./customers { Customer }
+import ./fixtures { acme, day, spring, team, to_team }
+import ./proposal { Move }
+
+test "a letter tells of a held price, a discount and each lost feature" {
+  customer = Customer { ..acme, guaranteed_through: day("2027-08-31") }
+  move = Move { ..to_team, discount: 10, discount_months: 1 }
+  migration = Migration(customer, move, Plan { ..team, features: [] }, spring.starts_on)
+  expect letter(migration, " It's old. ").split_text("\n\n") == [
+    "Dear Acme,",
+    "We’re retiring Classic. On April 15, 2027, your account will move to Team, which has room "
+      + "for 20 seats.",
+    "It's old.",
+    "Team costs $60 a month, which is more than the $50 that you pay now. Your price is "
+      + "guaranteed, so it stays as it is through August 31, 2027. From September 1, 2027, you’ll "
+      + "get 10% off for 1 month, and pay $54 a month. From October 1, 2027, you’ll pay $60 a "
+      + "month. Any change in the middle of a billing period is prorated.",
+    "Team doesn’t have everything that you use today. On April 15, 2027, you will lose:"
+      + "\n• Guest access\n• API access",
+    "Thank you for staying with us.",
+  ]
+}
+
+test "a group's wording has blanks, and promises no hold or discount that it doesn't get" {
+  plan = Plan { ..team, price: 45, seat_limit: none }
+  migration = Migration(acme, to_team, plan, spring.starts_on)
+  expect terms_of(migration).wording("").split_text("\n\n") == [
+    "Dear [customer],",
+    "We’re retiring [current plan]. On [move date], your account will move to Team, which has no "
+      + "limit on seats.",
+    "Team costs $45 a month, which is less than the [current price] that you pay now. From [new "
+      + "price date], you’ll pay $45 a month. Any change in the middle of a billing period is "
+      + "prorated.",
+    "Team has every feature that you use today.",
+    "Thank you for staying with us.",
+  ]
+}
+
+test "an equal price is called the same" {
+  migration = Migration(acme, to_team, Plan { ..team, price: 50 }, spring.starts_on)
+  expect letter(migration, "").contains("which is the same as the $50 that you pay now")
+}
