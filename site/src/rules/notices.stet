@@ -1,10 +1,15 @@
 // Customers share a notice only if their terms are the same, so its wording is true of them all.
 import ./migration { Migration }
-import ./wording { Terms, terms_of }
+import ./wording { Terms, names_every_loss, terms_of }
 
-pub data Notice { terms: Terms, recipients: List<Migration> }
+pub type Notice {
+  pub readonly terms: Terms,
+  pub readonly wording: Text,
+  pub readonly recipients: List<Migration>,
+}
+  claim every migration in @recipients { names_every_loss(@wording, migration) }
 
-pub fn group_notices(migrations: [Migration]) -> List<Notice> {
+pub fn group_notices(migrations: [Migration], explanation: Str) -> List<Notice> {
   // Everyone gets a notice, only one, and one that has their own terms.
   claim every migration in migrations {
     any notice in result { notice.recipients.has(migration) }
@@ -33,7 +38,7 @@ pub fn group_notices(migrations: [Migration]) -> List<Notice> {
     terms = terms_of(migration)
     if notices.any(notice => notice.terms == terms) { continue }
     recipients = migrations.filter(other => terms_of(other) == terms)
-    notices.push(Notice { terms, recipients })
+    notices.push(Notice { terms, wording: terms.wording(explanation), recipients })
   }
 
   notices

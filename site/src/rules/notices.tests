@@ -11,7 +11,7 @@ test "one move's customers are split by what they lose and by how their price ch
     Customer { ..acme, id: 6, guaranteed_through: day("2028-01-01") },
   ]
 
-  notices = group_notices(customers.map(it => Migration(it, to_team, team, spring.starts_on)))
+  notices = group_notices(customers.map(it => Migration(it, to_team, team, spring.starts_on)), "")
   groups = notices.map(notice => notice.recipients.map(it => it.customer.id))
   expect groups == [[1, 3], [2, 4], [5], [6]]
 }

@@ -62,11 +62,15 @@ fn details_of(migration: Migration) -> Details {
   }
 }
 
-pub fn letter(migration: Migration, explanation: Str) -> Text {
-  // The text itself names every feature that the customer uses and that their new plan lacks.
-  claim every feature in migration.customer.features {
-    migration.plan.features.has(feature) or result.contains(feature.label)
+// The text itself names every feature that the customer uses and that their new plan lacks.
+pub spec fn names_every_loss(text: Str, migration: Migration) -> Bool {
+  every feature in migration.customer.features {
+    migration.plan.features.has(feature) or text.contains(feature.label)
   }
+}
+
+pub fn letter(migration: Migration, explanation: Str) -> Text {
+  claim names_every_loss(result, migration)
 
   write(terms_of(migration), details_of(migration), explanation)
 }

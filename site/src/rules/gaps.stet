@@ -1,0 +1,27 @@
+// Mistakes in the form itself, which don't depend on any customer.
+import time { Date }
+import unicode
+import ./proposal { Plan, Proposal }
+
+pub type Gap = nothing_retired | notice_in_past | unnamed(Plan) | name_taken(Plan)
+
+pub fn find_gaps(proposal: Proposal, today: Date) -> List<Gap> {
+  // Otherwise a backdated notice would count days on which nobody had been told.
+  claim if result.is_empty() { proposal.schedule.notice_on >= today }
+
+  var gaps = proposal.plans.filter_map(plan => gap_in_name(plan, proposal.plans))
+  if proposal.retiring.is_empty() { gaps.push(:nothing_retired) }
+  if proposal.schedule.notice_on < today { gaps.push(:notice_in_past) }
+  gaps
+}
+
+// A notice tells a customer of their new plan by its name, so that has to say which one it is.
+fn gap_in_name(plan: Plan, plans: [Plan]) -> Gap? {
+  name = unicode.name_key(plan.name)
+  if name.is_blank() { return :unnamed(plan) }
+  if plans.any(other => other.id < plan.id and unicode.name_key(other.name) == name) {
+    return :name_taken(plan)
+  }
+
+  none
+}

@@ -1,0 +1,64 @@
+// The approved record. Its claims are the three rules of SPEC.md, and only `approve` can make one.
+import time { Date }
+import ./customers { Customer }
+import ./gaps { find_gaps }
+import ./migration { Migration }
+import ./notices { Notice, group_notices }
+import ./proposal { Proposal, Schedule }
+import ./review { Case, Fault, is_decided_by, review }
+import ./wording { names_every_loss }
+
+pub data Signature { name: Text, signed_on: Date }
+
+pub type Record {
+  pub readonly proposal: Proposal,
+  pub readonly customers: List<Customer>,
+  pub readonly signature: Signature,
+  pub readonly cases: List<Case>,
+  pub readonly notices: List<Notice>,
+}
+  // Every affected customer gets exactly one destination or an explicit exemption.
+  claim @cases.map(case => case.customer)
+    == @customers.filter(it => @proposal.retiring.has(it.plan))
+  claim every case in @cases {
+    case.outcome is :moved(_) | :exempt(_) and is_decided_by(@proposal, case)
+  }
+  // No price rises before both the notice period and any guarantee have ended.
+  claim @proposal.schedule.notice_on >= @signature.signed_on
+  claim every case in @cases {
+    if case.outcome is :moved(migration) { keeps_promises(migration, @proposal.schedule) }
+  }
+  // A customer's notice names every feature that they use and would lose.
+  claim every case in @cases {
+    if case.outcome is :moved(migration) {
+      any notice in @notices { notice.recipients.has(migration) }
+    }
+  }
+  claim every notice in @notices {
+    every migration in notice.recipients { names_every_loss(notice.wording, migration) }
+  }
+
+spec fn keeps_promises(migration: Migration, schedule: Schedule) -> Bool {
+  every day: Date {
+    if migration.price_on(day) > migration.customer.price {
+      time.days_between(schedule.notice_on, day) >= schedule.notice_days
+        and if migration.customer.guaranteed_through is some(last_day) { day > last_day }
+    }
+  }
+}
+
+pub fn approve(proposal: Proposal, customers: [Customer], signature: Signature) -> Record? {
+  // A proposal is refused only for a reason that the page shows.
+  spec is_faultless = every case in review(proposal, customers) {
+    every fault: Fault { not case.has(fault, proposal.schedule) }
+  }
+
+  claim (result is not none)
+    == (is_faultless and find_gaps(proposal, signature.signed_on).is_empty())
+
+  if not find_gaps(proposal, signature.signed_on).is_empty() { return none }
+  cases = review(proposal, customers)
+  if cases.any(case => not case.faults(proposal.schedule).is_empty()) { return none }
+  notices = group_notices(cases.filter_map(case => case.migration()), proposal.explanation)
+  Record { proposal, customers, signature, cases, notices }
+}

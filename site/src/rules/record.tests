@@ -1,0 +1,39 @@
+import ./fixtures { acme, day, simple, team, to_team }
+import ./proposal { Move, Plan }
+
+const signature = Signature { name: "Ines", signed_on: day("2027-02-01") }
+
+test "a sound proposal is approved, with no notice for an exempt customer" {
+  var proposal = simple
+  proposal.exceptions[2] = :exempt("A charity")
+  customers = [acme, Customer { ..acme, id: 2 }, Customer { ..acme, id: 3, plan: :solo }]
+  record = approve(proposal, customers, signature) else panic("it's sound")
+  expect record.cases.map(case => case.customer.id) == [1, 2]
+  expect record.notices.map(notice => notice.recipients.size) == [1]
+}
+
+test "any one fault stops an approval" {
+  promised = Customer { ..acme, guaranteed_through: day("2027-12-31") }
+  var proposal = simple
+  expect approve(proposal, [promised], signature) is not none
+  match each(Fault.stranded, :contested, :broken_promise, :late_notice) {
+    :stranded => proposal.moves.clear()
+    :contested => proposal.moves.push(Move { ..to_team, id: 2 })
+    :broken_promise => proposal.moves[0].guarantees = :ignore
+    :late_notice => proposal.schedule.notice_days = 74
+  }
+
+  expect approve(proposal, [promised], signature) is none
+}
+
+test "a notice can't be dated before its approval" {
+  expect approve(simple, [acme], Signature { ..signature, signed_on: day("2027-02-02") }) is none
+}
+
+test "the form has to retire something, and to tell its plans apart" {
+  (blank, twin) = (Plan { id: 2, name: " " }, Plan { id: 3, name: "TEAM" })
+  proposal = Proposal { ..simple, retiring: [], plans: [team, blank, twin] }
+  expect find_gaps(proposal, signature.signed_on)
+    == [:unnamed(blank), :name_taken(twin), :nothing_retired]
+  expect approve(proposal, [acme], signature) is none
+}
