@@ -1,0 +1,21 @@
+import ./fixtures { acme, day, simple }
+
+const ines = Signature { name: "Ines", signed_on: day("2027-02-01") }
+const stranding = Proposal { ..simple, moves: [] }
+
+test "an approved request can't be changed or signed again until it's withdrawn" {
+  var request = Request([acme], simple)
+  request.sign(ines)
+  request.sign(Signature { ..ines, name: "Omar" })
+  expect request.record()?.signature == ines
+  expect not request.revise(stranding)
+  request.withdraw()
+  expect request.revise(stranding)
+}
+
+test "a signature that was saved with a faulty proposal never counts" {
+  var request = Request { customers: [acme], proposal: stranding, signature: ines }
+  expect request.record() is none
+  expect request.revise(simple)
+  expect request.record() is none
+}
