@@ -1,0 +1,40 @@
+// How the page puts a case into words. What customers are told is in rules/wording.stet.
+import ./rules/proposal { Proposal, Schedule }
+import ./rules/review { Case }
+
+pub table Standing | label: Str        | tone: Literal {
+  blocked          | "Needs a fix"     | "danger"
+  losing           | "Loses a feature" | "warning"
+  ready            | "Ready"           | "success"
+  exempt           | "Exempt"          | "neutral"
+}
+
+pub fn standing_of(case: Case, schedule: Schedule) -> Standing {
+  if not case.faults(schedule).is_empty() { return :blocked }
+  :moved(migration) = case.outcome else return :exempt
+  if migration.lost_features().is_empty() { :ready } else { :losing }
+}
+
+pub fn destination_of(case: Case) -> Text {
+  match case.outcome {
+    :moved(migration) => migration.plan.title()
+    :exempt(_) => "Exempt"
+    :contested(_) => "Claimed twice"
+    :stranded(_) => "Stranded"
+  }
+}
+
+pub fn headline(proposal: Proposal) -> Text {
+  if proposal.retiring.is_empty() { return "Retire a plan" }
+  "Retire {in_series(proposal.retiring.sorted_by(plan => Int(plan)).map(plan => "{plan.label}"), "and")}"
+}
+
+// Joins words as in "a, b and c".
+pub fn in_series(words: [Text], conjunction: Str) -> Text {
+  if words.size < 2 { return words.join("") }
+  last = words.size - 1
+  "{words[..last].join(", ")} {conjunction} {words[last]}"
+}
+
+expect in_series(["a"], "or") == "a"
+expect in_series(["a", "b", "c"], "or") == "a, b or c"

@@ -1,0 +1,48 @@
+import ../desk
+import ../phrases { Standing, destination_of, standing_of }
+import ../threads { Bundle, lay_out }
+
+// The threads run between these, in a drawing that's stretched to fit.
+const width = 100
+const middle = width / 2
+
+pub view Diagram() {
+  live diagram = lay_out(desk.cases, desk.proposal.plans)
+
+  <figure>
+    <div class="loom" style.height="{@diagram.height}px">
+      <Bundles class="sources" aria-label="Retired plans" bundles={@diagram.sources}/>
+      <svg viewBox="0 0 {width} {@diagram.height}" preserveAspectRatio="none" aria-hidden="true">
+        for thread in @diagram.threads key thread.case.customer.id {
+          <path
+            class="thread {standing_of(thread.case, desk.schedule).name}"
+            d="M 0 {thread.from_y} C {middle} {thread.from_y} {middle} {thread.to_y} {width} {thread.to_y}"
+            data-tip="{thread.case.customer.name} → {destination_of(thread.case)}"
+          />
+        }
+      </svg>
+      <Bundles class="ends" aria-label="Destinations" bundles={@diagram.ends}/>
+    </div>
+    <figcaption class="legend">
+      <span>"Each thread is one customer."</span>
+      for standing in Standing.all {
+        <span><i class="swatch {standing.name}"></i>{standing.label}</span>
+      }
+    </figcaption>
+  </figure>
+}
+
+view Bundles(bundles: [Bundle], ...ul) {
+  <ul ...>
+    for i, bundle in bundles key i {
+      <li
+        class.dead-end={bundle.is_dead_end}
+        style.top="{bundle.top}px"
+        style.height="{bundle.height()}px"
+      >
+        <span>"{bundle.label} "</span>
+        <b>"{bundle.count}"</b>
+      </li>
+    }
+  </ul>
+}

@@ -1,0 +1,42 @@
+import ../desk
+import ../rules/calendar { short_date }
+import ../rules/money { Usd, dollars }
+import ./diagram { Diagram }
+
+pub view DryRun() {
+  if desk.cases.is_empty() {
+    <p class="empty">"Tick a plan to retire, and its customers will appear here."</p>
+  } else {
+    <Figures/>
+    <Diagram/>
+  }
+}
+
+pub view Figures() {
+  live migrations = desk.cases.filter_map(case => case.migration())
+  live revenue_now = desk.cases.sum(case => Usd(case.customer.price))
+  live revenue_after = desk.cases.sum(case => Usd(case.final_price()))
+
+  <dl class="stats">
+    <div>
+      <dt>"Moving"</dt>
+      <dd>"{@migrations.size} of {desk.cases.size}"</dd>
+      if @migrations.map(it => it.moves_on).max() is some(last) { <dd>"by {short_date(last)}"</dd> }
+    </div>
+    <div>
+      <dt>"Will pay more"</dt>
+      <dd>"{@migrations.count(it => it.plan.price > it.customer.price)}"</dd>
+      <dd>"and {@migrations.count(it => it.plan.price < it.customer.price)} will pay less"</dd>
+    </div>
+    <div>
+      <dt>"Lose a feature"</dt>
+      <dd>"{@migrations.count(it => not it.lost_features().is_empty())}"</dd>
+      <dd>"that they use today"</dd>
+    </div>
+    <div>
+      <dt>"Monthly revenue"</dt>
+      <dd>{dollars(@revenue_after)}</dd>
+      <dd>"at full price, {dollars(@revenue_now)} now"</dd>
+    </div>
+  </dl>
+}
