@@ -29,3 +29,37 @@ h1, h2 { font-family: var(--font-heading) }
 
 .legend { display: flex; flex-wrap: wrap; justify-content: center; gap: 0.25rem 1.1rem; font-size: 0.8rem; color: var(--muted-foreground) }
 .legend > span { display: inline-flex; align-items: center; gap: 0.4rem }
+
+/* The frame */
+
+.app { display: grid; grid-template: auto minmax(0, 1fr) / minmax(0, 1fr) }
+@media screen and (width >= 60rem) {
+  .app { height: 100dvh }
+}
+
+.tools { display: flex; align-items: center; gap: 0.25rem; margin-left: auto }
+.tools > button { color: inherit }
+.tools > button:is(:hover, [aria-expanded=true]) { background: #ffffff26 }
+
+/* The form */
+
+.form { display: grid; gap: 1.5rem; align-content: start; min-width: 0; min-height: 100%; margin: 0; padding: 1.25rem 1.25rem 3rem; border: 0; background: var(--desk) }
+
+.part { display: grid; grid-template-columns: minmax(0, 1fr); gap: 0.75rem }
+.part h2 { display: flex; align-items: center; gap: 0.6rem; margin: 0; font-size: 1.15rem }
+.part h2 span { width: 1.5rem; border-radius: 50%; font: 600 0.8rem / 1.5rem var(--font-sans); text-align: center; color: var(--primary-foreground); background: var(--primary) }
+.part .stack { --gap: 0.75rem; outline: none }
+
+.entry { display: grid; gap: 0.75rem; padding: 0.85rem; border: 1px solid var(--border); border-radius: var(--radius); background: var(--card) }
+.fields { display: grid; grid-template-columns: repeat(2, minmax(0, 1fr)); gap: 0.75rem; align-items: end }
+.plan-fields { display: grid; grid-template-columns: minmax(0, 1fr) 5.25rem 4.5rem auto; gap: 0.5rem; align-items: end }
+.hint { margin: 0; font-size: 0.8rem; color: var(--muted-foreground) }
+.add { width: 100%; border-style: dashed; background: none; box-shadow: none }
+
+.tiles { display: flex; flex-wrap: wrap; gap: 0.5rem }
+.tile { flex: auto; padding: 0.5rem 0.6rem; border: 1px solid var(--border); border-radius: var(--radius); background: var(--card) }
+.tile:has(:checked) { border-color: var(--primary) }
+.tile small { display: block; color: var(--muted-foreground) }
+
+.ticks { display: grid; grid-template-columns: repeat(auto-fill, minmax(7.5rem, 1fr)); gap: 0.35rem 0.25rem }
+.ticks label { gap: 0.35rem; font-size: 0.8rem; white-space: nowrap }

@@ -1,16 +1,26 @@
-import icons { Icon }
+import extra/panes { Pane, Panes }
+import widgets/toasts
 import widgets/tooltips
-import ./desk
-import ./phrases { headline }
 import ./views/dry_run { DryRun }
+import ./views/masthead { Masthead }
+import ./views/proposal_form { ProposalForm }
+
+const layout = [
+  Pane { label: "Form", size: 450, least: 360 },
+  Pane { label: "Results", least: 560 },
+]
 
 view Page() {
   <div class="app">
-    <header class="masthead">
-      <span class="wordmark"><Icon name={icons.sunset}/>"Sundown"</span>
-      <h1>{headline(desk.proposal)}</h1>
-    </header>
-    <main class="results"><DryRun/></main>
+    <Masthead/>
+    <main>
+      <Panes panes={layout}>
+        view pane(index) {
+          if index == 0 { <ProposalForm/> } else { <div class="results"><DryRun/></div> }
+        }
+      </Panes>
+    </main>
+    <toasts.ToastList/>
     <tooltips.Tooltips delay={100ms}/>
   </div>
 }

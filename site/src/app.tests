@@ -1,4 +1,3 @@
-// In every page test, today is March 1, 2027. The answers were worked out from customers.csv.
 import test_tabs { css, open_tab }
 
 with test_tabs

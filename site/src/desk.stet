@@ -1,19 +1,54 @@
-// The request that's open, and all that follows from it.
+// The request that's open, all that follows from it, and the ways to change it.
 import locale
 import storage
 import time { Date }
+import extra/undo { History }
+import ./rules/proposal { Plan, Proposal }
 import ./rules/request { Request }
 import ./rules/review { review }
 import ./sample { first_draft, made_up_customers }
 
 var opened_on = read_today()
+var history = History<Proposal>.new()
 
-live saved =
-  storage.slot("request", Request(made_up_customers(@opened_on), first_draft(@opened_on)))
+live saved = storage.slot(
+  "request",
+  Request(made_up_customers(@opened_on), first_draft(@opened_on)),
+  on.outside_change: @history.clear(),
+)
 
 pub live customers = @saved.value.customers
 pub live proposal = @saved.value.proposal
 pub live schedule = @proposal.schedule
 pub live cases = review(@proposal, @customers)
+pub live can_undo = @history.can_undo()
+pub live can_redo = @history.can_redo()
 
 fn read_today() -> Date { locale.local_date(Clock.now()) else time.date(Clock.now()) }
+
+// Makes a change to the proposal, as one step that can be undone.
+pub fn revise(change: fn(edit Proposal)) {
+  var revised = copy @proposal
+  @history.change(edit revised, change)
+  save(revised)
+}
+
+pub fn revise_plan(id: Int, change: fn(edit Plan)) {
+  revise(revised => {
+    for edit plan in revised.plans {
+      if plan.id == id { change(edit plan) }
+    }
+  })
+}
+
+pub fn step_back() {
+  var revised = copy @proposal
+  if @history.undo(edit revised) { save(revised) }
+}
+
+pub fn step_forward() {
+  var revised = copy @proposal
+  if @history.redo(edit revised) { save(revised) }
+}
+
+fn save(revised: Proposal) { _ = @saved.change(it => it.revise(revised)) }

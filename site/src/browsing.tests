@@ -1,0 +1,11 @@
+// Helpers for the page tests. In all of those, today is March 1, 2027, so the sample's notices go
+// out on March 8, its moves begin on April 30, and its notice period ends on May 7.
+import test_tabs { BrowserTab, css }
+
+// Types into a field and then leaves it, which is when the page takes the change.
+pub fn enter(tab: BrowserTab, target: Str, text: Str) {
+  tab.type(target, text)
+  tab.click(css("h1"))
+}
+
+pub fn destinations(tab: BrowserTab) -> Text { tab.texts(css(".ends li")).join(", ") }

@@ -1,0 +1,66 @@
+import icons { Icon }
+import ../desk { revise_plan }
+import ../rules/customers { Feature }
+import ../rules/proposal { Plan }
+import ./controls { RemoveButton, set_ticked }
+
+pub view PlanCards() {
+  <div class="stack" tabindex="-1">
+    if desk.proposal.plans.is_empty() {
+      <p class="muted">"Add the plans that customers can move to."</p>
+    }
+    for plan in desk.proposal.plans { <PlanCard plan={plan}/> }
+    <button class="add" on.click={desk.revise(it => it.add_plan())}>
+      <Icon name={icons.plus}/>"Add a plan"
+    </button>
+  </div>
+}
+
+view PlanCard(plan: Plan) {
+  <div class="entry" id="plan-{plan.id}" role="group" aria-label={plan.title()}>
+    <div class="plan-fields">
+      <label>
+        "Name"
+        <input
+          name="name"
+          value={plan.name}
+          on.change={revise_plan(plan.id, it => it.name = value.trim())}
+        />
+      </label>
+      <label>
+        "$ a month"
+        <input
+          name="price"
+          inputmode="decimal"
+          value={plan.price}
+          on.change={revise_plan(plan.id, it => it.price = value)}
+        />
+      </label>
+      <label>
+        "Seat limit"
+        <input
+          name="seats"
+          type="number"
+          min="1"
+          placeholder="None"
+          value={plan.seat_limit}
+          on.change={revise_plan(plan.id, it => it.seat_limit = value)}
+        />
+      </label>
+      <RemoveButton name={plan.title()} on.click={desk.revise(it => it.remove_plan(plan.id))}/>
+    </div>
+    <div class="ticks">
+      for feature in Feature.all {
+        <label>
+          <input
+            type="checkbox"
+            aria-label="{feature.label} in {plan.title()}"
+            checked={plan.features.has(feature)}
+            on.change={revise_plan(plan.id, it => set_ticked(edit it.features, feature, checked))}
+          />
+          {feature.label}
+        </label>
+      }
+    </div>
+  </div>
+}

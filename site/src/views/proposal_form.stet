@@ -1,0 +1,68 @@
+import ../desk
+import ../rules/calendar { long_date }
+import ../rules/customers { OldPlan }
+import ./controls { DateField, Part, set_ticked }
+import ./plan_cards { PlanCards }
+
+pub view ProposalForm() {
+  <fieldset class="form" aria-label="Change request">
+    <p class="muted">
+      "Describe the change. Every edit is tried on {desk.customers.size} made-up customers, to "
+      "show who it would let down before anyone is told."
+    </p>
+    <Part number={1} title="What’s being retired"><Retiring/></Part>
+    <Part number={2} title="Notice and timing"><ScheduleFields/></Part>
+    <Part number={3} title="Replacement plans"><PlanCards/></Part>
+  </fieldset>
+}
+
+view Retiring() {
+  <div class="tiles">
+    for plan in OldPlan.all {
+      count = desk.customers.count(customer => customer.plan == plan)
+      <label class="tile">
+        <input
+          type="checkbox"
+          aria-label="Retire {plan.label}"
+          checked={desk.proposal.retiring.has(plan)}
+          on.change={desk.revise(it => set_ticked(edit it.retiring, plan, checked))}
+        />
+        <span>{plan.label}<small>{count.with_noun("customer", "customers")}</small></span>
+      </label>
+    }
+  </div>
+  <label>
+    "The reason to give customers"
+    <textarea
+      rows="2"
+      value={desk.proposal.explanation}
+      on.change={desk.revise(it => it.explanation = value)}
+    ></textarea>
+  </label>
+}
+
+view ScheduleFields() {
+  <div class="fields">
+    <DateField
+      label="Notices go out"
+      date={desk.schedule.notice_on}
+      on.pick={desk.revise(it => it.schedule.notice_on = value)}
+    />
+    <label>
+      "Days of notice"
+      <input
+        type="number"
+        min="0"
+        max="3650"
+        value={desk.schedule.notice_days}
+        on.change={desk.revise(it => it.schedule.notice_days = value)}
+      />
+    </label>
+    <DateField
+      label="Moves begin"
+      date={desk.schedule.starts_on}
+      on.pick={desk.revise(it => it.schedule.starts_on = value)}
+    />
+    <p class="hint">"The notice period ends on {long_date(desk.schedule.notice_ends_on())}."</p>
+  </div>
+}

@@ -1,0 +1,61 @@
+import test_tabs { css, open_tab }
+import ../browsing { destinations, enter }
+
+with test_tabs
+
+test "ticking a plan brings in its customers, and with none there's nothing to show" {
+  tab = open_tab("/")
+  tab.click("Retire Solo")
+  expect tab.texts(css("h1")) == ["Retire Solo, Classic and Classic Plus"]
+  expect destinations(tab) == "Starter 10, Team 11, Business 6, Claimed twice 3, Stranded 4"
+  for plan in OldPlan.all { tab.click("Retire {plan.label}") }
+  expect tab.is_visible("Tick a plan to retire, and its customers will appear here.")
+}
+
+test "the end of the notice period follows its date and its length" {
+  tab = open_tab("/")
+  enter(tab, "Notices go out", "2027-04-01")
+  enter(tab, "Days of notice", "30")
+  expect tab.is_visible("The notice period ends on May 1, 2027.")
+}
+
+test "a plan's name, price, seats and features reach the dry run, and outlast a reload" {
+  tab = open_tab("/")
+  enter(tab, css("#plan-3 [name=name]"), " Scale ")
+  enter(tab, css("#plan-3 [name=price]"), "149")
+  enter(tab, css("#plan-3 [name=seats]"), "")
+  tab.click("Phone support in Scale")
+  tab.reload()
+  expect destinations(tab) == "Starter 7, Team 11, Scale 7, Claimed twice 3, Stranded 2"
+  expect tab.texts(css(".stats dt + dd")) == ["25 of 30", "11", "4", "$2,382"]
+}
+
+test "an entry that makes no sense changes nothing" {
+  tab = open_tab("/")
+  enter(tab, css("#plan-1 [name=price]"), each("-5", "cheap", ""))
+  enter(tab, css("#plan-1 [name=seats]"), "0")
+  enter(tab, "Days of notice", "-1")
+  enter(tab, "Moves begin", "0202-05-01")
+  expect tab.is_visible("Moves begin: enter a whole date, from 2000 to 2199.")
+  expect tab.value("Moves begin") == "2027-04-30"
+  expect tab.is_disabled("Undo")
+}
+
+test "removing a plan strands its customers, and can be undone and redone" {
+  tab = open_tab("/")
+  tab.click("Remove Starter")
+  expect destinations(tab) == "Team 11, Business 6, Claimed twice 3, Stranded 10"
+  tab.click("Undo")
+  expect destinations(tab) == "Starter 7, Team 11, Business 6, Claimed twice 3, Stranded 3"
+  tab.click("Redo")
+  tab.click("Add a plan")
+  expect destinations(tab) == "Team 11, Business 6, Unnamed plan 4 0, Claimed twice 3, Stranded 10"
+}
+
+test "two tabs share the request, and neither can undo the other's work" {
+  (first, second) = (open_tab("/"), open_tab("/"))
+  first.click("Retire Solo")
+  second.click("Retire Classic")
+  expect first.texts(css("h1")) == ["Retire Solo and Classic Plus"]
+  expect first.is_disabled("Undo") and not second.is_disabled("Undo")
+}
