@@ -63,3 +63,8 @@ h1, h2 { font-family: var(--font-heading) }
 
 .ticks { display: grid; grid-template-columns: repeat(auto-fill, minmax(7.5rem, 1fr)); gap: 0.35rem 0.25rem }
 .ticks label { gap: 0.35rem; font-size: 0.8rem; white-space: nowrap }
+
+.move-summary { display: grid; grid-template-columns: minmax(0, 1fr) auto auto; gap: 0.2rem 0.5rem; align-items: center; width: 100%; text-align: start; white-space: normal }
+.move-summary small { grid-column: 1 / -1; color: var(--muted-foreground) }
+.entry h3 { margin: 0; padding-top: 0.75rem; border-top: 1px solid var(--border); font-size: 1rem; color: var(--primary-text) }
+.picker { display: grid; gap: 0.35rem }

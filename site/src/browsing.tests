@@ -9,3 +9,7 @@ pub fn enter(tab: BrowserTab, target: Str, text: Str) {
 }
 
 pub fn destinations(tab: BrowserTab) -> Text { tab.texts(css(".ends li")).join(", ") }
+
+pub fn open_move(tab: BrowserTab, id: Int) {
+  tab.click(css("[aria-label='Move {id}'] .move-summary"))
+}

@@ -3,7 +3,7 @@ import locale
 import storage
 import time { Date }
 import extra/undo { History }
-import ./rules/proposal { Plan, Proposal }
+import ./rules/proposal { Move, Plan, Proposal }
 import ./rules/request { Request }
 import ./rules/review { review }
 import ./sample { first_draft, made_up_customers }
@@ -37,6 +37,14 @@ pub fn revise_plan(id: Int, change: fn(edit Plan)) {
   revise(revised => {
     for edit plan in revised.plans {
       if plan.id == id { change(edit plan) }
+    }
+  })
+}
+
+pub fn revise_move(id: Int, change: fn(edit Move)) {
+  revise(revised => {
+    for edit move in revised.moves {
+      if move.id == id { change(edit move) }
     }
   })
 }

@@ -1,5 +1,6 @@
 // How the page puts a case into words. What customers are told is in rules/wording.stet.
-import ./rules/proposal { Proposal, Schedule }
+import ./rules/customers { Feature }
+import ./rules/proposal { Audience, Proposal, Schedule }
 import ./rules/review { Case }
 
 pub table Standing | label: Str        | tone: Literal {
@@ -27,6 +28,38 @@ pub fn destination_of(case: Case) -> Text {
 pub fn headline(proposal: Proposal) -> Text {
   if proposal.retiring.is_empty() { return "Retire a plan" }
   "Retire {in_series(proposal.retiring.sorted_by(plan => Int(plan)).map(plan => "{plan.label}"), "and")}"
+}
+
+pub fn describe_audience(audience: Audience) -> Text {
+  var conditions = List<Text>()
+  if audience.plan is some(plan) { conditions.push("on {plan.label}") }
+  if audience.billing is some(billing) { conditions.push("billed {billing.name}") }
+  match (audience.min_seats, audience.max_seats) {
+    (some(least), some(most)) => conditions.push("with {least} to {seats(most)}")
+    (some(least), none) => conditions.push("with {seats(least)} or more")
+    (none, some(most)) => conditions.push("with up to {seats(most)}")
+    (none, none) => {}
+  }
+
+  if not audience.uses_any.is_empty() {
+    conditions.push("using {name_features(audience.uses_any, "or")}")
+  }
+
+  if not audience.uses_none.is_empty() {
+    conditions.push("not using {name_features(audience.uses_none, "or")}")
+  }
+
+  if conditions.is_empty() {
+    "Every affected customer"
+  } else {
+    "Customers {conditions.join(", ")}"
+  }
+}
+
+pub fn seats(count: Int) -> Text { count.with_noun("seat", "seats") }
+
+pub fn name_features(features: [Feature], conjunction: Str) -> Text {
+  in_series(features.map(feature => "{feature.label}"), conjunction)
 }
 
 // Joins words as in "a, b and c".

@@ -2,6 +2,7 @@ import ../desk
 import ../rules/calendar { long_date }
 import ../rules/customers { OldPlan }
 import ./controls { DateField, Part, set_ticked }
+import ./move_cards { MoveCards }
 import ./plan_cards { PlanCards }
 
 pub view ProposalForm() {
@@ -13,6 +14,7 @@ pub view ProposalForm() {
     <Part number={1} title="What’s being retired"><Retiring/></Part>
     <Part number={2} title="Notice and timing"><ScheduleFields/></Part>
     <Part number={3} title="Replacement plans"><PlanCards/></Part>
+    <Part number={4} title="Who moves where"><MoveCards/></Part>
   </fieldset>
 }
 
