@@ -3,12 +3,14 @@ import locale
 import storage
 import time { Date }
 import extra/undo { History }
+import ./rules/gaps { find_gaps }
 import ./rules/proposal { Move, Plan, Proposal }
 import ./rules/request { Request }
 import ./rules/review { review }
 import ./sample { first_draft, made_up_customers }
 
 var opened_on = read_today()
+var today = read_today()
 var history = History<Proposal>.new()
 
 live saved = storage.slot(
@@ -21,8 +23,17 @@ pub live customers = @saved.value.customers
 pub live proposal = @saved.value.proposal
 pub live schedule = @proposal.schedule
 pub live cases = review(@proposal, @customers)
+pub live migrations = @cases.filter_map(case => case.migration())
+pub live gaps = find_gaps(@proposal, @today)
 pub live can_undo = @history.can_undo()
 pub live can_redo = @history.can_redo()
+
+task follow_calendar {
+  loop {
+    await sleep(1m)
+    @today = read_today()
+  }
+}
 
 fn read_today() -> Date { locale.local_date(Clock.now()) else time.date(Clock.now()) }
 

@@ -101,6 +101,12 @@ pub fn Proposal.add_move(edit self) {
   @moves.push(Move { id: (@moves.map(move => move.id).max() else 0) + 1 })
 }
 
+pub fn Proposal.hold_guaranteed_prices(edit self) {
+  for edit move in @moves {
+    if move.guarantees == :ignore { move.guarantees = :hold }
+  }
+}
+
 // An id can be used again, so nothing may go on pointing at one that's been removed.
 pub fn Proposal.remove_plan(edit self, id: Int) {
   claim every move in @moves { move.plan_id != id }

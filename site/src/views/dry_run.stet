@@ -2,35 +2,39 @@ import ../desk
 import ../rules/calendar { short_date }
 import ../rules/money { Usd, dollars }
 import ./diagram { Diagram }
+import ./findings { Findings, Gaps }
 
 pub view DryRun() {
   if desk.cases.is_empty() {
     <p class="empty">"Tick a plan to retire, and its customers will appear here."</p>
   } else {
+    <Gaps/>
     <Figures/>
     <Diagram/>
+    <Findings/>
   }
 }
 
 pub view Figures() {
-  live migrations = desk.cases.filter_map(case => case.migration())
   live revenue_now = desk.cases.sum(case => Usd(case.customer.price))
   live revenue_after = desk.cases.sum(case => Usd(case.final_price()))
 
   <dl class="stats">
     <div>
       <dt>"Moving"</dt>
-      <dd>"{@migrations.size} of {desk.cases.size}"</dd>
-      if @migrations.map(it => it.moves_on).max() is some(last) { <dd>"by {short_date(last)}"</dd> }
+      <dd>"{desk.migrations.size} of {desk.cases.size}"</dd>
+      if desk.migrations.map(it => it.moves_on).max() is some(last) {
+        <dd>"by {short_date(last)}"</dd>
+      }
     </div>
     <div>
       <dt>"Will pay more"</dt>
-      <dd>"{@migrations.count(it => it.plan.price > it.customer.price)}"</dd>
-      <dd>"and {@migrations.count(it => it.plan.price < it.customer.price)} will pay less"</dd>
+      <dd>"{desk.migrations.count(it => it.plan.price > it.customer.price)}"</dd>
+      <dd>"and {desk.migrations.count(it => it.plan.price < it.customer.price)} will pay less"</dd>
     </div>
     <div>
       <dt>"Lose a feature"</dt>
-      <dd>"{@migrations.count(it => not it.lost_features().is_empty())}"</dd>
+      <dd>"{desk.migrations.count(it => not it.lost_features().is_empty())}"</dd>
       <dd>"that they use today"</dd>
     </div>
     <div>

@@ -1,0 +1,92 @@
+import icons { Icon }
+import ../desk
+import ../explanations { explain_fault, explain_gap }
+import ../phrases { name_features }
+import ../rules/calendar { FormDate, short_date }
+import ../rules/review { Fault }
+
+table all_clear(fault: Fault) -> Str {
+  :stranded       => "Nobody is left with nowhere to go."
+  :contested      => "Nobody is claimed by more than one move."
+  :broken_promise => "No price rises during a guarantee."
+  :late_notice    => "Everyone who moves gets their full notice."
+}
+
+pub view Gaps() {
+  for i, gap in desk.gaps key i {
+    <p class="alert danger gap">{explain_gap(gap)}</p>
+  }
+}
+
+pub view Findings() {
+  <div class="findings">
+    for fault in Fault.all { <FaultCard fault={fault}/> }
+    <LossCard/>
+  </div>
+}
+
+view FaultCard(fault: Fault) {
+  live cases = desk.cases.filter(case => case.has(fault, desk.schedule))
+  live found = @cases.map(case => (case.customer, explain_fault(case, fault, desk.schedule)))
+
+  <section class="finding {fault.name}" class.clear={@found.is_empty()} tabindex="-1">
+    <Heading title={fault.label} count={@found.size}/>
+    if @found.is_empty() {
+      <p>{all_clear(fault)}</p>
+    } else {
+      <ul>
+        for (customer, why) in @found key customer.id { <li><b>{customer.name}</b>" {why}"</li> }
+      </ul>
+      <footer><Remedy fault={fault}/></footer>
+    }
+  </section>
+}
+
+view Remedy(fault: Fault) {
+  match fault {
+    :stranded => <p>"Widen a move, or open a customer to place or exempt them."</p>
+    :contested => <p>"Narrow a move, or open a customer to choose theirs."</p>
+    :broken_promise => <button
+      class="small"
+      on.click={desk.revise(it => it.hold_guaranteed_prices())}
+    >
+      "Hold guaranteed prices"
+    </button>
+    :late_notice => if FormDate.of(desk.schedule.notice_ends_on()) is some(day) {
+      <button class="small" on.click={desk.revise(it => it.schedule.starts_on = day)}>
+        "Begin moves on {short_date(day)}"
+      </button>
+    }
+  }
+}
+
+view LossCard() {
+  live losing = desk.migrations.filter(migration => not migration.lost_features().is_empty())
+
+  <section class="finding losses" class.clear={@losing.is_empty()}>
+    <Heading title="Lost features" count={@losing.size}/>
+    if @losing.is_empty() {
+      <p>"Everyone who moves keeps the features that they use."</p>
+    } else {
+      <ul>
+        for migration in @losing key migration.customer.id {
+          <li>
+            <b>{migration.customer.name}</b>
+            " Loses {name_features(migration.lost_features(), "and")} on {migration.plan.title()}."
+          </li>
+        }
+      </ul>
+      <footer>
+        <p>"These don’t stop an approval. Each customer’s notice names what they lose."</p>
+      </footer>
+    }
+  </section>
+}
+
+view Heading(title: Str, count: Int) {
+  <h2>
+    <Icon name={if count == 0 { icons.circle_check } else { icons.triangle_alert }}/>
+    {title}
+    if count > 0 { <span class="count">" {count}"</span> }
+  </h2>
+}

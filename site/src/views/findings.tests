@@ -1,0 +1,79 @@
+import test_tabs { css, open_tab, wait }
+import ../browsing { enter, open_move }
+
+with test_tabs
+
+test "each of the draft's mistakes is explained" {
+  tab = open_tab("/")
+  expect tab.texts(css(".finding h2"))
+    == ["Stranded 3", "Claimed twice 3", "Broken promise 3", "Late notice 3", "Lost features 6"]
+  expect tab.texts(css(".stranded li")) == [
+    "Gannet Robotics No move claims them.",
+    "Riverbend Schools No move claims them.",
+    "Dunmore County Business has no room for their 140 seats.",
+  ]
+  expect tab.texts(css(".contested li"))[0] == "Pelican Freight Claimed by Move 2 and Move 3."
+  expect tab.texts(css(".broken_promise li")) == [
+    "Inkwell Press Promised $45 through Oct 27, 2027, but pays $51.75 from May 19, 2027.",
+    "Kestrel Surveying Promised $55 through Dec 26, 2027, but pays $69 from Aug 23, 2027, when "
+      + "the discount ends.",
+    "Quince Catering Promised $45 through Feb 29, 2028, but pays $51.75 from Jun 19, 2027.",
+  ]
+  expect tab.texts(css(".late_notice li")) == [
+    "Driftwood Kayaks Moves on May 4, 2027, after 57 of the 60 days of notice.",
+    "Marlow Architects Moves on May 3, 2027, after 56 of the 60 days of notice.",
+    "Atlas Removals Moves on May 5, 2027, after 58 of the 60 days of notice.",
+  ]
+  expect tab.texts(css(".losses li")) == [
+    "Cobalt Tattoo Loses Custom domain on Starter.",
+    "Foxglove Florists Loses Custom domain on Starter.",
+    "Saltmarsh Vets Loses Phone support on Team.",
+    "Wren Health Loses Phone support on Business.",
+    "Zephyr Cycles Loses Phone support on Team.",
+    "Beacon Credit Union Loses Phone support on Business.",
+  ]
+}
+
+test "the two offered fixes clear their findings" {
+  tab = open_tab("/")
+  tab.click("Hold guaranteed prices")
+  expect tab.is_visible("No price rises during a guarantee.")
+  tab.click("Begin moves on May 7, 2027")
+  expect tab.is_visible("Everyone who moves gets their full notice.")
+  expect tab.value("Moves begin") == "2027-05-07"
+}
+
+test "a discount keeps a promise only if it's deep enough and long enough" {
+  tab = open_tab("/")
+  open_move(tab, 2)
+  enter(tab, "Discount, in %", "35")
+  enter(tab, "Months of discount", "8")
+  expect tab.count(css(".broken_promise li")) == 1
+  enter(tab, "Months of discount", "9")
+  expect tab.is_visible("No price rises during a guarantee.")
+}
+
+test "a move before the notices, or to no plan, is called that" {
+  tab = open_tab("/")
+  enter(tab, "Notices go out", "2027-05-14")
+  expect tab.texts(css(".late_notice li"))[0]
+    == "Alder Street Bakery Moves on May 13, 2027, before the notices go out."
+  tab.click("Remove Starter")
+  expect tab.texts(css(".stranded li"))[0] == "Alder Street Bakery Move 1 has no destination."
+}
+
+test "mistakes in the form itself are listed" {
+  tab = open_tab("/")
+  enter(tab, css("#plan-2 [name=name]"), "starter")
+  tab.click("Add a plan")
+  expect tab.texts(css(".gap"))
+    == ["More than one plan is called starter.", "Unnamed plan 4 needs a name."]
+}
+
+test "a notice date can pass while the page is open" {
+  tab = open_tab("/")
+  enter(tab, "Notices go out", "2027-03-01")
+  expect tab.count(css(".gap")) == 0
+  wait(16h)
+  expect tab.texts(css(".gap")) == ["The date for the notices has already passed."]
+}
