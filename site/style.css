@@ -54,7 +54,7 @@ h1, h2 { font-family: var(--font-heading) }
 .fields { display: grid; grid-template-columns: repeat(2, minmax(0, 1fr)); gap: 0.75rem; align-items: end }
 .plan-fields { display: grid; grid-template-columns: minmax(0, 1fr) 5.25rem 4.5rem auto; gap: 0.5rem; align-items: end }
 .hint { margin: 0; font-size: 0.8rem; color: var(--muted-foreground) }
-.add { width: 100%; border-style: dashed; background: none; box-shadow: none }
+.add { width: 100%; border: 1px dashed var(--quiet); background: none; box-shadow: none }
 
 .tiles { display: flex; flex-wrap: wrap; gap: 0.5rem }
 .tile { flex: auto; padding: 0.5rem 0.6rem; border: 1px solid var(--border); border-radius: var(--radius); background: var(--card) }
@@ -68,3 +68,34 @@ h1, h2 { font-family: var(--font-heading) }
 .move-summary small { grid-column: 1 / -1; color: var(--muted-foreground) }
 .entry h3 { margin: 0; padding-top: 0.75rem; border-top: 1px solid var(--border); font-size: 1rem; color: var(--primary-text) }
 .picker { display: grid; gap: 0.35rem }
+
+/* One customer */
+
+.customer-link { font-size: inherit; font-weight: 600 }
+dialog.customer { width: min(34rem, 100vw); max-width: none }
+.customer :is(h2, h3) { margin: 0 }
+.customer h2 { font-size: 1.5rem }
+
+.facts { display: grid; grid-template-columns: repeat(auto-fill, minmax(8.5rem, 1fr)); gap: 0.75rem; margin: 0 }
+.facts dt { font-size: 0.78rem; font-weight: 400; color: var(--muted-foreground) }
+.facts dd { margin: 0 }
+
+.verdict, .choices { display: grid; gap: 0.4rem }
+.verdict p { margin: 0 }
+.choices button { display: grid; gap: 0; justify-content: start; padding: 0.45rem 0.75rem; border: 1px solid var(--border); border-radius: var(--radius); text-align: start; white-space: normal }
+.choices button:hover { background: var(--desk) }
+.choices [aria-pressed=true] { border-color: var(--primary); box-shadow: inset 4px 0 var(--primary) }
+.choices small { color: var(--muted-foreground) }
+.exemption { display: grid; grid-template-columns: 1fr auto; gap: 0.5rem; align-items: end }
+.exemption button { align-self: end }
+
+.letter {
+  margin: 0;
+  padding: 1.25rem 1.5rem;
+  border: 1px solid var(--border);
+  background: light-dark(#fffdf7, #26211f);
+  box-shadow: 0 2px 8px #0000000f;
+  font: 1rem / 1.45 var(--font-heading);
+  white-space: pre-wrap;
+  overflow-wrap: anywhere;
+}

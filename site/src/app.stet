@@ -1,6 +1,7 @@
 import extra/panes { Pane, Panes }
 import widgets/toasts
 import widgets/tooltips
+import ./views/customer_sheet { CustomerSheet }
 import ./views/dry_run { DryRun }
 import ./views/masthead { Masthead }
 import ./views/proposal_form { ProposalForm }
@@ -20,6 +21,7 @@ view Page() {
         }
       </Panes>
     </main>
+    <CustomerSheet/>
     <toasts.ToastList/>
     <tooltips.Tooltips delay={100ms}/>
   </div>

@@ -13,3 +13,16 @@ pub fn destinations(tab: BrowserTab) -> Text { tab.texts(css(".ends li")).join("
 pub fn open_move(tab: BrowserTab, id: Int) {
   tab.click(css("[aria-label='Move {id}'] .move-summary"))
 }
+
+pub fn assign(tab: BrowserTab, customer: Str, move_id: Int) {
+  tab.click(customer)
+  tab.click(css(".choices b", text: "Always use Move {move_id}"))
+  tab.click("Close")
+}
+
+pub fn exempt(tab: BrowserTab, customer: Str, reason: Str) {
+  tab.click(customer)
+  tab.type("Or exempt them, with a reason", reason)
+  tab.click("Exempt")
+  tab.click("Close")
+}

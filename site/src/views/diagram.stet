@@ -1,6 +1,7 @@
 import ../desk
 import ../phrases { Standing, destination_of, standing_of }
 import ../threads { Bundle, lay_out }
+import ../viewing
 
 // The threads run between these, in a drawing that's stretched to fit.
 const width = 100
@@ -18,6 +19,7 @@ pub view Diagram() {
             class="thread {standing_of(thread.case, desk.schedule).name}"
             d="M 0 {thread.from_y} C {middle} {thread.from_y} {middle} {thread.to_y} {width} {thread.to_y}"
             data-tip="{thread.case.customer.name} → {destination_of(thread.case)}"
+            on.click={viewing.open_customer(thread.case.customer.id)}
           />
         }
       </svg>

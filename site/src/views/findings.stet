@@ -4,6 +4,7 @@ import ../explanations { explain_fault, explain_gap }
 import ../phrases { name_features }
 import ../rules/calendar { FormDate, short_date }
 import ../rules/review { Fault }
+import ./customer_sheet { CustomerLink }
 
 table all_clear(fault: Fault) -> Str {
   :stranded       => "Nobody is left with nowhere to go."
@@ -35,7 +36,9 @@ view FaultCard(fault: Fault) {
       <p>{all_clear(fault)}</p>
     } else {
       <ul>
-        for (customer, why) in @found key customer.id { <li><b>{customer.name}</b>" {why}"</li> }
+        for (customer, why) in @found key customer.id {
+          <li><CustomerLink id={customer.id} name={customer.name}/>" {why}"</li>
+        }
       </ul>
       <footer><Remedy fault={fault}/></footer>
     }
@@ -71,7 +74,7 @@ view LossCard() {
       <ul>
         for migration in @losing key migration.customer.id {
           <li>
-            <b>{migration.customer.name}</b>
+            <CustomerLink id={migration.customer.id} name={migration.customer.name}/>
             " Loses {name_features(migration.lost_features(), "and")} on {migration.plan.title()}."
           </li>
         }

@@ -1,0 +1,89 @@
+import icons { Icon }
+import widgets/dialog
+import ../desk
+import ../explanations { explain_fault }
+import ../phrases { name_features }
+import ../rules/calendar { short_date }
+import ../rules/customers { Customer }
+import ../rules/money { dollars }
+import ../rules/review { Case }
+import ../rules/wording { letter }
+import ../viewing
+import ./decision { Decision }
+
+pub view CustomerLink(id: Int, name: Str) {
+  <button class="link customer-link" on.click={viewing.open_customer(id)}>{name}</button>
+}
+
+pub view CustomerSheet() {
+  case = desk.cases.first_where(it => it.customer.id == viewing.customer_id) else return
+
+  <dialog.Sheet
+    side={:right}
+    class="customer"
+    aria-label={case.customer.name}
+    on.close={viewing.close_customer()}
+  >
+    <div class="stack">
+      <header class="row">
+        <h2>{case.customer.name}</h2>
+        <button class="ghost icon end" aria-label="Close" on.click={viewing.close_customer()}>
+          <Icon name={icons.x}/>
+        </button>
+      </header>
+      <Facts customer={case.customer}/>
+      <Verdict case={case}/>
+      <Decision customer={case.customer}/>
+      if case.outcome is :moved(migration) {
+        <h3>"Their notice"</h3>
+        <p class="letter">{letter(migration, desk.proposal.explanation)}</p>
+      }
+    </div>
+  </dialog.Sheet>
+}
+
+view Facts(customer: Customer) {
+  <dl class="facts">
+    <div><dt>"Plan"</dt><dd>{customer.plan.label}</dd></div>
+    <div><dt>"Pays"</dt><dd>"{dollars(customer.price)} a month"</dd></div>
+    <div><dt>"Seats"</dt><dd>"{customer.seats}"</dd></div>
+    <div>
+      <dt>"Renews {customer.billing.name} from"</dt><dd>{short_date(customer.renews_on)}</dd>
+    </div>
+    <div>
+      <dt>"Guaranteed through"</dt>
+      <dd>{customer.guaranteed_through.map(short_date) else "No guarantee"}</dd>
+    </div>
+    <div>
+      <dt>"Uses"</dt>
+      <dd>
+        if customer.features.is_empty() {
+          "Only the basics"
+        } else {
+          {name_features(customer.features, "and")}
+        }
+      </dd>
+    </div>
+  </dl>
+}
+
+view Verdict(case: Case) {
+  faults = case.faults(desk.schedule)
+
+  <div class="verdict" role="status">
+    for fault in faults {
+      <p class="alert danger">
+        <span><b>"{fault.label}. "</b>{explain_fault(case, fault, desk.schedule)}</span>
+      </p>
+    }
+    if case.outcome is :exempt(reason) {
+      <p class="alert">
+        <span><b>"Exempt, and stays on {case.customer.plan.label}. "</b>{reason}</span>
+      </p>
+    } else if case.outcome is :moved(migration) and faults.is_empty() {
+      <p class="alert success">
+        "Moves to {migration.plan.title()} on {short_date(migration.moves_on)}."
+      </p>
+    }
+  </div>
+}

@@ -1,0 +1,73 @@
+import test_tabs { css, open_tab }
+import ../browsing { assign, destinations, exempt, open_move }
+
+with test_tabs
+
+test "a customer's sheet has their facts, and what each move would do to them" {
+  tab = open_tab("/")
+  tab.click("Tamarack Legal")
+  expect tab.texts(css(".facts dd")) == [
+    "Classic Plus",
+    "$119 a month",
+    "20",
+    "Aug 8, 2027",
+    "Jan 25, 2028",
+    "Audit log and Phone support",
+  ]
+  expect tab.texts(css(".verdict p")) == ["Claimed twice. Claimed by Move 2 and Move 3."]
+  expect tab.texts(css(".choices small")) == [
+    "Starter has no room for their 20 seats.",
+    "Team ($69) on Aug 8, 2027. Loses Audit log and Phone support.",
+    "Business ($189) on Aug 8, 2027. Loses Phone support.",
+  ]
+  expect tab.count(css(".letter")) == 0
+}
+
+test "choosing a move settles a conflict and writes the notice, and can be taken back" {
+  tab = open_tab("/")
+  tab.click("Tamarack Legal")
+  tab.click(css(".choices b", text: "Always use Move 2"))
+  expect tab.texts(css(".verdict p")) == ["Moves to Team on Aug 8, 2027."]
+  expect tab.has_text(
+    css(".letter"),
+    "On August 8, 2027, you will lose:\n• Audit log\n• Phone support",
+  )
+  tab.click("Follow the moves’ conditions")
+  expect tab.texts(css(".verdict p")) == ["Claimed twice. Claimed by Move 2 and Move 3."]
+}
+
+test "an exemption needs a reason, and a half-written one doesn't pass to the next customer" {
+  tab = open_tab("/")
+  tab.click("Dunmore County")
+  tab.type("Or exempt them, with a reason", "  ")
+  tab.press("enter")
+  expect tab.is_disabled("Exempt")
+  tab.type("Or exempt them, with a reason", "Perhaps")
+  tab.press("escape")
+  expect tab.is_disabled("Undo")
+  tab.click("Gannet Robotics")
+  expect tab.value("Or exempt them, with a reason") == ""
+}
+
+test "an exemption rescues a customer who is too large for any plan, and an assignment can't" {
+  tab = open_tab("/")
+  assign(tab, "Dunmore County", 2)
+  expect tab.texts(css(".stranded li"))[2] == "Dunmore County Team has no room for their 140 seats."
+  exempt(tab, "Dunmore County", "A public contract")
+  expect destinations(tab)
+    == "Starter 7, Team 11, Business 6, Exempt 1, Claimed twice 3, Stranded 2"
+}
+
+test "an assignment goes when its move does" {
+  tab = open_tab("/")
+  assign(tab, "Pelican Freight", 3)
+  open_move(tab, 3)
+  tab.click("Remove Move 3")
+  expect destinations(tab) == "Starter 7, Team 14, Business 0, Stranded 9"
+}
+
+test "a thread opens its customer" {
+  tab = open_tab("/")
+  tab.click(css(`[data-tip="Halcyon Yoga → Starter"]`))
+  expect tab.texts(css(".verdict p")) == ["Moves to Starter on May 10, 2027."]
+}

@@ -1,0 +1,60 @@
+// The controls for making an exception of one customer.
+import ../desk
+import ../explanations { explain_fault }
+import ../phrases { name_features }
+import ../rules/calendar { short_date }
+import ../rules/customers { Customer }
+import ../rules/money { dollars }
+import ../rules/proposal { Exception, Move, Proposal, Reason }
+import ../rules/review { Case, try_move }
+
+pub view Decision(customer: Customer) {
+  var reason = ""
+  live current = desk.proposal.exceptions.get(customer.id)
+
+  fn decide(exception: Exception) { desk.revise(it => it.exceptions[customer.id] = exception) }
+
+  fn exempt() {
+    decide(:exempt(Reason.of(@reason.trim()) else return))
+    @reason = ""
+  }
+
+  <h3>"Where they go"</h3>
+  <div class="choices">
+    <button
+      class="plain"
+      aria-pressed={@current is none}
+      on.click={desk.revise(it => _ = it.exceptions.swap_remove(customer.id))}
+    >
+      <b>"Follow the moves’ conditions"</b>
+    </button>
+    for move in desk.proposal.moves {
+      <button
+        class="plain"
+        aria-pressed={@current == :assign(move.id)}
+        on.click={decide(:assign(move.id))}
+      >
+        <b>"Always use {move.title()}"</b>
+        <small>{preview(desk.proposal, move, customer)}</small>
+      </button>
+    }
+  </div>
+  <form class="exemption" on.submit={exempt()}>
+    <label>
+      "Or exempt them, with a reason"
+      <input placeholder="Why they can keep their plan" value={edit @reason}/>
+    </label>
+    <button disabled={@reason.is_blank()}>"Exempt"</button>
+  </form>
+}
+
+// Says what choosing a move would do, before it's chosen.
+fn preview(proposal: Proposal, move: Move, customer: Customer) -> Text {
+  case = Case { customer, outcome: try_move(proposal, move, customer) }
+  :moved(migration) = case.outcome else return explain_fault(case, :stranded, proposal.schedule)
+  (plan, lost) = (migration.plan, migration.lost_features())
+  var text = "{plan.title()} ({dollars(plan.price)}) on {short_date(migration.moves_on)}."
+  if not lost.is_empty() { text.add(" Loses {name_features(lost, "and")}.") }
+  for fault in case.faults(proposal.schedule) { text.add(" {fault.label}.") }
+  text
+}
