@@ -25,7 +25,10 @@ h1, h2 { font-family: var(--font-heading) }
 .masthead h1 { margin: 0; font-size: 1.25rem; font-weight: 500; color: inherit }
 .wordmark { display: flex; align-items: center; gap: 0.4rem; font-weight: 650; color: #ffc98f }
 
-.results { container-type: inline-size; display: grid; grid-template-columns: minmax(0, 1fr); gap: 1.25rem; align-content: start; padding: 1.25rem 1.5rem 3rem }
+.results { container-type: inline-size; max-width: 75rem; margin-inline: auto; padding: 0 1.5rem 3rem }
+.results > [role=tablist] { position: sticky; top: 0; z-index: 5; padding-top: 0.4rem; background: var(--background) }
+.panel { display: grid; grid-template-columns: minmax(0, 1fr); gap: 1rem; margin: 0; padding-top: 1rem }
+.stats > div { padding-top: 0; border-top: 0 }
 
 .legend { display: flex; flex-wrap: wrap; justify-content: center; gap: 0.25rem 1.1rem; font-size: 0.8rem; color: var(--muted-foreground) }
 .legend > span { display: inline-flex; align-items: center; gap: 0.4rem }

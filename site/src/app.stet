@@ -2,9 +2,9 @@ import extra/panes { Pane, Panes }
 import widgets/toasts
 import widgets/tooltips
 import ./views/customer_sheet { CustomerSheet }
-import ./views/dry_run { DryRun }
 import ./views/masthead { Masthead }
 import ./views/proposal_form { ProposalForm }
+import ./views/results { Results }
 
 const layout = [
   Pane { label: "Form", size: 450, least: 360 },
@@ -17,7 +17,7 @@ view Page() {
     <main>
       <Panes panes={layout}>
         view pane(index) {
-          if index == 0 { <ProposalForm/> } else { <div class="results"><DryRun/></div> }
+          if index == 0 { <ProposalForm/> } else { <Results/> }
         }
       </Panes>
     </main>

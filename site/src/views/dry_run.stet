@@ -2,17 +2,12 @@ import ../desk
 import ../rules/calendar { short_date }
 import ../rules/money { Usd, dollars }
 import ./diagram { Diagram }
-import ./findings { Findings, Gaps }
+import ./findings { Findings }
 
 pub view DryRun() {
-  if desk.cases.is_empty() {
-    <p class="empty">"Tick a plan to retire, and its customers will appear here."</p>
-  } else {
-    <Gaps/>
-    <Figures/>
-    <Diagram/>
-    <Findings/>
-  }
+  <Figures/>
+  <Diagram/>
+  <Findings/>
 }
 
 pub view Figures() {

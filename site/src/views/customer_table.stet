@@ -1,0 +1,73 @@
+import fields
+import time { Date }
+import extra/data_table { DataTable, column }
+import ../desk
+import ../phrases { Standing, destination_of, standing_of }
+import ../rules/calendar { short_date }
+import ../rules/money { Usd, dollars }
+import ../rules/proposal { Schedule }
+import ../rules/review { Case }
+import ./customer_sheet { CustomerLink }
+
+data Row {
+  id: Int,
+  name: Text,
+  old_plan: Text,
+  seats: Int,
+  uses: Text,
+  price: Usd,
+  guaranteed_through: Date?,
+  destination: Text,
+  moves_on: Date?,
+  status: Text,
+  standing: Standing,
+}
+
+Row is fields.Fields
+
+fn row_of(case: Case, schedule: Schedule) -> Row {
+  (customer, standing) = (case.customer, standing_of(case, schedule))
+  faults = case.faults(schedule).map(fault => "{fault.label}")
+  Row {
+    id: customer.id,
+    name: customer.name,
+    old_plan: customer.plan.label,
+    seats: customer.seats,
+    uses: customer.features.map(feature => "{feature.label}").join(", "),
+    price: customer.price,
+    guaranteed_through: customer.guaranteed_through,
+    destination: destination_of(case),
+    moves_on: case.migration()?.moves_on,
+    status: if faults.is_empty() { standing.label } else { faults.join(", ") },
+    standing,
+  }
+}
+
+pub view CustomerTable() {
+  live columns = [
+    column("name", "Customer"),
+    column("old_plan", "From"),
+    column("seats", "Seats"),
+    column("uses", "Uses", hidden: true, cell_class: "wrap"),
+    column("price", "Pays"),
+    column("guaranteed_through", "Guarantee", hidden: true),
+    column("destination", "Goes to", filter: true),
+    column("moves_on", "On"),
+    column("status", "Status", filter: true),
+  ]
+  live rows = desk.cases.map(case => row_of(case, desk.schedule))
+  live table = data_table.table(@rows, row => "{row.id}", @columns)
+
+  <DataTable table={@table} label="Affected customers">
+    view cell(row, field) {
+      match field {
+        "name" => <CustomerLink id={row.id} name={row.name}/>
+        "price" => "{dollars(row.price)}"
+        "guaranteed_through" => "{row.guaranteed_through.map(short_date) else ""}"
+        "moves_on" => "{row.moves_on.map(short_date) else ""}"
+        "status" => <span class="badge {row.standing.tone}">{row.status}</span>
+        else => "{@table.cell_text(row, field)}"
+      }
+    }
+  </DataTable>
+}

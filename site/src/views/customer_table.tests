@@ -1,0 +1,23 @@
+import test_tabs { css, open_tab }
+
+with test_tabs
+
+test "the table gives each customer's destination, date and status" {
+  tab = open_tab("/")
+  tab.click("Customers")
+  cells = tab.texts(css("tbody :is(th, td)"))
+  expect cells[..7]
+    == ["Alder Street Bakery", "Classic", "3", "$35", "Starter", "May 13, 2027", "Ready"]
+  expect tab.texts(css("tbody .badge"))[2..9] == [
+    "Loses a feature", "Late notice", "Ready", "Loses a feature", "Stranded", "Ready",
+    "Broken promise",
+  ]
+}
+
+test "a customer can be found and opened" {
+  tab = open_tab("/")
+  tab.click("Customers")
+  tab.type(css(".results input[type=search]"), "ember")
+  tab.click("Ember Insurance")
+  expect tab.texts(css(".verdict p")) == ["Moves to Business on May 17, 2027."]
+}

@@ -1,0 +1,31 @@
+import widgets/tabs
+import ../desk
+import ../viewing { Tab }
+import ./customer_table { CustomerTable }
+import ./dry_run { DryRun }
+import ./findings { Gaps }
+
+pub view Results() {
+  <div class="results">
+    <tabs.Tabs
+      id="results"
+      aria-label="Results"
+      items={Tab.all}
+      selected={viewing.tab}
+      on.select={viewing.show(value)}
+    >
+      view label(tab) { {tab.label} }
+    </tabs.Tabs>
+    <tabs.Panel id="results" class="panel">
+      if desk.cases.is_empty() {
+        <p class="empty">"Tick a plan to retire, and its customers will appear here."</p>
+      } else {
+        <Gaps/>
+        match viewing.tab {
+          :dry_run => <DryRun/>
+          :customers => <CustomerTable/>
+        }
+      }
+    </tabs.Panel>
+  </div>
+}
