@@ -3,6 +3,7 @@
 pub table Tab | label: Str {
   dry_run     | "Dry run"
   customers   | "Customers"
+  timeline    | "Timeline"
 }
 
 pub var tab = Tab.dry_run

@@ -1,6 +1,6 @@
 import fields
 import time { Date }
-import extra/data_table { DataTable, column }
+import extra/data_table { DataTable, Query, column }
 import ../desk
 import ../phrases { Standing, destination_of, standing_of }
 import ../rules/calendar { short_date }
@@ -44,6 +44,7 @@ fn row_of(case: Case, schedule: Schedule) -> Row {
 }
 
 pub view CustomerTable() {
+  var query = Query { page_size: 50 }
   live columns = [
     column("name", "Customer"),
     column("old_plan", "From"),
@@ -56,7 +57,8 @@ pub view CustomerTable() {
     column("status", "Status", filter: true),
   ]
   live rows = desk.cases.map(case => row_of(case, desk.schedule))
-  live table = data_table.table(@rows, row => "{row.id}", @columns)
+  live table =
+    data_table.table(@rows, row => "{row.id}", @columns, @query, on.query: @query = value)
 
   <DataTable table={@table} label="Affected customers">
     view cell(row, field) {

@@ -5,6 +5,7 @@ with test_tabs
 test "the table gives each customer's destination, date and status" {
   tab = open_tab("/")
   tab.click("Customers")
+  expect tab.count(css("tbody tr")) == 30
   cells = tab.texts(css("tbody :is(th, td)"))
   expect cells[..7]
     == ["Alder Street Bakery", "Classic", "3", "$35", "Starter", "May 13, 2027", "Ready"]

@@ -16,6 +16,7 @@ pub view Diagram() {
       <svg viewBox="0 0 {width} {@diagram.height}" preserveAspectRatio="none" aria-hidden="true">
         for thread in @diagram.threads key thread.case.customer.id {
           <path
+            role="presentation"
             class="thread {standing_of(thread.case, desk.schedule).name}"
             d="M 0 {thread.from_y} C {middle} {thread.from_y} {middle} {thread.to_y} {width} {thread.to_y}"
             data-tip="{thread.case.customer.name} → {destination_of(thread.case)}"

@@ -4,6 +4,7 @@ import ../viewing { Tab }
 import ./customer_table { CustomerTable }
 import ./dry_run { DryRun }
 import ./findings { Gaps }
+import ./timeline { Timeline }
 
 pub view Results() {
   <div class="results">
@@ -24,6 +25,7 @@ pub view Results() {
         match viewing.tab {
           :dry_run => <DryRun/>
           :customers => <CustomerTable/>
+          :timeline => <Timeline/>
         }
       }
     </tabs.Panel>

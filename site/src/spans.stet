@@ -1,0 +1,70 @@
+// Turns migrations into spans of days, for the timeline to draw.
+import time { Date, days_between }
+import ./rules/calendar { days_after, months_after }
+import ./rules/migration { Migration }
+import ./rules/money { Price }
+import ./rules/proposal { Schedule }
+
+const max_ticks = 8
+
+pub table Phase | label: Str {
+  unchanged     | "Same price"
+  lower         | "Pays less"
+  higher        | "Pays more"
+  breach        | "Too soon"
+}
+
+// `until` is the first day that isn't in the span.
+pub data Span { from: Date, until: Date }
+pub data Stretch { span: Span, phase: Phase, price: Price }
+
+// Whole months, which take in every date that's drawn and leave room to see the last price.
+pub fn whole_span(migrations: [Migration], schedule: Schedule) -> Span {
+  dates = migrations.flat_map(turning_points) + [schedule.notice_on, schedule.notice_ends_on()]
+  (some(first), some(last)) = (dates.min(), dates.max()) else panic("there are two dates at least")
+  Span { from: first.with_day(1), until: months_after(last.with_day(1), 2) }
+}
+
+pub fn Span.percent_at(self, day: Date) -> F64 {
+  100.0 * F64(days_between(@from, day)) / F64(days_between(@from, @until))
+}
+
+pub fn Span.ticks(self) -> List<Date> {
+  months = @from.months_until(@until)
+  step = months.ceil_div(max_ticks)
+  List.filled_by(months / step, i => months_after(@from, i * step))
+}
+
+// Cuts the whole span wherever the customer's price changes, or a breach starts or ends.
+pub fn stretches(migration: Migration, schedule: Schedule, whole: Span) -> List<Stretch> {
+  var found = List<Stretch>()
+  for from in (turning_points(migration) + [whole.from, schedule.notice_ends_on()]).sorted() {
+    (phase, price) = (phase_on(from, migration, schedule), migration.price_on(from))
+    if edit found.last() is some(last) {
+      if last.phase == phase and last.price == price { continue }
+      last.span.until = from
+    }
+
+    found.push(Stretch { span: Span { from, until: whole.until }, phase, price })
+  }
+
+  found
+}
+
+pub fn guarantee_ends_on(migration: Migration) -> Date? {
+  days_after(try migration.customer.guaranteed_through, 1)
+}
+
+fn turning_points(migration: Migration) -> List<Date> {
+  var dates: List<Date> = [migration.moves_on, migration.charged_from, migration.full_price_from]
+  if guarantee_ends_on(migration) is some(day) { dates.push(day) }
+  dates
+}
+
+fn phase_on(day: Date, migration: Migration, schedule: Schedule) -> Phase {
+  (customer, price) = (migration.customer, migration.price_on(day))
+  if migration.moves_on <= day < schedule.notice_ends_on() { return :breach }
+  if price == customer.price { return :unchanged }
+  if price < customer.price { return :lower }
+  if customer.is_guaranteed_on(day) { :breach } else { :higher }
+}
