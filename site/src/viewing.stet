@@ -4,6 +4,7 @@ pub table Tab | label: Str {
   dry_run     | "Dry run"
   customers   | "Customers"
   timeline    | "Timeline"
+  notices     | "Notices"
 }
 
 pub var tab = Tab.dry_run

@@ -4,6 +4,7 @@ import ../viewing { Tab }
 import ./customer_table { CustomerTable }
 import ./dry_run { DryRun }
 import ./findings { Gaps }
+import ./notice_cards { DraftNotices }
 import ./timeline { Timeline }
 
 pub view Results() {
@@ -26,6 +27,7 @@ pub view Results() {
           :dry_run => <DryRun/>
           :customers => <CustomerTable/>
           :timeline => <Timeline/>
+          :notices => <DraftNotices/>
         }
       }
     </tabs.Panel>

@@ -1,0 +1,24 @@
+import test_tabs { css, open_tab }
+import ../browsing { enter }
+
+with test_tabs
+
+test "customers who lose a feature get a notice of their own, which names it" {
+  tab = open_tab("/")
+  tab.click("Notices")
+  expect tab.count(css(".notice")) == 11 and tab.count(css(".notice li")) == 24
+  third = ".notice:nth-of-type(3)"
+  expect tab.texts(css("{third} li")) == ["Cobalt Tattoo", "Foxglove Florists"]
+  expect tab.texts(css("{third} .badge")) == ["lower price", "loses Custom domain"]
+  expect tab.has_text(css("{third} .letter"), "On [move date], you will lose:\n• Custom domain")
+}
+
+test "what's copied is what's shown, even with stray brackets in the reason" {
+  tab = open_tab("/")
+  enter(tab, "The reason to give customers", "Sorry] :[ <b>")
+  tab.click("Notices")
+  tab.click("Copy notice 2")
+  copied = tab.copied() else ""
+  expect copied.contains("\n\nSorry] :[ <b>\n\n") and copied.contains("Your price is guaranteed")
+  expect tab.has_text(css(".notice:nth-of-type(2) .letter"), copied)
+}
