@@ -102,3 +102,40 @@ dialog.customer { width: min(34rem, 100vw); max-width: none }
   white-space: pre-wrap;
   overflow-wrap: anywhere;
 }
+
+/* The approval, and its record */
+
+.tools .verdict-pill { margin-right: 0.5rem; border-radius: 2rem; color: #8c1d1a; background: #ffdcd6; white-space: nowrap }
+.tools .verdict-pill.sound { color: #0d4d45; background: #c9f2e8 }
+.tools .verdict-pill:hover { background: #fff }
+
+.panel > h2, .approval h2 { margin: 0.75rem 0 0; font-size: 1.35rem }
+.approval { width: min(34rem, 100%); margin-inline: auto }
+.checklist { display: grid; gap: 0.6rem; margin: 0; padding: 0 }
+.checklist li { display: flex; align-items: center; gap: 0.6rem; margin: 0 }
+.checklist svg { flex: none; color: var(--good) }
+.checklist .failed svg { color: var(--bad) }
+.checklist .badge { flex: none; margin-left: auto }
+
+.record-heading { display: flex; align-items: center; justify-content: space-between; gap: 2rem }
+.record-heading h2 { margin: 0.5rem 0; font-size: 1.75rem }
+.record-heading p, .exemptions { margin: 0; overflow-wrap: anywhere }
+.stamp {
+  display: grid;
+  flex: none;
+  padding: 0.4rem 0.9rem;
+  border: 4px double;
+  border-radius: 0.5rem;
+  font-size: 1.15rem;
+  font-weight: 800;
+  letter-spacing: 0.12em;
+  text-align: center;
+  text-transform: uppercase;
+  color: var(--good);
+  rotate: -6deg;
+}
+.stamp small { font-size: 0.65rem; color: inherit }
+@media (prefers-reduced-motion: no-preference) {
+  .stamp { animation: stamp 0.25s ease-in }
+}
+@keyframes stamp { from { opacity: 0; scale: 1.25 } }

@@ -1,4 +1,5 @@
 import extra/panes { Pane, Panes }
+import widgets/dialog
 import widgets/toasts
 import widgets/tooltips
 import ./views/customer_sheet { CustomerSheet }
@@ -22,6 +23,7 @@ view Page() {
       </Panes>
     </main>
     <CustomerSheet/>
+    <dialog.ConfirmDialog/>
     <toasts.ToastList/>
     <tooltips.Tooltips delay={100ms}/>
   </div>

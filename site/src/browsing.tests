@@ -26,3 +26,24 @@ pub fn exempt(tab: BrowserTab, customer: Str, reason: Str) {
   tab.click("Exempt")
   tab.click("Close")
 }
+
+// Settles each of the first draft's twelve problems.
+pub fn mend_draft(tab: BrowserTab) {
+  tab.click("Hold guaranteed prices")
+  tab.click("Begin moves on May 7, 2027")
+  assign(tab, "Gannet Robotics", 2)
+  for customer in ["Pelican Freight", "Tamarack Legal", "Verity Accountants"] {
+    assign(tab, customer, 3)
+  }
+
+  exempt(tab, "Riverbend Schools", "A school")
+  exempt(tab, "Dunmore County", "A public contract")
+}
+
+pub fn approve_draft(tab: BrowserTab) {
+  mend_draft(tab)
+  tab.click("Approval")
+  tab.type("Approver’s name", "Ines")
+  tab.click("I accept that 7 customers will lose a feature")
+  tab.click("Approve")
+}

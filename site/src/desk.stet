@@ -5,6 +5,7 @@ import time { Date }
 import extra/undo { History }
 import ./rules/gaps { find_gaps }
 import ./rules/proposal { Move, Plan, Proposal }
+import ./rules/record { Signature }
 import ./rules/request { Request }
 import ./rules/review { review }
 import ./sample { first_draft, made_up_customers }
@@ -25,6 +26,9 @@ pub live schedule = @proposal.schedule
 pub live cases = review(@proposal, @customers)
 pub live migrations = @cases.filter_map(case => case.migration())
 pub live gaps = find_gaps(@proposal, @today)
+pub live problem_count = @gaps.size + @cases.sum(case => case.faults(@schedule).size)
+pub live record = @saved.value.record()
+pub live is_approved = @record is not none
 pub live can_undo = @history.can_undo()
 pub live can_redo = @history.can_redo()
 
@@ -69,5 +73,16 @@ pub fn step_forward() {
   var revised = copy @proposal
   if @history.redo(edit revised) { save(revised) }
 }
+
+pub fn sign(name: Str) {
+  @today = read_today()
+  (seen, signature) = (copy @proposal, Signature { name, signed_on: @today })
+
+  // Another tab may just have changed the proposal, and the signature is only for this one.
+  @saved.change(it => if it.proposal == seen { it.sign(signature) })
+  if @is_approved { @history.clear() }
+}
+
+pub fn withdraw() { @saved.change(it => it.withdraw()) }
 
 fn save(revised: Proposal) { _ = @saved.change(it => it.revise(revised)) }

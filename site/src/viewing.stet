@@ -5,6 +5,7 @@ pub table Tab | label: Str {
   customers   | "Customers"
   timeline    | "Timeline"
   notices     | "Notices"
+  approval    | "Approval"
 }
 
 pub var tab = Tab.dry_run

@@ -33,7 +33,7 @@ pub view CustomerSheet() {
       </header>
       <Facts customer={case.customer}/>
       <Verdict case={case}/>
-      <Decision customer={case.customer}/>
+      if not desk.is_approved { <Decision customer={case.customer}/> }
       if case.outcome is :moved(migration) {
         <h3>"Their notice"</h3>
         <p class="letter">{letter(migration, desk.proposal.explanation)}</p>

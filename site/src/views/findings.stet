@@ -6,7 +6,7 @@ import ../rules/calendar { FormDate, short_date }
 import ../rules/review { Fault }
 import ./customer_sheet { CustomerLink }
 
-table all_clear(fault: Fault) -> Str {
+pub table all_clear(fault: Fault) -> Str {
   :stranded       => "Nobody is left with nowhere to go."
   :contested      => "Nobody is claimed by more than one move."
   :broken_promise => "No price rises during a guarantee."

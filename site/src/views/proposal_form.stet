@@ -6,7 +6,10 @@ import ./move_cards { MoveCards }
 import ./plan_cards { PlanCards }
 
 pub view ProposalForm() {
-  <fieldset class="form" aria-label="Change request">
+  <fieldset class="form" aria-label="Change request" disabled={desk.is_approved}>
+    if desk.is_approved {
+      <p class="alert success">"This request is approved. To change it, withdraw the approval."</p>
+    }
     <p class="muted">
       "Describe the change. Every edit is tried on {desk.customers.size} made-up customers, to "
       "show who it would let down before anyone is told."

@@ -1,6 +1,8 @@
 import widgets/tabs
 import ../desk
 import ../viewing { Tab }
+import ./approval { Approval }
+import ./approved_record { ApprovedRecord }
 import ./customer_table { CustomerTable }
 import ./dry_run { DryRun }
 import ./findings { Gaps }
@@ -22,12 +24,17 @@ pub view Results() {
       if desk.cases.is_empty() {
         <p class="empty">"Tick a plan to retire, and its customers will appear here."</p>
       } else {
-        <Gaps/>
+        if not desk.is_approved { <Gaps/> }
         match viewing.tab {
           :dry_run => <DryRun/>
           :customers => <CustomerTable/>
           :timeline => <Timeline/>
           :notices => <DraftNotices/>
+          :approval => if desk.record is some(record) {
+            <ApprovedRecord record={record}/>
+          } else {
+            <Approval/>
+          }
         }
       }
     </tabs.Panel>

@@ -1,0 +1,108 @@
+import icons { Icon }
+import extra/data_table { Query, column }
+import widgets/dialog
+import ../desk
+import ../listing { Line, migration_list }
+import ../phrases { headline }
+import ../rules/calendar { long_date, short_date }
+import ../rules/money { dollars }
+import ../rules/record { Record }
+import ./customer_sheet { CustomerLink }
+import ./dry_run { Figures }
+import ./notice_cards { NoticeCards }
+
+pub view ApprovedRecord(record: Record) {
+  (signature, schedule) = (record.signature, record.proposal.schedule)
+
+  <header class="record-heading">
+    <div>
+      <h2>{headline(record.proposal)}</h2>
+      <p class="muted">
+        "Approved by {signature.name} on {long_date(signature.signed_on)}. Notices go out on "
+        "{long_date(schedule.notice_on)}, and the notice period ends on "
+        "{long_date(schedule.notice_ends_on())}."
+      </p>
+    </div>
+    <div class="stamp" aria-hidden="true">
+      "Approved"<small>{short_date(signature.signed_on)}</small>
+    </div>
+  </header>
+  <div class="row screen-only">
+    <button class="ghost end" on.click={withdraw()}>
+      <Icon name={icons.lock_open}/>"Withdraw approval"
+    </button>
+  </div>
+  <Figures/>
+  <h2>"Migration list"</h2>
+  <MigrationList record={record}/>
+  <h2>"Exemptions"</h2>
+  <Exemptions record={record}/>
+  <h2>"Notices to send"</h2>
+  <NoticeCards notices={record.notices}/>
+}
+
+view MigrationList(record: Record) {
+  // One page has every line, so that a printout does too.
+  var query = Query { page_size: 50 }
+  live columns = [
+    column("moves_on", "Moves on"),
+    column("customer", "Customer"),
+    column("new_plan", "Plan"),
+    column("old_price", "Pays now"),
+    column("new_price_from", "Will pay"),
+    column("notice", "Notice"),
+  ]
+  live table = data_table.table(
+    migration_list(record),
+    line => "{line.id}",
+    @columns,
+    @query,
+    on.query: @query = value,
+  )
+
+  <data_table.Table table={@table} label="Migration list" empty="Nobody moves.">
+    view cell(line, field) {
+      match field {
+        "moves_on" => "{short_date(line.moves_on)}"
+        "customer" => <CustomerLink id={line.id} name={line.customer}/>
+        "new_plan" => "{line.old_plan} → {line.new_plan}"
+        "old_price" => "{dollars(line.old_price)}"
+        "new_price_from" => <NewPrices line={line}/>
+        else => "{@table.cell_text(line, field)}"
+      }
+    }
+  </data_table.Table>
+}
+
+view NewPrices(line: Line) {
+  <div>
+    if line.discounted_price is some(price) and line.discount_from is some(from) {
+      <div class="muted">"{dollars(price)} from {short_date(from)}, "</div>
+    }
+    "{dollars(line.new_price)} from {short_date(line.new_price_from)}"
+  </div>
+}
+
+view Exemptions(record: Record) {
+  <ul class="exemptions">
+    for case in record.cases key case.customer.id {
+      :exempt(reason) = case.outcome else continue
+      <li><b>{case.customer.name}</b>" stays on {case.customer.plan.label}: {reason}"</li>
+    }
+    if record.cases.all(case => case.outcome is :moved(_)) { <li>"Nobody is exempt."</li> }
+  </ul>
+}
+
+action withdraw() {
+  skip if running
+
+  detail = "The form unlocks, and this record is gone until the request is approved again."
+  if await dialog.confirm(
+    "Withdraw the approval?",
+    detail: detail,
+    accept: "Withdraw",
+    is_destructive: true,
+  ) {
+    desk.withdraw()
+  }
+}
