@@ -139,3 +139,9 @@ dialog.customer { width: min(34rem, 100vw); max-width: none }
   .stamp { animation: stamp 0.25s ease-in }
 }
 @keyframes stamp { from { opacity: 0; scale: 1.25 } }
+
+@media print {
+  .masthead, .form, .screen-only, .results > [role=tablist] { display: none }
+  .results { padding: 0 }
+  .customer-link { color: inherit; text-decoration: none }
+}

@@ -1,7 +1,9 @@
+import browser
 import icons { Icon }
 import extra/data_table { Query, column }
 import widgets/dialog
 import ../desk
+import ../downloads { all_letters, list_as_csv }
 import ../listing { Line, migration_list }
 import ../phrases { headline }
 import ../rules/calendar { long_date, short_date }
@@ -28,6 +30,15 @@ pub view ApprovedRecord(record: Record) {
     </div>
   </header>
   <div class="row screen-only">
+    <button
+      class="primary"
+      on.click={Files.download(File([list_as_csv(record)], "migration-list.csv"))}
+    >
+      <Icon name={icons.download}/>"Download the list"
+    </button>
+    <button on.click={Files.download(File([all_letters(record)], "letters.txt"))}>
+      <Icon name={icons.mails}/>"Download the letters"
+    </button>
     <button class="ghost end" on.click={withdraw()}>
       <Icon name={icons.lock_open}/>"Withdraw approval"
     </button>

@@ -1,0 +1,59 @@
+// The files that an approved record can be saved as.
+import csv
+import ./listing { Line, migration_list }
+import ./rules/calendar { long_date }
+import ./rules/record { Record }
+import ./rules/wording { letter }
+
+// Excel needs this at the start of a file to read it as UTF-8.
+const byte_order_mark = "\u{feff}"
+
+const headings: List<Text> = [
+  "Customer", "Old plan", "Old price", "Exemption", "Moves on", "New plan", "Discounted price",
+  "Discount from", "New price", "New price from", "Loses", "Notice",
+]
+
+// Exempt customers come last, so that the file accounts for everyone who's affected.
+pub fn list_as_csv(record: Record) -> Text {
+  var sheet = csv.Writer.for_people(',')
+  sheet.write_row(headings)
+  for line in migration_list(record) { sheet.write_row(cells_of(line)) }
+  for case in record.cases {
+    :exempt(reason) = case.outcome else continue
+    customer = case.customer
+    cells: List<Text> = [customer.name, customer.plan.label, "{customer.price}", reason]
+    sheet.write_row(cells + List.filled(headings.size - cells.size, ""))
+  }
+
+  "{byte_order_mark}{sheet.take_text()}"
+}
+
+fn cells_of(line: Line) -> List<Text> {
+  [
+    line.customer,
+    line.old_plan,
+    "{line.old_price}",
+    "",
+    "{line.moves_on}",
+    line.new_plan,
+    line.discounted_price.map(price => "{price}") else "",
+    line.discount_from.map(day => "{day}") else "",
+    "{line.new_price}",
+    "{line.new_price_from}",
+    line.loses,
+    "{line.notice}",
+  ]
+}
+
+pub fn all_letters(record: Record) -> Text {
+  sent_on = long_date(record.proposal.schedule.notice_on)
+  var text = ""
+  for i, notice in record.notices {
+    for migration in notice.recipients {
+      text.add("=== Notice {i + 1}, to send to {migration.customer.name} on {sent_on} ===\n\n")
+      text.add("{letter(migration, record.proposal.explanation)}\n\n")
+    }
+  }
+
+  text
+}
