@@ -70,6 +70,9 @@ h1, h2 { font-family: var(--font-heading) }
 .move-summary { display: grid; grid-template-columns: minmax(0, 1fr) auto auto; gap: 0.2rem 0.5rem; align-items: center; width: 100%; text-align: start; white-space: normal }
 .move-summary small { grid-column: 1 / -1; color: var(--muted-foreground) }
 .entry h3 { margin: 0; padding-top: 0.75rem; border-top: 1px solid var(--border); font-size: 1rem; color: var(--primary-text) }
+.move-summary .claims { grid-column: 1 / -1 }
+.exception { grid-template-columns: minmax(0, 1fr) auto; align-items: center; padding-block: 0.4rem; overflow-wrap: anywhere }
+.form p { margin: 0 }
 .picker { display: grid; gap: 0.35rem }
 
 /* One customer */

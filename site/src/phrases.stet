@@ -1,6 +1,6 @@
 // How the page puts a case into words. What customers are told is in rules/wording.stet.
 import ./rules/customers { Feature }
-import ./rules/proposal { Audience, Proposal, Schedule }
+import ./rules/proposal { Audience, Move, Proposal, Schedule }
 import ./rules/review { Case }
 
 pub table Standing | label: Str        | tone: Literal {
@@ -54,6 +54,18 @@ pub fn describe_audience(audience: Audience) -> Text {
   } else {
     "Customers {conditions.join(", ")}"
   }
+}
+
+pub fn describe_terms(move: Move) -> Text {
+  guarantees = match move.guarantees {
+    :hold => "holds guaranteed prices"
+    :wait => "waits for guarantees"
+    :ignore => "ignores guarantees"
+  }
+
+  terms = "{move.timing.label} · {guarantees}"
+  if move.discount == 0 { return terms }
+  "{terms} · {move.discount}% off for {move.discount_months.with_noun("month", "months")}"
 }
 
 pub fn seats(count: Int) -> Text { count.with_noun("seat", "seats") }

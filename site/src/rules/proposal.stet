@@ -107,6 +107,10 @@ pub fn Proposal.hold_guaranteed_prices(edit self) {
   }
 }
 
+pub fn Proposal.remove_exception(edit self, customer_id: Int) {
+  _ = @exceptions.swap_remove(customer_id)
+}
+
 // An id can be used again, so nothing may go on pointing at one that's been removed.
 pub fn Proposal.remove_plan(edit self, id: Int) {
   claim every move in @moves { move.plan_id != id }

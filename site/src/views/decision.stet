@@ -24,7 +24,7 @@ pub view Decision(customer: Customer) {
     <button
       class="plain"
       aria-pressed={@current is none}
-      on.click={desk.revise(it => _ = it.exceptions.swap_remove(customer.id))}
+      on.click={desk.revise(it => it.remove_exception(customer.id))}
     >
       <b>"Follow the moves’ conditions"</b>
     </button>

@@ -2,7 +2,7 @@ import icons { Icon }
 import text_search
 import widgets/combobox
 import ../desk { revise_move }
-import ../phrases { describe_audience }
+import ../phrases { describe_audience, describe_terms }
 import ../rules/customers { Billing, Feature, OldPlan }
 import ../rules/proposal { Audience, GuaranteePolicy, Move, Timing }
 import ../rules/review { is_claimed }
@@ -38,7 +38,8 @@ view MoveCard(move: Move, is_open: Bool, on.toggle) {
       <strong>"{move.title()} → {@destination}"</strong>
       <span class="badge">{@claimed.with_noun("customer", "customers")}</span>
       <Icon name={if is_open { icons.chevron_up } else { icons.chevron_down }}/>
-      <small>{describe_audience(move.audience)}</small>
+      <span class="claims">{describe_audience(move.audience)}</span>
+      <small>{describe_terms(move)}</small>
     </button>
     if is_open {
       <h3>"Who moves"</h3>

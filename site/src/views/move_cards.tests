@@ -3,14 +3,18 @@ import ../browsing { destinations, enter, open_move }
 
 with test_tabs
 
-test "each move says whom it claims, and how many" {
+test "each move says whom it claims, how many, and on what terms" {
   tab = open_tab("/")
-  expect tab.texts(css(".move-summary small")) == [
+  expect tab.texts(css(".move-summary .claims")) == [
     "Customers with up to 5 seats, not using API access",
     "Customers with 6 to 25 seats",
     "Customers using Single sign-on or Audit log",
   ]
   expect tab.texts(css(".move-summary .badge")) == ["7 customers", "14 customers", "10 customers"]
+  expect tab.texts(css(".move-summary small"))[..2] == [
+    "At their next renewal · holds guaranteed prices",
+    "At their next renewal · ignores guarantees · 25% off for 3 months",
+  ]
 }
 
 test "narrowing a move ends its overlap with another" {

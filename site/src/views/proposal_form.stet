@@ -2,6 +2,7 @@ import ../desk
 import ../rules/calendar { long_date }
 import ../rules/customers { OldPlan }
 import ./controls { DateField, Part, set_ticked }
+import ./exceptions { Exceptions }
 import ./move_cards { MoveCards }
 import ./plan_cards { PlanCards }
 
@@ -9,15 +10,17 @@ pub view ProposalForm() {
   <fieldset class="form" aria-label="Change request" disabled={desk.is_approved}>
     if desk.is_approved {
       <p class="alert success">"This request is approved. To change it, withdraw the approval."</p>
+    } else {
+      <p class="muted">
+        "Describe the change. Every edit is tried on {desk.customers.size} made-up customers, to "
+        "show who it would let down before anyone is told."
+      </p>
     }
-    <p class="muted">
-      "Describe the change. Every edit is tried on {desk.customers.size} made-up customers, to "
-      "show who it would let down before anyone is told."
-    </p>
     <Part number={1} title="What’s being retired"><Retiring/></Part>
     <Part number={2} title="Notice and timing"><ScheduleFields/></Part>
     <Part number={3} title="Replacement plans"><PlanCards/></Part>
     <Part number={4} title="Who moves where"><MoveCards/></Part>
+    <Part number={5} title="Exceptions"><Exceptions/></Part>
   </fieldset>
 }
 

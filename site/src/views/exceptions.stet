@@ -1,0 +1,27 @@
+import ../desk
+import ./controls { RemoveButton }
+
+pub view Exceptions() {
+  live excepted = desk.cases.filter(case => desk.proposal.exceptions.has(case.customer.id))
+
+  <div class="stack" tabindex="-1">
+    for case in @excepted key case.customer.id {
+      customer = case.customer
+      exception = desk.proposal.exceptions.get(customer.id) else continue
+      <div class="entry exception">
+        <p>
+          <b>{customer.name}</b>
+          match exception {
+            :exempt(reason) => " is exempt: {reason}"
+            :assign(move_id) => " always uses Move {move_id}."
+          }
+        </p>
+        <RemoveButton
+          name="the exception for {customer.name}"
+          on.click={desk.revise(it => it.remove_exception(customer.id))}
+        />
+      </div>
+    }
+    <p class="hint">"To place or exempt one customer, open them from anywhere in the results."</p>
+  </div>
+}
