@@ -2,10 +2,15 @@ import extra/panes { Pane, Panes }
 import widgets/dialog
 import widgets/toasts
 import widgets/tooltips
+import ./desk
 import ./views/customer_sheet { CustomerSheet }
 import ./views/masthead { Masthead }
 import ./views/proposal_form { ProposalForm }
 import ./views/results { Results }
+
+// Neither of these can be undone, so the page always asks first.
+claim before desk.start_over(_) { dialog.confirm returned true }
+claim before desk.withdraw() { dialog.confirm returned true }
 
 const layout = [
   Pane { label: "Form", size: 450, least: 360 },

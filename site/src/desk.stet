@@ -29,6 +29,7 @@ pub live gaps = find_gaps(@proposal, @today)
 pub live problem_count = @gaps.size + @cases.sum(case => case.faults(@schedule).size)
 pub live record = @saved.value.record()
 pub live is_approved = @record is not none
+pub live is_unreadable = @saved.is_unreadable
 pub live can_undo = @history.can_undo()
 pub live can_redo = @history.can_redo()
 
@@ -84,5 +85,10 @@ pub fn sign(name: Str) {
 }
 
 pub fn withdraw() { @saved.change(it => it.withdraw()) }
+
+pub fn start_over(draft_for: fn(Date) -> Proposal) {
+  @saved.set(Request(made_up_customers(@today), draft_for(@today)))
+  @history.clear()
+}
 
 fn save(revised: Proposal) { _ = @saved.change(it => it.revise(revised)) }

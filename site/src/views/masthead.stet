@@ -1,6 +1,9 @@
 import icons { Icon }
+import widgets/dialog
+import widgets/menus
 import ../desk
 import ../phrases { headline }
+import ../sample { blank_draft, first_draft }
 import ../viewing
 
 pub view Masthead() {
@@ -27,6 +30,7 @@ pub view Masthead() {
       >
         <Icon name={icons.redo_2}/>
       </button>
+      <StartOver/>
     </div>
   </header>
 }
@@ -47,4 +51,31 @@ view VerdictPill() {
       {desk.problem_count.with_noun("problem", "problems")}
     }
   </button>
+}
+
+view StartOver() {
+  <menus.Menu class="ghost icon" aria-label="Start over" data-tip="Start over">
+    view label() { <Icon name={icons.file_plus}/> }
+    <menus.MenuItem on.click={ask_to_start_over(is_blank: false)}>
+      "Start over with the sample"
+    </menus.MenuItem>
+    <menus.MenuItem on.click={ask_to_start_over(is_blank: true)}>
+      "Start over with a blank form"
+    </menus.MenuItem>
+  </menus.Menu>
+}
+
+action ask_to_start_over(is_blank: Bool) {
+  skip if running
+
+  detail = "This request, and any approval of it, will be gone for good."
+  if await dialog.confirm(
+    "Start over?",
+    detail: detail,
+    accept: "Discard it",
+    is_destructive: true,
+  ) {
+    desk.start_over(today => if is_blank { blank_draft(today) } else { first_draft(today) })
+    viewing.show(:dry_run)
+  }
 }

@@ -8,6 +8,9 @@ import ./plan_cards { PlanCards }
 
 pub view ProposalForm() {
   <fieldset class="form" aria-label="Change request" disabled={desk.is_approved}>
+    if desk.is_unreadable {
+      <p class="alert warning">"The saved request couldn’t be read, so this is the sample."</p>
+    }
     if desk.is_approved {
       <p class="alert success">"This request is approved. To change it, withdraw the approval."</p>
     } else {
