@@ -36,7 +36,7 @@ h1, h2 { font-family: var(--font-heading) }
 /* The frame */
 
 .app { display: grid; grid-template: auto minmax(0, 1fr) / minmax(0, 1fr) }
-@media screen and (width >= 60rem) {
+@media screen {
   .app { height: 100dvh }
 }
 
@@ -143,8 +143,31 @@ dialog.customer { width: min(34rem, 100vw); max-width: none }
 }
 @keyframes stamp { from { opacity: 0; scale: 1.25 } }
 
+/* Narrow screens and paper have one pane at a time. */
+
+.sides { display: none }
+
+@media print, (width < 60rem) {
+  .app .panes { display: block }
+  .app .pane { width: 100%; min-width: 0; height: 100% }
+  .app .panes > :not(.pane) { display: none }
+}
+
+@media screen and (width < 60rem) {
+  .app:not(.form-in-front) .pane:has(.form), .form-in-front .pane:has(.results) { display: none }
+  .sides { display: flex; width: auto; margin: 0.5rem }
+  .sides button { flex: 1 }
+  .masthead { flex-wrap: wrap; padding-inline: 1rem 0.5rem; column-gap: 0 }
+  .masthead h1 { order: 1; width: 100% }
+  .results { padding-inline: 1rem }
+  .form { padding-inline: 1rem }
+  .record-heading { flex-wrap: wrap; gap: 1rem }
+}
+
 @media print {
-  .masthead, .form, .screen-only, .results > [role=tablist] { display: none }
+  .app { display: block; print-color-adjust: exact }
+  .app :is(.panes, .pane) { height: auto; overflow: visible }
+  .masthead, .app .pane:has(.form), .screen-only, .results > [role=tablist] { display: none }
   .results { padding: 0 }
   .customer-link { color: inherit; text-decoration: none }
 }

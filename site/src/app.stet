@@ -3,6 +3,7 @@ import widgets/dialog
 import widgets/toasts
 import widgets/tooltips
 import ./desk
+import ./viewing
 import ./views/customer_sheet { CustomerSheet }
 import ./views/masthead { Masthead }
 import ./views/proposal_form { ProposalForm }
@@ -18,7 +19,7 @@ const layout = [
 ]
 
 view Page() {
-  <div class="app">
+  <div class="app" class.form-in-front={viewing.is_form_in_front}>
     <Masthead/>
     <main>
       <Panes panes={layout}>
@@ -27,6 +28,14 @@ view Page() {
         }
       </Panes>
     </main>
+    <nav class="sides segmented" aria-label="Show">
+      <button aria-pressed={viewing.is_form_in_front} on.click={viewing.show_form()}>
+        "Edit the form"
+      </button>
+      <button aria-pressed={not viewing.is_form_in_front} on.click={viewing.show(viewing.tab)}>
+        "See the results"
+      </button>
+    </nav>
     <CustomerSheet/>
     <dialog.ConfirmDialog/>
     <toasts.ToastList/>

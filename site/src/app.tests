@@ -30,3 +30,21 @@ test "the diagram has a thread for each affected customer" {
   last = css(`[data-tip="Dunmore County → Stranded"]`)
   expect tab.attribute(last, "d") == "M 0 237 C 50 237 50 267 100 267"
 }
+
+test "a phone shows the form or the results, and each fits" {
+  set_time_limit(120s)
+  tab = open_tab("/")
+  tab.resize(390, 800)
+  for result in viewing.Tab.all {
+    tab.click(result.label)
+    expect not tab.overflows_horizontally(css(".pane:has(.results)"))
+  }
+
+  expect not tab.is_visible("Retire Solo")
+  tab.click("Edit the form")
+  tab.click("Retire Solo")
+  expect not tab.overflows_horizontally(css(".pane:has(.form)"))
+  expect not tab.overflows_horizontally(css("html"))
+  tab.click("13 problems")
+  expect tab.is_visible("Ivy Translates")
+}

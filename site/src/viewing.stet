@@ -11,7 +11,16 @@ pub table Tab | label: Str {
 pub var tab = Tab.dry_run
 pub var customer_id: Int? = none
 
-pub fn show(chosen: Tab) { @tab = chosen }
+// A narrow screen has room for the form or the results, but not for both.
+pub var is_form_in_front = false
+
+pub fn show(chosen: Tab) {
+  @tab = chosen
+  @is_form_in_front = false
+  Window.scroll_to("results-top")
+}
+
+pub fn show_form() { @is_form_in_front = true }
 
 pub fn open_customer(id: Int) { @customer_id = id }
 

@@ -39,6 +39,7 @@ pub view ApprovedRecord(record: Record) {
     <button on.click={Files.download(File([all_letters(record)], "letters.txt"))}>
       <Icon name={icons.mails}/>"Download the letters"
     </button>
+    <button on.click={Window.print()}><Icon name={icons.printer}/>"Print"</button>
     <button class="ghost end" on.click={withdraw()}>
       <Icon name={icons.lock_open}/>"Withdraw approval"
     </button>
@@ -71,7 +72,7 @@ view MigrationList(record: Record) {
     on.query: @query = value,
   )
 
-  <data_table.Table table={@table} label="Migration list" empty="Nobody moves.">
+  <data_table.Table table={@table} label="Migration list" class="in-pane" empty="Nobody moves.">
     view cell(line, field) {
       match field {
         "moves_on" => "{short_date(line.moves_on)}"

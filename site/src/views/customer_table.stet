@@ -60,7 +60,7 @@ pub view CustomerTable() {
   live table =
     data_table.table(@rows, row => "{row.id}", @columns, @query, on.query: @query = value)
 
-  <DataTable table={@table} label="Affected customers">
+  <DataTable table={@table} label="Affected customers" class="in-pane">
     view cell(row, field) {
       match field {
         "name" => <CustomerLink id={row.id} name={row.name}/>

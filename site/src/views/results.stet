@@ -10,7 +10,7 @@ import ./notice_cards { DraftNotices }
 import ./timeline { Timeline }
 
 pub view Results() {
-  <div class="results">
+  <div class="results" id="results-top">
     <tabs.Tabs
       id="results"
       aria-label="Results"
