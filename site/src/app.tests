@@ -1,4 +1,5 @@
 import test_tabs { css, open_tab }
+import ./browsing { enter, open_move }
 
 with test_tabs
 
@@ -47,4 +48,22 @@ test "a phone shows the form or the results, and each fits" {
   expect not tab.overflows_horizontally(css("html"))
   tab.click("13 problems")
   expect tab.is_visible("Ivy Translates")
+}
+
+test "the furthest dates that the form takes can still be shown" {
+  set_time_limit(120s)
+  tab = open_tab("/")
+  enter(tab, "Notices go out", "2199-12-31")
+  enter(tab, "Days of notice", "3650")
+  enter(tab, "Moves begin", each("2000-01-01", "2199-12-31"))
+  expect tab.texts(css(".late_notice h2")) == ["Late notice 24"]
+  tab.click("Timeline")
+  expect tab.count(css(".move-day.late")) == 24
+}
+
+test "clicking and typing at random breaks nothing" {
+  set_time_limit(120s)
+  tab = open_tab("/")
+  open_move(tab, each(1, 2, 3))
+  tab.run_random_steps(60)
 }

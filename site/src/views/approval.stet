@@ -58,7 +58,7 @@ view SignatureForm() {
         "I accept that {@losing.with_noun("customer", "customers")} will lose a feature"
       </label>
     }
-    <p class="hint">"Approving locks the form, and issues the migration list and the notices."</p>
+    <p class="hint">"Approving locks the form, and draws up the migration list and the notices."</p>
     <button class="primary" disabled={not @can_sign}><Icon name={icons.stamp}/>"Approve"</button>
   </form>
 }

@@ -25,6 +25,9 @@ h2 :global(svg) { color: var(--accent-line) }
 
 ul { display: grid; gap: 0.35rem; margin: 0; padding: 0; list-style: none }
 li, p { margin: 0; font-size: 0.82rem; color: var(--muted-foreground) }
-.gap { color: var(--foreground) }
 footer { margin-top: auto }
 footer p { font-style: italic }
+
+/* These appear as a field is left, so they float at the bottom and don't move what's being clicked. */
+.gaps { position: sticky; bottom: 0.75rem; z-index: 5; display: grid; gap: 0.4rem; justify-items: center; pointer-events: none }
+.gap { border: 1px solid var(--bad); font-size: inherit; color: var(--foreground); background: var(--card); box-shadow: 0 4px 16px #0003 }

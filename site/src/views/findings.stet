@@ -14,9 +14,11 @@ pub table all_clear(fault: Fault) -> Str {
 }
 
 pub view Gaps() {
-  for i, gap in desk.gaps key i {
-    <p class="alert danger gap">{explain_gap(gap)}</p>
-  }
+  <div class="gaps" role="status">
+    for i, gap in desk.gaps key i {
+      <p class="alert danger gap">{explain_gap(gap)}</p>
+    }
+  </div>
 }
 
 pub view Findings() {

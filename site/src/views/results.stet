@@ -24,7 +24,6 @@ pub view Results() {
       if desk.cases.is_empty() {
         <p class="empty">"Tick a plan to retire, and its customers will appear here."</p>
       } else {
-        if not desk.is_approved { <Gaps/> }
         match viewing.tab {
           :dry_run => <DryRun/>
           :customers => <CustomerTable/>
@@ -36,6 +35,7 @@ pub view Results() {
             <Approval/>
           }
         }
+        if not desk.is_approved { <Gaps/> }
       }
     </tabs.Panel>
   </div>
