@@ -46,6 +46,13 @@ pub fn Customer.is_guaranteed_on(self, day: Date) -> Bool {
 pub fn Customer.first_renewal_from(self, day: Date) -> Date {
   claim result >= day
 
+  // It's a whole number of billing periods on, and the renewal before it was too early.
+  spec elapsed = (result.year - @renews_on.year) * 12 + result.month - @renews_on.month
+  claim elapsed >= 0 and elapsed % @billing.months == 0
+  claim @renews_on.plus_months(elapsed) == result
+  claim elapsed == 0
+    or (@renews_on.plus_months(elapsed - @billing.months) is some(last) and last < day)
+
   var months = 0
   loop {
     renewal = months_after(@renews_on, months)

@@ -16,6 +16,22 @@ pub type Migration {
   pub readonly full_price_from: Date,
 }
   claim @moves_on <= @charged_from <= @full_price_from
+  // A price is held only against a dearer plan, and up to the very day that it's guaranteed
+  // through.
+  claim if @moves_on < @charged_from {
+    @move.guarantees == :hold
+      and @plan.price > @customer.price
+      and @customer.guaranteed_through is some(last_day)
+      and time.days_between(last_day, @charged_from) == 1
+  }
+  // A discount runs for all of its months, and nobody gets one that their move doesn't offer.
+  claim (@charged_from < @full_price_from) == (@move.discount > 0)
+  claim if @move.discount > 0 {
+    @charged_from.plus_months(@move.discount_months) == @full_price_from
+  }
+  claim if @move.guarantees == :wait and @customer.guaranteed_through is some(last_day) {
+    @moves_on > last_day
+  }
 
 pub fn Migration.new(customer: Customer, move: Move, plan: Plan, starts_on: Date) -> Migration {
   claim result.customer == customer and result.move == move and result.plan == plan
@@ -70,11 +86,20 @@ pub fn Migration.first_rise(self) -> Date? {
 }
 
 pub fn Migration.breaks_guarantee(self) -> Bool {
+  claim result == any day: Date {
+    @price_on(day) > @customer.price
+      and @customer.guaranteed_through is some(last_day)
+      and day <= last_day
+  }
+
   @first_rise() is some(rise) and @customer.is_guaranteed_on(rise)
 }
 
 // Even a move to a cheaper plan needs the full notice, since it may take a feature away.
 pub fn Migration.is_notice_late(self, schedule: Schedule) -> Bool {
+  // The page shows this date as the end of the notice period.
+  claim result == (@moves_on < schedule.notice_ends_on())
+
   @days_of_notice(schedule) < schedule.notice_days
 }
 

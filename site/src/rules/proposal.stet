@@ -78,6 +78,15 @@ pub fn Plan.has_room_for(self, customer: Customer) -> Bool {
 pub fn Move.title(self) -> Text { "Move {@id}" }
 
 pub fn Audience.includes(self, customer: Customer) -> Bool {
+  spec is_on_terms =
+    (@plan is none or @plan == customer.plan) and (@billing is none or @billing == customer.billing)
+  spec has_seats =
+    (@min_seats else customer.seats) <= customer.seats <= (@max_seats else customer.seats)
+  spec uses_one = any used in customer.features { @uses_any.has(used) }
+  spec uses_barred = any used in customer.features { @uses_none.has(used) }
+  claim result
+    == (is_on_terms and has_seats and (uses_one or @uses_any.is_empty()) and not uses_barred)
+
   if @plan is some(plan) and customer.plan != plan { return false }
   if @billing is some(billing) and customer.billing != billing { return false }
   if @min_seats is some(least) and customer.seats < least { return false }
@@ -90,14 +99,24 @@ pub fn Audience.includes(self, customer: Customer) -> Bool {
 pub fn Schedule.notice_ends_on(self) -> Date { days_after(@notice_on, @notice_days) }
 
 pub fn Proposal.destination(self, move: Move) -> Plan? {
+  claim match result {
+    some(plan) => @plans.has(plan) and plan.id == move.plan_id
+    none => every plan in @plans { plan.id != move.plan_id }
+  }
+
   @plans.first_where(plan => plan.id == move.plan_id)
 }
 
 pub fn Proposal.add_plan(edit self) {
+  // Two plans with one id would give a move two destinations.
+  claim @plans.last() is some(added) and every plan in old @plans { plan.id != added.id }
+
   @plans.push(Plan { id: (@plans.map(plan => plan.id).max() else 0) + 1 })
 }
 
 pub fn Proposal.add_move(edit self) {
+  claim @moves.last() is some(added) and every move in old @moves { move.id != added.id }
+
   @moves.push(Move { id: (@moves.map(move => move.id).max() else 0) + 1 })
 }
 

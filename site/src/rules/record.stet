@@ -3,6 +3,7 @@ import time { Date }
 import ./customers { Customer }
 import ./gaps { find_gaps }
 import ./migration { Migration }
+import ./money { Usd }
 import ./notices { Notice, group_notices }
 import ./proposal { Proposal, Schedule }
 import ./review { Case, Fault, is_decided_by, review }
@@ -23,6 +24,10 @@ pub type Record {
   claim every case in @cases {
     case.outcome is :moved(_) | :exempt(_) and is_decided_by(@proposal, case)
   }
+  // Nobody is moved before their notice has run, even to a cheaper plan.
+  claim every case in @cases {
+    if case.outcome is :moved(migration) { has_notice_run(@proposal.schedule, migration.moves_on) }
+  }
   // No price rises before both the notice period and any guarantee have ended.
   claim @proposal.schedule.notice_on >= @signature.signed_on
   claim every case in @cases {
@@ -40,11 +45,19 @@ pub type Record {
 
 spec fn keeps_promises(migration: Migration, schedule: Schedule) -> Bool {
   every day: Date {
-    if migration.price_on(day) > migration.customer.price {
-      time.days_between(schedule.notice_on, day) >= schedule.notice_days
-        and if migration.customer.guaranteed_through is some(last_day) { day > last_day }
-    }
+    may_charge(migration.customer, migration.price_on(day), day, schedule)
   }
+}
+
+pub spec fn may_charge(customer: Customer, price: Usd, day: Date, schedule: Schedule) -> Bool {
+  if price > customer.price {
+    has_notice_run(schedule, day)
+      and if customer.guaranteed_through is some(last_day) { day > last_day }
+  }
+}
+
+pub spec fn has_notice_run(schedule: Schedule, day: Date) -> Bool {
+  time.days_between(schedule.notice_on, day) >= schedule.notice_days
 }
 
 pub fn approve(proposal: Proposal, customers: [Customer], signature: Signature) -> Record? {

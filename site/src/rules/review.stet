@@ -34,16 +34,28 @@ pub spec fn is_decided_by(proposal: Proposal, case: Case) -> Bool {
     :moved(migration) => claims == [migration.move]
       and proposal.destination(migration.move) == migration.plan
       and migration.customer == case.customer
+      and migration.moves_on >= proposal.schedule.starts_on
       and if migration.plan.seat_limit is some(limit) { case.customer.seats <= limit }
     :exempt(reason) => proposal.exceptions.get(case.customer.id) == :exempt(reason)
     :contested(moves) => moves == claims and claims.size >= 2
     :stranded(:unclaimed) => claims.is_empty()
     :stranded(:no_plan(move)) => claims == [move] and proposal.destination(move) is none
-    :stranded(:too_large(move, plan)) => claims == [move] and not plan.has_room_for(case.customer)
+    :stranded(:too_large(move, plan)) => claims == [move]
+      and proposal.destination(move) == plan
+      and plan.seat_limit is some(limit)
+      and case.customer.seats > limit
   }
 }
 
 pub fn is_claimed(proposal: Proposal, move: Move, customer: Customer) -> Bool {
+  // A decision about one customer comes before any move's conditions.
+  claim result
+    == if proposal.exceptions.has(customer.id) {
+      proposal.exceptions.get(customer.id) == :assign(move.id)
+    } else {
+      move.audience.includes(customer)
+    }
+
   match proposal.exceptions.get(customer.id) {
     some(:exempt(_)) => false
     some(:assign(move_id)) => move.id == move_id
