@@ -1,6 +1,6 @@
 // Customers share a notice only if their terms are the same, so its wording is true of them all.
 import ./migration { Migration }
-import ./wording { Terms, names_every_loss, terms_of }
+import ./wording { Terms, is_wording_for, names_every_loss, terms_of }
 
 pub type Notice {
   pub readonly terms: Terms,
@@ -8,6 +8,8 @@ pub type Notice {
   pub readonly recipients: List<Migration>,
 }
   claim every migration in @recipients { names_every_loss(@wording, migration) }
+  claim every migration in @recipients { is_wording_for(@wording, migration) }
+  claim every migration in @recipients { terms_of(migration) == @terms }
 
 pub fn group_notices(migrations: [Migration], explanation: Str) -> List<Notice> {
   // Everyone gets a notice, only one, and one that has their own terms.
@@ -24,6 +26,8 @@ pub fn group_notices(migrations: [Migration], explanation: Str) -> List<Notice> 
       migrations.has(migration) and terms_of(migration) == notice.terms
     }
   }
+
+  claim every notice in result { notice.wording == notice.terms.wording(explanation) }
 
   var notices = List<Notice>()
   for i, migration in migrations {

@@ -34,6 +34,17 @@ data Details {
 }
 
 pub fn terms_of(migration: Migration) -> Terms {
+  claim result.plan == migration.plan and result.lost == migration.lost_features()
+  claim (result.change == :higher) == (migration.plan.price > migration.customer.price)
+  claim (result.change == :lower) == (migration.plan.price < migration.customer.price)
+  claim result.is_price_held == (migration.moves_on < migration.charged_from)
+  claim match result.discount {
+    none => migration.move.discount == 0
+    some(offer) => offer.percent == migration.move.discount > 0
+      and offer.months == migration.move.discount_months
+      and offer.price == migration.price_on(migration.charged_from)
+  }
+
   (now, then) = (migration.customer.price, migration.plan.price)
   discount = Discount {
     percent: migration.move.discount,
@@ -51,6 +62,16 @@ pub fn terms_of(migration: Migration) -> Terms {
 }
 
 fn details_of(migration: Migration) -> Details {
+  spec customer = migration.customer
+  claim result.name == customer.name and result.old_plan == customer.plan.label
+  claim result.old_price == dollars(customer.price)
+  claim result.moves_on == long_date(migration.moves_on)
+  claim result.discount_from == long_date(migration.charged_from)
+  claim result.full_price_from == long_date(migration.full_price_from)
+  claim if migration.moves_on < migration.charged_from {
+    customer.guaranteed_through is some(last_day) and result.held_through == long_date(last_day)
+  }
+
   Details {
     name: migration.customer.name,
     old_plan: migration.customer.plan.label,
@@ -69,20 +90,60 @@ pub spec fn names_every_loss(text: Str, migration: Migration) -> Bool {
   }
 }
 
+// The text gives the customer's own terms, with a blank wherever their letter has a detail.
+pub spec fn is_wording_for(text: Str, migration: Migration) -> Bool {
+  tells(text, terms_of(migration), Details {})
+}
+
+pub spec fn is_letter_for(text: Str, migration: Migration) -> Bool {
+  tells(text, terms_of(migration), details_of(migration))
+}
+
+// The claims on `terms_of` and `details_of` say that these are the customer's own.
+spec fn tells(text: Str, terms: Terms, details: Details) -> Bool {
+  text.starts_with("Dear {details.name},")
+    and tells_of_move(text, terms.plan, details)
+    and tells_of_price(text, terms, details)
+}
+
+spec fn tells_of_move(text: Str, plan: Plan, details: Details) -> Bool {
+  text.contains(
+    "retiring {details.old_plan}. On {details.moves_on}, your account will move to {plan.title()}"
+  )
+}
+
+spec fn tells_of_price(text: Str, terms: Terms, details: Details) -> Bool {
+  text.contains("{terms.change.comparison} the {details.old_price} that you pay now")
+    and text.contains(
+      "From {details.full_price_from}, you’ll pay {dollars(terms.plan.price)} a month"
+    )
+    and (not terms.is_price_held
+      or text.contains("it stays as it is through {details.held_through}"))
+    and if terms.discount is some(discount) {
+      months = discount.months.with_noun("month", "months")
+      text.contains(
+        "From {details.discount_from}, you’ll get {discount.percent}% off for {months}, and pay {dollars(discount.price)} a month"
+      )
+    }
+}
+
 pub fn letter(migration: Migration, explanation: Str) -> Text {
   claim names_every_loss(result, migration)
+  claim is_letter_for(result, migration)
 
   write(terms_of(migration), details_of(migration), explanation)
 }
 
 pub fn Terms.wording(self, explanation: Str) -> Text {
   claim every feature in @lost { result.contains(feature.label) }
+  claim tells(result, self, Details {})
 
   write(self, Details {}, explanation)
 }
 
 fn write(terms: Terms, details: Details, explanation: Str) -> Text {
   claim every feature in terms.lost { result.contains(feature.label) }
+  claim tells(result, terms, details)
 
   var text = "Dear {details.name},\n\n{about_move(terms.plan, details)}\n\n"
   if not explanation.is_blank() { text.add("{explanation.trim()}\n\n") }
@@ -93,6 +154,8 @@ fn write(terms: Terms, details: Details, explanation: Str) -> Text {
 }
 
 fn about_move(plan: Plan, details: Details) -> Text {
+  claim tells_of_move(result, plan, details)
+
   room = if plan.seat_limit is some(limit) {
     "room for {limit.with_noun("seat", "seats")}"
   } else {
@@ -104,6 +167,8 @@ fn about_move(plan: Plan, details: Details) -> Text {
 }
 
 fn about_price(terms: Terms, details: Details) -> Text {
+  claim tells_of_price(result, terms, details)
+
   var text = "{terms.plan.title()} costs {dollars(terms.plan.price)} a month, which is "
     + "{terms.change.comparison} the {details.old_price} that you pay now. "
 

@@ -40,3 +40,13 @@ test "an equal price is called the same" {
   migration = Migration(acme, to_team, Plan { ..team, price: 50 }, spring.starts_on)
   expect letter(migration, "").contains("which is the same as the $50 that you pay now")
 }
+
+test "a held price with no discount lasts until the guarantee is over" {
+  customer = Customer { ..acme, plan: :classic_plus, guaranteed_through: day("2027-08-31") }
+  paragraphs = letter(Migration(customer, to_team, team, spring.starts_on), "").split_text("\n\n")
+  expect paragraphs[1].starts_with("We’re retiring Classic Plus. On April 15, 2027, ")
+  expect paragraphs[2]
+    == "Team costs $60 a month, which is more than the $50 that you pay now. "
+      + "Your price is guaranteed, so it stays as it is through August 31, 2027. From September 1, "
+      + "2027, you’ll pay $60 a month. Any change in the middle of a billing period is prorated."
+}

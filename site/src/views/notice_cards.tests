@@ -13,6 +13,18 @@ test "customers who lose a feature get a notice of their own, which names it" {
   expect tab.has_text(css("{third} .letter"), "On [move date], you will lose:\n• Custom domain")
 }
 
+test "a notice with a discount gives it in its wording" {
+  tab = open_tab("/")
+  tab.click("Notices")
+  fifth = ".notice:nth-of-type(5)"
+  expect tab.texts(css("{fifth} .badge")) == ["higher price", "25% off"]
+  expect tab.has_text(
+    css("{fifth} .letter"),
+    "From [discount date], you’ll get 25% off for 3 months, and pay $51.75 a month. From [new "
+      + "price date], you’ll pay $69 a month.",
+  )
+}
+
 test "what's copied is what's shown, even with stray brackets in the reason" {
   tab = open_tab("/")
   enter(tab, "The reason to give customers", "Sorry] :[ <b>")
