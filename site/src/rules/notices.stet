@@ -17,6 +17,8 @@ pub fn group_notices(migrations: [Migration], explanation: Str) -> List<Notice> 
     any notice in result { notice.recipients.has(migration) }
   }
 
+  claim is_permutation(result.flat_map(notice => notice.recipients), migrations)
+
   claim every later in 0..result.size {
     every earlier in 0..later { result[earlier].terms != result[later].terms }
   }
@@ -37,6 +39,15 @@ pub fn group_notices(migrations: [Migration], explanation: Str) -> List<Notice> 
 
     invariant every notice in notices {
       notice.recipients == migrations.filter(other => terms_of(other) == notice.terms)
+    }
+
+    invariant every one: Migration {
+      notices.flat_map(notice => notice.recipients).count_of(one)
+        == if notices.any(notice => notice.terms == terms_of(one)) {
+          migrations.count_of(one)
+        } else {
+          0
+        }
     }
 
     terms = terms_of(migration)

@@ -42,6 +42,11 @@ pub type Record {
   claim every notice in @notices {
     every migration in notice.recipients { names_every_loss(notice.wording, migration) }
   }
+  // Nobody gets two notices, and nobody who stays gets one.
+  claim is_permutation(
+    @notices.flat_map(notice => notice.recipients),
+    @cases.filter_map(case => case.migration()),
+  )
 
 spec fn keeps_promises(migration: Migration, schedule: Schedule) -> Bool {
   every day: Date {
