@@ -2,6 +2,7 @@
 import csv
 import ./listing { Line, migration_list }
 import ./rules/calendar { long_date }
+import ./rules/notices { Notice }
 import ./rules/record { Record }
 import ./rules/wording { letter }
 
@@ -46,14 +47,33 @@ fn cells_of(line: Line) -> List<Text> {
 }
 
 pub fn all_letters(record: Record) -> Text {
+  claim every case in record.cases {
+    if case.outcome is :moved(migration) {
+      result.contains(letter(migration, record.proposal.explanation))
+    }
+  }
+
   sent_on = long_date(record.proposal.schedule.notice_on)
   var text = ""
   for i, notice in record.notices {
-    for migration in notice.recipients {
+    invariant has_letters(text, record.notices[..i], record.proposal.explanation)
+
+    for j, migration in notice.recipients {
+      invariant has_letters(text, record.notices[..i], record.proposal.explanation)
+      invariant every done in notice.recipients[..j] {
+        text.contains(letter(done, record.proposal.explanation))
+      }
+
       text.add("=== Notice {i + 1}, to send to {migration.customer.name} on {sent_on} ===\n\n")
       text.add("{letter(migration, record.proposal.explanation)}\n\n")
     }
   }
 
   text
+}
+
+spec fn has_letters(text: Str, notices: [Notice], explanation: Str) -> Bool {
+  every notice in notices {
+    every migration in notice.recipients { text.contains(letter(migration, explanation)) }
+  }
 }

@@ -3,7 +3,9 @@ import fields
 import time { Date }
 import ./rules/migration { Migration }
 import ./rules/money { Usd }
-import ./rules/record { Record }
+import ./rules/notices { Notice }
+import ./rules/record { Record, has_notice_run, may_charge }
+import ./rules/wording { names_every_loss }
 
 pub data Line {
   moves_on: Date,
@@ -23,15 +25,99 @@ pub data Line {
 pub Line is fields.Fields
 
 pub fn migration_list(record: Record) -> List<Line> {
+  // Everyone who moves has one line, in date order.
+  spec movers = record.cases.filter_map(case => case.migration())
+  claim is_permutation(result.map(line => line.id), movers.map(it => it.customer.id))
+  claim every i in 1..result.size { result[i - 1].moves_on <= result[i].moves_on }
+
+  // It has their own plans, prices, dates and losses, and the number of the notice that they get.
+  claim every line in result { is_from_notice(line, record.notices) }
+
+  // Billing from the list, as it's written, wrongs nobody.
+  claim every line in result { wrongs_nobody(line, record) }
+
   var lines = List<Line>()
   for i, notice in record.notices {
-    for migration in notice.recipients { lines.push(line_for(migration, i + 1)) }
+    invariant lines.map(line => line.id)
+      == record.notices[..i].flat_map(it => it.recipients).map(it => it.customer.id)
+    invariant every line in lines { is_from_notice(line, record.notices) }
+
+    spec earlier = record.notices[..i].flat_map(it => it.recipients)
+    for j, migration in notice.recipients {
+      invariant lines.map(line => line.id)
+        == (earlier + notice.recipients[..j]).map(it => it.customer.id)
+      invariant every line in lines { is_from_notice(line, record.notices) }
+
+      lines.push(line_for(migration, i + 1))
+    }
   }
 
-  lines.sorted_by(line => (line.moves_on, line.id))
+  spec unsorted = lines
+  sorted = lines.sorted_by(line => (line.moves_on, line.id))
+  spec told = record.notices.flat_map(it => it.recipients)
+  proof permutation_map(sorted, unsorted, line => line.id)
+  proof permutation_map(told, movers, it => it.customer.id)
+  proof permutation_transitive(
+    sorted.map(line => line.id),
+    told.map(it => it.customer.id),
+    movers.map(it => it.customer.id),
+  )
+  prove every line in sorted { wrongs_nobody(line, record) } by {
+    is_fair_if_from_notice(line, record)
+  }
+
+  sorted
+}
+
+spec fn is_from_notice(line: Line, notices: [Notice]) -> Bool {
+  1 <= line.notice <= notices.size
+    and any migration in notices[line.notice - 1].recipients { is_line_for(line, migration) }
+}
+
+spec fn is_line_for(line: Line, migration: Migration) -> Bool {
+  customer = migration.customer
+  (line.id, line.customer, line.old_plan) == (customer.id, customer.name, customer.plan.label)
+    and (line.new_plan, line.moves_on) == (migration.plan.name, migration.moves_on)
+    and names_every_loss(line.loses, migration)
+    and every day: Date { listed_price(line, day) == migration.price_on(day) }
+}
+
+// What someone who had only the line would charge on that day.
+spec fn listed_price(line: Line, day: Date) -> Usd {
+  if day >= line.new_price_from { return line.new_price }
+  if line.discount_from is some(from) and line.discounted_price is some(price) and day >= from {
+    return price
+  }
+
+  line.old_price
+}
+
+spec fn wrongs_nobody(line: Line, record: Record) -> Bool {
+  schedule = record.proposal.schedule
+  any customer in record.customers {
+    customer.id == line.id
+      and has_notice_run(schedule, line.moves_on)
+      and every day: Date { may_charge(customer, listed_price(line, day), day, schedule) }
+  }
+}
+
+proof fn is_fair_if_from_notice(line: Line, record: Record) {
+  require is_from_notice(line, record.notices)
+  claim wrongs_nobody(line, record)
+
+  recipients = record.notices[line.notice - 1].recipients
+  if recipients.first_where(it => is_line_for(line, it)) is some(migration) {
+    prove record.notices.flat_map(it => it.recipients).has(migration)
+    prove record.cases.filter_map(case => case.migration()).has(migration)
+    prove any case in record.cases { case.outcome == :moved(migration) }
+    prove record.cases.map(case => case.customer).has(migration.customer)
+    prove record.customers.has(migration.customer)
+  }
 }
 
 fn line_for(migration: Migration, notice: Int) -> Line {
+  claim is_line_for(result, migration) and result.notice == notice
+
   Line {
     moves_on: migration.moves_on,
     id: migration.customer.id,

@@ -41,6 +41,7 @@ pub fn group_notices(migrations: [Migration], explanation: Str) -> List<Notice> 
       notice.recipients == migrations.filter(other => terms_of(other) == notice.terms)
     }
 
+    // A group is complete from the moment that it's made.
     invariant every one: Migration {
       notices.flat_map(notice => notice.recipients).count_of(one)
         == if notices.any(notice => notice.terms == terms_of(one)) {
