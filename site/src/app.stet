@@ -3,6 +3,7 @@ import widgets/dialog
 import widgets/toasts
 import widgets/tooltips
 import ./desk
+import ./rules/request { Request }
 import ./viewing
 import ./views/customer_sheet { CustomerSheet }
 import ./views/masthead { Masthead }
@@ -12,6 +13,10 @@ import ./views/results { Results }
 // Neither of these can be undone, so the page always asks first.
 claim before desk.start_over(_) { dialog.confirm returned true }
 claim before desk.withdraw() { dialog.confirm returned true }
+claim before Request.withdraw(_) { dialog.confirm returned true }
+
+// This is the one place that gives a signature its date, and says what its signer saw.
+claim never uses Request.sign except [desk.sign]
 
 const layout = [
   Pane { label: "Form", size: 450, least: 360 },

@@ -1,6 +1,13 @@
 // Helpers for the page tests. In all of those, today is March 1, 2027, so the sample's notices go
 // out on March 8, its moves begin on April 30, and its notice period ends on May 7.
-import test_tabs { BrowserTab, css }
+import json
+import test_tabs { BrowserTab, css, open_blank_tab }
+import ./rules/fixtures { day }
+import ./rules/proposal { Proposal }
+import ./rules/request { Request }
+import ./sample { first_draft, made_up_customers }
+
+pub const sample_customers = made_up_customers(day("2027-03-01"))
 
 // Types into a field and then leaves it, which is when the page takes the change.
 pub fn enter(tab: BrowserTab, target: Str, text: Str) {
@@ -42,8 +49,32 @@ pub fn mend_draft(tab: BrowserTab) {
 
 pub fn approve_draft(tab: BrowserTab) {
   mend_draft(tab)
+  prepare_to_sign(tab)
+  tab.click("Approve")
+}
+
+pub fn prepare_to_sign(tab: BrowserTab) {
   tab.click("Approval")
   tab.type("Approver’s name", "Ines")
   tab.click("I accept that 7 customers will lose a feature")
-  tab.click("Approve")
+}
+
+// What `mend_draft` ends with, for tests that needn't click their way there.
+pub fn mended() -> Proposal {
+  var proposal = first_draft(day("2027-03-01"))
+  proposal.hold_guaranteed_prices()
+  proposal.schedule.starts_on = day("2027-05-07")
+  proposal.exceptions[7] = :assign(2)
+  for id in [16, 20, 22] { proposal.exceptions[id] = :assign(3) }
+  proposal.exceptions[18] = :exempt("A school")
+  proposal.exceptions[29] = :exempt("A public contract")
+  proposal
+}
+
+pub fn open_saved(proposal: Proposal, zone: Str = "UTC") -> BrowserTab {
+  tab = open_blank_tab()
+  tab.set_time_zone(zone)
+  tab.store(:local, "request", json.encode(Request(sample_customers, proposal)))
+  tab.visit("/")
+  tab
 }

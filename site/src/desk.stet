@@ -76,11 +76,10 @@ pub fn step_forward() {
 }
 
 pub fn sign(name: Str) {
+  // Midnight may have passed since the calendar was last read.
   @today = read_today()
-  (seen, signature) = (copy @proposal, Signature { name, signed_on: @today })
-
-  // Another tab may just have changed the proposal, and the signature is only for this one.
-  @saved.change(it => if it.proposal == seen { it.sign(signature) })
+  (seen, signature) = (copy @saved.value, Signature { name, signed_on: @today })
+  @saved.change(it => it.sign(seen, signature))
   if @is_approved { @history.clear() }
 }
 

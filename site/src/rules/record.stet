@@ -74,6 +74,10 @@ pub fn approve(proposal: Proposal, customers: [Customer], signature: Signature) 
   claim (result is not none)
     == (is_faultless and find_gaps(proposal, signature.signed_on).is_empty())
 
+  claim if result is some(record) {
+    record.proposal == proposal and record.customers == customers and record.signature == signature
+  }
+
   if not find_gaps(proposal, signature.signed_on).is_empty() { return none }
   cases = review(proposal, customers)
   if cases.any(case => not case.faults(proposal.schedule).is_empty()) { return none }

@@ -10,14 +10,28 @@ pub type Request {
   pub readonly proposal: Proposal,
   signature: Signature? = none,
 }
+  // Nothing changes an approved request, until its approval is withdrawn.
+  claim every method except [withdraw] {
+    if (old self).record() is not none { identical(self, old self) }
+  }
 
 pub Request is Json
 
 pub fn Request.new(take customers: List<Customer>, take proposal: Proposal) -> Request {
+  claim result.signature is none
+
   Request { customers, proposal }
 }
 
-pub fn Request.record(self) -> Record? { approve(@proposal, @customers, try @signature) }
+pub fn Request.record(self) -> Record? {
+  claim if result is some(record) {
+    record.proposal == @proposal
+      and record.customers == @customers
+      and record.signature == @signature
+  }
+
+  approve(@proposal, @customers, try @signature)
+}
 
 // Returns false if the request is approved, and so can't be changed.
 pub fn Request.revise(edit self, proposal: Proposal) -> Bool {
@@ -34,11 +48,23 @@ pub fn Request.revise(edit self, proposal: Proposal) -> Bool {
   true
 }
 
-// Does nothing if the proposal can't be approved, or has been already.
-pub fn Request.sign(edit self, signature: Signature) {
-  if @record() is none and approve(@proposal, @customers, signature) is not none {
+// Does nothing if the proposal can't be approved, or has been already. Nor does it if this is no
+// longer the request that the signer has `seen`, as when another tab has just changed it.
+pub fn Request.sign(edit self, seen: Request, signature: Signature) {
+  spec is_sound = approve(old @proposal, old @customers, signature) is not none
+  claim if old self == seen and (old self).record() is none and is_sound {
+    identical(self, Request { ..old self, signature })
+  } else {
+    identical(self, old self)
+  }
+
+  if self == seen and @record() is none and approve(@proposal, @customers, signature) is not none {
     @signature = signature
   }
 }
 
-pub fn Request.withdraw(edit self) { @signature = none }
+pub fn Request.withdraw(edit self) {
+  claim identical(self, Request { ..old self, signature: none })
+
+  @signature = none
+}

@@ -5,8 +5,8 @@ const stranding = Proposal { ..simple, moves: [] }
 
 test "an approved request can't be changed or signed again until it's withdrawn" {
   var request = Request([acme], simple)
-  request.sign(ines)
-  request.sign(Signature { ..ines, name: "Omar" })
+  request.sign(copy request, ines)
+  request.sign(copy request, Signature { ..ines, name: "Omar" })
   expect request.record()?.signature == ines
   expect not request.revise(stranding)
   request.withdraw()

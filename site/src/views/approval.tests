@@ -23,6 +23,13 @@ test "an approval needs a name, and the losses accepted as they now stand" {
   expect tab.is_disabled("Approve")
   tab.type("Approver’s name", "Ines")
   expect not tab.is_disabled("Approve")
+  tab.click("I accept that 7 customers will lose a feature")
+  expect tab.is_disabled("Approve")
+  tab.click("I accept that 7 customers will lose a feature")
+  tab.type("Approver’s name", " ")
+  expect tab.is_disabled("Approve")
+  tab.type("Approver’s name", "Ines")
+  expect not tab.is_disabled("Approve")
   tab.click("Guest access in Starter")
   expect not tab.is_checked("I accept that 10 customers will lose a feature")
   expect tab.is_disabled("Approve")

@@ -1,0 +1,85 @@
+import json
+import test_tabs { BrowserTab, css, wait }
+import ./browsing { mended, open_saved, prepare_to_sign, sample_customers }
+import ./rules/fixtures { day }
+
+with test_tabs
+
+// Saves as another tab would, just before this one hears of it.
+fn save_unheard(tab: BrowserTab, request: Request) {
+  tab.store(:local, "request", json.encode(request), is_heard: false)
+}
+
+// The page looks at the calendar once a minute. After the reload, that's at 40 seconds past, so
+// this ends between midnight and its next look.
+fn prepare_to_sign_after_midnight(draft: Proposal) -> BrowserTab {
+  tab = open_saved(draft)
+  wait(40s)
+  tab.reload()
+  prepare_to_sign(tab)
+  wait(day("2027-03-02").start_of_day() + 10s - Clock.now())
+  tab
+}
+
+test "a signature doesn't land on a sound proposal that its signer never saw" {
+  set_time_limit(120s)
+  tab = open_saved(mended())
+  prepare_to_sign(tab)
+  var dearer = mended()
+  dearer.plans[0].price = 31
+  save_unheard(tab, Request(sample_customers, dearer))
+  tab.click("Approve")
+  expect tab.texts(css(".verdict-pill")) == ["Ready to approve"]
+  expect tab.value(css("#plan-1 [name=price]")) == "31.00"
+
+  tab.click("I accept that 7 customers will lose a feature")
+  tab.click("Approve")
+  expect tab.texts(css(".verdict-pill")) == ["Approved"]
+}
+
+test "nor on the same proposal for customers with other dates" {
+  set_time_limit(120s)
+  tab = open_saved(mended())
+  prepare_to_sign(tab)
+  save_unheard(tab, Request(made_up_customers(day("2027-03-02")), mended()))
+  tab.click("Approve")
+  expect tab.texts(css(".verdict-pill")) == ["Ready to approve"]
+}
+
+test "notices that were due yesterday can't be approved just after midnight" {
+  set_time_limit(120s)
+  var due_today = mended()
+  due_today.schedule.notice_on = day("2027-03-01")
+  tab = prepare_to_sign_after_midnight(due_today)
+  expect tab.texts(css(".verdict-pill")) == ["Ready to approve"]
+  tab.click("Approve")
+  expect tab.texts(css(".verdict-pill")) == ["1 problem"]
+  expect tab.texts(css(".gap")) == ["The date for the notices has already passed."]
+}
+
+test "a signature just after midnight has the new date" {
+  set_time_limit(120s)
+  tab = prepare_to_sign_after_midnight(mended())
+  tab.click("Approve")
+  expect tab.has_text(css(".record-heading p"), "Approved by Ines on March 2, 2027.")
+}
+
+test "a signature has the signer's own date" {
+  set_time_limit(120s)
+  tab = open_saved(mended(), zone: "Pacific/Honolulu")
+  prepare_to_sign(tab)
+  tab.click("Approve")
+  expect tab.has_text(css(".record-heading p"), "Approved by Ines on February 28, 2027.")
+}
+
+test "an edit doesn't change a request that another tab has just approved" {
+  set_time_limit(120s)
+  tab = open_saved(mended())
+  var request = Request(sample_customers, mended())
+  request.sign(copy request, Signature { name: "Omar", signed_on: day("2027-03-01") })
+  save_unheard(tab, request)
+  tab.click("Retire Solo")
+  expect tab.stored(:local, "request") == json.encode(request)
+  expect tab.texts(css(".verdict-pill")) == ["Approved"]
+  expect not tab.is_checked("Retire Solo") and tab.is_disabled("Undo")
+}
