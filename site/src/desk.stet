@@ -44,7 +44,8 @@ fn read_today() -> Date { locale.local_date(Clock.now()) else time.date(Clock.no
 
 // Makes a change to the proposal, as one step that can be undone.
 pub fn revise(change: fn(edit Proposal)) {
-  var revised = copy @proposal
+  var revised = newest_proposal()
+  if @is_approved { return }
   @history.change(edit revised, change)
   save(revised)
 }
@@ -66,12 +67,12 @@ pub fn revise_move(id: Int, change: fn(edit Move)) {
 }
 
 pub fn step_back() {
-  var revised = copy @proposal
+  var revised = newest_proposal()
   if @history.undo(edit revised) { save(revised) }
 }
 
 pub fn step_forward() {
-  var revised = copy @proposal
+  var revised = newest_proposal()
   if @history.redo(edit revised) { save(revised) }
 }
 
@@ -88,6 +89,12 @@ pub fn withdraw() { @saved.change(it => it.withdraw()) }
 pub fn start_over(draft_for: fn(Date) -> Proposal) {
   @saved.set(Request(made_up_customers(@today), draft_for(@today)))
   @history.clear()
+}
+
+// This tab may not have heard of another's save yet, and mustn't write an older proposal over it.
+fn newest_proposal() -> Proposal {
+  @saved.read_again()
+  @proposal
 }
 
 fn save(revised: Proposal) { _ = @saved.change(it => it.revise(revised)) }

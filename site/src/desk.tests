@@ -83,3 +83,36 @@ test "an edit doesn't change a request that another tab has just approved" {
   expect tab.texts(css(".verdict-pill")) == ["Approved"]
   expect not tab.is_checked("Retire Solo") and tab.is_disabled("Undo")
 }
+
+test "an edit keeps what another tab has just saved" {
+  tab = open_saved(mended())
+  var theirs = mended()
+  theirs.exceptions[1] = :exempt("An old friend")
+  save_unheard(tab, Request(sample_customers, theirs))
+  tab.click("Retire Solo")
+  expect tab.is_checked("Retire Solo")
+  expect tab.texts(css(".exception p"))[0] == "Alder Street Bakery is exempt: An old friend"
+}
+
+test "undo and redo keep what another tab has just saved" {
+  step = each("Undo", "Redo")
+  tab = open_saved(mended())
+  tab.click("Retire Solo")
+  if step == "Redo" { tab.click("Undo") }
+  var theirs = mended()
+  theirs.exceptions[1] = :exempt("An old friend")
+  save_unheard(tab, Request(sample_customers, theirs))
+  tab.click(step)
+  expect tab.stored(:local, "request") == json.encode(Request(sample_customers, theirs))
+  expect tab.is_disabled("Undo") and tab.is_disabled("Redo")
+}
+
+test "edits add up, and can be undone, while the browser has no room to save them" {
+  tab = open_saved(mended())
+  tab.set_storage_full(true)
+  tab.click("Retire Solo")
+  tab.click("Retire Classic")
+  expect tab.texts(css("h1")) == ["Retire Solo and Classic Plus"]
+  tab.click("Undo")
+  expect tab.texts(css("h1")) == ["Retire Solo, Classic and Classic Plus"]
+}
