@@ -168,6 +168,6 @@ dialog.customer { width: min(34rem, 100vw); max-width: none }
   .app { display: block; print-color-adjust: exact }
   .app :is(.panes, .pane) { height: auto; overflow: visible }
   .masthead, .app .pane:has(.form), .screen-only, .results > [role=tablist] { display: none }
-  .results { padding: 0 }
+  .results { padding: 0 0.75rem } /* The table's box and the tilted stamp reach past their edges. */
   .customer-link { color: inherit; text-decoration: none }
 }
