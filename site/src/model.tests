@@ -1,0 +1,106 @@
+// A slow, plain version of README.md's rules, which walks the calendar a day at a time. It uses the
+// program's types and none of its functions, so that one slip can't change both.
+import time { Date }
+import ./rules/customers { Customer, Feature }
+import ./rules/money { Usd }
+import ./rules/proposal { Move, Plan, Proposal }
+import ./rules/review { Fault }
+
+pub data Journey {
+  customer: Customer,
+  move: Move,
+  plan: Plan,
+  moves_on: Date,
+  held_through: Date?,
+  discount: (Usd, Date)?,
+  full_price_from: Date,
+}
+
+pub type Fate = unaffected | exempt(Text) | stuck(Fault) | moves(Journey)
+
+pub fn fate_of(customer: Customer, proposal: Proposal) -> Fate {
+  if not proposal.retiring.has(customer.plan) { return :unaffected }
+  moves = match proposal.exceptions.get(customer.id) {
+    some(:exempt(reason)) => return :exempt(reason)
+    some(:assign(id)) => proposal.moves.filter(move => move.id == id)
+    none => proposal.moves.filter(move => matches(customer, move))
+  }
+
+  if moves.size > 1 { return :stuck(:contested) }
+  move = moves.first() else return :stuck(:stranded)
+  plan = proposal.plans.last_where(it => it.id == move.plan_id) else return :stuck(:stranded)
+  if plan.seat_limit is some(limit) and limit < customer.seats { return :stuck(:stranded) }
+  :moves(travel(customer, move, plan, proposal.schedule.starts_on))
+}
+
+pub fn faults_of(fate: Fate, proposal: Proposal) -> List<Fault> {
+  if fate is :stuck(fault) { return [fault] }
+  :moves(journey) = fate else return []
+  (customer, schedule) = (journey.customer, proposal.schedule)
+
+  var faults = List<Fault>(), day = journey.moves_on
+  while is_promised(customer, day) and bill(journey, day) <= customer.price { day = shift(day, 1) }
+  if is_promised(customer, day) { faults.push(:broken_promise) }
+  if journey.moves_on < shift(schedule.notice_on, schedule.notice_days) {
+    faults.push(:late_notice)
+  }
+
+  faults
+}
+
+pub fn losses(journey: Journey) -> List<Text> {
+  used = Feature.all.filter(feature => journey.customer.features.has(feature))
+  used.filter(feature => not journey.plan.features.has(feature)).map(feature => "{feature.label}")
+}
+
+pub fn shift(day: Date, days: Int) -> Date { Date.from_day_number(day.day_number() + days) }
+
+fn matches(customer: Customer, move: Move) -> Bool {
+  audience = move.audience
+  (audience.plan else customer.plan) == customer.plan
+    and (audience.billing else customer.billing) == customer.billing
+    and (audience.min_seats else 0) <= customer.seats <= (audience.max_seats else Int.max_value())
+    and (audience.uses_any.is_empty() or customer.features.any(it => audience.uses_any.has(it)))
+    and customer.features.all(it => not audience.uses_none.has(it))
+}
+
+fn travel(customer: Customer, move: Move, plan: Plan, starts_on: Date) -> Journey {
+  var day = starts_on
+  while (move.guarantees == :wait and is_promised(customer, day))
+    or (move.timing == :at_renewal and not is_renewal(customer, day)) {
+    day = shift(day, 1)
+  }
+
+  moves_on = copy day
+  var held_through: Date? = none
+  while move.guarantees == :hold and plan.price > customer.price and is_promised(customer, day) {
+    held_through = day
+    day = shift(day, 1)
+  }
+
+  var discount: (Usd, Date)? = none
+  if move.discount > 0 {
+    off = (plan.price.units * move.discount).ceil_div(100)
+    discount = (Usd.units(plan.price.units - off), day)
+    day = day.plus_months(move.discount_months) else panic("the tests' dates are near")
+  }
+
+  Journey { customer, move, plan, moves_on, held_through, discount, full_price_from: day }
+}
+
+fn bill(journey: Journey, day: Date) -> Usd {
+  if day >= journey.full_price_from { return journey.plan.price }
+  if journey.discount is some((price, from)) and day >= from { return price }
+  journey.customer.price
+}
+
+fn is_promised(customer: Customer, day: Date) -> Bool {
+  day <= (customer.guaranteed_through else return false)
+}
+
+fn is_renewal(customer: Customer, day: Date) -> Bool {
+  first = customer.renews_on
+  day >= first
+    and (customer.billing == :monthly or day.month == first.month)
+    and day.day == min(first.day, time.days_in_month(day.year, day.month))
+}

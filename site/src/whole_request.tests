@@ -1,0 +1,225 @@
+// Takes random requests from their dry run to their downloads, and compares each step with the
+// model. Values come from small sets, so that prices tie and dates land on each other's edges.
+import csv
+import random { Rng }
+import time { Date }
+import ./downloads { all_letters, list_as_csv }
+import ./model { Journey, fate_of, faults_of, losses, shift }
+import ./rules/customers { Billing, Customer, Feature, OldPlan }
+import ./rules/fixtures { day }
+import ./rules/money { Price, Usd }
+import ./rules/proposal { Audience, GuaranteePolicy, Move, Plan, Proposal, Schedule, Timing }
+import ./rules/record { Record, Signature, approve }
+import ./rules/review { Fault, review }
+
+const signature = Signature { name: "Ines", signed_on: day("2027-01-01") }
+const prices: List<Price> = [0, 45, 59.99, 60, 60.01, 80, 1200.05]
+const first_days = [day("2027-01-29"), day("2027-12-29"), day("2028-02-27"), day("2099-12-29")]
+
+test "a dry run finds just the model's faults, and is approved only if there are none" (seed: u32) {
+  var rng = random.new(seed)
+  (proposal, customers) = draw_request(edit rng)
+  for customer in customers {
+    fate = fate_of(customer, proposal)
+    faults = faults_of(fate, proposal)
+    found = review(proposal, [customer]).map(case => case.faults(proposal.schedule))
+    expect found == if fate is :unaffected { List<List<Fault>>() } else { [faults] }
+    expect (approve(proposal, [customer], signature) is not none) == faults.is_empty()
+  }
+}
+
+test "the downloaded list has the model's row for each affected customer" (seed: u32) {
+  (record, journeys) = draw_record(seed)
+  var expected = journeys.sorted_by(it => it.moves_on).map(it => row_for(it, notice_of(it, record)))
+  for customer in record.customers {
+    :exempt(reason) = fate_of(customer, record.proposal) else continue
+    cells: List<Text> = [customer.name, customer.plan.label, "{customer.price}", reason]
+    expected.push(cells + List.filled(8, ""))
+  }
+
+  expect csv.rows(list_as_csv(record), ',')[1..] == expected
+}
+
+test "each letter is the model's, and is its group's wording with the blanks filled" (seed: u32) {
+  (record, journeys) = draw_record(seed)
+  sent_on = spell_date(record.proposal.schedule.notice_on)
+  var expected = ""
+  for journey in journeys.sorted_by(it => notice_of(it, record)) {
+    (number, text) = (notice_of(journey, record), letter_for(journey))
+    expect fill_blanks(record.notices[number - 1].wording, journey) == text
+    expected.add("=== Notice {number}, to send to {journey.customer.name} on {sent_on} ===\n\n")
+    expected.add("{text}\n\n")
+  }
+
+  expect all_letters(record) == expected
+}
+
+test "the random requests reach the cases that matter" {
+  journeys = List.filled_by(30, seed => draw_record(u32(seed)).1).flat_map(them => them)
+  expect journeys.any(it => it.held_through is not none and it.discount is none)
+  expect journeys.any(it => it.held_through is not none and it.discount is not none)
+  expect journeys.any(it => it.held_through == it.moves_on)
+  expect journeys.any(it => it.customer.guaranteed_through == shift(it.moves_on, -1))
+  expect journeys.any(it => it.plan.price == it.customer.price)
+  expect journeys.any(it => losses(it).size >= 2) and journeys.any(it => losses(it).is_empty())
+}
+
+// Exempts whomever the model finds at fault, and returns the journeys of the rest.
+fn draw_record(seed: u32) -> (Record, List<Journey>) {
+  var rng = random.new(seed)
+  (draft, customers) = draw_request(edit rng)
+  var proposal = copy draft, journeys = List<Journey>()
+  for customer in customers {
+    fate = fate_of(customer, draft)
+    if not faults_of(fate, draft).is_empty() {
+      proposal.exceptions[customer.id] = :exempt("It's \"hard\",\nso no")
+    } else if fate is :moves(journey) {
+      journeys.push(journey)
+    }
+  }
+
+  (approve(proposal, customers, signature) else panic("the model finds no fault"), journeys)
+}
+
+fn notice_of(journey: Journey, record: Record) -> Int {
+  id = journey.customer.id
+  at = record.notices.find_where(notice => notice.recipients.any(it => it.customer.id == id))
+  (at else panic("everyone who moves has a notice")) + 1
+}
+
+fn row_for(journey: Journey, notice: Int) -> List<Text> {
+  (customer, plan) = (journey.customer, journey.plan)
+  (reduced, from) = journey.discount.map(((price, date)) => ("{price}", "{date}")) else ("", "")
+  [
+    customer.name, customer.plan.label, "{customer.price}", "", "{journey.moves_on}", plan.name,
+    reduced, from, "{plan.price}", "{journey.full_price_from}", losses(journey).join("; "),
+    "{notice}",
+  ]
+}
+
+fn letter_for(journey: Journey) -> Text {
+  (customer, plan, move) = (journey.customer, journey.plan, journey.move)
+  (moves_on, price) = (spell_date(journey.moves_on), spell_price(plan.price))
+  room = plan.seat_limit.map(limit => "room for {limit} seats") else "no limit on seats"
+  var comparison = "the same as"
+  if plan.price > customer.price { comparison = "more than" }
+  if plan.price < customer.price { comparison = "less than" }
+
+  var text = "Dear {customer.name},\n\nWe’re retiring {customer.plan.label}. On {moves_on}, your "
+    + "account will move to {plan.name}, which has {room}.\n\nIt’s old.\n\n{plan.name} costs "
+    + "{price} a month, which is {comparison} the {spell_price(customer.price)} that you pay now. "
+  if journey.held_through is some(last_day) {
+    text.add("Your price is guaranteed, so it stays as it is through {spell_date(last_day)}. ")
+  }
+
+  if journey.discount is some((reduced, from)) {
+    months = if move.discount_months == 1 { "1 month" } else { "{move.discount_months} months" }
+    text.add("From {spell_date(from)}, you’ll get {move.discount}% off for {months}, and pay ")
+    text.add("{spell_price(reduced)} a month. ")
+  }
+
+  text.add("From {spell_date(journey.full_price_from)}, you’ll pay {price} a month. Any change in ")
+  text.add("the middle of a billing period is prorated.\n\n{plan.name} ")
+  if losses(journey).is_empty() {
+    text.add("has every feature that you use today.")
+  } else {
+    text.add("doesn’t have everything that you use today. On {moves_on}, you will lose:\n• ")
+    text.add(losses(journey).join("\n• "))
+  }
+
+  "{text}\n\nThank you for staying with us."
+}
+
+fn fill_blanks(wording: Str, journey: Journey) -> Text {
+  wording
+    .replace("[customer]", journey.customer.name)
+    .replace("[current plan]", journey.customer.plan.label)
+    .replace("[current price]", spell_price(journey.customer.price))
+    .replace("[move date]", spell_date(journey.moves_on))
+    .replace("[last guaranteed day]", journey.held_through.map(spell_date) else "?")
+    .replace("[discount date]", journey.discount.map(it => spell_date(it.1)) else "?")
+    .replace("[new price date]", spell_date(journey.full_price_from))
+}
+
+fn spell_date(date: Date) -> Text { "{time.month_names[date.month - 1]} {date.day}, {date.year}" }
+
+fn spell_price(price: Usd) -> Text {
+  digits = "{price}".replace(".00", "")
+  if price < 1000 { "${digits}" } else { "$1,{digits.strip_prefix("1") else digits}" }
+}
+
+fn draw_request(edit rng: Rng) -> (Proposal, List<Customer>) {
+  first_day = pick(edit rng, first_days)
+  var proposal = Proposal {
+    retiring: rng.sample(OldPlan.all, pick(edit rng, [1, 2, 3, 3])),
+    explanation: "It’s old.",
+    schedule: Schedule {
+      notice_on: shift(first_day, -10),
+      notice_days: pick(edit rng, [0, 9, 10, 11, 12]),
+      starts_on: shift(first_day, rng.below(3)),
+    },
+    plans: List.filled_by(3, i => draw_plan(edit rng, 3 - i)),
+    moves: List.filled_by(1 + rng.below(3), i => draw_move(edit rng, i + 1)),
+  }
+
+  customers = List.filled_by(16, i => draw_customer(edit rng, i + 1, first_day))
+  for customer in customers {
+    match rng.below(8) {
+      0 => proposal.exceptions[customer.id] = :exempt("A charity")
+      1..=3 => proposal.exceptions[customer.id] = :assign(1 + rng.below(3))
+      else => {}
+    }
+  }
+
+  (proposal, customers)
+}
+
+fn draw_customer(edit rng: Rng, id: Int, first_day: Date) -> Customer {
+  guaranteed_for = pick(edit rng, [0, 0, 30, 90, 365]) + rng.below(5) - 1
+  Customer {
+    id,
+    name: "“{id}” & Sons, Ltd",
+    plan: pick(edit rng, OldPlan.all),
+    price: pick(edit rng, prices),
+    seats: 1 + rng.below(4),
+    features: rng.sample(Feature.all, rng.below(4)),
+    billing: pick(edit rng, Billing.all),
+    renews_on: shift(first_day, pick(edit rng, [-365, -31, 0, 0, 60]) + rng.below(4)),
+    guaranteed_through: if rng.chance(0.7) { shift(first_day, guaranteed_for) } else { none },
+  }
+}
+
+fn draw_plan(edit rng: Rng, id: Int) -> Plan {
+  Plan {
+    id,
+    name: "Plan \"{id}\"",
+    price: pick(edit rng, prices),
+    seat_limit: seldom(edit rng, [2, 3]),
+    features: rng.sample(Feature.all, rng.below(7)),
+  }
+}
+
+fn draw_move(edit rng: Rng, id: Int) -> Move {
+  Move {
+    id,
+    audience: Audience {
+      plan: seldom(edit rng, OldPlan.all),
+      billing: seldom(edit rng, Billing.all),
+      min_seats: seldom(edit rng, [2, 3]),
+      max_seats: seldom(edit rng, [2, 3]),
+      uses_any: rng.sample(Feature.all, pick(edit rng, [0, 0, 0, 3])),
+      uses_none: rng.sample(Feature.all, pick(edit rng, [0, 0, 0, 2])),
+    },
+    plan_id: if rng.chance(0.9) { 1 + rng.below(3) } else { none },
+    timing: pick(edit rng, Timing.all),
+    guarantees: pick(edit rng, GuaranteePolicy.all),
+    discount: pick(edit rng, [0, 0, 0, 1, 25, 100]),
+    discount_months: pick(edit rng, [1, 3, 12, 120]),
+  }
+}
+
+fn pick<T: Copy + Owned>(edit rng: Rng, choices: [T]) -> T { choices[rng.below(choices.size)] }
+
+fn seldom<T: Copy + Owned>(edit rng: Rng, choices: [T]) -> T? {
+  if rng.chance(0.25) { pick(edit rng, choices) } else { none }
+}
