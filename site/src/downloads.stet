@@ -56,8 +56,6 @@ pub fn all_letters(record: Record) -> Text {
   sent_on = long_date(record.proposal.schedule.notice_on)
   var text = ""
   for i, notice in record.notices {
-    invariant has_letters(text, record.notices[..i], record.proposal.explanation)
-
     for j, migration in notice.recipients {
       invariant has_letters(text, record.notices[..i], record.proposal.explanation)
       invariant every done in notice.recipients[..j] {

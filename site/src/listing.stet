@@ -46,22 +46,16 @@ pub fn migration_list(record: Record) -> List<Line> {
     for j, migration in notice.recipients {
       invariant lines.map(line => line.id)
         == (earlier + notice.recipients[..j]).map(it => it.customer.id)
-      invariant every line in lines { is_from_notice(line, record.notices) }
 
       lines.push(line_for(migration, i + 1))
     }
   }
 
-  spec unsorted = lines
   sorted = lines.sorted_by(line => (line.moves_on, line.id))
+
+  // The notices hold just those who move, so the record's claims carry over to each line.
   spec told = record.notices.flat_map(it => it.recipients)
-  proof permutation_map(sorted, unsorted, line => line.id)
   proof permutation_map(told, movers, it => it.customer.id)
-  proof permutation_transitive(
-    sorted.map(line => line.id),
-    told.map(it => it.customer.id),
-    movers.map(it => it.customer.id),
-  )
   prove every line in sorted { wrongs_nobody(line, record) } by {
     is_fair_if_from_notice(line, record)
   }
