@@ -36,6 +36,20 @@ test "choosing a move settles a conflict and writes the notice, and can be taken
   expect tab.texts(css(".verdict p")) == ["Claimed twice. Claimed by Move 2 and Move 3."]
 }
 
+test "a customer's sheet has their whole letter" {
+  tab = open_tab("/")
+  tab.click("Customers")
+  tab.click("Bramble & Finch")
+  expect tab.texts(css(".letter")) == [
+    "Dear Bramble & Finch, We’re retiring Classic. On May 21, 2027, your account will move to "
+      + "Starter, which has room for 5 seats. Looking after fewer plans lets us spend more time on "
+      + "the product itself. Starter costs $29 a month, which is more than the $25 that you pay now. "
+      + "Your price is guaranteed, so it stays as it is through September 17, 2027. From September "
+      + "18, 2027, you’ll pay $29 a month. Any change in the middle of a billing period is prorated. "
+      + "Starter has every feature that you use today. Thank you for staying with us.",
+  ]
+}
+
 test "an exemption needs a reason, and a half-written one doesn't pass to the next customer" {
   tab = open_tab("/")
   tab.click("Dunmore County")
