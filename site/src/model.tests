@@ -67,7 +67,7 @@ fn matches(customer: Customer, move: Move) -> Bool {
 fn travel(customer: Customer, move: Move, plan: Plan, starts_on: Date) -> Journey {
   var day = starts_on
   while (move.guarantees == :wait and is_promised(customer, day))
-    or (move.timing == :at_renewal and not is_renewal(customer, day)) {
+      or (move.timing == :at_renewal and not is_renewal(customer, day)) {
     day = shift(day, 1)
   }
 
