@@ -59,3 +59,10 @@ test "two tabs share the request, and neither can undo the other's work" {
   expect first.texts(css("h1")) == ["Retire Solo and Classic Plus"]
   expect first.is_disabled("Undo") and not second.is_disabled("Undo")
 }
+
+test "a reason that's still being typed outlasts a reload" {
+  tab = open_tab("/")
+  tab.type("The reason to give customers", "These plans date from 2011.")
+  tab.reload()
+  expect tab.value("The reason to give customers") == "These plans date from 2011."
+}
