@@ -9,6 +9,17 @@ import ./sample { first_draft, made_up_customers }
 
 pub const sample_customers = made_up_customers(day("2027-03-01"))
 
+// A selector and an entry for each kind of field that's typed in. Move 2 has to be open.
+pub const typed_fields: List<(Text, Text)> = [
+  (".form textarea", "These plans date from 2011."),
+  (".form .fields > :first-child [type=date]", "2027-03-15"),
+  (".form [max='3650']", "45"),
+  ("#plan-1 [name=name]", "Basic"),
+  ("#plan-1 [name=price]", "31.50"),
+  ("#plan-1 [name=seats]", "6"),
+  (".form [max='100']", "30"),
+]
+
 // Types into a field and then leaves it, which is when the page takes the change.
 pub fn enter(tab: BrowserTab, target: Str, text: Str) {
   tab.type(target, text)

@@ -1,5 +1,5 @@
 import test_tabs { css, open_tab }
-import ../browsing { destinations, enter }
+import ../browsing { destinations, enter, open_move, typed_fields }
 
 with test_tabs
 
@@ -65,4 +65,29 @@ test "a reason that's still being typed outlasts a reload" {
   tab.type("The reason to give customers", "These plans date from 2011.")
   tab.reload()
   expect tab.value("The reason to give customers") == "These plans date from 2011."
+}
+
+test "an entry in any field is saved as one step, however the page is left" {
+  set_time_limit(120s)
+  (field, text) = typed_fields[each(0..typed_fields.size)]
+  tab = open_tab("/")
+  open_move(tab, 2)
+  before = tab.value(css(field))
+  tab.type(css(field), text)
+  way = each("reload", "close", "hide")
+  match way {
+    "reload" => tab.reload()
+    "close" => tab.close()
+    else => tab.hide()
+  }
+
+  other = open_tab("/")
+  open_move(other, 2)
+  expect other.value(css(field)) == text
+  if way == "hide" {
+    tab.show()
+    expect tab.is_focused(css(field))
+    tab.click("Undo")
+    expect tab.value(css(field)) == before
+  }
 }
