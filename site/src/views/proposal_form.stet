@@ -1,3 +1,4 @@
+import browser
 import ../desk
 import ../rules/calendar { long_date }
 import ../rules/customers { OldPlan }
@@ -7,7 +8,12 @@ import ./move_cards { MoveCards }
 import ./plan_cards { PlanCards }
 
 pub view ProposalForm() {
-  <fieldset class="form" aria-label="Change request" disabled={desk.is_approved}>
+  <fieldset
+    class="form"
+    aria-label="Change request"
+    disabled={desk.is_approved}
+    on.mount={save_typing_when_hidden(element)}
+  >
     if desk.is_unreadable {
       <p class="alert warning">"The saved request couldn’t be read, so this is the sample."</p>
     }
@@ -25,6 +31,16 @@ pub view ProposalForm() {
     <Part number={4} title="Who moves where"><MoveCards/></Part>
     <Part number={5} title="Exceptions"><Exceptions/></Part>
   </fieldset>
+}
+
+// A field is saved as it's left, and a reload or a close hides the page without leaving it.
+fn save_typing_when_hidden(form: HTMLElement) {
+  document.on_visibilitychange(_ => {
+    if document.hidden and document.active_element is some(field) and form.contains(field) {
+      field.blur()
+      field.focus(prevent_scroll: true)
+    }
+  })
 }
 
 view Retiring() {
