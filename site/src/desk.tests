@@ -116,3 +116,13 @@ test "edits add up, and can be undone, while the browser has no room to save the
   tab.click("Undo")
   expect tab.texts(css("h1")) == ["Retire Solo, Classic and Classic Plus"]
 }
+
+// A test can't kill its browser. This is the one area that Stet brings back after a kill.
+test "an approval is saved where a killed browser keeps it" {
+  set_time_limit(120s)
+  tab = open_saved(mended())
+  prepare_to_sign(tab)
+  tab.click("Approve")
+  kept = json.try_decode<Request>(tab.stored(:unsent, "request") else "")
+  expect kept?.record()?.signature.name == "Ines"
+}
