@@ -85,7 +85,8 @@ pub fn mended() -> Proposal {
 pub fn open_saved(proposal: Proposal, zone: Str = "UTC") -> BrowserTab {
   tab = open_blank_tab()
   tab.set_time_zone(zone)
-  tab.store(:local, "request", json.encode(Request(sample_customers, proposal)))
   tab.visit("/")
+  tab.store(:unsent, "request", json.encode(Request(sample_customers, proposal)))
+  tab.reload()
   tab
 }

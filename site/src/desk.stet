@@ -1,4 +1,5 @@
 // The request that's open, all that follows from it, and the ways to change it.
+import json
 import locale
 import storage
 import time { Date }
@@ -14,9 +15,20 @@ var opened_on = read_today()
 var today = read_today()
 var history = History<Proposal>.new()
 
+// Earlier versions of the page saved in `:local`. This one goes on from that until its first save.
+var inherited_text = if Storage.get(:unsent, "request") is none {
+  Storage.get(:local, "request")
+} else {
+  none
+}
+
+live inherited = json.try_decode<Request>(@inherited_text else "")
+
+// No other area outlasts a browser that's killed.
 live saved = storage.slot(
   "request",
-  Request(made_up_customers(@opened_on), first_draft(@opened_on)),
+  @inherited else Request(made_up_customers(@opened_on), first_draft(@opened_on)),
+  area: :unsent,
   on.outside_change: @history.clear(),
 )
 
@@ -29,7 +41,10 @@ pub live gaps = find_gaps(@proposal, @today)
 pub live problem_count = @gaps.size + @cases.sum(case => case.faults(@schedule).size)
 pub live record = @saved.value.record()
 pub live is_approved = @record is not none
+
 pub live is_unreadable = @saved.is_unreadable
+  or (@saved.found is none and @inherited_text is not none and @inherited is none)
+
 pub live can_undo = @history.can_undo()
 pub live can_redo = @history.can_redo()
 

@@ -1,5 +1,5 @@
 import json
-import test_tabs { BrowserTab, css, wait }
+import test_tabs { BrowserTab, css, open_blank_tab, wait }
 import ./browsing { mended, open_saved, prepare_to_sign, sample_customers }
 import ./rules/fixtures { day }
 
@@ -7,7 +7,7 @@ with test_tabs
 
 // Saves as another tab would, just before this one hears of it.
 fn save_unheard(tab: BrowserTab, request: Request) {
-  tab.store(:local, "request", json.encode(request), is_heard: false)
+  tab.store(:unsent, "request", json.encode(request), is_heard: false)
 }
 
 // The page looks at the calendar once a minute. After the reload, that's at 40 seconds past, so
@@ -79,7 +79,7 @@ test "an edit doesn't change a request that another tab has just approved" {
   request.sign(copy request, Signature { name: "Omar", signed_on: day("2027-03-01") })
   save_unheard(tab, request)
   tab.click("Retire Solo")
-  expect tab.stored(:local, "request") == json.encode(request)
+  expect tab.stored(:unsent, "request") == json.encode(request)
   expect tab.texts(css(".verdict-pill")) == ["Approved"]
   expect not tab.is_checked("Retire Solo") and tab.is_disabled("Undo")
 }
@@ -103,7 +103,7 @@ test "undo and redo keep what another tab has just saved" {
   theirs.exceptions[1] = :exempt("An old friend")
   save_unheard(tab, Request(sample_customers, theirs))
   tab.click(step)
-  expect tab.stored(:local, "request") == json.encode(Request(sample_customers, theirs))
+  expect tab.stored(:unsent, "request") == json.encode(Request(sample_customers, theirs))
   expect tab.is_disabled("Undo") and tab.is_disabled("Redo")
 }
 
@@ -125,4 +125,27 @@ test "an approval is saved where a killed browser keeps it" {
   tab.click("Approve")
   kept = json.try_decode<Request>(tab.stored(:unsent, "request") else "")
   expect kept?.record()?.signature.name == "Ines"
+}
+
+test "a request that an earlier version saved is still there, and can be taken further" {
+  set_time_limit(120s)
+  var request = Request(sample_customers, mended())
+  request.sign(copy request, Signature { name: "Omar", signed_on: day("2027-03-01") })
+  tab = open_blank_tab()
+  tab.store(:local, "request", json.encode(request))
+  tab.visit("/")
+  tab.click("Approved")
+  expect tab.has_text(css(".record-heading p"), "Approved by Omar on March 1, 2027.")
+  expect tab.count(css(".form .alert.warning")) == 0
+
+  tab.click("Withdraw approval")
+  tab.click("Withdraw")
+  tab.reload()
+  expect tab.texts(css(".verdict-pill")) == ["Ready to approve"]
+
+  // The withdrawn approval doesn't come back even if the newer copy is damaged.
+  tab.store(:unsent, "request", "[1, 2")
+  tab.reload()
+  expect tab.texts(css(".verdict-pill")) == ["12 problems"]
+  expect tab.count(css(".form .alert.warning")) == 1
 }

@@ -1,4 +1,4 @@
-import test_tabs { css, open_tab }
+import test_tabs { TabStorageArea, css, open_tab }
 import ../browsing { destinations, enter }
 
 with test_tabs
@@ -34,7 +34,7 @@ test "a blank form can be filled in, approved, and thrown away for the sample" {
 
 test "damaged storage gives the sample, and says so" {
   tab = open_tab("/")
-  tab.store(:local, "request", "[1, 2")
+  tab.store(each(TabStorageArea.unsent, :local), "request", "[1, 2")
   tab.reload()
   expect tab.is_visible("The saved request couldn’t be read, so this is the sample.")
   expect tab.is_visible("12 problems")
