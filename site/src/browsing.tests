@@ -4,6 +4,7 @@ import json
 import test_tabs { BrowserTab, css, open_blank_tab }
 import ./rules/fixtures { day }
 import ./rules/proposal { Proposal }
+import ./rules/record { Signature }
 import ./rules/request { Request }
 import ./sample { first_draft, made_up_customers }
 
@@ -80,6 +81,12 @@ pub fn mended() -> Proposal {
   proposal.exceptions[18] = :exempt("A school")
   proposal.exceptions[29] = :exempt("A public contract")
   proposal
+}
+
+pub fn approved_by(name: Str, proposal: Proposal) -> Request {
+  var request = Request(sample_customers, proposal)
+  request.sign(copy request, Signature { name, signed_on: day("2027-03-01") })
+  request
 }
 
 pub fn open_saved(proposal: Proposal, zone: Str = "UTC") -> BrowserTab {

@@ -1,6 +1,6 @@
 import json
 import test_tabs { BrowserTab, css, open_blank_tab, wait }
-import ./browsing { mended, open_saved, prepare_to_sign, sample_customers }
+import ./browsing { approved_by, mended, open_saved, prepare_to_sign, sample_customers }
 import ./rules/fixtures { day }
 
 with test_tabs
@@ -75,8 +75,7 @@ test "a signature has the signer's own date" {
 test "an edit doesn't change a request that another tab has just approved" {
   set_time_limit(120s)
   tab = open_saved(mended())
-  var request = Request(sample_customers, mended())
-  request.sign(copy request, Signature { name: "Omar", signed_on: day("2027-03-01") })
+  request = approved_by("Omar", mended())
   save_unheard(tab, request)
   tab.click("Retire Solo")
   expect tab.stored(:unsent, "request") == json.encode(request)
@@ -129,8 +128,7 @@ test "an approval is saved where a killed browser keeps it" {
 
 test "a request that an earlier version saved is still there, and can be taken further" {
   set_time_limit(120s)
-  var request = Request(sample_customers, mended())
-  request.sign(copy request, Signature { name: "Omar", signed_on: day("2027-03-01") })
+  request = approved_by("Omar", mended())
   tab = open_blank_tab()
   tab.store(:local, "request", json.encode(request))
   tab.visit("/")
@@ -148,4 +146,13 @@ test "a request that an earlier version saved is still there, and can be taken f
   tab.reload()
   expect tab.texts(css(".verdict-pill")) == ["12 problems"]
   expect tab.count(css(".form .alert.warning")) == 1
+}
+
+test "starting over doesn't throw away an approval that its asker never saw" {
+  tab = open_saved(mended())
+  tab.click("Start over")
+  tab.click("Start over with a blank form")
+  save_unheard(tab, approved_by("Omar", mended()))
+  tab.click("Discard it")
+  expect tab.texts(css(".verdict-pill")) == ["Approved"]
 }
