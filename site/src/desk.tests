@@ -156,3 +156,30 @@ test "starting over doesn't throw away an approval that its asker never saw" {
   tab.click("Discard it")
   expect tab.texts(css(".verdict-pill")) == ["Approved"]
 }
+
+test "a step that can't be undone is taken only on the request that it was asked about" {
+  set_time_limit(120s)
+  var dearer = mended()
+  dearer.plans[0].price = 31
+  theirs = each(
+    approved_by("Omar", mended()),
+    approved_by("Ines", dearer),
+    Request(sample_customers, dearer),
+  )
+
+  tab = open_saved(mended())
+  tab.store(:unsent, "request", json.encode(approved_by("Ines", mended())))
+  tab.click("Approved")
+  answer = each("Withdraw", "Discard it")
+  if answer == "Withdraw" {
+    tab.click("Withdraw approval")
+  } else {
+    tab.click("Start over")
+    tab.click("Start over with the sample")
+  }
+
+  tab.store(:unsent, "request", json.encode(theirs), is_heard: each(true, false))
+  tab.click(answer)
+  expect tab.stored(:unsent, "request") == json.encode(theirs)
+  expect tab.is_visible("Another tab has changed the request, so it was left as it is.")
+}
