@@ -11,9 +11,10 @@ import ./views/proposal_form { ProposalForm }
 import ./views/results { Results }
 
 // Neither of these can be undone, so the page always asks first.
-claim before desk.start_over(_) { dialog.confirm returned true }
-claim before desk.withdraw() { dialog.confirm returned true }
-claim before Request.withdraw(_) { dialog.confirm returned true }
+claim before desk.start_over(_, _) { dialog.confirm returned true }
+claim before desk.withdraw(_) { dialog.confirm returned true }
+claim before Request.start_over(_, _, _) { dialog.confirm returned true }
+claim before Request.withdraw(_, _) { dialog.confirm returned true }
 
 // This is the one place that gives a signature its date, and says what its signer saw.
 claim never uses Request.sign except [desk.sign]

@@ -4,6 +4,7 @@ import locale
 import storage
 import time { Date }
 import extra/undo { History }
+import widgets/toasts
 import ./rules/gaps { find_gaps }
 import ./rules/proposal { Move, Plan, Proposal }
 import ./rules/record { Signature }
@@ -32,14 +33,15 @@ live saved = storage.slot(
   on.outside_change: @history.clear(),
 )
 
-pub live customers = @saved.value.customers
-pub live proposal = @saved.value.proposal
+pub live request = @saved.value
+pub live customers = @request.customers
+pub live proposal = @request.proposal
 pub live schedule = @proposal.schedule
 pub live cases = review(@proposal, @customers)
 pub live migrations = @cases.filter_map(case => case.migration())
 pub live gaps = find_gaps(@proposal, @today)
 pub live problem_count = @gaps.size + @cases.sum(case => case.faults(@schedule).size)
-pub live record = @saved.value.record()
+pub live record = @request.record()
 pub live is_approved = @record is not none
 
 pub live is_unreadable = @saved.is_unreadable
@@ -94,16 +96,22 @@ pub fn step_forward() {
 pub fn sign(name: Str) {
   // Midnight may have passed since the calendar was last read.
   @today = read_today()
-  (seen, signature) = (copy @saved.value, Signature { name, signed_on: @today })
+  (seen, signature) = (copy @request, Signature { name, signed_on: @today })
   @saved.change(it => it.sign(seen, signature))
   if @is_approved { @history.clear() }
 }
 
-pub fn withdraw() { @saved.change(it => it.withdraw()) }
+pub fn withdraw(seen: Request) {
+  if not @saved.change(it => it.withdraw(seen)) { report_change() }
+}
 
-pub fn start_over(draft_for: fn(Date) -> Proposal) {
-  @saved.set(Request(made_up_customers(@today), draft_for(@today)))
-  @history.clear()
+pub fn start_over(seen: Request, draft_for: fn(Date) -> Proposal) {
+  fresh = Request(made_up_customers(@today), draft_for(@today))
+  if @saved.change(it => it.start_over(seen, fresh)) { @history.clear() } else { report_change() }
+}
+
+fn report_change() {
+  toasts.show("Another tab has changed the request, so it was left as it is.", kind: :warning)
 }
 
 // This tab may not have heard of another's save yet, and mustn't write an older proposal over it.

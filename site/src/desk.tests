@@ -75,10 +75,10 @@ test "a signature has the signer's own date" {
 test "an edit doesn't change a request that another tab has just approved" {
   set_time_limit(120s)
   tab = open_saved(mended())
-  request = approved_by("Omar", mended())
-  save_unheard(tab, request)
+  approved = approved_by("Omar", mended())
+  save_unheard(tab, approved)
   tab.click("Retire Solo")
-  expect tab.stored(:unsent, "request") == json.encode(request)
+  expect tab.stored(:unsent, "request") == json.encode(approved)
   expect tab.texts(css(".verdict-pill")) == ["Approved"]
   expect not tab.is_checked("Retire Solo") and tab.is_disabled("Undo")
 }
@@ -128,9 +128,9 @@ test "an approval is saved where a killed browser keeps it" {
 
 test "a request that an earlier version saved is still there, and can be taken further" {
   set_time_limit(120s)
-  request = approved_by("Omar", mended())
+  approved = approved_by("Omar", mended())
   tab = open_blank_tab()
-  tab.store(:local, "request", json.encode(request))
+  tab.store(:local, "request", json.encode(approved))
   tab.visit("/")
   tab.click("Approved")
   expect tab.has_text(css(".record-heading p"), "Approved by Omar on March 1, 2027.")

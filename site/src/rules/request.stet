@@ -10,8 +10,8 @@ pub type Request {
   pub readonly proposal: Proposal,
   signature: Signature? = none,
 }
-  // Nothing changes an approved request, until its approval is withdrawn.
-  claim every method except [withdraw] {
+  // Nothing changes an approved request, until its approval is withdrawn or it's thrown away.
+  claim every method except [withdraw, start_over] {
     if (old self).record() is not none { identical(self, old self) }
   }
 
@@ -63,8 +63,21 @@ pub fn Request.sign(edit self, seen: Request, signature: Signature) {
   }
 }
 
-pub fn Request.withdraw(edit self) {
-  claim identical(self, Request { ..old self, signature: none })
+// These two can't be undone, so they return false if this is no longer the request that was `seen`.
+pub fn Request.withdraw(edit self, seen: Request) -> Bool {
+  claim result == (old self == seen)
+  claim identical(self, if result { Request { ..old self, signature: none } } else { old self })
 
+  if self != seen { return false }
   @signature = none
+  true
+}
+
+pub fn Request.start_over(edit self, seen: Request, fresh: Request) -> Bool {
+  claim result == (old self == seen)
+  claim identical(self, if result { fresh } else { old self })
+
+  if self != seen { return false }
+  self = fresh
+  true
 }

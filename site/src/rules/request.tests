@@ -9,7 +9,7 @@ test "an approved request can't be changed or signed again until it's withdrawn"
   request.sign(copy request, Signature { ..ines, name: "Omar" })
   expect request.record()?.signature == ines
   expect not request.revise(stranding)
-  request.withdraw()
+  expect request.withdraw(copy request)
   expect request.revise(stranding)
 }
 

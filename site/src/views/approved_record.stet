@@ -108,6 +108,7 @@ view Exemptions(record: Record) {
 action withdraw() {
   skip if running
 
+  seen = copy desk.request
   detail = "The form unlocks, and this record is gone until the request is approved again."
   if await dialog.confirm(
     "Withdraw the approval?",
@@ -115,6 +116,6 @@ action withdraw() {
     accept: "Withdraw",
     is_destructive: true,
   ) {
-    desk.withdraw()
+    desk.withdraw(seen)
   }
 }

@@ -68,6 +68,7 @@ view StartOver() {
 action ask_to_start_over(is_blank: Bool) {
   skip if running
 
+  seen = copy desk.request
   detail = "This request, and any approval of it, will be gone for good."
   if await dialog.confirm(
     "Start over?",
@@ -75,7 +76,7 @@ action ask_to_start_over(is_blank: Bool) {
     accept: "Discard it",
     is_destructive: true,
   ) {
-    desk.start_over(today => if is_blank { blank_draft(today) } else { first_draft(today) })
+    desk.start_over(seen, today => if is_blank { blank_draft(today) } else { first_draft(today) })
     viewing.show(:dry_run)
   }
 }
