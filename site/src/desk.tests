@@ -64,6 +64,15 @@ test "a signature just after midnight has the new date" {
   expect tab.has_text(css(".record-heading p"), "Approved by Ines on March 2, 2027.")
 }
 
+test "a blank form that's started just after midnight isn't already overdue" {
+  set_time_limit(120s)
+  tab = prepare_to_sign_after_midnight(mended())
+  tab.click("Start over")
+  tab.click("Start over with a blank form")
+  tab.click("Discard it")
+  expect tab.value("Notices go out") == "2027-03-02"
+}
+
 test "a signature has the signer's own date" {
   set_time_limit(120s)
   tab = open_saved(mended(), zone: "Pacific/Honolulu")
