@@ -106,6 +106,7 @@ pub fn withdraw(seen: Request) {
 }
 
 pub fn start_over(seen: Request, draft_for: fn(Date) -> Proposal) {
+  @today = read_today()
   fresh = Request(made_up_customers(@today), draft_for(@today))
   if @saved.change(it => it.start_over(seen, fresh)) { @history.clear() } else { report_change() }
 }
