@@ -192,3 +192,15 @@ test "a step that can't be undone is taken only on the request that it was asked
   expect tab.stored(:unsent, "request") == json.encode(theirs)
   expect tab.is_visible("Another tab has changed the request, so it was left as it is.")
 }
+
+test "passing through a date field doesn't put back a date that another tab has changed" {
+  tab = open_saved(mended())
+  var theirs = mended()
+  theirs.schedule.starts_on = day("2027-08-01")
+  save_unheard(tab, Request(sample_customers, theirs))
+  tab.focus("Moves begin")
+  tab.press("tab")
+  tab.click(css("h1"))
+  tab.reload()
+  expect tab.value("Moves begin") == "2027-08-01"
+}
