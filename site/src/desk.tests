@@ -1,7 +1,10 @@
 import json
 import test_tabs { BrowserTab, css, open_blank_tab, wait }
-import ./browsing { approved_by, mended, open_saved, prepare_to_sign, sample_customers }
+import ./browsing {
+  approved_by, mended, open_move, typed_fields, open_saved, prepare_to_sign, sample_customers,
+}
 import ./rules/fixtures { day }
+import ./sample { blank_draft }
 
 with test_tabs
 
@@ -203,4 +206,17 @@ test "passing through a date field doesn't put back a date that another tab has 
   tab.click(css("h1"))
   tab.reload()
   expect tab.value("Moves begin") == "2027-08-01"
+}
+
+test "no field saves anything unless it has been changed" {
+  set_time_limit(120s)
+  tab = open_saved(mended())
+  open_move(tab, 2)
+  theirs = Request(sample_customers, blank_draft(day("2027-03-02")))
+  save_unheard(tab, theirs)
+  for (field, _) in typed_fields {
+    tab.focus(css(field))
+    tab.click(css("h1"))
+    expect tab.stored(:unsent, "request") == json.encode(theirs)
+  }
 }
