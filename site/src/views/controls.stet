@@ -24,6 +24,7 @@ pub view DateField(label: Str, date: FormDate, on.pick: FormDate) {
 
   fn finish() {
     @is_typing = false
+    if @entered == date { return }
     if @entered is some(chosen) { return on.pick(chosen) }
     @entered = date
     toasts.show("{label}: enter a whole date, from 2000 to 2199.", kind: :warning)
