@@ -1,7 +1,8 @@
 import json
 import test_tabs { BrowserTab, css, open_blank_tab, wait }
 import ./browsing {
-  approved_by, mended, open_move, typed_fields, open_saved, prepare_to_sign, sample_customers,
+  approved_by, enter, mended, open_move, typed_fields, open_saved, prepare_to_sign,
+  sample_customers,
 }
 import ./rules/fixtures { day }
 import ./sample { blank_draft }
@@ -219,4 +220,12 @@ test "no field saves anything unless it has been changed" {
     tab.click(css("h1"))
     expect tab.stored(:unsent, "request") == json.encode(theirs)
   }
+}
+
+test "the locked form shows the approved date, and not one that came too late" {
+  set_time_limit(120s)
+  tab = open_saved(mended())
+  save_unheard(tab, approved_by("Omar", mended()))
+  enter(tab, "Moves begin", "2027-09-01")
+  expect tab.is_disabled("Moves begin") and tab.value("Moves begin") == "2027-05-07"
 }
