@@ -229,3 +229,23 @@ test "the locked form shows the approved date, and not one that came too late" {
   enter(tab, "Moves begin", "2027-09-01")
   expect tab.is_disabled("Moves begin") and tab.value("Moves begin") == "2027-05-07"
 }
+
+test "nor does any other entry that was cut off by an approval stay on the form" {
+  set_time_limit(120s)
+  (field, text) = typed_fields[each(0..typed_fields.size)]
+  tab = open_saved(mended())
+  open_move(tab, 2)
+  approved = tab.value(css(field))
+  tab.type(css(field), text)
+  tab.store(
+    :unsent,
+    "request",
+    json.encode(approved_by("Omar", mended())),
+    is_heard: each(true, false),
+  )
+  tab.click(css("h1"))
+  expect tab.texts(css(".verdict-pill")) == ["Approved"]
+
+  // A move's fields may have been folded away.
+  expect tab.count(css(field)) == 0 or tab.value(css(field)) == approved
+}
