@@ -8,7 +8,9 @@ import ./move_cards { MoveCards }
 import ./plan_cards { PlanCards }
 
 pub view ProposalForm() {
+  // The key clears any entry that another tab's approval has cut off.
   <fieldset
+    key={desk.is_approved}
     class="form"
     aria-label="Change request"
     disabled={desk.is_approved}
