@@ -1,7 +1,7 @@
 import json
 import test_tabs { BrowserTab, css, open_blank_tab, wait }
 import ./browsing {
-  approved_by, enter, mended, open_move, typed_fields, open_saved, prepare_to_sign,
+  approved_by, assign, enter, mended, open_move, typed_fields, open_saved, prepare_to_sign,
   sample_customers,
 }
 import ./rules/fixtures { day }
@@ -248,4 +248,19 @@ test "nor does any other entry that was cut off by an approval stay on the form"
 
   // A move's fields may have been folded away.
   expect tab.count(css(field)) == 0 or tab.value(css(field)) == approved
+}
+
+test "a new move doesn't inherit a customer who was put in one that another tab had removed" {
+  set_time_limit(120s)
+  tab = open_saved(mended())
+  var theirs = mended()
+  theirs.remove_move(3)
+  save_unheard(tab, Request(sample_customers, theirs))
+  assign(tab, "Cobalt Tattoo", 3)
+  tab.click("Add a move")
+  tab.type("Billing", "Only monthly")
+  tab.type("Destination", "Business")
+  tab.click("Customers")
+  tab.click("Cobalt Tattoo")  // They're billed yearly.
+  expect tab.texts(css(".verdict p")) == ["Stranded. No move claims them."]
 }
