@@ -111,11 +111,18 @@ pub fn Proposal.add_plan(edit self) {
   // Two plans with one id would give a move two destinations.
   claim @plans.last() is some(added) and every plan in old @plans { plan.id != added.id }
 
+  // Nobody goes to a plan just because it has been added.
+  claim every move in @moves { move.plan_id != @plans.last()?.id }
+
   @plans.push(Plan { id: (@plans.map(plan => plan.id).max() else 0) + 1 })
 }
 
 pub fn Proposal.add_move(edit self) {
   claim @moves.last() is some(added) and every move in old @moves { move.id != added.id }
+
+  // Nobody is assigned to a move just because it has been added.
+  claim @moves.last() is some(added)
+    and every _, exception in @exceptions { exception != :assign(added.id) }
 
   @moves.push(Move { id: (@moves.map(move => move.id).max() else 0) + 1 })
 }
