@@ -114,7 +114,9 @@ pub fn Proposal.add_plan(edit self) {
   // Nobody goes to a plan just because it has been added.
   claim every move in @moves { move.plan_id != @plans.last()?.id }
 
-  @plans.push(Plan { id: (@plans.map(plan => plan.id).max() else 0) + 1 })
+  @plans.push(Plan {
+    id: unused_id(@plans.map(plan => plan.id) + @moves.filter_map(move => move.plan_id)),
+  })
 }
 
 pub fn Proposal.add_move(edit self) {
@@ -124,7 +126,15 @@ pub fn Proposal.add_move(edit self) {
   claim @moves.last() is some(added)
     and every _, exception in @exceptions { exception != :assign(added.id) }
 
-  @moves.push(Move { id: (@moves.map(move => move.id).max() else 0) + 1 })
+  assigned = @exceptions.values().filter_map(it => if it is :assign(id) { id } else { none })
+  @moves.push(Move { id: unused_id(@moves.map(move => move.id) + assigned) })
+}
+
+// An id that's only pointed at counts as taken. A tab that's behind can point at one that's gone.
+fn unused_id(taken: [Int]) -> Int {
+  claim not taken.has(result)
+
+  (taken.max() else 0) + 1
 }
 
 pub fn Proposal.hold_guaranteed_prices(edit self) {
