@@ -85,3 +85,13 @@ test "a thread opens its customer" {
   tab.click(css(`[data-tip="Halcyon Yoga → Starter"]`))
   expect tab.texts(css(".verdict p")) == ["Moves to Starter on May 10, 2027."]
 }
+
+test "a half-written reason is still there after the sheet has been closed" {
+  set_time_limit(120s)
+  tab = open_tab("/")
+  tab.click("Dunmore County")
+  tab.type("Or exempt them, with a reason", "Their contract runs to")
+  tab.press("escape")
+  tab.click("Dunmore County")
+  expect tab.value("Or exempt them, with a reason") == "Their contract runs to"
+}
