@@ -95,3 +95,30 @@ test "a half-written reason is still there after the sheet has been closed" {
   tab.click("Dunmore County")
   expect tab.value("Or exempt them, with a reason") == "Their contract runs to"
 }
+
+test "each customer keeps their own half-written reason, until it's used" {
+  set_time_limit(120s)
+  (field, customers) = ("Or exempt them, with a reason", ["Dunmore County", "Gannet Robotics"])
+  tab = open_tab("/")
+  for customer in customers {
+    tab.click(customer)
+    tab.type(field, "Ask {customer}")
+    tab.click("Close")
+  }
+
+  tab.click("Customers")
+  for customer in customers {
+    tab.click(customer)
+    expect tab.value(field) == "Ask {customer}"
+    tab.press_in(field, "enter")
+    tab.click("Close")
+    tab.click(customer)
+    expect tab.value(field) == ""
+    tab.click("Close")
+  }
+
+  expect tab.texts(css(".exception p")) == [
+    "Gannet Robotics is exempt: Ask Gannet Robotics",
+    "Dunmore County is exempt: Ask Dunmore County",
+  ]
+}
