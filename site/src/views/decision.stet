@@ -8,15 +8,18 @@ import ../rules/money { dollars }
 import ../rules/proposal { Exception, Move, Proposal, Reason }
 import ../rules/review { Case, try_move }
 
+// By the customer's id. These are kept out here, since a stray click can close the sheet.
+var unfinished_reasons = Map<Int, Text>()
+
 pub view Decision(customer: Customer) {
-  var reason = ""
+  live reason = @unfinished_reasons.get(customer.id) else ""
   live current = desk.proposal.exceptions.get(customer.id)
 
   fn decide(exception: Exception) { desk.revise(it => it.exceptions[customer.id] = exception) }
 
   fn exempt() {
     decide(:exempt(Reason.of(@reason.trim()) else return))
-    @reason = ""
+    @unfinished_reasons[customer.id] = ""
   }
 
   <h3>"Where they go"</h3>
@@ -42,7 +45,7 @@ pub view Decision(customer: Customer) {
   <form class="exemption" on.submit={exempt()}>
     <label>
       "Or exempt them, with a reason"
-      <input placeholder="Why they can keep their plan" value={edit @reason}/>
+      <input placeholder="Why they can keep their plan" value={@reason} on.input={@unfinished_reasons[customer.id] = value}/>
     </label>
     <button disabled={@reason.is_blank()}>"Exempt"</button>
   </form>
