@@ -122,3 +122,12 @@ test "each customer keeps their own half-written reason, until it's used" {
     "Dunmore County is exempt: Ask Dunmore County",
   ]
 }
+
+test "a sheet whose customer has stopped being affected stays closed" {
+  (tab, other) = (open_tab("/"), open_tab("/"))
+  tab.click("Gannet Robotics")
+  expect tab.is_visible("Where they go")
+  other.click("Retire Classic")
+  tab.click("Retire Classic")
+  expect not tab.is_visible("Where they go")
+}
