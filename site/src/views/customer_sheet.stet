@@ -16,7 +16,16 @@ pub view CustomerLink(id: Int, name: Str) {
 }
 
 pub view CustomerSheet() {
-  case = desk.cases.first_where(it => it.customer.id == viewing.customer_id) else return
+  live shown = desk.cases.first_where(it => it.customer.id == viewing.customer_id)
+
+  // Another tab can take the customer's plan out of the request.
+  task close_if_gone {
+    run while viewing.customer_id is not none and @shown is none
+
+    viewing.close_customer()
+  }
+
+  case = @shown else return
 
   <dialog.Sheet
     side={:right}
