@@ -34,3 +34,11 @@ test "what's copied is what's shown, even with stray brackets in the reason" {
   expect copied.contains("\n\nSorry] :[ <b>\n\n") and copied.contains("Your price is guaranteed")
   expect tab.has_text(css(".notice:nth-of-type(2) .letter"), copied)
 }
+
+test "brackets in the reason aren't shown as a blank, since no letter fills them in" {
+  tab = open_tab("/")
+  enter(tab, "The reason to give customers", "[current plan] is old.")
+  tab.click("Notices")
+  expect tab.texts(css(".notice:nth-of-type(1) mark"))
+    == ["[customer]", "[current plan]", "[move date]", "[current price]", "[new price date]"]
+}
