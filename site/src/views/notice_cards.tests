@@ -1,5 +1,5 @@
 import test_tabs { css, open_tab }
-import ../browsing { enter }
+import ../browsing { enter, mended, open_saved }
 
 with test_tabs
 
@@ -41,4 +41,18 @@ test "brackets in the reason aren't shown as a blank, since no letter fills them
   tab.click("Notices")
   expect tab.texts(css(".notice:nth-of-type(1) mark"))
     == ["[customer]", "[current plan]", "[move date]", "[current price]", "[new price date]"]
+}
+
+test "whatever is typed, a notice shows all of its wording and marks just its own blanks" {
+  set_time_limit(120s)
+  var proposal = mended()
+  proposal.plans[0].name = each("Starter [2027]", "Café ][")
+  proposal.explanation = each("", " [move date] ", "é]\n\n[[é")
+  tab = open_saved(proposal)
+  tab.click("Notices")
+  expect tab.texts(css(".notice:nth-of-type(1) mark"))
+    == ["[customer]", "[current plan]", "[move date]", "[current price]", "[new price date]"]
+  tab.click("Copy notice 1")
+  copied = tab.copied() else ""
+  expect tab.texts(css(".notice:nth-of-type(1) .letter")) == [copied.words().list().join(" ")]
 }
