@@ -15,11 +15,11 @@ pub view DraftNotices() {
       "Customers share a notice only when all of it is true of each of them. Open a customer to "
       "read theirs with the blanks filled in."
     </p>
-    <NoticeCards notices={@notices}/>
+    <NoticeCards notices={@notices} explanation={desk.proposal.explanation}/>
   }
 }
 
-pub view NoticeCards(notices: [Notice]) {
+pub view NoticeCards(notices: [Notice], explanation: Str) {
   for i, notice in notices key i {
     <article class="notice">
       <div class="audience">
@@ -38,7 +38,7 @@ pub view NoticeCards(notices: [Notice]) {
           <Icon name={icons.clipboard_copy}/>"Copy"
         </button>
       </div>
-      <Wording text={notice.wording}/>
+      <Wording pieces={cut_at_blanks(notice, explanation)}/>
     </article>
   }
 }
@@ -54,21 +54,34 @@ view TermBadges(terms: Terms) {
   </div>
 }
 
-// Highlights each [blank].
-view Wording(text: Str) {
+data Piece { text: Text, is_blank: Bool }
+
+view Wording(pieces: [Piece]) {
   <p class="letter">
-    for i, piece in text.split('[').list() key i {
-      if i == 0 {
-        "{piece}"
-      } else if piece.cut(']') is (blank, some(rest)) {
-        <mark>"[{blank}]"</mark>
-        "{rest}"
-      } else {
-        "[{piece}"
-      }
+    for i, piece in pieces key i {
+      if piece.is_blank { <mark>{piece.text}</mark> } else { "{piece.text}" }
     }
   </p>
 }
+
+// No letter fills in brackets that were typed in a plan's name or in the reason. So the blanks are
+// found in a second wording, which has a dash for each of those.
+fn cut_at_blanks(notice: Notice, explanation: Str) -> List<Piece> {
+  var terms = copy notice.terms
+  terms.plan.name = without_brackets(terms.plan.name)
+
+  var pieces = List<Piece>(), from = 0
+  for at, byte in terms.wording(without_brackets(explanation)).bytes {
+    if byte is not '[' | ']' { continue }
+    until = if byte == ']' { at + 1 } else { at }
+    pieces.push(Piece { text: notice.wording[from..until], is_blank: byte == ']' })
+    from = until
+  }
+
+  pieces + [Piece { text: notice.wording[from..], is_blank: false }]
+}
+
+fn without_brackets(typed: Str) -> Text { typed.replace("[", "-").replace("]", "-") }
 
 action copy_wording(wording: Text) {
   skip if running
