@@ -65,3 +65,15 @@ test "a printout has the whole record, with nothing cut off, and none of the con
 
   expect not tab.overflows_horizontally(css("html"))
 }
+
+test "the list can be sorted by what each customer will pay" {
+  set_time_limit(120s)
+  tab = open_record()
+  tab.click("Will pay")
+  rows = tab.texts(css("tbody :is(th, td)")).chunks(6)
+  plans = rows.map(cells => "{cells[2].words().list().last() else ""}")
+  expect plans
+    == List<Text>.filled(7, "Starter")
+      + List<Text>.filled(12, "Team")
+      + List<Text>.filled(9, "Business")
+}
