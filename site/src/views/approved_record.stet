@@ -61,7 +61,7 @@ view MigrationList(record: Record) {
     column("customer", "Customer"),
     column("new_plan", "Plan"),
     column("old_price", "Pays now"),
-    column("new_price_from", "Will pay"),
+    column("new_price", "Will pay"),
     column("notice", "Notice"),
   ]
   live table = data_table.table(
@@ -79,7 +79,7 @@ view MigrationList(record: Record) {
         "customer" => <CustomerLink id={line.id} name={line.customer}/>
         "new_plan" => "{line.old_plan} → {line.new_plan}"
         "old_price" => "{dollars(line.old_price)}"
-        "new_price_from" => <NewPrices line={line}/>
+        "new_price" => <NewPrices line={line}/>
         else => "{@table.cell_text(line, field)}"
       }
     }
