@@ -170,4 +170,6 @@ dialog.customer { width: min(34rem, 100vw); max-width: none }
   .masthead, .app .pane:has(.form), .screen-only, .results > [role=tablist] { display: none }
   .results { padding: 0 0.75rem } /* The table's box and the tilted stamp reach past their edges. */
   .customer-link { color: inherit; text-decoration: none }
+  .panel { outline: none } /* It has the focus after an approval by the keyboard. */
+  .panel > h2:has(+ .notice) { break-before: page }
 }
