@@ -45,7 +45,11 @@ pub view Decision(customer: Customer) {
   <form class="exemption" on.submit={exempt()}>
     <label>
       "Or exempt them, with a reason"
-      <input placeholder="Why they can keep their plan" value={@reason} on.input={@unfinished_reasons[customer.id] = value}/>
+      <input
+        placeholder="Why they can keep their plan"
+        value={@reason}
+        on.input={@unfinished_reasons[customer.id] = value}
+      />
     </label>
     <button disabled={@reason.is_blank()}>"Exempt"</button>
   </form>
