@@ -9,6 +9,12 @@ pub fn find_gaps(proposal: Proposal, today: Date) -> List<Gap> {
   // Otherwise a backdated notice would count days on which nobody had been told.
   claim if result.is_empty() { proposal.schedule.notice_on >= today }
 
+  // A form that's in order is never turned away.
+  spec has_names = every plan in proposal.plans { gap_in_name(plan, proposal.plans) is none }
+  claim if has_names and not proposal.retiring.is_empty() and proposal.schedule.notice_on >= today {
+    result.is_empty()
+  }
+
   var gaps = proposal.plans.filter_map(plan => gap_in_name(plan, proposal.plans))
   if proposal.retiring.is_empty() { gaps.push(:nothing_retired) }
   if proposal.schedule.notice_on < today { gaps.push(:notice_in_past) }

@@ -68,7 +68,12 @@ pub fn Migration.is_price_held(self) -> Bool { @moves_on < @charged_from }
 
 pub fn Migration.has_discount(self) -> Bool { @charged_from < @full_price_from }
 
-pub fn Migration.discounted_price(self) -> Price { discounted(@plan.price, @move.discount) }
+pub fn Migration.discounted_price(self) -> Price {
+  // The percentage in the letter comes off the new plan's price, to within a cent.
+  claim 0 <= @plan.price.units * (100 - @move.discount) - result.units * 100 < 100
+
+  discounted(@plan.price, @move.discount)
+}
 
 pub fn Migration.price_on(self, day: Date) -> Price {
   if day < @charged_from { return @customer.price }

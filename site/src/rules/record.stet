@@ -48,6 +48,15 @@ pub type Record {
     @cases.filter_map(case => case.migration()),
   )
 
+spec fn keeps_rules(case: Case, schedule: Schedule) -> Bool {
+  match case.outcome {
+    :moved(migration) =>
+      has_notice_run(schedule, migration.moves_on) and keeps_promises(migration, schedule)
+    :exempt(_) => true
+    else => false
+  }
+}
+
 spec fn keeps_promises(migration: Migration, schedule: Schedule) -> Bool {
   every day: Date {
     may_charge(migration.customer, migration.price_on(day), day, schedule)
@@ -73,6 +82,10 @@ pub fn approve(proposal: Proposal, customers: [Customer], signature: Signature) 
 
   claim (result is not none)
     == (is_faultless and find_gaps(proposal, signature.signed_on).is_empty())
+
+  // Nor does the page show a fault unless one of the record's rules would be broken.
+  claim is_faultless
+    == every case in review(proposal, customers) { keeps_rules(case, proposal.schedule) }
 
   claim if result is some(record) {
     record.proposal == proposal and record.customers == customers and record.signature == signature

@@ -24,6 +24,11 @@ pub fn Request.new(take customers: List<Customer>, take proposal: Proposal) -> R
 }
 
 pub fn Request.record(self) -> Record? {
+  // An approval doesn't lapse by itself.
+  claim if @signature is some(signature) and approve(@proposal, @customers, signature) is not none {
+    result is not none
+  }
+
   claim if result is some(record) {
     record.proposal == @proposal
       and record.customers == @customers
@@ -35,6 +40,9 @@ pub fn Request.record(self) -> Record? {
 
 // Returns false if the request is approved, and so can't be changed.
 pub fn Request.revise(edit self, proposal: Proposal) -> Bool {
+  claim result == ((old self).record() is none)
+  claim @customers == old @customers
+
   // A signature never carries over to a proposal that its signer didn't see.
   claim if result {
     @proposal == proposal and @signature is none
