@@ -39,3 +39,20 @@ test "damaged storage gives the sample, and says so" {
   expect tab.is_visible("The saved request couldn’t be read, so this is the sample.")
   expect tab.is_visible("12 problems")
 }
+
+test "starting over works even if storage is damaged or full" {
+  set_time_limit(120s)
+  tab = open_tab("/")
+  if each(false, true) {
+    tab.set_storage_full(true)
+    tab.click("Retire Solo")
+  } else {
+    tab.store(each(TabStorageArea.unsent, :local), "request", "[1, 2")
+    tab.reload()
+  }
+
+  tab.click("Start over")
+  tab.click("Start over with a blank form")
+  tab.click("Discard it")
+  expect tab.texts(css("h1")) == ["Retire a plan"] and tab.count(css(".form .alert.warning")) == 0
+}

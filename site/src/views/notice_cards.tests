@@ -56,3 +56,11 @@ test "whatever is typed, a notice shows all of its wording and marks just its ow
   copied = tab.copied() else ""
   expect tab.texts(css(".notice:nth-of-type(1) .letter")) == [copied.words().list().join(" ")]
 }
+
+test "the notices follow the reason and a plan's name as they're edited" {
+  tab = open_tab("/")
+  tab.click("Notices")
+  enter(tab, "The reason to give customers", "")
+  enter(tab, css("#plan-1 [name=name]"), "É")
+  expect tab.texts(css(".letter"))[0].contains("É, which has room for 5 seats. É costs $29")
+}
