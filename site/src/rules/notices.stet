@@ -54,7 +54,11 @@ pub fn group_notices(migrations: [Migration], explanation: Str) -> List<Notice> 
     terms = terms_of(migration)
     if notices.any(notice => notice.terms == terms) { continue }
     recipients = migrations.filter(other => terms_of(other) == terms)
-    notices.push(Notice { terms, wording: terms.wording(explanation), recipients })
+    group = Notice { terms, wording: terms.wording(explanation), recipients }
+
+    // Without this step, the second invariant takes the prover a minute.
+    prove group.recipients == migrations.filter(other => terms_of(other) == group.terms)
+    notices.push(group)
   }
 
   notices
