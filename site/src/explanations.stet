@@ -44,5 +44,6 @@ pub fn explain_gap(gap: Gap) -> Text {
     :notice_in_past => "The date for the notices has already passed."
     :unnamed(plan) => "{plan.title()} needs a name."
     :name_taken(plan) => "More than one plan is called {plan.name}."
+    :name_retired(plan) => "A new plan can’t be called {plan.name}, since that plan is being retired."
   }
 }

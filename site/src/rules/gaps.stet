@@ -3,30 +3,50 @@ import time { Date }
 import unicode
 import ./proposal { Plan, Proposal }
 
-pub type Gap = nothing_retired | notice_in_past | unnamed(Plan) | name_taken(Plan)
+pub type Gap =
+  | nothing_retired
+  | notice_in_past
+  | unnamed(Plan)
+  | name_taken(Plan)
+  | name_retired(Plan)
 
 pub fn find_gaps(proposal: Proposal, today: Date) -> List<Gap> {
   // Otherwise a backdated notice would count days on which nobody had been told.
   claim if result.is_empty() { proposal.schedule.notice_on >= today }
 
+  // No letter retires a plan and then moves its customer to one of the same name.
+  claim if result.is_empty() { has_no_retired_name(proposal) }
+
   // A form that's in order is never turned away.
-  spec has_names = every plan in proposal.plans { gap_in_name(plan, proposal.plans) is none }
+  spec has_names = every plan in proposal.plans { gap_in_name(plan, proposal) is none }
   claim if has_names and not proposal.retiring.is_empty() and proposal.schedule.notice_on >= today {
     result.is_empty()
   }
 
-  var gaps = proposal.plans.filter_map(plan => gap_in_name(plan, proposal.plans))
+  var gaps = proposal.plans.filter_map(plan => gap_in_name(plan, proposal))
   if proposal.retiring.is_empty() { gaps.push(:nothing_retired) }
   if proposal.schedule.notice_on < today { gaps.push(:notice_in_past) }
   gaps
 }
 
+pub spec fn has_no_retired_name(proposal: Proposal) -> Bool {
+  every plan in proposal.plans {
+    every retired in proposal.retiring {
+      unicode.name_key(plan.name) != unicode.name_key(retired.label)
+    }
+  }
+}
+
 // A notice tells a customer of their new plan by its name, so that has to say which one it is.
-fn gap_in_name(plan: Plan, plans: [Plan]) -> Gap? {
+fn gap_in_name(plan: Plan, proposal: Proposal) -> Gap? {
   name = unicode.name_key(plan.name)
   if name.is_blank() { return :unnamed(plan) }
-  if plans.any(other => other.id < plan.id and unicode.name_key(other.name) == name) {
+  if proposal.plans.any(other => other.id < plan.id and unicode.name_key(other.name) == name) {
     return :name_taken(plan)
+  }
+
+  if proposal.retiring.any(retired => unicode.name_key(retired.label) == name) {
+    return :name_retired(plan)
   }
 
   none

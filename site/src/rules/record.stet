@@ -1,7 +1,7 @@
 // The approved record. Its claims are the three rules of SPEC.md, and only `approve` can make one.
 import time { Date }
 import ./customers { Customer }
-import ./gaps { find_gaps }
+import ./gaps { find_gaps, has_no_retired_name }
 import ./migration { Migration }
 import ./money { Usd }
 import ./notices { Notice, group_notices }
@@ -47,6 +47,8 @@ pub type Record {
     @notices.flat_map(notice => notice.recipients),
     @cases.filter_map(case => case.migration()),
   )
+  // No new plan has the name of one that's being retired.
+  claim has_no_retired_name(@proposal)
 
 spec fn keeps_rules(case: Case, schedule: Schedule) -> Bool {
   match case.outcome {

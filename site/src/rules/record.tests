@@ -37,3 +37,12 @@ test "the form has to retire something, and to tell its plans apart" {
     == [:unnamed(blank), :name_taken(twin), :nothing_retired]
   expect approve(proposal, [acme], signature) is none
 }
+
+test "a new plan can have an old plan's name only if that one is staying" {
+  namesake = Plan { ..team, name: each("Classic Plus", "CLASSIC plus", " classic plus\u{a0}") }
+  var proposal = Proposal { ..simple, plans: [namesake] }
+  expect approve(proposal, [acme], signature) is not none
+  proposal.retiring.push(:classic_plus)
+  expect find_gaps(proposal, signature.signed_on) == [:name_retired(namesake)]
+  expect approve(proposal, [acme], signature) is none
+}

@@ -1,5 +1,5 @@
 import test_tabs { css, open_tab, wait }
-import ../browsing { enter, open_move }
+import ../browsing { enter, mended, open_move, open_saved }
 
 with test_tabs
 
@@ -68,6 +68,20 @@ test "mistakes in the form itself are listed" {
   tab.click("Add a plan")
   expect tab.texts(css(".gap"))
     == ["More than one plan is called starter.", "Unnamed plan 4 needs a name."]
+}
+
+test "a new plan can't have the name of a plan that's being retired" {
+  tab = open_saved(mended())
+  enter(tab, css("#plan-2 [name=name]"), "classic")
+  expect tab.texts(css(".verdict-pill")) == ["1 problem"]
+  expect tab.texts(css(".gap"))
+    == ["A new plan can’t be called classic, since that plan is being retired."]
+
+  enter(tab, css("#plan-2 [name=name]"), "Solo")
+  expect tab.texts(css(".verdict-pill")) == ["Ready to approve"]
+  tab.click("Retire Solo")
+  expect tab.texts(css(".gap"))
+    == ["A new plan can’t be called Solo, since that plan is being retired."]
 }
 
 test "a notice date can pass while the page is open" {
