@@ -83,6 +83,13 @@ pub fn mended() -> Proposal {
   proposal
 }
 
+// The mended sample with Move 2 on the day that moves begin, which breaks three paid years.
+pub fn hasty() -> Proposal {
+  var proposal = mended()
+  proposal.moves[1].timing = :at_start
+  proposal
+}
+
 pub fn approved_by(name: Str, proposal: Proposal) -> Request {
   var request = Request(sample_customers, proposal)
   request.sign(copy request, Signature { name, signed_on: day("2027-03-01") })

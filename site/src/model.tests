@@ -40,12 +40,31 @@ pub fn faults_of(fate: Fate, proposal: Proposal) -> List<Fault> {
 
   var faults = List<Fault>(), day = journey.moves_on
   while is_promised(customer, day) and bill(journey, day) <= customer.price { day = shift(day, 1) }
-  if is_promised(customer, day) { faults.push(:broken_promise) }
+  if is_promised(customer, day) or spoils_paid_year(journey, proposal) {
+    faults.push(:broken_promise)
+  }
+
   if journey.moves_on < shift(schedule.notice_on, schedule.notice_days) {
     faults.push(:late_notice)
   }
 
   faults
+}
+
+pub fn spoils_paid_year(journey: Journey, proposal: Proposal) -> Bool {
+  (customer, schedule) = (journey.customer, proposal.schedule)
+  if customer.billing == :monthly { return false }
+
+  var renewal = shift(schedule.notice_on, schedule.notice_days)
+  while not is_renewal(customer, renewal) { renewal = shift(renewal, 1) }
+
+  var day = journey.moves_on
+  while day < renewal {
+    if bill(journey, day) > customer.price or not losses(journey).is_empty() { return true }
+    day = shift(day, 1)
+  }
+
+  false
 }
 
 pub fn losses(journey: Journey) -> List<Text> {

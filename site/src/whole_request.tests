@@ -4,7 +4,7 @@ import csv
 import random { Rng }
 import time { Date }
 import ./downloads { all_letters, list_as_csv }
-import ./model { Journey, fate_of, faults_of, losses, shift }
+import ./model { Journey, fate_of, faults_of, losses, shift, spoils_paid_year }
 import ./rules/customers { Billing, Customer, Feature, OldPlan }
 import ./rules/fixtures { day }
 import ./rules/money { Price, Usd }
@@ -62,6 +62,23 @@ test "the random requests reach the cases that matter" {
   expect journeys.any(it => it.customer.guaranteed_through == shift(it.moves_on, -1))
   expect journeys.any(it => it.plan.price == it.customer.price)
   expect journeys.any(it => losses(it).size >= 2) and journeys.any(it => losses(it).is_empty())
+}
+
+test "the random requests break paid years in each way, and move others early without harm" {
+  var spoiled = List<Journey>(), spared = List<Journey>()
+  for seed in 0..60 {
+    var rng = random.new(u32(seed))
+    (proposal, customers) = draw_request(edit rng)
+    for customer in customers.filter(it => it.billing == :yearly) {
+      :moves(journey) = fate_of(customer, proposal) else continue
+      if spoils_paid_year(journey, proposal) { spoiled.push(journey) } else { spared.push(journey) }
+    }
+  }
+
+  expect spoiled.any(it => losses(it).is_empty())
+  expect spoiled.any(it => it.plan.price <= it.customer.price)
+  expect spoiled.any(it => it.move.timing == :at_renewal)
+  expect spared.any(it => it.moves_on < it.customer.renews_on and it.plan.price > it.customer.price)
 }
 
 // Exempts whomever the model finds at fault, and returns the journeys of the rest.
@@ -155,7 +172,7 @@ fn draw_request(edit rng: Rng) -> (Proposal, List<Customer>) {
     explanation: "It’s old.",
     schedule: Schedule {
       notice_on: shift(first_day, -10),
-      notice_days: pick(edit rng, [0, 9, 10, 11, 12]),
+      notice_days: pick(edit rng, [0, 9, 10, 11, 12, 14]),
       starts_on: shift(first_day, rng.below(3)),
     },
     plans: List.filled_by(3, i => draw_plan(edit rng, 3 - i)),

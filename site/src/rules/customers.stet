@@ -1,7 +1,7 @@
 // What's known about a customer before anything changes.
 import json { Json }
 import time { Date }
-import ./calendar { FormDate, months_after }
+import ./calendar { FormDate, days_after, months_after }
 import ./money { Price }
 
 pub table Feature | label: Str {
@@ -59,4 +59,15 @@ pub fn Customer.first_renewal_from(self, day: Date) -> Date {
     if renewal >= day { return renewal }
     months += @billing.months
   }
+}
+
+// The last day of the year that a yearly customer will have bought before their notice has run.
+pub fn Customer.paid_through(self, notice_ends_on: Date) -> Date? {
+  claim match result {
+    some(last_day) =>
+      @billing == :yearly and time.days_between(last_day, @first_renewal_from(notice_ends_on)) == 1
+    none => @billing == :monthly
+  }
+
+  if @billing == :yearly { days_after(@first_renewal_from(notice_ends_on), -1) } else { none }
 }

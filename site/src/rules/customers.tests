@@ -16,3 +16,11 @@ test "a renewal on the 31st comes back after February" {
   expect late.first_renewal_from(day("2027-03-01")) == day("2027-03-31")
   expect late.first_renewal_from(day("2199-12-31")) == day("2199-12-31")
 }
+
+test "a yearly customer is paid up to their first renewal once the notice has run" {
+  yearly = Customer { ..acme, billing: :yearly, renews_on: day("2028-02-29") }
+  expect yearly.paid_through(day("2028-02-29")) == day("2028-02-28")
+  expect yearly.paid_through(day("2028-03-01")) == day("2029-02-27")
+  expect yearly.paid_through(day("2199-12-31")) == day("2200-02-27")
+  expect acme.paid_through(day("2027-03-01")) is none
+}

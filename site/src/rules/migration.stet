@@ -100,6 +100,24 @@ pub fn Migration.breaks_guarantee(self) -> Bool {
   @first_rise() is some(rise) and @customer.is_guaranteed_on(rise)
 }
 
+pub fn Migration.paid_through(self, schedule: Schedule) -> Date? {
+  @customer.paid_through(schedule.notice_ends_on())
+}
+
+// Whether they pay more on that day than they do now, or are without a feature that they use.
+pub fn Migration.is_worse_off_on(self, day: Date) -> Bool {
+  @price_on(day) > @customer.price or (day >= @moves_on and not @lost_features().is_empty())
+}
+
+// Nothing gets better again after it has got worse, so the year's last day decides.
+pub fn Migration.breaks_paid_year(self, schedule: Schedule) -> Bool {
+  claim result == any day: Date {
+    @is_worse_off_on(day) and @paid_through(schedule) is some(last_day) and day <= last_day
+  }
+
+  @paid_through(schedule) is some(last_day) and @is_worse_off_on(last_day)
+}
+
 // Even a move to a cheaper plan needs the full notice, since it may take a feature away.
 pub fn Migration.is_notice_late(self, schedule: Schedule) -> Bool {
   // The page shows this date as the end of the notice period.

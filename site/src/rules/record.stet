@@ -1,4 +1,4 @@
-// The approved record. Its claims are the three rules of SPEC.md, and only `approve` can make one.
+// The approved record. Its claims are the rules in README.md, and only `approve` can make one.
 import time { Date }
 import ./customers { Customer }
 import ./gaps { find_gaps, has_no_retired_name }
@@ -33,6 +33,15 @@ pub type Record {
   claim every case in @cases {
     if case.outcome is :moved(migration) { keeps_promises(migration, @proposal.schedule) }
   }
+  // No yearly customer pays more, or loses a feature that they use, in the year that they've paid
+  // for.
+  claim every case in @cases {
+    if case.outcome is :moved(migration) { keeps_paid_year(migration, @proposal.schedule) }
+  }
+  // So before either happens, they come to a renewal with their full notice behind them.
+  claim every case in @cases {
+    if case.outcome is :moved(migration) { can_leave_first(migration, @proposal.schedule) }
+  }
   // A customer's notice names every feature that they use and would lose.
   claim every case in @cases {
     if case.outcome is :moved(migration) {
@@ -52,8 +61,9 @@ pub type Record {
 
 spec fn keeps_rules(case: Case, schedule: Schedule) -> Bool {
   match case.outcome {
-    :moved(migration) =>
-      has_notice_run(schedule, migration.moves_on) and keeps_promises(migration, schedule)
+    :moved(migration) => has_notice_run(schedule, migration.moves_on)
+      and keeps_promises(migration, schedule)
+      and keeps_paid_year(migration, schedule)
     :exempt(_) => true
     else => false
   }
@@ -63,6 +73,30 @@ spec fn keeps_promises(migration: Migration, schedule: Schedule) -> Bool {
   every day: Date {
     may_charge(migration.customer, migration.price_on(day), day, schedule)
   }
+}
+
+spec fn keeps_paid_year(migration: Migration, schedule: Schedule) -> Bool {
+  if migration.customer.paid_through(schedule.notice_ends_on()) is some(last_day) {
+    every day: Date { day > last_day or is_unharmed(migration, day) }
+  }
+}
+
+spec fn can_leave_first(migration: Migration, schedule: Schedule) -> Bool {
+  customer = migration.customer
+  customer.billing == :monthly or any renewal: Date {
+    months = (renewal.year - customer.renews_on.year) * 12
+    months >= 0
+      and customer.renews_on.plus_months(months) == renewal
+      and has_notice_run(schedule, renewal)
+      and every day: Date { day >= renewal or is_unharmed(migration, day) }
+  }
+}
+
+spec fn is_unharmed(migration: Migration, day: Date) -> Bool {
+  migration.price_on(day) <= migration.customer.price
+    and every feature in migration.customer.features {
+      day < migration.moves_on or migration.plan.features.has(feature)
+    }
 }
 
 pub spec fn may_charge(customer: Customer, price: Usd, day: Date, schedule: Schedule) -> Bool {

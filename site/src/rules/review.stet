@@ -11,7 +11,8 @@ pub type Outcome = moved(Migration) | exempt(Reason) | stranded(Stranding) | con
 
 pub data Case { customer: Customer, outcome: Outcome }
 
-// What can stop a case from being approved. Losing a feature doesn't, since the notice says so.
+// What can stop a case from being approved. Losing a feature doesn't, since the notice says so,
+// unless it's lost in a year that has been paid for.
 pub table Fault  | label: Str {
   stranded       | "Stranded"
   contested      | "Claimed twice"
@@ -86,7 +87,8 @@ pub fn Case.has(self, fault: Fault, schedule: Schedule) -> Bool {
   match fault {
     :stranded => @outcome is :stranded(_)
     :contested => @outcome is :contested(_)
-    :broken_promise => @outcome is :moved(migration) and migration.breaks_guarantee()
+    :broken_promise => @outcome is :moved(migration)
+      and (migration.breaks_guarantee() or migration.breaks_paid_year(schedule))
     :late_notice => @outcome is :moved(migration) and migration.is_notice_late(schedule)
   }
 }

@@ -59,6 +59,9 @@ view Facts(customer: Customer) {
     <div>
       <dt>"Renews {customer.billing.name} from"</dt><dd>{short_date(customer.renews_on)}</dd>
     </div>
+    if customer.paid_through(desk.schedule.notice_ends_on()) is some(last_day) {
+      <div><dt>"Paid through"</dt><dd>{short_date(last_day)}</dd></div>
+    }
     <div>
       <dt>"Guaranteed through"</dt>
       <dd>{customer.guaranteed_through.map(short_date) else "No guarantee"}</dd>

@@ -1,5 +1,5 @@
 import test_tabs { css, open_tab }
-import ../browsing { assign, destinations, exempt, open_move }
+import ../browsing { assign, destinations, enter, exempt, mended, open_move, open_saved }
 
 with test_tabs
 
@@ -11,6 +11,7 @@ test "a customer's sheet has their facts, and what each move would do to them" {
     "$119 a month",
     "20",
     "Aug 8, 2027",
+    "Aug 7, 2027",
     "Jan 25, 2028",
     "Audit log and Phone support",
   ]
@@ -21,6 +22,21 @@ test "a customer's sheet has their facts, and what each move would do to them" {
     "Business ($189) on Aug 8, 2027. Loses Phone support.",
   ]
   expect tab.count(css(".letter")) == 0
+}
+
+test "only a yearly customer is paid through a date, which follows the notice period" {
+  tab = open_saved(mended())
+  tab.click("Customers")
+  tab.click("Oxbow Brewing")
+  expect tab.texts(css(".facts dt"))[4] == "Paid through"
+  expect tab.texts(css(".facts dd"))[4] == "Nov 5, 2027"
+  tab.click("Close")
+  enter(tab, "Days of notice", "244")
+  tab.click("Oxbow Brewing")
+  expect tab.texts(css(".facts dd"))[4] == "Nov 5, 2028"
+  tab.click("Close")
+  tab.click("Juniper Dental")
+  expect not tab.texts(css(".facts dt")).has("Paid through")
 }
 
 test "choosing a move settles a conflict and writes the notice, and can be taken back" {

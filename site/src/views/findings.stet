@@ -9,7 +9,7 @@ import ./customer_sheet { CustomerLink }
 pub table all_clear(fault: Fault) -> Str {
   :stranded       => "Nobody is left with nowhere to go."
   :contested      => "Nobody is claimed by more than one move."
-  :broken_promise => "No price rises during a guarantee."
+  :broken_promise => "No price rises during a guarantee, and every paid year is honored."
   :late_notice    => "Everyone who moves gets their full notice."
 }
 
@@ -82,7 +82,10 @@ view LossCard() {
         }
       </ul>
       <footer>
-        <p>"These don’t stop an approval. Each customer’s notice names what they lose."</p>
+        <p>
+          "These don’t stop an approval, unless they cut into a paid year. Each customer’s notice "
+          "names what they lose."
+        </p>
       </footer>
     }
   </section>

@@ -1,7 +1,10 @@
 import test_tabs { css, open_tab, wait }
-import ../browsing { enter, mended, open_move, open_saved }
+import ../browsing { enter, hasty, mended, open_move, open_saved }
+import ../rules/fixtures { day }
 
 with test_tabs
+
+const promises_kept = "No price rises during a guarantee, and every paid year is honored."
 
 test "each of the draft's mistakes is explained" {
   tab = open_tab("/")
@@ -37,7 +40,7 @@ test "each of the draft's mistakes is explained" {
 test "the two offered fixes clear their findings" {
   tab = open_tab("/")
   tab.click("Hold guaranteed prices")
-  expect tab.is_visible("No price rises during a guarantee.")
+  expect tab.is_visible(promises_kept)
   tab.click("Begin moves on May 7, 2027")
   expect tab.is_visible("Everyone who moves gets their full notice.")
   expect tab.value("Moves begin") == "2027-05-07"
@@ -50,7 +53,80 @@ test "a discount keeps a promise only if it's deep enough and long enough" {
   enter(tab, "Months of discount", "8")
   expect tab.count(css(".broken_promise li")) == 1
   enter(tab, "Months of discount", "9")
-  expect tab.is_visible("No price rises during a guarantee.")
+  expect tab.is_visible(promises_kept)
+}
+
+test "a higher price or a lost feature in a paid year is a broken promise" {
+  tab = open_saved(mended())
+  expect tab.texts(css(".verdict-pill")) == ["Ready to approve"]
+  open_move(tab, 2)
+  tab.type("When they move", "On the day that moves begin")
+  expect tab.texts(css(".verdict-pill")) == ["3 problems"]
+
+  // Quince Catering moves early too, but their price is held and they lose nothing.
+  expect tab.texts(css(".broken_promise li")) == [
+    "Lantern Theatre Paid through Aug 27, 2027, but pays $51.75 from May 7, 2027.",
+    "Oxbow Brewing Paid through Nov 5, 2027, but pays $69 from Aug 7, 2027, when the discount ends.",
+    "Zephyr Cycles Paid through Dec 15, 2027, but loses Phone support on May 7, 2027.",
+  ]
+
+  tab.click("Approval")
+  expect tab.texts(css(".checklist .failed")) == ["{promises_kept} 3 to fix"]
+}
+
+test "a customer with a broken guarantee and a broken paid year is one problem" {
+  var proposal = hasty()
+  proposal.moves[1].guarantees = :ignore
+  tab = open_saved(proposal)
+  expect tab.texts(css(".verdict-pill")) == ["6 problems"]
+  expect tab.texts(css(".broken_promise .customer-link")) == [
+    "Inkwell Press", "Kestrel Surveying", "Lantern Theatre", "Oxbow Brewing", "Quince Catering",
+    "Zephyr Cycles",
+  ]
+  expect tab.texts(css(".broken_promise li"))[4]
+    == "Quince Catering Promised $45 through Feb 29, 2028, but pays $51.75 from May 7, 2027. Paid "
+      + "through Jun 18, 2027, but pays $51.75 from May 7, 2027."
+}
+
+test "a finding gives each thing that would happen in the paid year, and nothing that's later" {
+  var proposal = hasty()
+  proposal.plans[1].features = [:api]
+  proposal.moves[1].discount_months = 7
+  tab = open_saved(proposal)
+  expect tab.texts(css(".broken_promise li"))[..2] == [
+    "Lantern Theatre Paid through Aug 27, 2027, but loses Guest access and Custom domain on May 7, "
+      + "2027, and pays $51.75 from May 7, 2027.",
+    "Oxbow Brewing Paid through Nov 5, 2027, but loses Guest access on May 7, 2027.",
+  ]
+}
+
+test "a paid year covers its last day, and no more" {
+  var proposal = hasty()
+  proposal.moves[1].discount_months = 6
+  proposal.schedule.notice_days = 59
+  proposal.schedule.starts_on = day("2027-05-06")
+  tab = open_saved(proposal)
+  expect tab.texts(css(".broken_promise .customer-link")) == ["Lantern Theatre", "Zephyr Cycles"]
+
+  enter(tab, "Days of notice", "58")
+  enter(tab, "Moves begin", "2027-05-05")
+  expect tab.texts(css(".broken_promise .customer-link"))
+    == ["Lantern Theatre", "Oxbow Brewing", "Zephyr Cycles"]
+  expect tab.has_text(css(".broken_promise"), "Nov 5, 2027, but pays $69 from Nov 5, 2027")
+}
+
+test "a year that's bought before the notice has run counts too" {
+  var proposal = mended()
+  proposal.moves[0].timing = :at_start
+  proposal.schedule.notice_days = 88
+  proposal.schedule.starts_on = day("2027-06-10")
+  tab = open_saved(proposal)
+  cobalt = "Cobalt Tattoo Paid through Jul 18, 2027, but loses Custom domain on Jun 10, 2027."
+  expect tab.texts(css(".broken_promise li")) == [cobalt]
+
+  enter(tab, "Days of notice", "89")
+  expect tab.texts(css(".broken_promise li"))
+    == [cobalt, "Elm Row Choir Paid through Jun 3, 2028, but pays $29 from Jun 10, 2027."]
 }
 
 test "a move before the notices, or to no plan, is called that" {
