@@ -8,6 +8,7 @@ import widgets/toasts
 import ./rules/gaps { find_gaps }
 import ./rules/proposal { Move, Plan, Proposal }
 import ./rules/record { Signature }
+import ./rules/repairs { Repair }
 import ./rules/request { Request }
 import ./rules/review { review }
 import ./sample { first_draft, made_up_customers }
@@ -81,6 +82,13 @@ pub fn revise_move(id: Int, change: fn(edit Move)) {
       if move.id == id { change(edit move) }
     }
   })
+}
+
+pub fn repair(chosen: Repair) {
+  // Another tab may have started over, which gives the customers new dates.
+  @saved.read_again()
+  newest_customers = copy @customers
+  revise(revised => chosen.apply(edit revised, newest_customers))
 }
 
 pub fn step_back() {

@@ -1,7 +1,7 @@
 import json
 import test_tabs { BrowserTab, css, open_blank_tab, wait }
 import ./browsing {
-  approved_by, assign, enter, mended, open_move, typed_fields, open_saved, prepare_to_sign,
+  approved_by, assign, enter, hasty, mended, open_move, typed_fields, open_saved, prepare_to_sign,
   sample_customers,
 }
 import ./rules/fixtures { day }
@@ -104,6 +104,14 @@ test "an edit keeps what another tab has just saved" {
   tab.click("Retire Solo")
   expect tab.is_checked("Retire Solo")
   expect tab.texts(css(".exception p"))[0] == "Alder Street Bakery is exempt: An old friend"
+}
+
+test "a repair goes by the customers that another tab has just saved" {
+  tab = open_saved(hasty())
+  theirs = Request(sample_customers.filter(it => it.billing == :monthly), hasty())
+  save_unheard(tab, theirs)
+  tab.click("Move them at renewal")
+  expect tab.stored(:unsent, "request") == json.encode(theirs)
 }
 
 test "undo and redo keep what another tab has just saved" {

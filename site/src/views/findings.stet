@@ -3,6 +3,7 @@ import ../desk
 import ../explanations { explain_fault, explain_gap }
 import ../phrases { name_features }
 import ../rules/calendar { FormDate, short_date }
+import ../rules/repairs { Repair }
 import ../rules/review { Fault }
 import ./customer_sheet { CustomerLink }
 
@@ -51,18 +52,24 @@ view Remedy(fault: Fault) {
   match fault {
     :stranded => <p>"Widen a move, or open a customer to place or exempt them."</p>
     :contested => <p>"Narrow a move, or open a customer to choose theirs."</p>
-    :broken_promise => <button
-      class="small"
-      on.click={desk.revise(it => it.hold_guaranteed_prices())}
-    >
-      "Hold guaranteed prices"
-    </button>
+    :broken_promise => <Repairs/>
     :late_notice => if FormDate.of(desk.schedule.notice_ends_on()) is some(day) {
       <button class="small" on.click={desk.revise(it => it.schedule.starts_on = day)}>
         "Begin moves on {short_date(day)}"
       </button>
     }
   }
+}
+
+view Repairs() {
+  live offered = Repair.all.filter(repair => repair.would_mend(desk.proposal, desk.customers))
+
+  <div class="row">
+    for repair in @offered {
+      <button class="small" on.click={desk.repair(repair)}>{repair.label}</button>
+    }
+    if @offered.is_empty() { <p>"Give them their full notice first."</p> }
+  </div>
 }
 
 view LossCard() {

@@ -88,6 +88,34 @@ test "a customer with a broken guarantee and a broken paid year is one problem" 
       + "through Jun 18, 2027, but pays $51.75 from May 7, 2027."
 }
 
+test "moving them at renewal mends the paid years, in one step that can be undone" {
+  tab = open_saved(hasty())
+  expect tab.texts(css(".broken_promise footer button")) == ["Move them at renewal"]
+  tab.click("Move them at renewal")
+  expect tab.texts(css(".verdict-pill")) == ["Ready to approve"] and tab.is_visible(promises_kept)
+  tab.click("Undo")
+  expect tab.texts(css(".broken_promise .customer-link"))
+    == ["Lantern Theatre", "Oxbow Brewing", "Zephyr Cycles"]
+  expect tab.is_disabled("Undo")
+}
+
+test "each repair is offered only while it would mend something" {
+  var proposal = hasty()
+  proposal.moves[1].guarantees = :ignore
+  tab = open_saved(proposal)
+  repairs = css(".broken_promise footer button")
+  expect tab.texts(repairs) == ["Hold guaranteed prices", "Move them at renewal"]
+  tab.click("Move them at renewal")
+  expect tab.texts(repairs) == ["Hold guaranteed prices"]
+  tab.click("Undo")
+  tab.click("Hold guaranteed prices")
+  expect tab.texts(repairs) == ["Move them at renewal"]
+
+  // Everyone now renews before the notice has run.
+  enter(tab, "Days of notice", "400")
+  expect tab.count(repairs) == 0 and tab.is_visible("Give them their full notice first.")
+}
+
 test "a finding gives each thing that would happen in the paid year, and nothing that's later" {
   var proposal = hasty()
   proposal.plans[1].features = [:api]
