@@ -20,7 +20,7 @@ pub data Stretch { span: Span, phase: Phase, price: Price }
 
 // Whole months, which take in every date that's drawn and leave room to see the last price.
 pub fn whole_span(migrations: [Migration], schedule: Schedule) -> Span {
-  dates = migrations.flat_map(turning_points) + [schedule.notice_on, schedule.notice_ends_on()]
+  dates = migrations.flat_map(it => turning_points(it, schedule)) + [schedule.notice_on, schedule.notice_ends_on()]
   (some(first), some(last)) = (dates.min(), dates.max()) else panic("there are two dates at least")
   Span { from: first.with_day(1), until: months_after(last.with_day(1), 2) }
 }
@@ -38,7 +38,8 @@ pub fn Span.ticks(self) -> List<Date> {
 // Cuts the whole span wherever the customer's price changes, or a breach starts or ends.
 pub fn stretches(migration: Migration, schedule: Schedule, whole: Span) -> List<Stretch> {
   var found = List<Stretch>()
-  for from in (turning_points(migration) + [whole.from, schedule.notice_ends_on()]).sorted() {
+  cuts = turning_points(migration, schedule) + [whole.from, schedule.notice_ends_on()]
+  for from in cuts.sorted() {
     (phase, price) = (phase_on(from, migration, schedule), migration.price_on(from))
     if edit found.last() is some(last) {
       if last.phase == phase and last.price == price { continue }
@@ -55,15 +56,21 @@ pub fn guarantee_ends_on(migration: Migration) -> Date? {
   days_after(try migration.customer.guaranteed_through, 1)
 }
 
-fn turning_points(migration: Migration) -> List<Date> {
+fn turning_points(migration: Migration, schedule: Schedule) -> List<Date> {
   var dates: List<Date> = [migration.moves_on, migration.charged_from, migration.full_price_from]
   if guarantee_ends_on(migration) is some(day) { dates.push(day) }
+  if migration.breaks_paid_year(schedule) and migration.paid_through(schedule) is some(last_day) {
+    dates.push(days_after(last_day, 1))
+  }
+
   dates
 }
 
 fn phase_on(day: Date, migration: Migration, schedule: Schedule) -> Phase {
   (customer, price) = (migration.customer, migration.price_on(day))
   if migration.moves_on <= day < schedule.notice_ends_on() { return :breach }
+  is_paid_for = migration.paid_through(schedule) is some(last_day) and day <= last_day
+  if is_paid_for and migration.is_worse_off_on(day) { return :breach }
   if price == customer.price { return :unchanged }
   if price < customer.price { return :lower }
   if customer.is_guaranteed_on(day) { :breach } else { :higher }

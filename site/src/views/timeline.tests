@@ -1,4 +1,5 @@
 import test_tabs { BrowserTab, css, open_tab }
+import ../browsing { hasty, open_saved }
 
 with test_tabs
 
@@ -19,6 +20,21 @@ test "a broken promise is drawn from the end of the discount to the end of the g
   breach = tab.bounding_box(css("#lane-11 .breach"))
   expect ((breach.x - track.x) / track.width * 641.0).round() == 175.0
   expect (breach.width / track.width * 641.0).round() == 126.0
+}
+
+test "a broken paid year is drawn as too soon, up to the renewal" {
+  tab = open_saved(hasty())
+  tab.click("Timeline")
+  expect tab.count(css(".track .breach")) == 5
+
+  // Oxbow Brewing pays more once the discount ends.
+  expect tip(tab, "#lane-15 .lower") == "$51.75 from May 7, 2027"
+  expect tip(tab, "#lane-15 .breach") == "$69 from Aug 7, 2027"
+  expect tip(tab, "#lane-15 .higher") == "$69 from Nov 6, 2027"
+
+  // Zephyr Cycles pays less, but loses a feature.
+  expect tab.count(css("#lane-25 .breach")) == 2
+  expect tip(tab, "#lane-25 .lower") == "$69 from Dec 16, 2027"
 }
 
 test "lanes are in date order, and their breaches go as they're fixed" {
