@@ -44,6 +44,7 @@ pub live gaps = find_gaps(@proposal, @today)
 pub live problem_count = @gaps.size + @cases.sum(case => case.faults(@schedule).size)
 pub live record = @request.record()
 pub live is_approved = @record is not none
+pub live lapsed_signature = @request.lapsed_signature()
 
 pub live is_unreadable = @saved.is_unreadable
   or (@saved.found is none and @inherited_text is not none and @inherited is none)

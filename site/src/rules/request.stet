@@ -38,6 +38,17 @@ pub fn Request.record(self) -> Record? {
   approve(@proposal, @customers, try @signature)
 }
 
+// A signature that was saved under earlier rules, for a proposal that today's refuse.
+pub fn Request.lapsed_signature(self) -> Signature? {
+  // No signature is passed over in silence. It's either on the record or reported here.
+  claim match @record() {
+    some(record) => result is none and record.signature == @signature
+    none => result == @signature
+  }
+
+  if @record() is none { @signature } else { none }
+}
+
 // Returns false if the request is approved, and so can't be changed.
 pub fn Request.revise(edit self, proposal: Proposal) -> Bool {
   claim result == ((old self).record() is none)

@@ -15,7 +15,7 @@ test "an approved request can't be changed or signed again until it's withdrawn"
 
 test "a signature that was saved with a faulty proposal never counts" {
   var request = Request { customers: [acme], proposal: stranding, signature: ines }
-  expect request.record() is none
+  expect request.record() is none and request.lapsed_signature() == ines
   expect request.revise(simple)
-  expect request.record() is none
+  expect request.record() is none and request.lapsed_signature() is none
 }

@@ -1,5 +1,6 @@
 import widgets/tabs
 import ../desk
+import ../rules/calendar { long_date }
 import ../viewing { Tab }
 import ./approval { Approval }
 import ./approved_record { ApprovedRecord }
@@ -21,6 +22,12 @@ pub view Results() {
       view label(tab) { {tab.label} }
     </tabs.Tabs>
     <tabs.Panel id="results" class="panel">
+      if desk.lapsed_signature is some(signature) {
+        <p class="alert warning">
+          "{signature.name}’s approval of {long_date(signature.signed_on)} no longer holds, since "
+          "today’s rules refuse this request. It’s a draft again."
+        </p>
+      }
       if desk.cases.is_empty() {
         <p class="empty">"Tick a plan to retire, and its customers will appear here."</p>
       } else {

@@ -1,0 +1,68 @@
+// Approvals that were saved before paid years and retired names were checked.
+import codec
+import sha256 { sha256 }
+import test_tabs { BrowserTab, css, open_tab }
+import ./browsing { enter, prepare_to_sign }
+
+with test_tabs
+
+// That version of the page wrote this. It's the mended sample with Move 2 at once, signed by Ines.
+const hasty_text: Str = embed "earlier_approval.json"
+const mended_text = hasty_text.replace("at_start", "at_renewal")
+
+const lapse = "Ines’s approval of March 1, 2027 no longer holds, since today’s rules refuse this "
+  + "request. It’s a draft again."
+
+fn open_stored(text: Str) -> BrowserTab {
+  tab = open_tab("/")
+  tab.store(:unsent, "request", text)
+  tab.reload()
+  tab
+}
+
+test "an approval that breaks a paid year opens as a draft, and says so until the next edit" {
+  set_time_limit(120s)
+  tab = open_stored(hasty_text)
+  expect tab.texts(css(".verdict-pill")) == ["3 problems"] and not tab.is_disabled("Retire Solo")
+  expect tab.count(css(".exception")) == 6
+  tab.reload()
+  for name in ["Customers", "Timeline", "Notices", "Approval", "Dry run"] {
+    tab.click(name)
+    expect tab.is_visible(lapse)
+  }
+
+  tab.click("Move them at renewal")
+  expect tab.texts(css(".verdict-pill")) == ["Ready to approve"] and not tab.is_visible(lapse)
+  tab.click("Undo")
+  expect not tab.is_visible(lapse)
+  tab.click("Redo")
+  tab.reload()
+  expect tab.texts(css(".verdict-pill")) == ["Ready to approve"]
+  prepare_to_sign(tab)
+  tab.click("Approve")
+  expect tab.texts(css(".verdict-pill")) == ["Approved"] and not tab.is_visible(lapse)
+}
+
+test "so does one whose new plan has a retired plan's name, wherever it was saved" {
+  tab = open_tab("/")
+  tab.store(each(:local, :unsent), "request", mended_text.replace("Team", "Classic"))
+  tab.reload()
+  expect tab.texts(css(".verdict-pill")) == ["1 problem"] and tab.is_visible(lapse)
+  enter(tab, css("#plan-2 [name=name]"), "Team")
+  expect tab.texts(css(".verdict-pill")) == ["Ready to approve"] and not tab.is_visible(lapse)
+}
+
+test "a sound one opens approved, with the very list and letters that it had" {
+  set_time_limit(120s)
+  tab = open_stored(mended_text)
+  tab.click("Approved")
+  expect not tab.is_visible(lapse)
+  tab.click("Download the list")
+  tab.click("Download the letters")
+
+  // These are the hashes of the files that the earlier version made.
+  expect tab.downloads().map(file => codec.hex(sha256(file.body))) == [
+    "2dc8f0d66ab55ca74e52c468aa0876218d101f88f410a4f70ce5376c0cdb6759",
+    "fbc3bc77ee2e85bb1397dbcf0bc153e4465a7cab31daf0d04293b5089abde0e5",
+  ]
+}
