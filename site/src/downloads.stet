@@ -1,7 +1,9 @@
 // The files that an approved record can be saved as.
 import csv
-import ./listing { Line, migration_list }
+import ./listing { Exemption, Line, exemption_list, migration_list }
+import ./phrases { headline }
 import ./rules/calendar { long_date }
+import ./rules/money { dollars }
 import ./rules/notices { Notice }
 import ./rules/record { Record }
 import ./rules/wording { letter }
@@ -74,4 +76,52 @@ spec fn has_letters(text: Str, notices: [Notice], explanation: Str) -> Bool {
   every notice in notices {
     every migration in notice.recipients { text.contains(letter(migration, explanation)) }
   }
+}
+
+// A notice doesn't list those who get it, so that each customer appears just once.
+pub fn record_as_text(record: Record) -> Text {
+  claim result.starts_with(describe_approval(record))
+  claim result.contains(section("Migration list", migration_list(record).map(describe_line)))
+  claim result.contains(section("Exemptions", exemption_list(record).map(describe_exemption)))
+  claim every notice in record.notices { result.contains(notice.wording) }
+
+  var text = describe_approval(record)
+  text.add(section("Migration list", migration_list(record).map(describe_line)))
+  text.add(section("Exemptions", exemption_list(record).map(describe_exemption)))
+  for i, notice in record.notices { text.add("\n=== Notice {i + 1} ===\n\n{notice.wording}\n") }
+
+  text
+}
+
+fn section(title: Str, entries: [Text]) -> Text {
+  "\n=== {title} ===\n\n{if entries.is_empty() { "None." } else { entries.join("\n") }}\n"
+}
+
+fn describe_approval(record: Record) -> Text {
+  (signature, schedule) = (record.signature, record.proposal.schedule)
+  "{headline(record.proposal)}\n\n"
+    + "Approved by {signature.name} on {long_date(signature.signed_on)}.\n"
+    + "Notices go out on {long_date(schedule.notice_on)}.\n"
+    + "The notice period ends on {long_date(schedule.notice_ends_on())}.\n"
+}
+
+fn describe_line(line: Line) -> Text {
+  claim result.contains(line.customer) and result.contains(line.loses)
+
+  var text = "{long_date(line.moves_on)}: {line.customer} moves from {line.old_plan} to "
+    + "{line.new_plan}. Pays {dollars(line.old_price)} a month now, "
+  if line.discounted_price is some(price) and line.discount_from is some(from) {
+    text.add("{dollars(price)} from {long_date(from)}, ")
+  }
+
+  text.add("and {dollars(line.new_price)} from {long_date(line.new_price_from)}. ")
+  text.add(if line.loses.is_empty() { "Loses no feature. " } else { "Loses {line.loses}. " })
+  text.add("Gets notice {line.notice}.")
+  text
+}
+
+fn describe_exemption(exemption: Exemption) -> Text {
+  claim result.contains(exemption.customer.name) and result.contains(exemption.reason)
+
+  "{exemption.customer.name} stays on {exemption.customer.plan.label}: {exemption.reason}"
 }

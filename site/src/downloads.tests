@@ -32,3 +32,35 @@ test "the files have a row for every affected customer, and a letter for each wh
   expect letters.contains("through September 17, 2027. From September 18, 2027, you’ll pay $29 a ")
   expect not letters.has('[')
 }
+
+test "the record's file has the approval, the list, the exemptions and the notices" with test_tabs {
+  set_time_limit(120s)
+  tab = open_tab("/")
+  approve_draft(tab)
+  tab.click("Download the record")
+  [file] = tab.downloads() else panic("one was saved")
+  expect file.name == "record.txt"
+
+  parts = file.body.utf8_lossy().split_text("\n=== ").map(part => "{part}")
+  expect parts[0]
+    == "Retire Classic and Classic Plus\n\nApproved by Ines on March 1, 2027.\nNotices go out on "
+      + "March 8, 2027.\nThe notice period ends on May 7, 2027.\n"
+
+  lines = parts[1].lines()[2..]
+  expect lines.size == 28
+  expect lines[0]
+    == "May 10, 2027: Halcyon Yoga moves from Classic to Starter. Pays $35 a month now, and $29 "
+      + "from May 10, 2027. Loses no feature. Gets notice 1."
+  expect lines[27]
+    == "December 16, 2027: Zephyr Cycles moves from Classic Plus to Team. Pays $95 a month now, "
+      + "$51.75 from December 16, 2027, and $69 from March 16, 2028. Loses Phone support. Gets "
+      + "notice 8."
+  expect parts[2]
+    == "Exemptions ===\n\nRiverbend Schools stays on Classic: A school\n"
+      + "Dunmore County stays on Classic Plus: A public contract\n"
+
+  expect parts[3..].size == 12
+  for i, part in parts[3..] {
+    expect part.starts_with("Notice {i + 1} ===\n\nDear [customer],")
+  }
+}

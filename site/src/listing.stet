@@ -1,6 +1,7 @@
-// The approved record's dated migration list.
+// The approved record's dated migration list, and its exemptions.
 import fields
 import time { Date }
+import ./rules/customers { Customer }
 import ./rules/migration { Migration }
 import ./rules/money { Usd }
 import ./rules/notices { Notice }
@@ -23,6 +24,30 @@ pub data Line {
 }
 
 pub Line is fields.Fields
+
+pub data Exemption { customer: Customer, reason: Text }
+
+pub fn exemption_list(record: Record) -> List<Exemption> {
+  claim every exemption in result {
+    record.proposal.exceptions.get(exemption.customer.id) is some(:exempt(reason))
+      and reason == exemption.reason
+  }
+
+  // These and the migration list account for every affected customer exactly once.
+  spec affected = record.customers.filter(it => record.proposal.retiring.has(it.plan))
+  claim is_permutation(
+    migration_list(record).map(line => line.id) + result.map(it => it.customer.id),
+    affected.map(customer => customer.id),
+  )
+
+  var exemptions = List<Exemption>()
+  for case in record.cases {
+    :exempt(reason) = case.outcome else continue
+    exemptions.push(Exemption { customer: case.customer, reason })
+  }
+
+  exemptions
+}
 
 pub fn migration_list(record: Record) -> List<Line> {
   // Everyone who moves has one line, in date order.

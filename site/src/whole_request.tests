@@ -3,7 +3,7 @@
 import csv
 import random { Rng }
 import time { Date }
-import ./downloads { all_letters, list_as_csv }
+import ./downloads { all_letters, list_as_csv, record_as_text }
 import ./model { Journey, fate_of, faults_of, losses, shift, spoils_paid_year }
 import ./rules/customers { Billing, Customer, Feature, OldPlan }
 import ./rules/fixtures { day }
@@ -52,6 +52,28 @@ test "each letter is the model's, and is its group's wording with the blanks fil
   }
 
   expect all_letters(record) == expected
+}
+
+test "the downloaded record is the model's, and names each affected customer once" (seed: u32) {
+  (record, journeys) = draw_record(seed)
+  text = record_as_text(record)
+  var exemptions = List<Text>()
+  for customer in record.customers {
+    fate = fate_of(customer, record.proposal)
+    expect text.split_text(customer.name).size - 1 == if fate is :unaffected { 0 } else { 1 }
+    if fate is :exempt(reason) {
+      exemptions.push("{customer.name} stays on {customer.plan.label}: {reason}")
+    }
+  }
+
+  lines = journeys.sorted_by(it => it.moves_on).map(it => sentence_for(it, notice_of(it, record)))
+  var expected = "=== Migration list ===\n\n{lines_or_none(lines)}\n\n"
+    + "=== Exemptions ===\n\n{lines_or_none(exemptions)}\n"
+  for i, notice in record.notices {
+    expected.add("\n=== Notice {i + 1} ===\n\n{notice.wording}\n")
+  }
+
+  expect text.ends_with(expected)
 }
 
 test "the random requests reach the cases that matter" {
@@ -112,6 +134,21 @@ fn row_for(journey: Journey, notice: Int) -> List<Text> {
     reduced, from, "{plan.price}", "{journey.full_price_from}", losses(journey).join("; "),
     "{notice}",
   ]
+}
+
+fn sentence_for(journey: Journey, notice: Int) -> Text {
+  (customer, plan) = (journey.customer, journey.plan)
+  reduced =
+    journey.discount.map(((price, from)) => "{spell_price(price)} from {spell_date(from)}, ")
+  lost = if losses(journey).is_empty() { "no feature" } else { losses(journey).join("; ") }
+  "{spell_date(journey.moves_on)}: {customer.name} moves from {customer.plan.label} to "
+    + "{plan.name}. Pays {spell_price(customer.price)} a month now, {reduced else ""}and "
+    + "{spell_price(plan.price)} from {spell_date(journey.full_price_from)}. Loses {lost}. "
+    + "Gets notice {notice}."
+}
+
+fn lines_or_none(lines: [Text]) -> Text {
+  if lines.is_empty() { "None." } else { lines.join("\n") }
 }
 
 fn letter_for(journey: Journey) -> Text {

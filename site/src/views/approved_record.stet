@@ -3,7 +3,7 @@ import icons { Icon }
 import extra/data_table { Query, column }
 import widgets/dialog
 import ../desk
-import ../downloads { all_letters, list_as_csv }
+import ../downloads { all_letters, list_as_csv, record_as_text }
 import ../listing { Line, migration_list }
 import ../phrases { headline }
 import ../rules/calendar { long_date, short_date }
@@ -38,6 +38,9 @@ pub view ApprovedRecord(record: Record) {
     </button>
     <button on.click={Files.download(File([all_letters(record)], "letters.txt"))}>
       <Icon name={icons.mails}/>"Download the letters"
+    </button>
+    <button on.click={Files.download(File([record_as_text(record)], "record.txt"))}>
+      <Icon name={icons.file_text}/>"Download the record"
     </button>
     <button on.click={Window.print()}><Icon name={icons.printer}/>"Print"</button>
     <button class="ghost end" on.click={withdraw()}>
