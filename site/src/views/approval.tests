@@ -84,3 +84,15 @@ test "the record is still there after its notices have gone out" {
   expect later.texts(css("tbody :is(th, td)"))[0] == "May 10, 2027"
   expect later.count(css(".gap")) == 0
 }
+
+test "the approver's name is kept while they look at the notices, and until a reload" {
+  tab = open_tab("/")
+  tab.click("Approval")
+  tab.type("Approver’s name", "Ines")
+  tab.click("Notices")
+  tab.click("Approval")
+  expect tab.value("Approver’s name") == "Ines"
+  tab.reload()
+  tab.click("Approval")
+  expect tab.value("Approver’s name") == ""
+}
