@@ -1,4 +1,4 @@
-import test_tabs { css, open_tab }
+import test_tabs { BrowserTab, css, open_tab }
 import ./browsing { enter, open_move }
 
 with test_tabs
@@ -30,6 +30,32 @@ test "the diagram has a thread for each affected customer" {
   // Dunmore County is last on both sides, and the shorter side is centered.
   last = css(`[data-tip="Dunmore County → Stranded"]`)
   expect tab.attribute(last, "d") == "M 0 237 C 50 237 50 267 100 267"
+}
+
+// Goes to a field that only its own button saves.
+fn go_to(tab: BrowserTab, field: Str) {
+  if field == "Approver’s name" { return tab.click("Approval") }
+  tab.click("Dry run")
+  tab.click("Gannet Robotics")
+}
+
+test "what's typed and not yet used is still there, whatever has been shown meanwhile" {
+  set_time_limit(120s)
+  field = each("Approver’s name", "Or exempt them, with a reason")
+  tab = open_tab("/")
+  go_to(tab, field)
+  tab.type(field, "Half writt")
+  if tab.is_visible("Close") { tab.click("Close") }
+  match each("every tab", "no customers") {
+    "every tab" => for result in viewing.Tab.all { tab.click(result.label) }
+    else => for _ in 0..2 {
+      tab.click("Retire Classic")
+      tab.click("Retire Classic Plus")
+    }
+  }
+
+  go_to(tab, field)
+  expect tab.value(field) == "Half writt"
 }
 
 test "a phone shows the form or the results, and each fits" {
