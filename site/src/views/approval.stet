@@ -5,6 +5,9 @@ import ../rules/review { Fault }
 import ../viewing
 import ./findings { all_clear }
 
+// This is kept out here, so that the approver can look at the other tabs before signing.
+var name = ""
+
 pub view Approval() {
   <div class="approval stack">
     <h2>
@@ -36,8 +39,6 @@ view Check(problems: Int, text: Str) {
 }
 
 view SignatureForm() {
-  var name = ""
-
   // The tick is for one version of the proposal, since any edit may change who loses what.
   var accepted: Proposal? = none
 
