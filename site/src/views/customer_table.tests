@@ -22,3 +22,16 @@ test "a customer can be found and opened" {
   tab.click("Ember Insurance")
   expect tab.texts(css(".verdict p")) == ["Moves to Business on May 17, 2027."]
 }
+
+test "a search for a price finds those who pay it" {
+  tab = open_tab("/")
+  tab.click("Customers")
+  tab.type(css(".results input[type=search]"), "$35")
+  expect tab.texts(css("tbody .customer-link")) == [
+    "Alder Street Bakery",
+    "Cobalt Tattoo",
+    "Driftwood Kayaks",
+    "Foxglove Florists",
+    "Halcyon Yoga",
+  ]
+}
