@@ -1,4 +1,4 @@
-import test_tabs { css, open_tab }
+import test_tabs { css, open_blank_tab, open_tab }
 
 with test_tabs
 
@@ -34,4 +34,23 @@ test "a search for a price finds those who pay it" {
     "Foxglove Florists",
     "Halcyon Yoga",
   ]
+}
+
+test "whatever a cell shows finds its row, in any browser's language" {
+  set_time_limit(120s)
+  tab = open_blank_tab()
+  tab.set_language(each("de", "en"))
+  tab.visit("/")
+  tab.click("Customers")
+  tab.click("Columns")
+  for hidden in ["Uses", "Guarantee"] { tab.click(hidden) }
+  tab.press("escape")
+
+  rows = tab.texts(css("tbody :is(th, td)")).chunks(9).map(cells => cells.map(it => "{it}"))
+  expect rows.size == 30
+  for shown in Set.of(rows.flat_map(cells => cells)) {
+    tab.type(css(".results input[type=search]"), shown)
+    found = tab.texts(css("tbody .customer-link"))
+    expect rows.all(cells => not cells.has(shown) or found.has(cells[0]))
+  }
 }
