@@ -21,13 +21,18 @@ data Row {
   moves_on: Date?,
   status: Text,
   standing: Standing,
+  spelled: Spelled,
 }
+
+// The search can't see what a cell draws, so a row has these as the page writes them.
+data Spelled { price: Text, guaranteed_through: Text, moves_on: Text }
 
 Row is fields.Fields
 
 fn row_of(case: Case, schedule: Schedule) -> Row {
   (customer, standing) = (case.customer, standing_of(case, schedule))
   faults = case.faults(schedule).map(fault => "{fault.label}")
+  moves_on = case.migration()?.moves_on
   Row {
     id: customer.id,
     name: customer.name,
@@ -37,9 +42,14 @@ fn row_of(case: Case, schedule: Schedule) -> Row {
     price: customer.price,
     guaranteed_through: customer.guaranteed_through,
     destination: destination_of(case),
-    moves_on: case.migration()?.moves_on,
+    moves_on,
     status: if faults.is_empty() { standing.label } else { faults.join(", ") },
     standing,
+    spelled: Spelled {
+      price: dollars(customer.price),
+      guaranteed_through: customer.guaranteed_through.map(short_date) else "",
+      moves_on: moves_on.map(short_date) else "",
+    },
   }
 }
 
@@ -50,10 +60,12 @@ pub view CustomerTable() {
     column("old_plan", "From"),
     column("seats", "Seats"),
     column("uses", "Uses", hidden: true, cell_class: "wrap"),
-    column("price", "Pays"),
-    column("guaranteed_through", "Guarantee", hidden: true),
+    column("price", "Pays", also_shows: ["spelled.price"]),
+    column("guaranteed_through", "Guarantee", hidden: true, also_shows: [
+      "spelled.guaranteed_through",
+    ]),
     column("destination", "Goes to", filter: true),
-    column("moves_on", "On"),
+    column("moves_on", "On", also_shows: ["spelled.moves_on"]),
     column("status", "Status", filter: true),
   ]
   live rows = desk.cases.map(case => row_of(case, desk.schedule))
@@ -64,9 +76,9 @@ pub view CustomerTable() {
     view cell(row, field) {
       match field {
         "name" => <CustomerLink id={row.id} name={row.name}/>
-        "price" => "{dollars(row.price)}"
-        "guaranteed_through" => "{row.guaranteed_through.map(short_date) else ""}"
-        "moves_on" => "{row.moves_on.map(short_date) else ""}"
+        "price" => "{row.spelled.price}"
+        "guaranteed_through" => "{row.spelled.guaranteed_through}"
+        "moves_on" => "{row.spelled.moves_on}"
         "status" => <span class="badge {row.standing.tone}">{row.status}</span>
         else => "{@table.cell_text(row, field)}"
       }
