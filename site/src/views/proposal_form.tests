@@ -1,7 +1,9 @@
-import test_tabs { css, open_tab }
+import test_tabs { css, open_tab, role }
 import ../browsing { destinations, enter, open_move, typed_fields }
 
 with test_tabs
+
+const price_advice = "$ a month: enter a number from 0 to 1,000,000, with at most two decimals."
 
 test "ticking a plan brings in its customers, and with none there's nothing to show" {
   tab = open_tab("/")
@@ -39,6 +41,13 @@ test "an entry that makes no sense changes nothing" {
   expect tab.is_visible("Moves begin: enter a whole date, from 2000 to 2199.")
   expect tab.value("Moves begin") == "2027-04-30"
   expect tab.is_disabled("Undo")
+}
+
+test "a price that's refused is answered with what's accepted" {
+  tab = open_tab("/")
+  enter(tab, css("#plan-1 [name=price]"), each("$70", "1.234"))
+  expect tab.is_visible(price_advice) and tab.count(role(:alert)) == 0
+  expect tab.value(css("#plan-1 [name=price]")) == "29.00"
 }
 
 test "removing a plan strands its customers, and can be undone and redone" {
