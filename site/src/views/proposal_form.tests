@@ -50,6 +50,48 @@ test "a price that's refused is answered with what's accepted" {
   expect tab.value(css("#plan-1 [name=price]")) == "29.00"
 }
 
+test "a price is either taken as that advice says, or gets the advice" {
+  set_time_limit(120s)
+  (typed, taken) = each(
+    ("0", "0.00"),
+    ("0.01", "0.01"),
+    (" 70.5 ", "70.50"),
+    ("1,000,000", "1000000.00"),
+    ("-0.01", ""),
+    ("0.001", ""),
+    ("1000000.01", ""),
+    ("99999999999999999999", ""),
+    ("ten", ""),
+  )
+
+  tab = open_tab("/")
+  tab.type(css("#plan-1 [name=price]"), typed)
+  if each(true, false) { tab.press("enter") } else { tab.click(css("h1")) }
+  expect tab.is_visible(price_advice) == taken.is_empty()
+  tab.reload()
+  expect tab.value(css("#plan-1 [name=price]")) == if taken.is_empty() { "29.00" } else { taken }
+}
+
+test "every other field for a number names the limit that an entry has crossed" {
+  set_time_limit(120s)
+  (field, typed, limit) = each(
+    ("[max='3650']", "-1", "0"),
+    ("[max='3650']", "3651", "3650"),
+    ("#plan-1 [name=seats]", "0", "1"),
+    ("[max='100']", "-1", "0"),
+    ("[max='100']", "101", "100"),
+    ("[max='120']", "0", "1"),
+    ("[max='120']", "121", "120"),
+    (".fields > :nth-child(3) [placeholder=Any]", "0", "1"),
+    (".fields > :nth-child(4) [placeholder=Any]", "0", "1"),
+  )
+
+  tab = open_tab("/")
+  open_move(tab, 2)
+  enter(tab, css(field), typed)
+  expect tab.has_text(role(:alert), "or equal to {limit}.")
+}
+
 test "removing a plan strands its customers, and can be undone and redone" {
   tab = open_tab("/")
   tab.click("Remove Starter")
