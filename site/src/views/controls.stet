@@ -1,6 +1,7 @@
 import icons { Icon }
 import widgets/toasts
 import ../rules/calendar { FormDate }
+import ../rules/money { Price }
 
 // One numbered part of the form.
 pub view Part(number: Int, title: Str, children: view()) {
@@ -40,6 +41,31 @@ pub view DateField(label: Str, date: FormDate, on.pick: FormDate) {
       on.change={if not @is_typing { finish() }}
       on.blur={finish()}
     />
+  </label>
+}
+
+// Left to itself, a field only says that a price isn't valid. This one says what would be.
+pub view PriceField(price: Price, on.enter: Price) {
+  var entered: Price? = price
+
+  task follow_price {
+    restart on price
+
+    @entered = price
+  }
+
+  fn finish() {
+    if @entered is some(chosen) { return on.enter(chosen) }
+    @entered = price
+    toasts.show(
+      "$ a month: enter a number from 0 to 1,000,000, with at most two decimals.",
+      kind: :warning,
+    )
+  }
+
+  <label>
+    "$ a month"
+    <input name="price" inputmode="decimal" value={edit @entered} on.change={finish()}/>
   </label>
 }
 

@@ -2,7 +2,7 @@ import icons { Icon }
 import ../desk { revise_plan }
 import ../rules/customers { Feature }
 import ../rules/proposal { Plan }
-import ./controls { RemoveButton, set_ticked }
+import ./controls { PriceField, RemoveButton, set_ticked }
 
 pub view PlanCards() {
   <div class="stack" tabindex="-1">
@@ -27,15 +27,7 @@ view PlanCard(plan: Plan) {
           on.change={revise_plan(plan.id, it => it.name = value.trim())}
         />
       </label>
-      <label>
-        "$ a month"
-        <input
-          name="price"
-          inputmode="decimal"
-          value={plan.price}
-          on.change={revise_plan(plan.id, it => it.price = value)}
-        />
-      </label>
+      <PriceField price={plan.price} on.enter={revise_plan(plan.id, it => it.price = value)}/>
       <label>
         "Seat limit"
         <input
