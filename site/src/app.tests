@@ -76,6 +76,14 @@ test "a phone shows the form or the results, and each fits" {
   expect tab.is_visible("Ivy Translates")
 }
 
+test "a plan's name of 90 letters doesn't make the panes scroll sideways" {
+  set_time_limit(120s)
+  tab = open_tab("/")
+  enter(tab, css("#plan-2 [name=name]"), "W".repeat(90))
+  expect not tab.overflows_horizontally(css(".pane:has(.form)"))
+  expect not tab.overflows_horizontally(css(".pane:has(.results)"))
+}
+
 test "the furthest dates that the form takes can still be shown" {
   set_time_limit(120s)
   tab = open_tab("/")
