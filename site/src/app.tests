@@ -1,5 +1,6 @@
+import json
 import test_tabs { BrowserTab, css, open_tab }
-import ./browsing { enter, open_move }
+import ./browsing { approved_by, enter, mended, open_move, open_saved }
 
 with test_tabs
 
@@ -82,6 +83,44 @@ test "a plan's name of 90 letters doesn't make the panes scroll sideways" {
   enter(tab, css("#plan-2 [name=name]"), "W".repeat(90))
   expect not tab.overflows_horizontally(css(".pane:has(.form)"))
   expect not tab.overflows_horizontally(css(".pane:has(.results)"))
+}
+
+fn expect_to_fit(tab: BrowserTab) {
+  for box in ["html", ".pane", ".entry", ".finding", ".gap", ".notice", "dialog", ":has(> table)"] {
+    expect tab.count(css(box)) == 0 or not tab.overflows_horizontally(css(box))
+  }
+}
+
+test "no word that's typed is too long for its box, on any screen" {
+  set_time_limit(240s)
+  word = "W".repeat(90)
+  var proposal = mended()
+  proposal.explanation = word
+  proposal.exceptions[18] = :exempt(word)
+  for edit plan in proposal.plans { plan.name = "{word}{plan.id}" }
+  approved = approved_by(word, proposal)
+
+  // The draft also has a plan that's too small, and two that have one name.
+  proposal.remove_exception(29)
+  proposal.plans[0].name = "{word}2"
+  tab = open_saved(proposal)
+  if each(false, true) { tab.store(:unsent, "request", json.encode(approved)) }
+  width = each(1280, 390)
+  tab.resize(width, 800)
+  for result in viewing.Tab.all {
+    tab.click(result.label)
+    expect_to_fit(tab)
+  }
+
+  tab.click("Customers")
+  for customer in ["Zephyr Cycles", "Riverbend Schools"] {
+    tab.click(customer)
+    expect_to_fit(tab)
+    tab.click("Close")
+  }
+
+  if width == 390 { tab.click("Edit the form") }
+  expect_to_fit(tab)
 }
 
 test "the furthest dates that the form takes can still be shown" {
