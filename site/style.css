@@ -13,6 +13,13 @@
 
 h1, h2 { font-family: var(--font-heading) }
 
+/* These show what has been typed, which may be one long word. A table's other cells keep theirs whole. */
+p, .move-summary, .choices, .finding li, .plan-name, [role=tooltip], [popover] label { overflow-wrap: anywhere }
+.plan-name { width: max-content; max-width: 11rem; white-space: normal }
+.plan-name.alone { max-width: 9rem }
+[popover] label { max-width: 19rem }
+[popover] label > :last-child { flex: none } /* A filter's count. */
+
 .masthead {
   display: flex;
   align-items: center;
@@ -71,7 +78,7 @@ h1, h2 { font-family: var(--font-heading) }
 .move-summary small { grid-column: 1 / -1; color: var(--muted-foreground) }
 .entry h3 { margin: 0; padding-top: 0.75rem; border-top: 1px solid var(--border); font-size: 1rem; color: var(--primary-text) }
 .move-summary .claims { grid-column: 1 / -1 }
-.exception { grid-template-columns: minmax(0, 1fr) auto; align-items: center; padding-block: 0.4rem; overflow-wrap: anywhere }
+.exception { grid-template-columns: minmax(0, 1fr) auto; align-items: center; padding-block: 0.4rem }
 .form p { margin: 0 }
 .picker { display: grid; gap: 0.35rem }
 
@@ -103,7 +110,6 @@ dialog.customer { width: min(34rem, 100vw); max-width: none }
   box-shadow: 0 2px 8px #0000000f;
   font: 1rem / 1.45 var(--font-heading);
   white-space: pre-wrap;
-  overflow-wrap: anywhere;
 }
 
 /* The approval, and its record */

@@ -86,8 +86,12 @@ test "a plan's name of 90 letters doesn't make the panes scroll sideways" {
 }
 
 fn expect_to_fit(tab: BrowserTab) {
-  for box in ["html", ".pane", ".entry", ".finding", ".gap", ".notice", "dialog", ":has(> table)"] {
-    expect tab.count(css(box)) == 0 or not tab.overflows_horizontally(css(box))
+  boxes = [
+    "html", ".pane", ".entry", ".finding", ".gap", ".notice", "dialog", "[popover]",
+    ":has(> table)",
+  ]
+  for box in boxes {
+    expect not tab.is_visible(css(box)) or not tab.overflows_horizontally(css(box))
   }
 }
 
@@ -104,7 +108,8 @@ test "no word that's typed is too long for its box, on any screen" {
   proposal.remove_exception(29)
   proposal.plans[0].name = "{word}2"
   tab = open_saved(proposal)
-  if each(false, true) { tab.store(:unsent, "request", json.encode(approved)) }
+  is_approved = each(false, true)
+  if is_approved { tab.store(:unsent, "request", json.encode(approved)) }
   width = each(1280, 390)
   tab.resize(width, 800)
   for result in viewing.Tab.all {
@@ -119,7 +124,13 @@ test "no word that's typed is too long for its box, on any screen" {
     tab.click("Close")
   }
 
+  tab.click("Filter by Goes to")
+  tab.click(css("[popover] label", showing: "{word}3"))
+  expect_to_fit(tab)
+  tab.press("escape")
+
   if width == 390 { tab.click("Edit the form") }
+  if not is_approved { open_move(tab, 2) }
   expect_to_fit(tab)
 }
 

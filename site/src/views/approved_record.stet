@@ -80,7 +80,7 @@ view MigrationList(record: Record) {
       match field {
         "moves_on" => "{short_date(line.moves_on)}"
         "customer" => <CustomerLink id={line.id} name={line.customer}/>
-        "new_plan" => "{line.old_plan} → {line.new_plan}"
+        "new_plan" => <div class="plan-name">"{line.old_plan} → {line.new_plan}"</div>
         "old_price" => "{dollars(line.old_price)}"
         "new_price" => <NewPrices line={line}/>
         else => "{@table.cell_text(line, field)}"

@@ -78,6 +78,7 @@ pub view CustomerTable() {
         "name" => <CustomerLink id={row.id} name={row.name}/>
         "price" => "{row.spelled.price}"
         "guaranteed_through" => "{row.spelled.guaranteed_through}"
+        "destination" => <div class="plan-name alone">{row.destination}</div>
         "moves_on" => "{row.spelled.moves_on}"
         "status" => <span class="badge {row.standing.tone}">{row.status}</span>
         else => "{@table.cell_text(row, field)}"
