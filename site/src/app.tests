@@ -19,6 +19,20 @@ test "the first screen sums up the draft" {
   ]
 }
 
+// How many of the four figures are in each row.
+fn figure_rows(tab: BrowserTab) -> List<Int> {
+  tops = tab.bounding_boxes(css(".stats > div")).map(box => box.y.to_int_clamped(0, 10_000))
+  var counts = Map<Int, Int>()
+  for top in tops { counts.get_or_insert(top, 0) += 1 }
+  counts.values()
+}
+
+test "no figure sits alone in a window that's 1100 pixels wide" {
+  tab = open_tab("/")
+  tab.resize(1100, 800)
+  expect figure_rows(tab) == [2, 2]
+}
+
 test "the diagram has a thread for each affected customer" {
   tab = open_tab("/")
   expect tab.texts(css(".sources li")) == ["Classic 18", "Classic Plus 12"]
