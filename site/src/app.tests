@@ -33,6 +33,21 @@ test "no figure sits alone in a window that's 1100 pixels wide" {
   expect figure_rows(tab) == [2, 2]
 }
 
+test "the figures are four across or two and two, at any width and however large" {
+  set_time_limit(120s)
+  var proposal = mended()
+  if each(false, true) {
+    for edit plan in proposal.plans { plan.price = 1_000_000 }
+  }
+
+  tab = open_saved(proposal)
+  for width in 360..=1600 by 40 {
+    tab.resize(width, 800)
+    expect figure_rows(tab) is [4] | [2, 2]
+    expect not tab.overflows_horizontally(css(".stats, .stats > div"))
+  }
+}
+
 test "the diagram has a thread for each affected customer" {
   tab = open_tab("/")
   expect tab.texts(css(".sources li")) == ["Classic 18", "Classic Plus 12"]
