@@ -35,7 +35,11 @@ p, .move-summary, .choices, .finding li, .plan-name, [role=tooltip], [popover] l
 .results { container-type: inline-size; max-width: 75rem; margin-inline: auto; padding: 0 1.5rem 3rem }
 .results > [role=tablist] { position: sticky; top: 0; z-index: 5; padding-top: 0.4rem; background: var(--background) }
 .panel { display: grid; grid-template-columns: minmax(0, 1fr); gap: 1rem; margin: 0; padding-top: 1rem }
+.stats { display: grid; grid-template-columns: repeat(2, 1fr) }
 .stats > div { padding-top: 0; border-top: 0 }
+@container (width >= 42rem) {
+  .stats { grid-template-columns: repeat(4, 1fr) }
+}
 
 .legend { display: flex; flex-wrap: wrap; justify-content: center; gap: 0.25rem 1.1rem; font-size: 0.8rem; color: var(--muted-foreground) }
 .legend > span { display: inline-flex; align-items: center; gap: 0.4rem }
