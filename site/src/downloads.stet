@@ -88,7 +88,11 @@ pub fn record_as_text(record: Record) -> Text {
   var text = describe_approval(record)
   text.add(section("Migration list", migration_list(record).map(describe_line)))
   text.add(section("Exemptions", exemption_list(record).map(describe_exemption)))
-  for i, notice in record.notices { text.add("\n=== Notice {i + 1} ===\n\n{notice.wording}\n") }
+  for i, notice in record.notices {
+    invariant every done in record.notices[..i] { text.contains(done.wording) }
+
+    text.add("\n=== Notice {i + 1} ===\n\n{notice.wording}\n")
+  }
 
   text
 }

@@ -41,7 +41,13 @@ pub fn exemption_list(record: Record) -> List<Exemption> {
   )
 
   var exemptions = List<Exemption>()
-  for case in record.cases {
+  for i, case in record.cases {
+    invariant every id: Int {
+      record.cases[..i].filter_map(it => it.migration()).map(it => it.customer.id).count_of(id)
+          + exemptions.map(it => it.customer.id).count_of(id)
+        == record.cases[..i].map(it => it.customer).map(it => it.id).count_of(id)
+    }
+
     :exempt(reason) = case.outcome else continue
     exemptions.push(Exemption { customer: case.customer, reason })
   }

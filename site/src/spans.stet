@@ -20,7 +20,8 @@ pub data Stretch { span: Span, phase: Phase, price: Price }
 
 // Whole months, which take in every date that's drawn and leave room to see the last price.
 pub fn whole_span(migrations: [Migration], schedule: Schedule) -> Span {
-  dates = migrations.flat_map(it => turning_points(it, schedule)) + [schedule.notice_on, schedule.notice_ends_on()]
+  dates = migrations.flat_map(it => turning_points(it, schedule))
+    + [schedule.notice_on, schedule.notice_ends_on()]
   (some(first), some(last)) = (dates.min(), dates.max()) else panic("there are two dates at least")
   Span { from: first.with_day(1), until: months_after(last.with_day(1), 2) }
 }

@@ -81,15 +81,17 @@ spec fn keeps_paid_year(migration: Migration, schedule: Schedule) -> Bool {
   }
 }
 
+// This doesn't take the paid-through day on trust, or even that the renewal is one.
 spec fn can_leave_first(migration: Migration, schedule: Schedule) -> Bool {
-  customer = migration.customer
-  customer.billing == :monthly or any renewal: Date {
-    months = (renewal.year - customer.renews_on.year) * 12
-    months >= 0
-      and customer.renews_on.plus_months(months) == renewal
-      and has_notice_run(schedule, renewal)
-      and every day: Date { day >= renewal or is_unharmed(migration, day) }
-  }
+  if migration.customer.billing == :monthly { return true }
+  first = migration.customer.renews_on
+  renewal = migration.customer.first_renewal_from(schedule.notice_ends_on())
+  months = (renewal.year - first.year) * 12 + renewal.month - first.month
+  months >= 0
+    and months % 12 == 0
+    and first.plus_months(months) == renewal
+    and has_notice_run(schedule, renewal)
+    and every day: Date { day >= renewal or is_unharmed(migration, day) }
 }
 
 spec fn is_unharmed(migration: Migration, day: Date) -> Bool {
@@ -97,6 +99,24 @@ spec fn is_unharmed(migration: Migration, day: Date) -> Bool {
     and every feature in migration.customer.features {
       day < migration.moves_on or migration.plan.features.has(feature)
     }
+}
+
+// The dry run's one test of the year's last day settles both of the record's claims about it.
+proof fn paid_year_is_checked(migration: Migration, schedule: Schedule) {
+  claim keeps_paid_year(migration, schedule) == not migration.breaks_paid_year(schedule)
+  claim if migration.breaks_paid_year(schedule) returns false {
+    can_leave_first(migration, schedule)
+  }
+
+  prove every day: Date {
+    is_unharmed(migration, day) == not migration.is_worse_off_on(day)
+  }
+
+  if migration.paid_through(schedule) returns some(last_day) {
+    renewal = migration.customer.first_renewal_from(schedule.notice_ends_on())
+    prove has_notice_run(schedule, renewal)
+    prove every day: Date { (day > last_day) == (day >= renewal) }
+  }
 }
 
 pub spec fn may_charge(customer: Customer, price: Usd, day: Date, schedule: Schedule) -> Bool {
@@ -125,6 +145,17 @@ pub fn approve(proposal: Proposal, customers: [Customer], signature: Signature) 
 
   claim if result is some(record) {
     record.proposal == proposal and record.customers == customers and record.signature == signature
+  }
+
+  prove every case in review(proposal, customers) {
+    if case.outcome is :moved(migration) {
+      if migration.breaks_paid_year(proposal.schedule) returns is_broken {
+        keeps_paid_year(migration, proposal.schedule) == not is_broken
+          and (is_broken or can_leave_first(migration, proposal.schedule))
+      }
+    }
+  } by {
+    if case.outcome is :moved(migration) { paid_year_is_checked(migration, proposal.schedule) }
   }
 
   if not find_gaps(proposal, signature.signed_on).is_empty() { return none }
