@@ -133,7 +133,6 @@ proof fn is_fair_if_from_notice(line: Line, record: Record) {
   recipients = record.notices[line.notice - 1].recipients
   if recipients.first_where(it => is_line_for(line, it)) is some(migration) {
     prove record.notices.flat_map(it => it.recipients).has(migration)
-    prove record.cases.filter_map(case => case.migration()).has(migration)
     prove any case in record.cases { case.outcome == :moved(migration) }
     prove record.cases.map(case => case.customer).has(migration.customer)
     prove record.customers.has(migration.customer)
