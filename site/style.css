@@ -13,7 +13,7 @@
 
 h1, h2 { font-family: var(--font-heading) }
 
-/* These show what has been typed, which may be one long word. A table's other cells keep theirs whole. */
+/* These show typed text, which may be one long word. A table's other cells keep their words whole. */
 p, .move-summary, .choices, .finding li, .plan-name, [role=tooltip], [popover] label { overflow-wrap: anywhere }
 .plan-name { width: max-content; max-width: 11rem; white-space: normal }
 .plan-name.alone { max-width: 9rem }
