@@ -52,17 +52,19 @@ test "so does one whose new plan has a retired plan's name, wherever it was save
   expect tab.texts(css(".verdict-pill")) == ["Ready to approve"] and not tab.is_visible(lapse)
 }
 
-test "a sound one opens approved, with the very list and letters that it had" {
+test "a sound one opens approved, with the very list, letters and record that it had" {
   set_time_limit(120s)
   tab = open_stored(mended_text)
   tab.click("Approved")
   expect not tab.is_visible(lapse)
   tab.click("Download the list")
   tab.click("Download the letters")
+  tab.click("Download the record")
 
-  // These are the hashes of the files that the earlier version made.
+  // These are the hashes of the files that earlier versions made.
   expect tab.downloads().map(file => codec.hex(sha256(file.body))) == [
     "2dc8f0d66ab55ca74e52c468aa0876218d101f88f410a4f70ce5376c0cdb6759",
     "fbc3bc77ee2e85bb1397dbcf0bc153e4465a7cab31daf0d04293b5089abde0e5",
+    "6d77eac7ac39dc29bde8625b9c46abeb42e715ffc6837b4d7b64f9103ef5f886",
   ]
 }
