@@ -35,7 +35,8 @@ live saved = storage.slot(
 )
 
 pub live request = @saved.value
-pub live customers = @request.customers
+pub live roster = @request.roster
+pub live customers = @roster.customers
 pub live proposal = @request.proposal
 pub live schedule = @proposal.schedule
 pub live cases = review(@proposal, @customers)

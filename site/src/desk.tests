@@ -5,6 +5,7 @@ import ./browsing {
   sample_customers,
 }
 import ./rules/fixtures { day }
+import ./rules/made_up { roster_of }
 import ./sample { blank_draft }
 
 with test_tabs
@@ -108,7 +109,8 @@ test "an edit keeps what another tab has just saved" {
 
 test "a repair goes by the customers that another tab has just saved" {
   tab = open_saved(hasty())
-  theirs = Request(sample_customers.filter(it => it.billing == :monthly), hasty())
+  theirs =
+    Request(roster_of(sample_customers.customers.filter(it => it.billing == :monthly)), hasty())
   save_unheard(tab, theirs)
   tab.click("Move them at renewal")
   expect tab.stored(:unsent, "request") == json.encode(theirs)

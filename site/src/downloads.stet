@@ -103,7 +103,7 @@ fn section(title: Str, entries: [Text]) -> Text {
 
 fn describe_approval(record: Record) -> Text {
   (signature, schedule) = (record.signature, record.proposal.schedule)
-  "{headline(record.proposal)}\n\n"
+  "{headline(record.proposal, record.roster)}\n\n"
     + "Approved by {signature.name} on {long_date(signature.signed_on)}.\n"
     + "Notices go out on {long_date(schedule.notice_on)}.\n"
     + "The notice period ends on {long_date(schedule.notice_ends_on())}.\n"

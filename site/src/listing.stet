@@ -34,7 +34,7 @@ pub fn exemption_list(record: Record) -> List<Exemption> {
   }
 
   // These and the migration list account for every affected customer exactly once.
-  spec affected = record.customers.filter(it => record.proposal.retiring.has(it.plan))
+  spec affected = record.roster.customers.filter(it => record.proposal.affects(it))
   claim is_permutation(
     migration_list(record).map(line => line.id) + result.map(it => it.customer.id),
     affected.map(customer => customer.id),
@@ -119,7 +119,7 @@ spec fn listed_price(line: Line, day: Date) -> Usd {
 
 spec fn wrongs_nobody(line: Line, record: Record) -> Bool {
   schedule = record.proposal.schedule
-  any customer in record.customers {
+  any customer in record.roster.customers {
     customer.id == line.id
       and has_notice_run(schedule, line.moves_on)
       and every day: Date { may_charge(customer, listed_price(line, day), day, schedule) }
@@ -135,7 +135,7 @@ proof fn is_fair_if_from_notice(line: Line, record: Record) {
     prove record.notices.flat_map(it => it.recipients).has(migration)
     prove any case in record.cases { case.outcome == :moved(migration) }
     prove record.cases.map(case => case.customer).has(migration.customer)
-    prove record.customers.has(migration.customer)
+    prove record.roster.customers.has(migration.customer)
   }
 }
 

@@ -1,8 +1,11 @@
 // A slow, plain version of README.md's rules, which walks the calendar a day at a time. It uses the
 // program's types and none of its functions, so that one slip can't change both.
 import time { Date }
-import ./rules/customers { Customer, Feature }
+import unicode
+import ./rules/customers { Customer }
+import ./rules/made_up { all_features }
 import ./rules/money { Usd }
+import ./rules/names { Name }
 import ./rules/proposal { Move, Plan, Proposal }
 import ./rules/review { Fault }
 
@@ -19,7 +22,7 @@ pub data Journey {
 pub type Fate = unaffected | exempt(Text) | stuck(Fault) | moves(Journey)
 
 pub fn fate_of(customer: Customer, proposal: Proposal) -> Fate {
-  if not proposal.retiring.has(customer.plan) { return :unaffected }
+  if not has_name(proposal.retiring, customer.plan) { return :unaffected }
   moves = match proposal.exceptions.get(customer.id) {
     some(:exempt(reason)) => return :exempt(reason)
     some(:assign(id)) => proposal.moves.filter(move => move.id == id)
@@ -68,19 +71,24 @@ pub fn spoils_paid_year(journey: Journey, proposal: Proposal) -> Bool {
 }
 
 pub fn losses(journey: Journey) -> List<Text> {
-  used = Feature.all.filter(feature => journey.customer.features.has(feature))
-  used.filter(feature => not journey.plan.features.has(feature)).map(feature => "{feature.label}")
+  used = all_features.filter(feature => has_name(journey.customer.features, feature))
+  used.filter(feature => not has_name(journey.plan.features, feature)).map(feature => feature.label)
 }
 
 pub fn shift(day: Date, days: Int) -> Date { Date.from_day_number(day.day_number() + days) }
 
+fn has_name(names: [Name], name: Name) -> Bool {
+  names.any(it => unicode.name_key(it.label) == unicode.name_key(name.label))
+}
+
 fn matches(customer: Customer, move: Move) -> Bool {
   audience = move.audience
-  (audience.plan else customer.plan) == customer.plan
+  has_name([audience.plan else customer.plan], customer.plan)
     and (audience.billing else customer.billing) == customer.billing
     and (audience.min_seats else 0) <= customer.seats <= (audience.max_seats else Int.max_value())
-    and (audience.uses_any.is_empty() or customer.features.any(it => audience.uses_any.has(it)))
-    and customer.features.all(it => not audience.uses_none.has(it))
+    and (audience.uses_any.is_empty()
+      or customer.features.any(it => has_name(audience.uses_any, it)))
+    and customer.features.all(it => not has_name(audience.uses_none, it))
 }
 
 fn travel(customer: Customer, move: Move, plan: Plan, starts_on: Date) -> Journey {

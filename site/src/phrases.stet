@@ -1,7 +1,8 @@
 // How the page puts a case into words. What customers are told is in rules/wording.stet.
-import ./rules/customers { Feature }
+import ./rules/names { Feature }
 import ./rules/proposal { Audience, Move, Proposal, Schedule }
 import ./rules/review { Case }
+import ./rules/roster { Roster }
 
 pub table Standing | label: Str        | tone: Literal {
   blocked          | "Needs a fix"     | "danger"
@@ -25,14 +26,15 @@ pub fn destination_of(case: Case) -> Text {
   }
 }
 
-pub fn headline(proposal: Proposal) -> Text {
+pub fn headline(proposal: Proposal, roster: Roster) -> Text {
   if proposal.retiring.is_empty() { return "Retire a plan" }
-  "Retire {in_series(proposal.retiring.sorted_by(plan => Int(plan)).map(plan => "{plan.label}"), "and")}"
+  retiring = roster.plans_with(proposal.retiring).filter(plan => plan.is_in(proposal.retiring))
+  "Retire {in_series(retiring.map(plan => plan.label), "and")}"
 }
 
-pub fn describe_audience(audience: Audience) -> Text {
+pub fn describe_audience(audience: Audience, roster: Roster) -> Text {
   var conditions = List<Text>()
-  if audience.plan is some(plan) { conditions.push("on {plan.label}") }
+  if audience.plan is some(plan) { conditions.push("on {plan.as_in(roster.plans)}") }
   if audience.billing is some(billing) { conditions.push("billed {billing.name}") }
   match (audience.min_seats, audience.max_seats) {
     (some(least), some(most)) => conditions.push("with {least} to {seats(most)}")
@@ -42,11 +44,11 @@ pub fn describe_audience(audience: Audience) -> Text {
   }
 
   if not audience.uses_any.is_empty() {
-    conditions.push("using {name_features(audience.uses_any, "or")}")
+    conditions.push("using {name_features(roster.spell(audience.uses_any), "or")}")
   }
 
   if not audience.uses_none.is_empty() {
-    conditions.push("not using {name_features(audience.uses_none, "or")}")
+    conditions.push("not using {name_features(roster.spell(audience.uses_none), "or")}")
   }
 
   if conditions.is_empty() {

@@ -1,5 +1,5 @@
 // Lays out the diagram in which each customer is a thread from their old plan to their destination.
-import ./rules/customers { OldPlan }
+import ./rules/names { OldPlan }
 import ./rules/proposal { Plan }
 import ./rules/review { Case }
 
@@ -15,8 +15,8 @@ type End = plan(Plan) | exempt | contested | stranded
 
 pub fn Bundle.height(self) -> Int { @count * thread_spacing }
 
-pub fn lay_out(cases: [Case], plans: [Plan]) -> Diagram {
-  old_plans = OldPlan.all.filter(plan => cases.any(case => case.customer.plan == plan))
+pub fn lay_out(cases: [Case], offered: [OldPlan], plans: [Plan]) -> Diagram {
+  old_plans = offered.filter(plan => cases.any(case => case.customer.plan.is_same(plan)))
   others = [End.exempt, :contested, :stranded].filter(end => cases.any(case => end_of(case) == end))
   places = plans.map(plan => End.plan(plan)) + others
 
@@ -32,7 +32,7 @@ pub fn lay_out(cases: [Case], plans: [Plan]) -> Diagram {
   for i, old_plan in old_plans {
     var from_y = sources[i].top + thread_spacing / 2
     for j, end in places {
-      for case in cases.filter(it => it.customer.plan == old_plan and end_of(it) == end) {
+      for case in cases.filter(it => it.customer.plan.is_same(old_plan) and end_of(it) == end) {
         threads.push(Thread { case, from_y, to_y: next_to_y[j] })
         from_y += thread_spacing
         next_to_y[j] += thread_spacing
@@ -53,7 +53,7 @@ fn end_of(case: Case) -> End {
 }
 
 fn source_bundle(plan: OldPlan, cases: [Case]) -> Bundle {
-  Bundle { label: plan.label, count: cases.count(case => case.customer.plan == plan) }
+  Bundle { label: plan.label, count: cases.count(case => case.customer.plan.is_same(plan)) }
 }
 
 fn end_bundle(end: End, cases: [Case]) -> Bundle {

@@ -5,9 +5,11 @@ import random { Rng }
 import time { Date }
 import ./downloads { all_letters, list_as_csv, record_as_text }
 import ./model { Journey, fate_of, faults_of, losses, shift, spoils_paid_year }
-import ./rules/customers { Billing, Customer, Feature, OldPlan }
+import ./rules/customers { Billing, Customer }
 import ./rules/fixtures { day }
+import ./rules/made_up { all_features, old_plans, roster_of }
 import ./rules/money { Price, Usd }
+import ./rules/names { Name }
 import ./rules/proposal { Audience, GuaranteePolicy, Move, Plan, Proposal, Schedule, Timing }
 import ./rules/record { Record, Signature, approve }
 import ./rules/review { Fault, review }
@@ -24,14 +26,14 @@ test "a dry run finds just the model's faults, and is approved only if there are
     faults = faults_of(fate, proposal)
     found = review(proposal, [customer]).map(case => case.faults(proposal.schedule))
     expect found == if fate is :unaffected { List<List<Fault>>() } else { [faults] }
-    expect (approve(proposal, [customer], signature) is not none) == faults.is_empty()
+    expect (approve(proposal, roster_of([customer]), signature) is not none) == faults.is_empty()
   }
 }
 
 test "the downloaded list has the model's row for each affected customer" (seed: u32) {
   (record, journeys) = draw_record(seed)
   var expected = journeys.sorted_by(it => it.moves_on).map(it => row_for(it, notice_of(it, record)))
-  for customer in record.customers {
+  for customer in record.roster.customers {
     :exempt(reason) = fate_of(customer, record.proposal) else continue
     cells: List<Text> = [customer.name, customer.plan.label, "{customer.price}", reason]
     expected.push(cells + List.filled(8, ""))
@@ -58,7 +60,7 @@ test "the downloaded record is the model's, and names each affected customer onc
   (record, journeys) = draw_record(seed)
   text = record_as_text(record)
   var exemptions = List<Text>()
-  for customer in record.customers {
+  for customer in record.roster.customers {
     fate = fate_of(customer, record.proposal)
     expect text.split_text(customer.name).size - 1 == if fate is :unaffected { 0 } else { 1 }
     if fate is :exempt(reason) {
@@ -117,7 +119,10 @@ fn draw_record(seed: u32) -> (Record, List<Journey>) {
     }
   }
 
-  (approve(proposal, customers, signature) else panic("the model finds no fault"), journeys)
+  (
+    approve(proposal, roster_of(customers), signature) else panic("the model finds no fault"),
+    journeys,
+  )
 }
 
 fn notice_of(journey: Journey, record: Record) -> Int {
@@ -205,7 +210,7 @@ fn spell_price(price: Usd) -> Text {
 fn draw_request(edit rng: Rng) -> (Proposal, List<Customer>) {
   first_day = pick(edit rng, first_days)
   var proposal = Proposal {
-    retiring: rng.sample(OldPlan.all, pick(edit rng, [1, 2, 3, 3])),
+    retiring: rng.sample(shouted(old_plans), pick(edit rng, [1, 2, 3, 3])),
     explanation: "It’s old.",
     schedule: Schedule {
       notice_on: shift(first_day, -10),
@@ -233,10 +238,10 @@ fn draw_customer(edit rng: Rng, id: Int, first_day: Date) -> Customer {
   Customer {
     id,
     name: "“{id}” & Sons, Ltd",
-    plan: pick(edit rng, OldPlan.all),
+    plan: pick(edit rng, old_plans),
     price: pick(edit rng, prices),
     seats: 1 + rng.below(4),
-    features: rng.sample(Feature.all, rng.below(4)),
+    features: rng.sample(all_features, rng.below(4)),
     billing: pick(edit rng, Billing.all),
     renews_on: shift(first_day, pick(edit rng, [-365, -31, 0, 0, 60]) + rng.below(4)),
     guaranteed_through: if rng.chance(0.7) { shift(first_day, guaranteed_for) } else { none },
@@ -249,7 +254,7 @@ fn draw_plan(edit rng: Rng, id: Int) -> Plan {
     name: "Plan \"{id}\"",
     price: pick(edit rng, prices),
     seat_limit: seldom(edit rng, [2, 3]),
-    features: rng.sample(Feature.all, rng.below(7)),
+    features: rng.sample(shouted(all_features), rng.below(7)),
   }
 }
 
@@ -257,12 +262,12 @@ fn draw_move(edit rng: Rng, id: Int) -> Move {
   Move {
     id,
     audience: Audience {
-      plan: seldom(edit rng, OldPlan.all),
+      plan: seldom(edit rng, shouted(old_plans)),
       billing: seldom(edit rng, Billing.all),
       min_seats: seldom(edit rng, [2, 3]),
       max_seats: seldom(edit rng, [2, 3]),
-      uses_any: rng.sample(Feature.all, pick(edit rng, [0, 0, 0, 3])),
-      uses_none: rng.sample(Feature.all, pick(edit rng, [0, 0, 0, 2])),
+      uses_any: rng.sample(shouted(all_features), pick(edit rng, [0, 0, 0, 3])),
+      uses_none: rng.sample(shouted(all_features), pick(edit rng, [0, 0, 0, 2])),
     },
     plan_id: if rng.chance(0.9) { 1 + rng.below(3) } else { none },
     timing: pick(edit rng, Timing.all),
@@ -271,6 +276,9 @@ fn draw_move(edit rng: Rng, id: Int) -> Move {
     discount_months: pick(edit rng, [1, 3, 12, 120]),
   }
 }
+
+// The form may have been filled in for a file that spelled its names another way.
+fn shouted(names: [Name]) -> List<Name> { names.map(name => Name(name.label.upper_ascii())) }
 
 fn pick<T: Copy + Owned>(edit rng: Rng, choices: [T]) -> T { choices[rng.below(choices.size)] }
 

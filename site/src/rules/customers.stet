@@ -3,21 +3,7 @@ import json { Json }
 import time { Date }
 import ./calendar { FormDate, days_after, months_after }
 import ./money { Price }
-
-pub table Feature | label: Str {
-  guests          | "Guest access"
-  api             | "API access"
-  custom_domain   | "Custom domain"
-  single_sign_on  | "Single sign-on"
-  audit_log       | "Audit log"
-  phone_support   | "Phone support"
-}
-
-pub table OldPlan | label: Str {
-  solo            | "Solo"
-  classic         | "Classic"
-  classic_plus    | "Classic Plus"
-}
+import ./names { Feature, OldPlan }
 
 pub table Billing | months: Int {
   monthly         | 1

@@ -1,6 +1,7 @@
 // Small values for the rules' tests to start from.
 import time { Date }
 import ./customers { Customer }
+import ./made_up { api, classic, guests }
 import ./proposal { Move, Plan, Proposal, Schedule }
 
 pub fn day(text: Str) -> Date { Date.parse(text) else panic("that isn't a date") }
@@ -8,15 +9,15 @@ pub fn day(text: Str) -> Date { Date.parse(text) else panic("that isn't a date")
 pub const acme = Customer {
   id: 1,
   name: "Acme",
-  plan: :classic,
+  plan: classic,
   price: 50,
   seats: 10,
-  features: [:guests, :api],
+  features: [guests, api],
   billing: :monthly,
   renews_on: day("2027-01-15"),
 }
 
-pub const team = Plan { id: 1, name: "Team", price: 60, seat_limit: 20, features: [:guests, :api] }
+pub const team = Plan { id: 1, name: "Team", price: 60, seat_limit: 20, features: [guests, api] }
 pub const to_team = Move { id: 1, plan_id: 1 }
 
 // The notice period ends on March 3.
@@ -27,7 +28,7 @@ pub const spring = Schedule {
 }
 
 pub const simple = Proposal {
-  retiring: [:classic],
+  retiring: [classic],
   schedule: spring,
   plans: [team],
   moves: [to_team],

@@ -1,8 +1,9 @@
 // What one move would do to one customer: when they'd go, what they'd pay, and what they'd lose.
 import time { Date }
 import ./calendar { days_after, later, months_after }
-import ./customers { Customer, Feature }
+import ./customers { Customer }
 import ./money { Price, discounted }
+import ./names { Feature }
 import ./proposal { Move, Plan, Schedule }
 
 // The customer pays their old price until `charged_from`, then the discounted one until
@@ -130,11 +131,10 @@ pub fn Migration.days_of_notice(self, schedule: Schedule) -> Int {
   time.days_between(schedule.notice_on, @moves_on)
 }
 
-// These are always in the same order, so that customers who lose the same ones share a notice.
 pub fn Migration.lost_features(self) -> List<Feature> {
   claim every feature: Feature {
-    result.has(feature) == (@customer.features.has(feature) and not @plan.features.has(feature))
+    result.has(feature) == (@customer.features.has(feature) and not feature.is_in(@plan.features))
   }
 
-  Feature.all.filter(feature => @customer.features.has(feature) and not @plan.features.has(feature))
+  @customer.features.filter(feature => not feature.is_in(@plan.features))
 }

@@ -1,4 +1,5 @@
 import ./fixtures { acme, day, spring, team, to_team }
+import ./made_up { api, audit_log, guests }
 
 const promised = Customer { ..acme, guaranteed_through: day("2027-08-31") }
 const careless = Move { ..to_team, guarantees: :ignore }
@@ -52,6 +53,6 @@ test "notice is late if it's a day short" {
 }
 
 test "only a feature that's used can be lost" {
-  plan = Plan { ..team, features: [:guests, :audit_log] }
-  expect migrate(acme, to_team, plan: plan).lost_features() == [:api]
+  plan = Plan { ..team, features: [guests, audit_log] }
+  expect migrate(acme, to_team, plan: plan).lost_features() == [api]
 }

@@ -1,17 +1,20 @@
 import ./customers { Customer }
 import ./fixtures { acme, day, spring, team, to_team }
+import ./made_up { api, audit_log, phone_support, roster_of }
 
 test "one move's customers are split by what they lose and by how their price changes" {
   customers = [
     acme,
-    Customer { ..acme, id: 2, features: [:audit_log, :phone_support] },
+    Customer { ..acme, id: 2, features: [audit_log, phone_support] },
     Customer { ..acme, id: 3, price: 55, renews_on: day("2027-01-20") },
-    Customer { ..acme, id: 4, features: [:phone_support, :api, :audit_log] },
+    Customer { ..acme, id: 4, features: [phone_support, api, audit_log] },
     Customer { ..acme, id: 5, price: 70 },
     Customer { ..acme, id: 6, guaranteed_through: day("2028-01-01") },
   ]
 
-  notices = group_notices(customers.map(it => Migration(it, to_team, team, spring.starts_on)), "")
+  migrations =
+    roster_of(customers).customers.map(it => Migration(it, to_team, team, spring.starts_on))
+  notices = group_notices(migrations, "")
   groups = notices.map(notice => notice.recipients.map(it => it.customer.id))
   expect groups == [[1, 3], [2, 4], [5], [6]]
 }

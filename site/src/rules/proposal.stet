@@ -3,8 +3,9 @@
 import json { Json }
 import time { Date }
 import ./calendar { FormDate, days_after }
-import ./customers { Billing, Customer, Feature, OldPlan }
+import ./customers { Billing, Customer }
 import ./money { Percent, Price }
+import ./names { Feature, OldPlan }
 
 pub type Seats = Int where it >= 1, "Enter 1 or more, or leave it blank."
 pub type NoticeDays = Int where 0 <= it <= 3650, "Enter from 0 to 3,650 days."
@@ -78,25 +79,27 @@ pub fn Plan.has_room_for(self, customer: Customer) -> Bool {
 pub fn Move.title(self) -> Text { "Move {@id}" }
 
 pub fn Audience.includes(self, customer: Customer) -> Bool {
-  spec is_on_terms =
-    (@plan is none or @plan == customer.plan) and (@billing is none or @billing == customer.billing)
+  spec is_on_terms = customer.plan.is_same(@plan else customer.plan)
+    and (@billing is none or @billing == customer.billing)
   spec has_seats =
     (@min_seats else customer.seats) <= customer.seats <= (@max_seats else customer.seats)
-  spec uses_one = any used in customer.features { @uses_any.has(used) }
-  spec uses_barred = any used in customer.features { @uses_none.has(used) }
+  spec uses_one = any used in customer.features { used.is_in(@uses_any) }
+  spec uses_barred = any used in customer.features { used.is_in(@uses_none) }
   claim result
     == (is_on_terms and has_seats and (uses_one or @uses_any.is_empty()) and not uses_barred)
 
-  if @plan is some(plan) and customer.plan != plan { return false }
+  if @plan is some(plan) and not customer.plan.is_same(plan) { return false }
   if @billing is some(billing) and customer.billing != billing { return false }
   if @min_seats is some(least) and customer.seats < least { return false }
   if @max_seats is some(most) and customer.seats > most { return false }
-  if @uses_none.any(feature => customer.features.has(feature)) { return false }
-  @uses_any.is_empty() or @uses_any.any(feature => customer.features.has(feature))
+  if @uses_none.any(feature => feature.is_in(customer.features)) { return false }
+  @uses_any.is_empty() or @uses_any.any(feature => feature.is_in(customer.features))
 }
 
 // The first day on which customers have had their full notice.
 pub fn Schedule.notice_ends_on(self) -> Date { days_after(@notice_on, @notice_days) }
+
+pub fn Proposal.affects(self, customer: Customer) -> Bool { customer.plan.is_in(@retiring) }
 
 pub fn Proposal.destination(self, move: Move) -> Plan? {
   claim match result {

@@ -1,15 +1,16 @@
 import ./fixtures { acme, day, simple, spring }
+import ./made_up { api, audit_log, classic, phone_support, solo }
 
 test "each of an audience's conditions can let a customer in or keep them out" {
   expect Audience {}.includes(acme)
-  expect Audience { plan: :classic, billing: :monthly, min_seats: 10, max_seats: 10 }.includes(acme)
-  expect Audience { uses_any: [:audit_log, :api], uses_none: [:phone_support] }.includes(acme)
-  expect not Audience { plan: :solo }.includes(acme)
+  expect Audience { plan: classic, billing: :monthly, min_seats: 10, max_seats: 10 }.includes(acme)
+  expect Audience { uses_any: [audit_log, api], uses_none: [phone_support] }.includes(acme)
+  expect not Audience { plan: solo }.includes(acme)
   expect not Audience { billing: :yearly }.includes(acme)
   expect not Audience { min_seats: 11 }.includes(acme)
   expect not Audience { max_seats: 9 }.includes(acme)
-  expect not Audience { uses_any: [:audit_log] }.includes(acme)
-  expect not Audience { uses_none: [:audit_log, :api] }.includes(acme)
+  expect not Audience { uses_any: [audit_log] }.includes(acme)
+  expect not Audience { uses_none: [audit_log, api] }.includes(acme)
 }
 
 expect spring.notice_ends_on() == day("2027-03-03")

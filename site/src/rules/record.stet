@@ -7,20 +7,20 @@ import ./money { Usd }
 import ./notices { Notice, group_notices }
 import ./proposal { Proposal, Schedule }
 import ./review { Case, Fault, is_decided_by, review }
+import ./roster { Roster }
 import ./wording { names_every_loss }
 
 pub data Signature { name: Text, signed_on: Date }
 
 pub type Record {
   pub readonly proposal: Proposal,
-  pub readonly customers: List<Customer>,
+  pub readonly roster: Roster,
   pub readonly signature: Signature,
   pub readonly cases: List<Case>,
   pub readonly notices: List<Notice>,
 }
   // Every affected customer gets exactly one destination or an explicit exemption.
-  claim @cases.map(case => case.customer)
-    == @customers.filter(it => @proposal.retiring.has(it.plan))
+  claim @cases.map(case => case.customer) == @roster.customers.filter(it => @proposal.affects(it))
   claim every case in @cases {
     case.outcome is :moved(_) | :exempt(_) and is_decided_by(@proposal, case)
   }
@@ -97,7 +97,7 @@ spec fn can_leave_first(migration: Migration, schedule: Schedule) -> Bool {
 spec fn is_unharmed(migration: Migration, day: Date) -> Bool {
   migration.price_on(day) <= migration.customer.price
     and every feature in migration.customer.features {
-      day < migration.moves_on or migration.plan.features.has(feature)
+      day < migration.moves_on or feature.is_in(migration.plan.features)
     }
 }
 
@@ -130,9 +130,9 @@ pub spec fn has_notice_run(schedule: Schedule, day: Date) -> Bool {
   time.days_between(schedule.notice_on, day) >= schedule.notice_days
 }
 
-pub fn approve(proposal: Proposal, customers: [Customer], signature: Signature) -> Record? {
+pub fn approve(proposal: Proposal, roster: Roster, signature: Signature) -> Record? {
   // A proposal is refused only for a reason that the page shows.
-  spec is_faultless = every case in review(proposal, customers) {
+  spec is_faultless = every case in review(proposal, roster.customers) {
     every fault: Fault { not case.has(fault, proposal.schedule) }
   }
 
@@ -141,13 +141,13 @@ pub fn approve(proposal: Proposal, customers: [Customer], signature: Signature) 
 
   // Nor does the page show a fault unless one of the record's rules would be broken.
   claim is_faultless
-    == every case in review(proposal, customers) { keeps_rules(case, proposal.schedule) }
+    == every case in review(proposal, roster.customers) { keeps_rules(case, proposal.schedule) }
 
   claim if result is some(record) {
-    record.proposal == proposal and record.customers == customers and record.signature == signature
+    record.proposal == proposal and record.roster == roster and record.signature == signature
   }
 
-  prove every case in review(proposal, customers) {
+  prove every case in review(proposal, roster.customers) {
     if case.outcome is :moved(migration) {
       if migration.breaks_paid_year(proposal.schedule) returns is_broken {
         keeps_paid_year(migration, proposal.schedule) == not is_broken
@@ -159,8 +159,8 @@ pub fn approve(proposal: Proposal, customers: [Customer], signature: Signature) 
   }
 
   if not find_gaps(proposal, signature.signed_on).is_empty() { return none }
-  cases = review(proposal, customers)
+  cases = review(proposal, roster.customers)
   if cases.any(case => not case.faults(proposal.schedule).is_empty()) { return none }
   notices = group_notices(cases.filter_map(case => case.migration()), proposal.explanation)
-  Record { proposal, customers, signature, cases, notices }
+  Record { proposal, roster, signature, cases, notices }
 }

@@ -1,4 +1,5 @@
 import ./fixtures { acme, day, simple, team, to_team }
+import ./made_up { classic_plus, roster_of, solo }
 import ./proposal { Move, Plan }
 
 const signature = Signature { name: "Ines", signed_on: day("2027-02-01") }
@@ -6,8 +7,8 @@ const signature = Signature { name: "Ines", signed_on: day("2027-02-01") }
 test "a sound proposal is approved, with no notice for an exempt customer" {
   var proposal = simple
   proposal.exceptions[2] = :exempt("A charity")
-  customers = [acme, Customer { ..acme, id: 2 }, Customer { ..acme, id: 3, plan: :solo }]
-  record = approve(proposal, customers, signature) else panic("it's sound")
+  customers = [acme, Customer { ..acme, id: 2 }, Customer { ..acme, id: 3, plan: solo }]
+  record = approve(proposal, roster_of(customers), signature) else panic("it's sound")
   expect record.cases.map(case => case.customer.id) == [1, 2]
   expect record.notices.map(notice => notice.recipients.size) == [1]
 }
@@ -15,7 +16,7 @@ test "a sound proposal is approved, with no notice for an exempt customer" {
 test "any one fault stops an approval" {
   promised = Customer { ..acme, guaranteed_through: day("2027-12-31") }
   var proposal = simple
-  expect approve(proposal, [promised], signature) is not none
+  expect approve(proposal, roster_of([promised]), signature) is not none
   match each(Fault.stranded, :contested, :broken_promise, :late_notice) {
     :stranded => proposal.moves.clear()
     :contested => proposal.moves.push(Move { ..to_team, id: 2 })
@@ -23,11 +24,12 @@ test "any one fault stops an approval" {
     :late_notice => proposal.schedule.notice_days = 74
   }
 
-  expect approve(proposal, [promised], signature) is none
+  expect approve(proposal, roster_of([promised]), signature) is none
 }
 
 test "a notice can't be dated before its approval" {
-  expect approve(simple, [acme], Signature { ..signature, signed_on: day("2027-02-02") }) is none
+  expect approve(simple, roster_of([acme]), Signature { ..signature, signed_on: day("2027-02-02") })
+    is none
 }
 
 test "the form has to retire something, and to tell its plans apart" {
@@ -35,14 +37,14 @@ test "the form has to retire something, and to tell its plans apart" {
   proposal = Proposal { ..simple, retiring: [], plans: [team, blank, twin] }
   expect find_gaps(proposal, signature.signed_on)
     == [:unnamed(blank), :name_taken(twin), :nothing_retired]
-  expect approve(proposal, [acme], signature) is none
+  expect approve(proposal, roster_of([acme]), signature) is none
 }
 
 test "a new plan can have an old plan's name only if that one is staying" {
   namesake = Plan { ..team, name: each("Classic Plus", "CLASSIC plus", " classic plus\u{a0}") }
   var proposal = Proposal { ..simple, plans: [namesake] }
-  expect approve(proposal, [acme], signature) is not none
-  proposal.retiring.push(:classic_plus)
+  expect approve(proposal, roster_of([acme]), signature) is not none
+  proposal.retiring.push(classic_plus)
   expect find_gaps(proposal, signature.signed_on) == [:name_retired(namesake)]
-  expect approve(proposal, [acme], signature) is none
+  expect approve(proposal, roster_of([acme]), signature) is none
 }

@@ -1,12 +1,14 @@
 // The change request as it's saved. Its record is worked out from this each time, so even a saved
 // signature can't vouch for a proposal that breaks a rule.
 import json { Json }
-import ./customers { Customer }
+import ./earlier { RequestV1 }
+import ./made_up
 import ./proposal { Proposal }
 import ./record { Record, Signature, approve }
+import ./roster { Roster }
 
 pub type Request {
-  pub readonly customers: List<Customer>,
+  pub readonly roster: Roster,
   pub readonly proposal: Proposal,
   signature: Signature? = none,
 }
@@ -15,27 +17,35 @@ pub type Request {
     if (old self).record() is not none { identical(self, old self) }
   }
 
-pub Request is Json
+pub Request is Json {
+  is_saved = true
+  version = 2
+  fn upgrade(take old: RequestV1) -> Request {
+    Request {
+      roster: made_up.roster_of(old.customers.map(customer => customer.upgraded())),
+      proposal: old.proposal.upgraded(),
+      signature: old.signature,
+    }
+  }
+}
 
-pub fn Request.new(take customers: List<Customer>, take proposal: Proposal) -> Request {
+pub fn Request.new(take roster: Roster, take proposal: Proposal) -> Request {
   claim result.signature is none
 
-  Request { customers, proposal }
+  Request { roster, proposal }
 }
 
 pub fn Request.record(self) -> Record? {
   // An approval doesn't lapse by itself.
-  claim if @signature is some(signature) and approve(@proposal, @customers, signature) is not none {
+  claim if @signature is some(signature) and approve(@proposal, @roster, signature) is not none {
     result is not none
   }
 
   claim if result is some(record) {
-    record.proposal == @proposal
-      and record.customers == @customers
-      and record.signature == @signature
+    record.proposal == @proposal and record.roster == @roster and record.signature == @signature
   }
 
-  approve(@proposal, @customers, try @signature)
+  approve(@proposal, @roster, try @signature)
 }
 
 // A signature that was saved under earlier rules, for a proposal that today's refuse.
@@ -52,7 +62,7 @@ pub fn Request.lapsed_signature(self) -> Signature? {
 // Returns false if the request is approved, and so can't be changed.
 pub fn Request.revise(edit self, proposal: Proposal) -> Bool {
   claim result == ((old self).record() is none)
-  claim @customers == old @customers
+  claim @roster == old @roster
 
   // A signature never carries over to a proposal that its signer didn't see.
   claim if result {
@@ -70,14 +80,14 @@ pub fn Request.revise(edit self, proposal: Proposal) -> Bool {
 // Does nothing if the proposal can't be approved, or has been already. Nor does it if this is no
 // longer the request that the signer has `seen`, as when another tab has just changed it.
 pub fn Request.sign(edit self, seen: Request, signature: Signature) {
-  spec is_sound = approve(old @proposal, old @customers, signature) is not none
+  spec is_sound = approve(old @proposal, old @roster, signature) is not none
   claim if old self == seen and (old self).record() is none and is_sound {
     identical(self, Request { ..old self, signature })
   } else {
     identical(self, old self)
   }
 
-  if self == seen and @record() is none and approve(@proposal, @customers, signature) is not none {
+  if self == seen and @record() is none and approve(@proposal, @roster, signature) is not none {
     @signature = signature
   }
 }

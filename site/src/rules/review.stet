@@ -21,10 +21,10 @@ pub table Fault  | label: Str {
 }
 
 pub fn review(proposal: Proposal, customers: [Customer]) -> List<Case> {
-  claim result.map(case => case.customer) == customers.filter(it => proposal.retiring.has(it.plan))
+  claim result.map(case => case.customer) == customers.filter(it => proposal.affects(it))
   claim every case in result { is_decided_by(proposal, case) }
 
-  affected = customers.filter(customer => proposal.retiring.has(customer.plan))
+  affected = customers.filter(customer => proposal.affects(customer))
   affected.map(customer => Case { customer, outcome: decide(proposal, customer) })
 }
 

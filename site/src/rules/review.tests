@@ -1,9 +1,10 @@
 import ./fixtures { acme, day, simple, team, to_team }
+import ./made_up { solo }
 
 fn outcome(proposal: Proposal) -> Outcome { review(proposal, [acme])[0].outcome }
 
 test "a customer on a plan that's staying isn't affected" {
-  expect review(simple, [Customer { ..acme, plan: :solo }]).is_empty()
+  expect review(simple, [Customer { ..acme, plan: solo }]).is_empty()
 }
 
 test "a customer is stranded by having no move, no plan or no room" {

@@ -1,9 +1,9 @@
 // The words of a notice. They come from the terms, which a group shares, and from details that are
 // each customer's own. One function writes both a group's wording and a customer's letter.
 import ./calendar { days_after, long_date }
-import ./customers { Feature }
 import ./migration { Migration }
 import ./money { Percent, Price, dollars }
+import ./names { Feature }
 import ./proposal { Months, Plan }
 
 pub table PriceChange | comparison: Str {
@@ -86,7 +86,7 @@ fn details_of(migration: Migration) -> Details {
 // The text itself names every feature that the customer uses and that their new plan lacks.
 pub spec fn names_every_loss(text: Str, migration: Migration) -> Bool {
   every feature in migration.customer.features {
-    migration.plan.features.has(feature) or text.contains(feature.label)
+    feature.is_in(migration.plan.features) or text.contains(feature.label)
   }
 }
 

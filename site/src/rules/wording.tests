@@ -1,5 +1,6 @@
 import ./customers { Customer }
 import ./fixtures { acme, day, spring, team, to_team }
+import ./made_up { classic_plus }
 import ./proposal { Move }
 
 test "a letter tells of a held price, a discount and each lost feature" {
@@ -42,7 +43,7 @@ test "an equal price is called the same" {
 }
 
 test "a held price with no discount lasts until the guarantee is over" {
-  customer = Customer { ..acme, plan: :classic_plus, guaranteed_through: day("2027-08-31") }
+  customer = Customer { ..acme, plan: classic_plus, guaranteed_through: day("2027-08-31") }
   paragraphs = letter(Migration(customer, to_team, team, spring.starts_on), "").split_text("\n\n")
   expect paragraphs[1].starts_with("We’re retiring Classic Plus. On April 15, 2027, ")
   expect paragraphs[2]

@@ -18,7 +18,7 @@ pub view ApprovedRecord(record: Record) {
 
   <header class="record-heading">
     <div>
-      <h2>{headline(record.proposal)}</h2>
+      <h2>{headline(record.proposal, record.roster)}</h2>
       <p class="muted">
         "Approved by {signature.name} on {long_date(signature.signed_on)}. Notices go out on "
         "{long_date(schedule.notice_on)}, and the notice period ends on "

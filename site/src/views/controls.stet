@@ -2,6 +2,7 @@ import icons { Icon }
 import widgets/toasts
 import ../rules/calendar { FormDate }
 import ../rules/money { Price }
+import ../rules/names { Name }
 
 // One numbered part of the form.
 pub view Part(number: Int, title: Str, children: view()) {
@@ -75,8 +76,8 @@ pub view RemoveButton(name: Str, ...button) {
   </button>
 }
 
-// Keeps a list in step with the checkbox for one of its items.
-pub fn set_ticked<T: Equal + Copy + Owned>(edit items: List<T>, item: T, is_ticked: Bool) {
-  items.retain(other => other != item)
-  if is_ticked { items.push(item) }
+// Keeps a list in step with the checkbox for one of its names.
+pub fn set_ticked(edit names: List<Name>, name: Name, is_ticked: Bool) {
+  names.retain(other => not other.is_same(name))
+  if is_ticked { names.push(name) }
 }

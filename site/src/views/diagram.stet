@@ -8,7 +8,7 @@ const width = 100
 const middle = width / 2
 
 pub view Diagram() {
-  live diagram = lay_out(desk.cases, desk.proposal.plans)
+  live diagram = lay_out(desk.cases, desk.roster.plans, desk.proposal.plans)
 
   <figure>
     <div class="loom" style.height="{@diagram.height}px">

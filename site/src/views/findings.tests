@@ -1,6 +1,7 @@
 import test_tabs { css, open_tab, wait }
 import ../browsing { enter, hasty, mended, open_move, open_saved }
 import ../rules/fixtures { day }
+import ../rules/made_up { api }
 
 with test_tabs
 
@@ -118,7 +119,7 @@ test "each repair is offered only while it would mend something" {
 
 test "a finding gives each thing that would happen in the paid year, and nothing that's later" {
   var proposal = hasty()
-  proposal.plans[1].features = [:api]
+  proposal.plans[1].features = [api]
   proposal.moves[1].discount_months = 7
   tab = open_saved(proposal)
   expect tab.texts(css(".broken_promise li"))[..2] == [

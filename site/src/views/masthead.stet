@@ -9,7 +9,7 @@ import ../viewing
 pub view Masthead() {
   <header class="masthead">
     <span class="wordmark"><Icon name={icons.sunset}/>"Sundown"</span>
-    <h1>{headline(desk.proposal)}</h1>
+    <h1>{headline(desk.proposal, desk.roster)}</h1>
     <div class="tools">
       <VerdictPill/>
       <button

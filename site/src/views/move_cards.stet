@@ -3,7 +3,8 @@ import text_search
 import widgets/combobox
 import ../desk { revise_move }
 import ../phrases { describe_audience, describe_terms }
-import ../rules/customers { Billing, Feature, OldPlan }
+import ../rules/customers { Billing }
+import ../rules/names { Feature, Name }
 import ../rules/proposal { Audience, GuaranteePolicy, Move, Timing }
 import ../rules/review { is_claimed }
 
@@ -38,7 +39,7 @@ view MoveCard(move: Move, is_open: Bool, on.toggle) {
       <strong>"{move.title()} → {@destination}"</strong>
       <span class="badge">{@claimed.with_noun("customer", "customers")}</span>
       <Icon name={if is_open { icons.chevron_up } else { icons.chevron_down }}/>
-      <span class="claims">{describe_audience(move.audience)}</span>
+      <span class="claims">{describe_audience(move.audience, desk.roster)}</span>
       <small>{describe_terms(move)}</small>
     </button>
     if is_open {
@@ -54,12 +55,17 @@ view MoveCard(move: Move, is_open: Bool, on.toggle) {
 }
 
 view AudienceFields(id: Int, audience: Audience) {
+  live plans = desk.roster.plans_with(if audience.plan is some(plan) { [plan] } else { [] })
+
   <div class="fields">
     <label>
       "Current plan"
-      <select value={audience.plan} on.change={revise_move(id, it => it.audience.plan = value)}>
+      <select
+        value={audience.plan.map(plan => plan.as_in(@plans))}
+        on.change={revise_move(id, it => it.audience.plan = value)}
+      >
         <option value="">"Any retired plan"</option>
-        for plan in OldPlan.all { <option value={plan.name}>{plan.label}</option> }
+        for plan in @plans key plan.label { <option value={plan.label}>{plan.label}</option> }
       </select>
     </label>
     <label>
@@ -156,21 +162,22 @@ view TermFields(move: Move) {
 
 view FeaturePicker(id: HtmlName, label: Str, chosen: [Feature], on.pick: List<Feature>) {
   var search = ""
-  live offered = Feature.all.filter(feature => text_search.contains(feature.label, @search))
+  live offered =
+    desk.roster.features.filter(feature => text_search.contains(feature.label, @search))
 
   <div class="picker">
     <label for={id}>{label}</label>
     <combobox.MultiSelect
       id={id}
       placeholder="Add a feature"
-      chosen={chosen.map(as_option)}
+      chosen={desk.roster.spell(chosen).map(as_option)}
       options={@offered.map(as_option)}
       on.search={@search = value}
-      on.change={on.pick(value.filter_map(option => Feature.from_name(option.value)))}
+      on.change={on.pick(value.map(option => Name(option.value)))}
     />
   </div>
 }
 
 fn as_option(feature: Feature) -> combobox.Option {
-  combobox.Option { value: feature.name, label: feature.label }
+  combobox.Option { value: feature.label, label: feature.label }
 }

@@ -50,7 +50,9 @@ view TermBadges(terms: Terms) {
     if terms.discount is some(discount) {
       <span class="badge success">"{discount.percent}% off"</span>
     }
-    for feature in terms.lost { <span class="badge warning">"loses {feature.label}"</span> }
+    for feature in terms.lost key feature.folded {
+      <span class="badge warning">"loses {feature.label}"</span>
+    }
   </div>
 }
 

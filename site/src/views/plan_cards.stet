@@ -1,6 +1,5 @@
 import icons { Icon }
 import ../desk { revise_plan }
-import ../rules/customers { Feature }
 import ../rules/proposal { Plan }
 import ./controls { PriceField, RemoveButton, set_ticked }
 
@@ -42,12 +41,12 @@ view PlanCard(plan: Plan) {
       <RemoveButton name={plan.title()} on.click={desk.revise(it => it.remove_plan(plan.id))}/>
     </div>
     <div class="ticks">
-      for feature in Feature.all {
+      for feature in desk.roster.features_with(plan.features) key feature.folded {
         <label>
           <input
             type="checkbox"
             aria-label="{feature.label} in {plan.title()}"
-            checked={plan.features.has(feature)}
+            checked={feature.is_in(plan.features)}
             on.change={revise_plan(plan.id, it => set_ticked(edit it.features, feature, checked))}
           />
           {feature.label}

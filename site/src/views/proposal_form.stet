@@ -1,7 +1,6 @@
 import browser
 import ../desk
 import ../rules/calendar { long_date }
-import ../rules/customers { OldPlan }
 import ./controls { DateField, Part, set_ticked }
 import ./exceptions { Exceptions }
 import ./move_cards { MoveCards }
@@ -47,13 +46,13 @@ fn save_typing_when_hidden(form: HTMLElement) {
 
 view Retiring() {
   <div class="tiles">
-    for plan in OldPlan.all {
-      count = desk.customers.count(customer => customer.plan == plan)
+    for plan in desk.roster.plans_with(desk.proposal.retiring) key plan.folded {
+      count = desk.customers.count(customer => customer.plan.is_same(plan))
       <label class="tile">
         <input
           type="checkbox"
           aria-label="Retire {plan.label}"
-          checked={desk.proposal.retiring.has(plan)}
+          checked={plan.is_in(desk.proposal.retiring)}
           on.change={desk.revise(it => set_ticked(edit it.retiring, plan, checked))}
         />
         <span>{plan.label}<small>{count.with_noun("customer", "customers")}</small></span>

@@ -10,7 +10,7 @@ test "ticking a plan brings in its customers, and with none there's nothing to s
   tab.click("Retire Solo")
   expect tab.texts(css("h1")) == ["Retire Solo, Classic and Classic Plus"]
   expect destinations(tab) == "Starter 10, Team 11, Business 6, Claimed twice 3, Stranded 4"
-  for plan in OldPlan.all { tab.click("Retire {plan.label}") }
+  for plan in ["Solo", "Classic", "Classic Plus"] { tab.click("Retire {plan}") }
   expect tab.is_visible("Tick a plan to retire, and its customers will appear here.")
 }
 

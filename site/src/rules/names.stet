@@ -1,0 +1,55 @@
+// The names of old plans and of features. Two files may spell one name differently, so the rules
+// compare them by `is_same` and `is_in`, and never by `==`.
+import unicode
+
+pub type Name { pub readonly label: Text, pub readonly folded: Text }
+  claim @folded == unicode.name_key(@label)
+
+pub type OldPlan = Name
+pub type Feature = Name
+
+pub Name is Shown {
+  fn text(self) -> Text { @label }
+}
+
+pub Name is FromText {
+  fn read(text: Str) -> Name? { Name(text) }
+}
+
+pub fn Name.new(label: Str) -> Name {
+  claim result.label == label
+
+  Name { label, folded: unicode.name_key(label) }
+}
+
+pub fn Name.is_same(self, other: Name) -> Bool {
+  // This is how new plans' names are compared.
+  claim result == (unicode.name_key(@label) == unicode.name_key(other.label))
+
+  @folded == other.folded
+}
+
+pub fn Name.is_in(self, names: [Name]) -> Bool { names.any(name => @is_same(name)) }
+
+// The same name, as the list spells it if it's there.
+pub fn Name.as_in(self, names: [Name]) -> Name {
+  claim result.is_same(self)
+
+  names.first_where(name => @is_same(name)) else self
+}
+
+// Each name once, spelled and ordered as it first appears.
+pub fn distinct(names: [Name]) -> List<Name> {
+  claim every name in names { name.is_in(result) }
+  claim every name in result { names.has(name) }
+
+  var found = List<Name>()
+  for name in names {
+    if not name.is_in(found) { found.push(name) }
+  }
+
+  found
+}
+
+expect Name("Café").is_same(Name(" CAFE\u{301}")) and not Name("Café").is_same(Name("Cafe"))
+expect distinct([Name("b"), Name("A"), Name("B"), Name("a")]) == [Name("b"), Name("A")]

@@ -1,0 +1,39 @@
+// The customers that a request is tried on, with the plans and features that the form offers.
+import json { Json }
+import ./customers { Customer }
+import ./names { Feature, OldPlan, distinct }
+
+pub type Roster {
+  pub readonly customers: List<Customer>,
+  pub readonly plans: List<OldPlan>,
+  pub readonly features: List<Feature>,
+}
+
+pub Roster is Json
+
+// Plans and features are spelled and ordered as they first appear, and each customer's are made to
+// match. That's what lets those who lose the same features share a notice.
+pub fn Roster.new(
+  customers: [Customer],
+  first_plans: [OldPlan] = [],
+  first_features: [Feature] = [],
+) -> Roster {
+  plans = distinct(first_plans + customers.map(customer => customer.plan))
+  features = distinct(first_features + customers.flat_map(customer => customer.features))
+  respelled = customers.map(customer => Customer {
+    ..customer,
+    plan: customer.plan.as_in(plans),
+    features: features.filter(feature => feature.is_in(customer.features)),
+  })
+
+  Roster { customers: respelled, plans, features }
+}
+
+// What the form already names stays on offer there, even if no customer has it.
+pub fn Roster.plans_with(self, named: [OldPlan]) -> List<OldPlan> { distinct(@plans + named) }
+
+pub fn Roster.features_with(self, named: [Feature]) -> List<Feature> { distinct(@features + named) }
+
+pub fn Roster.spell(self, features: [Feature]) -> List<Feature> {
+  features.map(feature => feature.as_in(@features))
+}
