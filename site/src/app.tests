@@ -129,12 +129,12 @@ test "no word that's typed is too long for its box, on any screen" {
   word = "W".repeat(90)
   var proposal = mended()
   proposal.explanation = word
-  proposal.exceptions[18] = :exempt(word)
+  proposal.exceptions["SAMPLE-18"] = :exempt(word)
   for edit plan in proposal.plans { plan.name = "{word}{plan.id}" }
   approved = approved_by(word, proposal)
 
   // The draft also has a plan that's too small, and two that have one name.
-  proposal.remove_exception(29)
+  proposal.remove_exception("SAMPLE-29")
   proposal.plans[0].name = "{word}2"
   tab = open_saved(proposal)
   is_approved = each(false, true)

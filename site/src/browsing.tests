@@ -76,10 +76,10 @@ pub fn mended() -> Proposal {
   var proposal = first_draft(day("2027-03-01"))
   proposal.hold_guaranteed_prices()
   proposal.schedule.starts_on = day("2027-05-07")
-  proposal.exceptions[7] = :assign(2)
-  for id in [16, 20, 22] { proposal.exceptions[id] = :assign(3) }
-  proposal.exceptions[18] = :exempt("A school")
-  proposal.exceptions[29] = :exempt("A public contract")
+  proposal.exceptions["SAMPLE-7"] = :assign(2)
+  for number in [16, 20, 22] { proposal.exceptions["SAMPLE-{number}"] = :assign(3) }
+  proposal.exceptions["SAMPLE-18"] = :exempt("A school")
+  proposal.exceptions["SAMPLE-29"] = :exempt("A public contract")
   proposal
 }
 

@@ -100,7 +100,7 @@ test "an edit doesn't change a request that another tab has just approved" {
 test "an edit keeps what another tab has just saved" {
   tab = open_saved(mended())
   var theirs = mended()
-  theirs.exceptions[1] = :exempt("An old friend")
+  theirs.exceptions["SAMPLE-1"] = :exempt("An old friend")
   save_unheard(tab, Request(sample_customers, theirs))
   tab.click("Retire Solo")
   expect tab.is_checked("Retire Solo")
@@ -122,7 +122,7 @@ test "undo and redo keep what another tab has just saved" {
   tab.click("Retire Solo")
   if step == "Redo" { tab.click("Undo") }
   var theirs = mended()
-  theirs.exceptions[1] = :exempt("An old friend")
+  theirs.exceptions["SAMPLE-1"] = :exempt("An old friend")
   save_unheard(tab, Request(sample_customers, theirs))
   tab.click(step)
   expect tab.stored(:unsent, "request") == json.encode(Request(sample_customers, theirs))

@@ -10,7 +10,7 @@ import ./rules/wording { names_every_loss }
 
 pub data Line {
   moves_on: Date,
-  id: Int,
+  account: Text,
   customer: Text,
   old_plan: Text,
   new_plan: Text,
@@ -29,23 +29,26 @@ pub data Exemption { customer: Customer, reason: Text }
 
 pub fn exemption_list(record: Record) -> List<Exemption> {
   claim every exemption in result {
-    record.proposal.exceptions.get(exemption.customer.id) is some(:exempt(reason))
+    record.proposal.exceptions.get(exemption.customer.account) is some(:exempt(reason))
       and reason == exemption.reason
   }
 
   // These and the migration list account for every affected customer exactly once.
   spec affected = record.roster.customers.filter(it => record.proposal.affects(it))
   claim is_permutation(
-    migration_list(record).map(line => line.id) + result.map(it => it.customer.id),
-    affected.map(customer => customer.id),
+    migration_list(record).map(line => line.account) + result.map(it => it.customer.account),
+    affected.map(customer => customer.account),
   )
 
   var exemptions = List<Exemption>()
   for i, case in record.cases {
-    invariant every id: Int {
-      record.cases[..i].filter_map(it => it.migration()).map(it => it.customer.id).count_of(id)
-          + exemptions.map(it => it.customer.id).count_of(id)
-        == record.cases[..i].map(it => it.customer).map(it => it.id).count_of(id)
+    invariant every account: Text {
+      record.cases[..i]
+            .filter_map(it => it.migration())
+            .map(it => it.customer.account)
+            .count_of(account)
+          + exemptions.map(it => it.customer.account).count_of(account)
+        == record.cases[..i].map(it => it.customer).map(it => it.account).count_of(account)
     }
 
     :exempt(reason) = case.outcome else continue
@@ -58,7 +61,7 @@ pub fn exemption_list(record: Record) -> List<Exemption> {
 pub fn migration_list(record: Record) -> List<Line> {
   // Everyone who moves has one line, in date order.
   spec movers = record.cases.filter_map(case => case.migration())
-  claim is_permutation(result.map(line => line.id), movers.map(it => it.customer.id))
+  claim is_permutation(result.map(line => line.account), movers.map(it => it.customer.account))
   claim every i in 1..result.size { result[i - 1].moves_on <= result[i].moves_on }
 
   // It has their own plans, prices, dates and losses, and the number of the notice that they get.
@@ -69,24 +72,29 @@ pub fn migration_list(record: Record) -> List<Line> {
 
   var lines = List<Line>()
   for i, notice in record.notices {
-    invariant lines.map(line => line.id)
-      == record.notices[..i].flat_map(it => it.recipients).map(it => it.customer.id)
+    invariant lines.map(line => line.account)
+      == record.notices[..i].flat_map(it => it.recipients).map(it => it.customer.account)
     invariant every line in lines { is_from_notice(line, record.notices) }
 
     spec earlier = record.notices[..i].flat_map(it => it.recipients)
     for j, migration in notice.recipients {
-      invariant lines.map(line => line.id)
-        == (earlier + notice.recipients[..j]).map(it => it.customer.id)
+      invariant lines.map(line => line.account)
+        == (earlier + notice.recipients[..j]).map(it => it.customer.account)
 
       lines.push(line_for(migration, i + 1))
     }
   }
 
-  sorted = lines.sorted_by(line => (line.moves_on, line.id))
+  // Lines with the same date keep the customers' order.
+  var places = Map<Text, Int>()
+  for place, case in record.cases { places[case.customer.account] = place }
+  sorted = lines.sorted_by(
+    line => (line.moves_on, places.get(line.account) else panic("a line is for a case"))
+  )
 
   // The notices hold just those who move, so the record's claims carry over to each line.
   spec told = record.notices.flat_map(it => it.recipients)
-  proof permutation_map(told, movers, it => it.customer.id)
+  proof permutation_map(told, movers, it => it.customer.account)
   prove every line in sorted { wrongs_nobody(line, record) } by {
     is_fair_if_from_notice(line, record)
   }
@@ -101,7 +109,8 @@ spec fn is_from_notice(line: Line, notices: [Notice]) -> Bool {
 
 spec fn is_line_for(line: Line, migration: Migration) -> Bool {
   customer = migration.customer
-  (line.id, line.customer, line.old_plan) == (customer.id, customer.name, customer.plan.label)
+  (line.account, line.customer, line.old_plan)
+      == (customer.account, customer.name, customer.plan.label)
     and (line.new_plan, line.moves_on) == (migration.plan.name, migration.moves_on)
     and names_every_loss(line.loses, migration)
     and every day: Date { listed_price(line, day) == migration.price_on(day) }
@@ -120,7 +129,7 @@ spec fn listed_price(line: Line, day: Date) -> Usd {
 spec fn wrongs_nobody(line: Line, record: Record) -> Bool {
   schedule = record.proposal.schedule
   any customer in record.roster.customers {
-    customer.id == line.id
+    customer.account == line.account
       and has_notice_run(schedule, line.moves_on)
       and every day: Date { may_charge(customer, listed_price(line, day), day, schedule) }
   }
@@ -144,7 +153,7 @@ fn line_for(migration: Migration, notice: Int) -> Line {
 
   Line {
     moves_on: migration.moves_on,
-    id: migration.customer.id,
+    account: migration.customer.account,
     customer: migration.customer.name,
     old_plan: migration.customer.plan.label,
     new_plan: migration.plan.name,

@@ -18,7 +18,7 @@ test "a line has every lost feature, and dates a held price from the end of its 
   expect migration_list(record) == [
     Line {
       moves_on: day("2027-04-15"),
-      id: 1,
+      account: "A1",
       customer: "Acme",
       old_plan: "Classic Plus",
       new_plan: "Team",

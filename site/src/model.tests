@@ -23,7 +23,7 @@ pub type Fate = unaffected | exempt(Text) | stuck(Fault) | moves(Journey)
 
 pub fn fate_of(customer: Customer, proposal: Proposal) -> Fate {
   if not has_name(proposal.retiring, customer.plan) { return :unaffected }
-  moves = match proposal.exceptions.get(customer.id) {
+  moves = match proposal.exceptions.get(customer.account) {
     some(:exempt(reason)) => return :exempt(reason)
     some(:assign(id)) => proposal.moves.filter(move => move.id == id)
     none => proposal.moves.filter(move => matches(customer, move))

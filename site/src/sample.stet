@@ -33,12 +33,12 @@ fn read_rows() -> List<Row> {
 }
 
 pub fn made_up_customers(today: Date) -> Roster {
-  roster_of(List.filled_by(rows.size, i => rows[i].customer(i + 1, today)))
+  roster_of(List.filled_by(rows.size, i => rows[i].customer(made_up.account(i + 1), today)))
 }
 
-fn Row.customer(self, id: Int, today: Date) -> Customer {
+fn Row.customer(self, account: Str, today: Date) -> Customer {
   Customer {
-    id,
+    account,
     name: @name,
     plan: @plan,
     price: @price,

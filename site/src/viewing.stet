@@ -9,7 +9,7 @@ pub table Tab | label: Str {
 }
 
 pub var tab = Tab.dry_run
-pub var customer_id: Int? = none
+pub var account: Text? = none
 
 // A narrow screen has room for the form or the results, but not for both.
 pub var is_form_in_front = false
@@ -22,6 +22,6 @@ pub fn show(chosen: Tab) {
 
 pub fn show_form() { @is_form_in_front = true }
 
-pub fn open_customer(id: Int) { @customer_id = id }
+pub fn open_customer(chosen: Str) { @account = chosen }
 
-pub fn close_customer() { @customer_id = none }
+pub fn close_customer() { @account = none }

@@ -113,7 +113,7 @@ fn draw_record(seed: u32) -> (Record, List<Journey>) {
   for customer in customers {
     fate = fate_of(customer, draft)
     if not faults_of(fate, draft).is_empty() {
-      proposal.exceptions[customer.id] = :exempt("It's \"hard\",\nso no")
+      proposal.exceptions[customer.account] = :exempt("It's \"hard\",\nso no")
     } else if fate is :moves(journey) {
       journeys.push(journey)
     }
@@ -126,8 +126,10 @@ fn draw_record(seed: u32) -> (Record, List<Journey>) {
 }
 
 fn notice_of(journey: Journey, record: Record) -> Int {
-  id = journey.customer.id
-  at = record.notices.find_where(notice => notice.recipients.any(it => it.customer.id == id))
+  account = journey.customer.account
+  at = record.notices.find_where(
+    notice => notice.recipients.any(it => it.customer.account == account)
+  )
   (at else panic("everyone who moves has a notice")) + 1
 }
 
@@ -224,8 +226,8 @@ fn draw_request(edit rng: Rng) -> (Proposal, List<Customer>) {
   customers = List.filled_by(16, i => draw_customer(edit rng, i + 1, first_day))
   for customer in customers {
     match rng.below(8) {
-      0 => proposal.exceptions[customer.id] = :exempt("A charity")
-      1..=3 => proposal.exceptions[customer.id] = :assign(1 + rng.below(3))
+      0 => proposal.exceptions[customer.account] = :exempt("A charity")
+      1..=3 => proposal.exceptions[customer.account] = :assign(1 + rng.below(3))
       else => {}
     }
   }
@@ -236,7 +238,7 @@ fn draw_request(edit rng: Rng) -> (Proposal, List<Customer>) {
 fn draw_customer(edit rng: Rng, id: Int, first_day: Date) -> Customer {
   guaranteed_for = pick(edit rng, [0, 0, 30, 90, 365]) + rng.below(5) - 1
   Customer {
-    id,
+    account: "N{id}",
     name: "“{id}” & Sons, Ltd",
     plan: pick(edit rng, old_plans),
     price: pick(edit rng, prices),

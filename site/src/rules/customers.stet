@@ -11,7 +11,7 @@ pub table Billing | months: Int {
 }
 
 pub data Customer {
-  key id: Int,
+  key account: Text,
   name: Text,
   plan: OldPlan,
   price: Price,

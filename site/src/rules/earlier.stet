@@ -71,7 +71,7 @@ pub data AudienceV1 {
 
 pub fn CustomerV1.upgraded(self) -> Customer {
   Customer {
-    id: @id,
+    account: made_up.account(@id),
     name: @name,
     plan: plan_for(@plan),
     price: @price,
@@ -90,7 +90,7 @@ pub fn ProposalV1.upgraded(self) -> Proposal {
     schedule: @schedule,
     plans: @plans.map(plan => plan.upgraded()),
     moves: @moves.map(move => move.upgraded()),
-    exceptions: @exceptions,
+    exceptions: Map.of(@exceptions.map((id, it) => (made_up.account(id), it)), entry => entry),
   }
 }
 

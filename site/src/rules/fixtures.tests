@@ -7,7 +7,7 @@ import ./proposal { Move, Plan, Proposal, Schedule }
 pub fn day(text: Str) -> Date { Date.parse(text) else panic("that isn't a date") }
 
 pub const acme = Customer {
-  id: 1,
+  account: "A1",
   name: "Acme",
   plan: classic,
   price: 50,

@@ -1,4 +1,4 @@
-// The plans and features of the made-up customers.
+// The plans, features and accounts of the made-up customers.
 import ./names { Feature, Name, OldPlan }
 import ./customers { Customer }
 import ./roster { Roster }
@@ -23,6 +23,8 @@ pub const all_features: List<Feature> = [
   audit_log,
   phone_support,
 ]
+
+pub fn account(number: Int) -> Text { "SAMPLE-{number}" }
 
 pub fn roster_of(customers: [Customer]) -> Roster {
   Roster(customers, first_plans: old_plans, first_features: all_features)

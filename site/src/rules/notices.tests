@@ -5,16 +5,16 @@ import ./made_up { api, audit_log, phone_support, roster_of }
 test "one move's customers are split by what they lose and by how their price changes" {
   customers = [
     acme,
-    Customer { ..acme, id: 2, features: [audit_log, phone_support] },
-    Customer { ..acme, id: 3, price: 55, renews_on: day("2027-01-20") },
-    Customer { ..acme, id: 4, features: [phone_support, api, audit_log] },
-    Customer { ..acme, id: 5, price: 70 },
-    Customer { ..acme, id: 6, guaranteed_through: day("2028-01-01") },
+    Customer { ..acme, account: "A2", features: [audit_log, phone_support] },
+    Customer { ..acme, account: "A3", price: 55, renews_on: day("2027-01-20") },
+    Customer { ..acme, account: "A4", features: [phone_support, api, audit_log] },
+    Customer { ..acme, account: "A5", price: 70 },
+    Customer { ..acme, account: "A6", guaranteed_through: day("2028-01-01") },
   ]
 
   migrations =
     roster_of(customers).customers.map(it => Migration(it, to_team, team, spring.starts_on))
   notices = group_notices(migrations, "")
-  groups = notices.map(notice => notice.recipients.map(it => it.customer.id))
-  expect groups == [[1, 3], [2, 4], [5], [6]]
+  groups = notices.map(notice => notice.recipients.map(it => it.customer.account))
+  expect groups == [["A1", "A3"], ["A2", "A4"], ["A5"], ["A6"]]
 }

@@ -63,7 +63,7 @@ pub data Proposal {
   schedule: Schedule,
   plans: List<Plan> = [],
   moves: List<Move> = [],
-  exceptions: Map<Int, Exception> = Map(),  // By the customer's id.
+  exceptions: Map<Text, Exception> = Map(),  // By the customer's account.
 }
 
 pub Proposal is Json
@@ -146,9 +146,7 @@ pub fn Proposal.hold_guaranteed_prices(edit self) {
   }
 }
 
-pub fn Proposal.remove_exception(edit self, customer_id: Int) {
-  _ = @exceptions.swap_remove(customer_id)
-}
+pub fn Proposal.remove_exception(edit self, account: Str) { _ = @exceptions.swap_remove(account) }
 
 // An id can be used again, so nothing may go on pointing at one that's been removed.
 pub fn Proposal.remove_plan(edit self, id: Int) {

@@ -26,10 +26,10 @@ test "a new plan doesn't inherit the moves of one that was removed" {
 test "removing a move frees only the customers who were assigned to it" {
   var proposal = simple
   proposal.add_move()
-  proposal.exceptions[1] = :assign(1)
-  proposal.exceptions[2] = :assign(2)
-  proposal.exceptions[3] = :exempt("A charity")
+  proposal.exceptions["A1"] = :assign(1)
+  proposal.exceptions["A2"] = :assign(2)
+  proposal.exceptions["A3"] = :exempt("A charity")
   proposal.remove_move(2)
   expect proposal.moves.map(move => move.id) == [1]
-  expect proposal.exceptions.keys() == [1, 3]
+  expect proposal.exceptions.keys() == ["A1", "A3"]
 }

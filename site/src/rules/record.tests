@@ -6,10 +6,14 @@ const signature = Signature { name: "Ines", signed_on: day("2027-02-01") }
 
 test "a sound proposal is approved, with no notice for an exempt customer" {
   var proposal = simple
-  proposal.exceptions[2] = :exempt("A charity")
-  customers = [acme, Customer { ..acme, id: 2 }, Customer { ..acme, id: 3, plan: solo }]
+  proposal.exceptions["A2"] = :exempt("A charity")
+  customers = [
+    acme,
+    Customer { ..acme, account: "A2" },
+    Customer { ..acme, account: "A3", plan: solo },
+  ]
   record = approve(proposal, roster_of(customers), signature) else panic("it's sound")
-  expect record.cases.map(case => case.customer.id) == [1, 2]
+  expect record.cases.map(case => case.customer.account) == ["A1", "A2"]
   expect record.notices.map(notice => notice.recipients.size) == [1]
 }
 

@@ -16,7 +16,7 @@ test "a move that breaks no paid year keeps its timing" {
     Move { ..at_once, id: 2, audience: Audience { billing: :yearly } },
   ]
 
-  Repair.move_at_renewal.apply(edit proposal, [acme, Customer { ..yearly, id: 2 }])
+  Repair.move_at_renewal.apply(edit proposal, [acme, Customer { ..yearly, account: "A2" }])
   expect proposal.moves.map(move => move.timing) == [:at_start, :at_renewal]
 }
 

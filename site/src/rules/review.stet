@@ -37,7 +37,7 @@ pub spec fn is_decided_by(proposal: Proposal, case: Case) -> Bool {
       and migration.customer == case.customer
       and migration.moves_on >= proposal.schedule.starts_on
       and if migration.plan.seat_limit is some(limit) { case.customer.seats <= limit }
-    :exempt(reason) => proposal.exceptions.get(case.customer.id) == :exempt(reason)
+    :exempt(reason) => proposal.exceptions.get(case.customer.account) == :exempt(reason)
     :contested(moves) => moves == claims and claims.size >= 2
     :stranded(:unclaimed) => claims.is_empty()
     :stranded(:no_plan(move)) => claims == [move] and proposal.destination(move) is none
@@ -51,13 +51,13 @@ pub spec fn is_decided_by(proposal: Proposal, case: Case) -> Bool {
 pub fn is_claimed(proposal: Proposal, move: Move, customer: Customer) -> Bool {
   // A decision about one customer comes before any move's conditions.
   claim result
-    == if proposal.exceptions.has(customer.id) {
-      proposal.exceptions.get(customer.id) == :assign(move.id)
+    == if proposal.exceptions.has(customer.account) {
+      proposal.exceptions.get(customer.account) == :assign(move.id)
     } else {
       move.audience.includes(customer)
     }
 
-  match proposal.exceptions.get(customer.id) {
+  match proposal.exceptions.get(customer.account) {
     some(:exempt(_)) => false
     some(:assign(move_id)) => move.id == move_id
     none => move.audience.includes(customer)
@@ -67,7 +67,7 @@ pub fn is_claimed(proposal: Proposal, move: Move, customer: Customer) -> Bool {
 fn decide(proposal: Proposal, customer: Customer) -> Outcome {
   claim is_decided_by(proposal, Case { customer, outcome: result })
 
-  if proposal.exceptions.get(customer.id) is some(:exempt(reason)) { return :exempt(reason) }
+  if proposal.exceptions.get(customer.account) is some(:exempt(reason)) { return :exempt(reason) }
   claims = proposal.moves.filter(move => is_claimed(proposal, move, customer))
   match claims {
     [] => :stranded(:unclaimed)

@@ -19,9 +19,9 @@ test "two moves to the same plan still conflict, until an exception decides" {
   second = Move { ..to_team, id: 2, discount: 50 }
   var proposal = Proposal { ..simple, moves: [to_team, second] }
   expect outcome(proposal) == :contested([to_team, second])
-  proposal.exceptions[acme.id] = :assign(2)
+  proposal.exceptions[acme.account] = :assign(2)
   expect outcome(proposal) is :moved(migration) and migration.move == second
-  proposal.exceptions[acme.id] = :exempt("A charity")
+  proposal.exceptions[acme.account] = :exempt("A charity")
   expect outcome(proposal) == :exempt("A charity")
 }
 

@@ -69,7 +69,7 @@ view MigrationList(record: Record) {
   ]
   live table = data_table.table(
     migration_list(record),
-    line => "{line.id}",
+    line => line.account,
     @columns,
     @query,
     on.query: @query = value,
@@ -79,7 +79,7 @@ view MigrationList(record: Record) {
     view cell(line, field) {
       match field {
         "moves_on" => "{short_date(line.moves_on)}"
-        "customer" => <CustomerLink id={line.id} name={line.customer}/>
+        "customer" => <CustomerLink account={line.account} name={line.customer}/>
         "new_plan" => <div class="plan-name">"{line.old_plan} → {line.new_plan}"</div>
         "old_price" => "{dollars(line.old_price)}"
         "new_price" => <NewPrices line={line}/>
@@ -100,7 +100,7 @@ view NewPrices(line: Line) {
 
 view Exemptions(record: Record) {
   <ul class="exemptions">
-    for case in record.cases key case.customer.id {
+    for case in record.cases key case.customer.account {
       :exempt(reason) = case.outcome else continue
       <li><b>{case.customer.name}</b>" stays on {case.customer.plan.label}: {reason}"</li>
     }

@@ -11,16 +11,16 @@ import ../rules/wording { letter }
 import ../viewing
 import ./decision { Decision }
 
-pub view CustomerLink(id: Int, name: Str) {
-  <button class="link customer-link" on.click={viewing.open_customer(id)}>{name}</button>
+pub view CustomerLink(account: Str, name: Str) {
+  <button class="link customer-link" on.click={viewing.open_customer(account)}>{name}</button>
 }
 
 pub view CustomerSheet() {
-  live shown = desk.cases.first_where(it => it.customer.id == viewing.customer_id)
+  live shown = desk.cases.first_where(it => it.customer.account == viewing.account)
 
   // Another tab can take the customer's plan out of the request.
   task close_if_gone {
-    run while viewing.customer_id is not none and @shown is none
+    run while viewing.account is not none and @shown is none
 
     viewing.close_customer()
   }

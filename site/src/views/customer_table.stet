@@ -10,7 +10,7 @@ import ../rules/review { Case }
 import ./customer_sheet { CustomerLink }
 
 data Row {
-  id: Int,
+  account: Text,
   name: Text,
   old_plan: Text,
   seats: Int,
@@ -34,7 +34,7 @@ fn row_of(case: Case, schedule: Schedule) -> Row {
   faults = case.faults(schedule).map(fault => "{fault.label}")
   moves_on = case.migration()?.moves_on
   Row {
-    id: customer.id,
+    account: customer.account,
     name: customer.name,
     old_plan: customer.plan.label,
     seats: customer.seats,
@@ -70,12 +70,12 @@ pub view CustomerTable() {
   ]
   live rows = desk.cases.map(case => row_of(case, desk.schedule))
   live table =
-    data_table.table(@rows, row => "{row.id}", @columns, @query, on.query: @query = value)
+    data_table.table(@rows, row => row.account, @columns, @query, on.query: @query = value)
 
   <DataTable table={@table} label="Affected customers" class="in-pane">
     view cell(row, field) {
       match field {
-        "name" => <CustomerLink id={row.id} name={row.name}/>
+        "name" => <CustomerLink account={row.account} name={row.name}/>
         "price" => "{row.spelled.price}"
         "guaranteed_through" => "{row.spelled.guaranteed_through}"
         "destination" => <div class="plan-name alone">{row.destination}</div>

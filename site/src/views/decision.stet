@@ -8,18 +8,20 @@ import ../rules/money { dollars }
 import ../rules/proposal { Exception, Move, Proposal, Reason }
 import ../rules/review { Case, try_move }
 
-// By the customer's id. These are kept out here, since a stray click can close the sheet.
-var unfinished_reasons = Map<Int, Text>()
+// By the customer's account. These are kept out here, since a stray click can close the sheet.
+var unfinished_reasons = Map<Text, Text>()
 
 pub view Decision(customer: Customer) {
-  live reason = @unfinished_reasons.get(customer.id) else ""
-  live current = desk.proposal.exceptions.get(customer.id)
+  live reason = @unfinished_reasons.get(customer.account) else ""
+  live current = desk.proposal.exceptions.get(customer.account)
 
-  fn decide(exception: Exception) { desk.revise(it => it.exceptions[customer.id] = exception) }
+  fn decide(exception: Exception) {
+    desk.revise(it => it.exceptions[customer.account] = exception)
+  }
 
   fn exempt() {
     decide(:exempt(Reason.of(@reason.trim()) else return))
-    @unfinished_reasons[customer.id] = ""
+    @unfinished_reasons[customer.account] = ""
   }
 
   <h3>"Where they go"</h3>
@@ -27,7 +29,7 @@ pub view Decision(customer: Customer) {
     <button
       class="plain"
       aria-pressed={@current is none}
-      on.click={desk.revise(it => it.remove_exception(customer.id))}
+      on.click={desk.revise(it => it.remove_exception(customer.account))}
     >
       <b>"Follow the moves’ conditions"</b>
     </button>
@@ -48,7 +50,7 @@ pub view Decision(customer: Customer) {
       <input
         placeholder="Why they can keep their plan"
         value={@reason}
-        on.input={@unfinished_reasons[customer.id] = value}
+        on.input={@unfinished_reasons[customer.account] = value}
       />
     </label>
     <button disabled={@reason.is_blank()}>"Exempt"</button>

@@ -14,13 +14,13 @@ pub view Diagram() {
     <div class="loom" style.height="{@diagram.height}px">
       <Bundles class="sources" aria-label="Retired plans" bundles={@diagram.sources}/>
       <svg viewBox="0 0 {width} {@diagram.height}" preserveAspectRatio="none" aria-hidden="true">
-        for thread in @diagram.threads key thread.case.customer.id {
+        for thread in @diagram.threads key thread.case.customer.account {
           <path
             role="presentation"
             class="thread {standing_of(thread.case, desk.schedule).name}"
             d="M 0 {thread.from_y} C {middle} {thread.from_y} {middle} {thread.to_y} {width} {thread.to_y}"
             data-tip="{thread.case.customer.name} → {destination_of(thread.case)}"
-            on.click={viewing.open_customer(thread.case.customer.id)}
+            on.click={viewing.open_customer(thread.case.customer.account)}
           />
         }
       </svg>

@@ -2,12 +2,12 @@ import ../desk
 import ./controls { RemoveButton }
 
 pub view Exceptions() {
-  live excepted = desk.cases.filter(case => desk.proposal.exceptions.has(case.customer.id))
+  live excepted = desk.cases.filter(case => desk.proposal.exceptions.has(case.customer.account))
 
   <div class="stack" tabindex="-1">
-    for case in @excepted key case.customer.id {
+    for case in @excepted key case.customer.account {
       customer = case.customer
-      exception = desk.proposal.exceptions.get(customer.id) else continue
+      exception = desk.proposal.exceptions.get(customer.account) else continue
       <div class="entry exception">
         <p>
           <b>{customer.name}</b>
@@ -18,7 +18,7 @@ pub view Exceptions() {
         </p>
         <RemoveButton
           name="the exception for {customer.name}"
-          on.click={desk.revise(it => it.remove_exception(customer.id))}
+          on.click={desk.revise(it => it.remove_exception(customer.account))}
         />
       </div>
     }

@@ -39,8 +39,8 @@ view FaultCard(fault: Fault) {
       <p>{all_clear(fault)}</p>
     } else {
       <ul>
-        for (customer, why) in @found key customer.id {
-          <li><CustomerLink id={customer.id} name={customer.name}/>" {why}"</li>
+        for (customer, why) in @found key customer.account {
+          <li><CustomerLink account={customer.account} name={customer.name}/>" {why}"</li>
         }
       </ul>
       <footer><Remedy fault={fault}/></footer>
@@ -81,9 +81,9 @@ view LossCard() {
       <p>"Everyone who moves keeps the features that they use."</p>
     } else {
       <ul>
-        for migration in @losing key migration.customer.id {
+        for migration in @losing key migration.customer.account {
           <li>
-            <CustomerLink id={migration.customer.id} name={migration.customer.name}/>
+            <CustomerLink account={migration.customer.account} name={migration.customer.name}/>
             " Loses {name_features(migration.lost_features(), "and")} on {migration.plan.title()}."
           </li>
         }

@@ -26,8 +26,10 @@ pub view NoticeCards(notices: [Notice], explanation: Str) {
         <h3>"Notice {i + 1}: to {notice.terms.plan.title()}"</h3>
         <TermBadges terms={notice.terms}/>
         <ul>
-          for migration in notice.recipients key migration.customer.id {
-            <li><CustomerLink id={migration.customer.id} name={migration.customer.name}/></li>
+          for migration in notice.recipients key migration.customer.account {
+            <li>
+              <CustomerLink account={migration.customer.account} name={migration.customer.name}/>
+            </li>
           }
         </ul>
         <button

@@ -20,7 +20,7 @@ pub view Timeline() {
         }
       </div>
     </div>
-    for migration in desk.migrations.sorted_by(it => it.moves_on) key migration.customer.id {
+    for migration in desk.migrations.sorted_by(it => it.moves_on) key migration.customer.account {
       <Lane migration={migration} whole={@whole}/>
     }
   </div>
@@ -45,9 +45,9 @@ view Legend() {
 view Lane(migration: Migration, whole: Span) {
   notice_period = Span { from: desk.schedule.notice_on, until: desk.schedule.notice_ends_on() }
 
-  <div class="lane" id="lane-{migration.customer.id}">
+  <div class="lane" data-account={migration.customer.account}>
     <span class="who">
-      <CustomerLink id={migration.customer.id} name={migration.customer.name}/>
+      <CustomerLink account={migration.customer.account} name={migration.customer.name}/>
     </span>
     <div class="track">
       <Bar class="notice-period" span={notice_period} whole={whole}/>

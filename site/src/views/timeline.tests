@@ -8,16 +8,16 @@ fn tip(tab: BrowserTab, selector: Str) -> Text? { tab.attribute(css(selector), "
 test "a broken promise is drawn from the end of the discount to the end of the guarantee" {
   tab = open_tab("/")
   tab.click("Timeline")
-  expect tab.texts(css("#lane-11 > span")) == ["Kestrel Surveying", "$55 → $69"]
-  expect tip(tab, "#lane-11 .move-day") == "Moves to Team on May 23, 2027"
-  expect tip(tab, "#lane-11 .lower") == "$51.75 from May 23, 2027"
-  expect tip(tab, "#lane-11 .breach") == "$69 from Aug 23, 2027"
-  expect tip(tab, "#lane-11 .guarantee") == "Guaranteed through Dec 26, 2027"
-  expect tip(tab, "#lane-11 .higher") == "$69 from Dec 27, 2027"
+  expect tab.texts(css("[data-account=SAMPLE-11] > span")) == ["Kestrel Surveying", "$55 → $69"]
+  expect tip(tab, "[data-account=SAMPLE-11] .move-day") == "Moves to Team on May 23, 2027"
+  expect tip(tab, "[data-account=SAMPLE-11] .lower") == "$51.75 from May 23, 2027"
+  expect tip(tab, "[data-account=SAMPLE-11] .breach") == "$69 from Aug 23, 2027"
+  expect tip(tab, "[data-account=SAMPLE-11] .guarantee") == "Guaranteed through Dec 26, 2027"
+  expect tip(tab, "[data-account=SAMPLE-11] .higher") == "$69 from Dec 27, 2027"
 
   // The track has the 641 days from March 1, 2027 up to December 1, 2028.
-  track = tab.bounding_box(css("#lane-11 .track"))
-  breach = tab.bounding_box(css("#lane-11 .breach"))
+  track = tab.bounding_box(css("[data-account=SAMPLE-11] .track"))
+  breach = tab.bounding_box(css("[data-account=SAMPLE-11] .breach"))
   expect ((breach.x - track.x) / track.width * 641.0).round() == 175.0
   expect (breach.width / track.width * 641.0).round() == 126.0
 }
@@ -28,13 +28,13 @@ test "a broken paid year is drawn as too soon, up to the renewal" {
   expect tab.count(css(".track .breach")) == 5
 
   // Oxbow Brewing pays more once the discount ends.
-  expect tip(tab, "#lane-15 .lower") == "$51.75 from May 7, 2027"
-  expect tip(tab, "#lane-15 .breach") == "$69 from Aug 7, 2027"
-  expect tip(tab, "#lane-15 .higher") == "$69 from Nov 6, 2027"
+  expect tip(tab, "[data-account=SAMPLE-15] .lower") == "$51.75 from May 7, 2027"
+  expect tip(tab, "[data-account=SAMPLE-15] .breach") == "$69 from Aug 7, 2027"
+  expect tip(tab, "[data-account=SAMPLE-15] .higher") == "$69 from Nov 6, 2027"
 
   // Zephyr Cycles pays less, but loses a feature.
-  expect tab.count(css("#lane-25 .breach")) == 2
-  expect tip(tab, "#lane-25 .lower") == "$69 from Dec 16, 2027"
+  expect tab.count(css("[data-account=SAMPLE-25] .breach")) == 2
+  expect tip(tab, "[data-account=SAMPLE-25] .lower") == "$69 from Dec 16, 2027"
 }
 
 test "lanes are in date order, and their breaches go as they're fixed" {
