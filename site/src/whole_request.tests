@@ -26,7 +26,8 @@ test "a dry run finds just the model's faults, and is approved only if there are
     faults = faults_of(fate, proposal)
     found = review(proposal, [customer]).map(case => case.faults(proposal.schedule))
     expect found == if fate is :unaffected { List<List<Fault>>() } else { [faults] }
-    expect (approve(proposal, roster_of([customer]), signature) is not none) == faults.is_empty()
+    expect (approve(proposal, roster_of([customer]), signature) is not none)
+      == (faults.is_empty() and fate is not :unaffected)
   }
 }
 
@@ -223,7 +224,12 @@ fn draw_request(edit rng: Rng) -> (Proposal, List<Customer>) {
     moves: List.filled_by(1 + rng.below(3), i => draw_move(edit rng, i + 1)),
   }
 
-  customers = List.filled_by(16, i => draw_customer(edit rng, i + 1, first_day))
+  // A request that affects nobody has no record to compare.
+  var customers = List.filled_by(16, i => draw_customer(edit rng, i + 1, first_day))
+  if customers.all(it => fate_of(it, proposal) is :unaffected) {
+    customers[0].plan = proposal.retiring[0].as_in(old_plans)
+  }
+
   for customer in customers {
     match rng.below(8) {
       0 => proposal.exceptions[customer.account] = :exempt("A charity")

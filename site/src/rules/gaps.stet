@@ -1,30 +1,39 @@
-// Mistakes in the form itself, which don't depend on any customer.
+// Mistakes in the form itself, which aren't about any one customer.
 import time { Date }
 import unicode
+import ./customers { Customer }
 import ./proposal { Plan, Proposal }
 
 pub type Gap =
   | nothing_retired
+  | nobody_affected
   | notice_in_past
   | unnamed(Plan)
   | name_taken(Plan)
   | name_retired(Plan)
 
-pub fn find_gaps(proposal: Proposal, today: Date) -> List<Gap> {
+pub fn find_gaps(proposal: Proposal, customers: [Customer], today: Date) -> List<Gap> {
   // Otherwise a backdated notice would count days on which nobody had been told.
   claim if result.is_empty() { proposal.schedule.notice_on >= today }
 
   // No letter retires a plan and then moves its customer to one of the same name.
   claim if result.is_empty() { has_no_retired_name(proposal) }
 
+  // Nobody approves a retirement whose plans have matched none of the customers.
+  spec is_anyone_affected = any customer in customers { proposal.affects(customer) }
+  claim if result.is_empty() { is_anyone_affected }
+
   // A form that's in order is never turned away.
   spec has_names = every plan in proposal.plans { gap_in_name(plan, proposal) is none }
-  claim if has_names and not proposal.retiring.is_empty() and proposal.schedule.notice_on >= today {
+  claim if has_names and is_anyone_affected and proposal.schedule.notice_on >= today {
     result.is_empty()
   }
 
   var gaps = proposal.plans.filter_map(plan => gap_in_name(plan, proposal))
-  if proposal.retiring.is_empty() { gaps.push(:nothing_retired) }
+  if not customers.any(customer => proposal.affects(customer)) {
+    gaps.push(if proposal.retiring.is_empty() { :nothing_retired } else { :nobody_affected })
+  }
+
   if proposal.schedule.notice_on < today { gaps.push(:notice_in_past) }
   gaps
 }

@@ -1,5 +1,5 @@
 import ./fixtures { acme, day, simple, team, to_team }
-import ./made_up { classic_plus, roster_of, solo }
+import ./made_up { classic, classic_plus, roster_of, solo }
 import ./proposal { Move, Plan }
 
 const signature = Signature { name: "Ines", signed_on: day("2027-02-01") }
@@ -39,9 +39,17 @@ test "a notice can't be dated before its approval" {
 test "the form has to retire something, and to tell its plans apart" {
   (blank, twin) = (Plan { id: 2, name: " " }, Plan { id: 3, name: "TEAM" })
   proposal = Proposal { ..simple, retiring: [], plans: [team, blank, twin] }
-  expect find_gaps(proposal, signature.signed_on)
+  expect find_gaps(proposal, [acme], signature.signed_on)
     == [:unnamed(blank), :name_taken(twin), :nothing_retired]
   expect approve(proposal, roster_of([acme]), signature) is none
+}
+
+test "someone has to be on a plan that's being retired, though not on every one" {
+  var proposal = Proposal { ..simple, retiring: [solo, classic_plus] }
+  expect find_gaps(proposal, [acme], signature.signed_on) == [:nobody_affected]
+  expect approve(proposal, roster_of([acme]), signature) is none
+  proposal.retiring.push(classic)
+  expect approve(proposal, roster_of([acme]), signature) is not none
 }
 
 test "a new plan can have an old plan's name only if that one is staying" {
@@ -49,6 +57,6 @@ test "a new plan can have an old plan's name only if that one is staying" {
   var proposal = Proposal { ..simple, plans: [namesake] }
   expect approve(proposal, roster_of([acme]), signature) is not none
   proposal.retiring.push(classic_plus)
-  expect find_gaps(proposal, signature.signed_on) == [:name_retired(namesake)]
+  expect find_gaps(proposal, [acme], signature.signed_on) == [:name_retired(namesake)]
   expect approve(proposal, roster_of([acme]), signature) is none
 }

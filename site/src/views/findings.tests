@@ -1,7 +1,9 @@
+import json
 import test_tabs { css, open_tab, wait }
-import ../browsing { enter, hasty, mended, open_move, open_saved }
+import ../browsing { enter, hasty, mended, open_move, open_saved, sample_customers }
 import ../rules/fixtures { day }
-import ../rules/made_up { api }
+import ../rules/made_up { api, roster_of, solo }
+import ../rules/request { Request }
 
 with test_tabs
 
@@ -173,6 +175,16 @@ test "mistakes in the form itself are listed" {
   tab.click("Add a plan")
   expect tab.texts(css(".gap"))
     == ["More than one plan is called starter.", "Unnamed plan 4 needs a name."]
+}
+
+test "plans that are ticked with nobody on them are one problem, in the form" {
+  tab = open_tab("/")
+  on_solo = roster_of(sample_customers.customers.filter(it => it.plan == solo))
+  tab.store(:unsent, "request", json.encode(Request(on_solo, mended())))
+  expect tab.texts(css(".verdict-pill")) == ["1 problem"]
+  expect tab.texts(css(".gap")) == ["Nobody is on a plan that’s being retired."]
+  tab.click("Retire Solo")
+  expect tab.count(css(".gap")) == 0
 }
 
 test "a new plan can't have the name of a plan that's being retired" {

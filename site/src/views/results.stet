@@ -28,8 +28,11 @@ pub view Results() {
           "today’s rules refuse this request. It’s a draft again."
         </p>
       }
-      if desk.cases.is_empty() {
+      if desk.proposal.retiring.is_empty() {
         <p class="empty">"Tick a plan to retire, and its customers will appear here."</p>
+      } else if desk.cases.is_empty() {
+        <p class="empty">"Tick a plan that has customers, and they’ll appear here."</p>
+        <Gaps/>
       } else {
         match viewing.tab {
           :dry_run => <DryRun/>
