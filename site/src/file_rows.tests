@@ -1,0 +1,59 @@
+const headings = "Account,Customer,Plan,Price,Seats,Billing,Renews,Guaranteed through,Features"
+
+fn numbered(text: Str) -> List<Text> {
+  sheet = read_sheet(text)
+  expect sheet.misshapen.is_empty()
+  sheet.rows.map(row => "{row.number}: {row.values.join("|")}")
+}
+
+fn places(mistakes: [Mistake]) -> List<Text> { mistakes.map(it => "{it.row} {it.column}") }
+
+test "columns are found in any order or case, and others are ignored" {
+  text =
+    "Note,FEATURES, guaranteed THROUGH ,renews,Billing,seats,Note,price,plan,customer,account\n"
+      + "x,9,8,7,6,5,y,4,3,2,1"
+  expect numbered(text) == ["2: 1|2|3|4|5|6|7|8|9"]
+}
+
+test "any line ends will do, even a mixture, and those in quotes are kept" {
+  (first, second) = (each("\n", "\r\n", "\r"), each("\n", "\r\n", "\r"))
+  text = "{each("", "\u{feff}")}\"Account\"{headings[7..]}{first}a,\"b{second}c\"{second}d,e{each("", first)}"
+  expect numbered(text) == ["2: a|b{second}c|||||||", "3: d|e|||||||"]
+}
+
+test "quotes are read as spreadsheets write them, and spaces around a value are dropped" {
+  text = "{headings}\n a\u{a0}, \"Moss, \"\"Reed\"\" \" ,5\" pipe,'=1"
+  expect numbered(text) == ["2: a|Moss, \"Reed\"|5\" pipe|'=1|||||"]
+}
+
+test "empty rows are skipped, and still counted" {
+  text = "\n{headings},Region\n\n, ,,,,,,,,\n,,,,,,,,,North\na,,,,,,,,,,,\n\n"
+  expect numbered(text) == ["6: a||||||||"]
+  expect numbered(each("", "\n\n", headings)).is_empty()
+}
+
+test "each column that's missing or repeated is a mistake" {
+  expect read_sheet(headings.replace("Seats", "plan")) fails :mistakes([
+    Mistake {
+      row: 1,
+      column: "Plan",
+      advice: "The first row has to name one such column, and it has 2.",
+    },
+    Mistake {
+      row: 1,
+      column: "Seats",
+      advice: "The first row has to name one such column, and it has none.",
+    },
+  ])
+}
+
+test "a value past the last column is a mistake, since a comma may have split a cell" {
+  sheet = read_sheet("{headings}\na,b,c,d,e,f,g,h,Exports, Webhooks\nz")
+  expect places(sheet.misshapen) == ["2 column 10"] and sheet.rows.map(row => row.number) == [3]
+}
+
+test "a broken quote is a mistake in its own row and column" {
+  sheet = read_sheet("{headings}\n\"a\nb\"\n\nc,{each("\"Open", "\"Chef\" knife")},d\ne")
+  expect places(sheet.misshapen) == ["4 Customer"]
+  expect places(read_sheet("Account,\"Open").misshapen) == ["1 column 2"]
+}
