@@ -36,7 +36,7 @@ pub fn read_sheet(text: Str) -> Sheet fails Refusal {
     has_row = reader.next() catch _ {
       sheet.misshapen.push(Mistake {
         row: reader.row_number,
-        column: name_column(reader.row.size - 1, headings),
+        column: name_column(broken_cell(strict.lines()[reader.line - 1..].join("\n")), headings),
         advice: "Put quotes around the whole value, and double any quote inside it. Nothing after "
           + "this could be read.",
       })
@@ -85,6 +85,19 @@ fn find_columns(headings: [Text], row: Int) -> List<Int> fails Refusal {
 
   if not mistakes.is_empty() { fail Refusal.mistakes(mistakes) }
   places
+}
+
+// The place of the cell whose quotes are wrong, in the row that `rest` starts with.
+fn broken_cell(rest: Str) -> Int {
+  var place = 0
+  for i, part in rest.split('"').list() {
+    is_quoted = i % 2 == 1
+    if is_quoted or part.is_empty() { continue }
+    if i > 0 and not part.starts_with(",") { break }
+    place += part.bytes.count(byte => byte == ',')
+  }
+
+  place
 }
 
 fn name_column(place: Int, headings: [Text]) -> Text {

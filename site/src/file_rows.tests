@@ -55,5 +55,7 @@ test "a value past the last column is a mistake, since a comma may have split a 
 test "a broken quote is a mistake in its own row and column" {
   sheet = read_sheet("{headings}\n\"a\nb\"\n\nc,{each("\"Open", "\"Chef\" knife")},d\ne")
   expect places(sheet.misshapen) == ["4 Customer"]
+  expect places(read_sheet("{headings}\n\"a,\"\"\nb\",\"\",c,\"Open,\n\"d\",e").misshapen)
+    == ["2 Price"]
   expect places(read_sheet("Account,\"Open").misshapen) == ["1 column 2"]
 }

@@ -1,0 +1,128 @@
+// Reads a billing export: all of it, or none.
+import time { Date }
+import unicode
+import ./file_rows { Column, Mistake, Refusal, Row, Sheet, read_sheet }
+import ./rules/calendar { FormDate }
+import ./rules/customers { Billing, Customer }
+import ./rules/money { Price, Usd }
+import ./rules/names { Feature, Name }
+
+pub const max_customers = 2000
+const max_plans = 20
+const max_features = 30
+const max_seats = 1_000_000
+
+// A mistake quotes no more of a value than this.
+const quoted_bytes = 40
+
+pub fn read_customers(text: Str) -> List<Customer> fails Refusal { customers_in(read_sheet(text)) }
+
+fn customers_in(sheet: Sheet) -> List<Customer> fails Refusal {
+  rows = sheet.rows
+  if rows.size > max_customers { fail Refusal.too_many_customers(rows.size) }
+  mistakes = sheet.misshapen
+    + repeated_accounts(rows)
+    + rows.flat_map(bad_values)
+    + names_past(max_plans, :plan, rows)
+    + names_past(max_features, :features, rows)
+  if not mistakes.is_empty() {
+    fail Refusal.mistakes(mistakes.sorted_by(mistake => mistake.row))
+  }
+
+  if rows.is_empty() { fail Refusal.no_customers }
+  rows.map(row => customer_in(row) else panic("each of its values has been accepted"))
+}
+
+fn customer_in(row: Row) -> Customer? {
+  guarantee = row.value(:guaranteed_through)
+  Customer {
+    account: row.value(:account),
+    name: row.value(:customer),
+    plan: Name(row.value(:plan)),
+    price: try read_price(row.value(:price)),
+    seats: try read_seats(row.value(:seats)),
+    features: read_features(row.value(:features)),
+    billing: try read_billing(row.value(:billing)),
+    renews_on: try read_date(row.value(:renews)),
+    guaranteed_through: if guarantee.is_empty() { none } else { try read_date(guarantee) },
+  }
+}
+
+fn is_accepted(value: Str, column: Column) -> Bool {
+  match column {
+    :account | :customer | :plan => not value.is_empty()
+    :price => read_price(value) is not none
+    :seats => read_seats(value) is not none
+    :billing => read_billing(value) is not none
+    :renews => read_date(value) is not none
+    :guaranteed_through => value.is_empty() or read_date(value) is not none
+    :features => true
+  }
+}
+
+fn bad_values(row: Row) -> List<Mistake> {
+  Column.all.filter(column => not is_accepted(row.value(column), column)).map(column => {
+    value = row.value(column)
+    fault = if value.is_empty() { "It’s blank." } else { "{quoted(value)} won’t do." }
+    Mistake { row: row.number, column: column.label, advice: "{fault} Give {column.accepts}." }
+  })
+}
+
+fn repeated_accounts(rows: [Row]) -> List<Mistake> {
+  var first_rows = Map<Text, Int>(), mistakes = List<Mistake>()
+  for row in rows {
+    account = row.value(:account)
+    if account.is_empty() { continue }
+    if first_rows.get(account) is some(first) {
+      advice = "{quoted(account)} is in row {first} too. Give {Column.account.accepts}."
+      mistakes.push(Mistake { row: row.number, column: Column.account.label, advice })
+    } else {
+      first_rows[account] = row.number
+    }
+  }
+
+  mistakes
+}
+
+// Each plan or feature that's over the limit is one mistake, where it first appears.
+fn names_past(limit: Int, column: Column, rows: [Row]) -> List<Mistake> {
+  noun = if column == :plan { "plans" } else { "features" }
+  var seen = Set<Text>(), mistakes = List<Mistake>()
+  for row in rows {
+    value = row.value(column)
+    for name in if column == :plan { [Name(value)] } else { read_features(value) } {
+      if not name.label.is_empty() and seen.add(name.folded) and seen.size > limit {
+        advice = "{quoted(name.label)} makes {seen.size} {noun}. A file can have at most {limit}."
+        mistakes.push(Mistake { row: row.number, column: column.label, advice })
+      }
+    }
+  }
+
+  mistakes
+}
+
+// Left to itself, `Usd.read` would take 1e3, +5 and 1.500.
+fn read_price(value: Str) -> Price? {
+  (dollars, cents) = value.cut('.')
+  if dollars.parse_digits(10) is none { return none }
+  if cents is some(digits) and (digits.size > 2 or digits.parse_digits(10) is none) { return none }
+  Price.of(try Usd.read(value))
+}
+
+fn read_seats(value: Str) -> Int? {
+  seats = try value.parse_digits(10)
+  if 1 <= seats <= max_seats { seats } else { none }
+}
+
+fn read_billing(value: Str) -> Billing? { Billing.from_name(value.lower_ascii()) }
+
+fn read_date(value: Str) -> FormDate? { FormDate.of(try Date.parse(value)) }
+
+fn read_features(value: Str) -> List<Feature> {
+  names = value.split(';').list().map(part => Name(unicode.trim(part)))
+  names.filter(name => not name.label.is_empty())
+}
+
+fn quoted(value: Str) -> Text {
+  if value.size <= quoted_bytes { "“{value}”" } else { "“{value.first_bytes(quoted_bytes)}…”" }
+}

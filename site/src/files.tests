@@ -1,0 +1,20 @@
+// The files that the tests load.
+
+pub const headings = "Account,Customer,Plan,Price,Seats,Billing,Renews,Guaranteed through,Features,Region"
+
+pub const rows_of_a: List<Text> = [
+  `A1,"Moss, Reed & Co",Pro,40,3,monthly,2027-03-31,,Exports; Webhooks,North`,
+  "A2,Kiln Studio,pro ,40.50,8,Yearly,2026-09-15,,exports,South",
+  "A3,Kiln Studio,Pro,60,2,monthly,2027-03-10,2027-08-31,,South",
+  "A4,Dune Books,Basic,10,1,monthly,2027-03-05,,Exports,North",
+  "A5,Tern Clinic,Pro,30,40,monthly,2027-03-20,,Webhooks,North",
+]
+
+pub const file_a = file_of(rows_of_a)
+
+pub fn file_of(rows: [Text]) -> Text { "{headings}\n{rows.join("\n")}\n" }
+
+// File A's customers over and over, with the accounts N1, N2 and so on.
+pub fn repeated_a(count: Size) -> Text {
+  file_of(List.filled_by(count, i => "N{i + 1}{rows_of_a[i % 5][2..]}"))
+}
