@@ -24,6 +24,14 @@ pub data Customer {
 
 pub Customer is Json
 
+// Whether they differ in nothing but the spelling of a plan or feature, and the features' order.
+pub fn Customer.has_same_facts(self, other: Customer) -> Bool {
+  self == Customer { ..other, plan: @plan, features: @features }
+    and @plan.is_same(other.plan)
+    and @features.all(feature => feature.is_in(other.features))
+    and other.features.all(feature => feature.is_in(@features))
+}
+
 pub fn Customer.is_guaranteed_on(self, day: Date) -> Bool {
   @guaranteed_through is some(last_day) and day <= last_day
 }

@@ -7,6 +7,9 @@ import ./proposal { Proposal }
 import ./record { Record, Signature, approve }
 import ./roster { Roster }
 
+// All that Undo brings back.
+pub data Draft { roster: Roster, proposal: Proposal }
+
 pub type Request {
   pub readonly roster: Roster,
   pub readonly proposal: Proposal,
@@ -73,6 +76,44 @@ pub fn Request.revise(edit self, proposal: Proposal) -> Bool {
 
   if @record() is not none { return false }
   @proposal = proposal
+  @signature = none
+  true
+}
+
+pub fn Request.draft(self) -> Draft { Draft { roster: @roster, proposal: @proposal } }
+
+// Goes to another version of the draft. Returns false if the request is approved.
+pub fn Request.restore(edit self, draft: Draft) -> Bool {
+  claim result == ((old self).record() is none)
+  claim if result { @draft() == draft and @signature is none } else { identical(self, old self) }
+
+  if @record() is not none { return false }
+  self = Request(draft.roster, draft.proposal)
+  true
+}
+
+// Replaces the customers. Returns false if the request is approved, or isn't the one that was
+// `seen`.
+pub fn Request.load(edit self, seen: Request, roster: Roster) -> Bool {
+  claim result == (old self == seen and (old self).record() is none)
+  claim if result { @roster == roster and @signature is none } else { identical(self, old self) }
+
+  // The form is kept, down to each move's conditions and each new plan's features.
+  claim identical(@proposal, Proposal { ..old @proposal, exceptions: @proposal.exceptions })
+
+  // An account keeps its own exception for as long as it's there, and never gets another's.
+  claim if result {
+    every account: Text {
+      is_there = any customer in roster.customers { customer.account == account }
+      @proposal.exceptions.get(account)
+        == if is_there { (old @proposal).exceptions.get(account) } else { none }
+    }
+  }
+
+  if self != seen or @record() is not none { return false }
+  accounts = roster.accounts()
+  @proposal.exceptions.retain((account, _) => accounts.has(account))
+  @roster = roster
   @signature = none
   true
 }

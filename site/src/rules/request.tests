@@ -1,3 +1,4 @@
+import ./customers { Customer }
 import ./fixtures { acme, day, simple }
 import ./made_up { roster_of }
 
@@ -19,4 +20,25 @@ test "a signature that was saved with a faulty proposal never counts" {
   expect request.record() is none and request.lapsed_signature() == ines
   expect request.revise(simple)
   expect request.record() is none and request.lapsed_signature() is none
+}
+
+test "a load keeps the exceptions of the accounts that are still there" {
+  var proposal = simple
+  proposal.exceptions["A1"] = :exempt("A charity")
+  proposal.exceptions["A2"] = :assign(1)
+  var request = Request(roster_of([acme, Customer { ..acme, account: "A2" }]), proposal)
+  fresher = Roster([Customer { ..acme, account: "A3" }, Customer { ..acme, name: "Acme Ltd" }])
+  expect request.load(copy request, fresher)
+  proposal.remove_exception("A2")
+  expect request == Request(fresher, proposal)
+}
+
+test "nothing is loaded into a request that's approved, or that isn't the one that was seen" {
+  var request = Request(roster_of([acme]), simple)
+  fresher = Roster([Customer { ..acme, account: "A2" }])
+  expect not request.load(Request(request.roster, stranding), fresher)
+  request.sign(copy request, ines)
+  expect not request.load(copy request, fresher)
+  expect not request.restore(Draft { roster: fresher, proposal: simple })
+  expect request.record()?.roster == roster_of([acme])
 }

@@ -1,12 +1,16 @@
 // The customers that a request is tried on, with the plans and features that the form offers.
 import json { Json }
+import time { Date }
 import ./customers { Customer }
 import ./names { Feature, OldPlan, distinct }
+
+pub data Source { file_name: Text, loaded_on: Date }
 
 pub type Roster {
   pub readonly customers: List<Customer>,
   pub readonly plans: List<OldPlan>,
   pub readonly features: List<Feature>,
+  pub readonly source: Source? = none,  // The made-up customers have none.
 }
 
 pub Roster is Json
@@ -15,6 +19,7 @@ pub Roster is Json
 // match. That's what lets those who lose the same features share a notice.
 pub fn Roster.new(
   customers: [Customer],
+  source: Source? = none,
   first_plans: [OldPlan] = [],
   first_features: [Feature] = [],
 ) -> Roster {
@@ -26,7 +31,14 @@ pub fn Roster.new(
     features: features.filter(feature => feature.is_in(customer.features)),
   })
 
-  Roster { customers: respelled, plans, features }
+  Roster { customers: respelled, plans, features, source }
+}
+
+pub fn Roster.accounts(self) -> Set<Text> { Set.of(@customers.map(customer => customer.account)) }
+
+// Two accounts may share a name, so a loaded customer's is always shown with it.
+pub fn Roster.title(self, name: Str, account: Str) -> Text {
+  if @source is none { name } else { "{name} ({account})" }
 }
 
 // What the form already names stays on offer there, even if no customer has it.
