@@ -57,7 +57,8 @@ p, .move-summary, .choices, .finding li, .plan-name, [role=tooltip], [popover] l
 
 /* The form */
 
-.form { display: grid; gap: 1.5rem; align-content: start; min-width: 0; min-height: 100%; margin: 0; padding: 1.25rem 1.25rem 3rem; border: 0; background: var(--desk) }
+.form { display: grid; grid-template-columns: minmax(0, 1fr); gap: 0.75rem; align-content: start; min-height: 100%; padding: 1.25rem 1.25rem 3rem; background: var(--desk) }
+.form > fieldset { display: grid; gap: 1.5rem; min-width: 0; margin: 0.75rem 0 0; padding: 0; border: 0 }
 
 .part { display: grid; grid-template-columns: minmax(0, 1fr); gap: 0.75rem }
 .part h2 { display: flex; align-items: center; gap: 0.6rem; margin: 0; font-size: 1.15rem }
@@ -85,6 +86,14 @@ p, .move-summary, .choices, .finding li, .plan-name, [role=tooltip], [popover] l
 .exception { grid-template-columns: minmax(0, 1fr) auto; align-items: center; padding-block: 0.4rem }
 .form p { margin: 0 }
 .picker { display: grid; gap: 0.35rem }
+
+/* Loading a file */
+
+dialog.confirm p { max-height: 50dvh; overflow-y: auto; white-space: pre-line }
+dialog:is(.confirm, .refusal) { overflow-wrap: anywhere }
+dialog.refusal { width: 40rem }
+.refusal :is(h2, p, ul) { margin: 0 }
+.refusal ul { padding: 0; list-style: none; font-size: 0.9rem }
 
 /* One customer */
 

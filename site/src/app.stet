@@ -6,6 +6,7 @@ import ./desk
 import ./rules/request { Request }
 import ./viewing
 import ./views/customer_sheet { CustomerSheet }
+import ./views/customer_source { RefusedFile }
 import ./views/masthead { Masthead }
 import ./views/proposal_form { ProposalForm }
 import ./views/results { Results }
@@ -15,6 +16,9 @@ claim before desk.start_over(_, _) { dialog.confirm returned true }
 claim before desk.withdraw(_) { dialog.confirm returned true }
 claim before Request.start_over(_, _, _) { dialog.confirm returned true }
 claim before Request.withdraw(_, _) { dialog.confirm returned true }
+
+// A load can drop exceptions, so it's asked about too.
+claim before Request.load(_, _, _) { dialog.confirm returned true }
 
 // This is the one place that gives a signature its date, and says what its signer saw.
 claim never uses Request.sign except [desk.sign]
@@ -43,6 +47,7 @@ view Page() {
       </button>
     </nav>
     <CustomerSheet/>
+    <RefusedFile/>
     <dialog.ConfirmDialog/>
     <toasts.ToastList/>
     <tooltips.Tooltips delay={100ms}/>

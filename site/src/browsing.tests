@@ -3,7 +3,8 @@
 import json
 import test_tabs { BrowserTab, css, open_blank_tab }
 import ./rules/fixtures { day }
-import ./rules/proposal { Proposal }
+import ./rules/names { Name }
+import ./rules/proposal { Move, Plan, Proposal, Schedule }
 import ./rules/record { Signature }
 import ./rules/request { Request }
 import ./sample { first_draft, made_up_customers }
@@ -102,5 +103,36 @@ pub fn open_saved(proposal: Proposal, zone: Str = "UTC") -> BrowserTab {
   tab.visit("/")
   tab.store(:unsent, "request", json.encode(Request(sample_customers, proposal)))
   tab.reload()
+  tab
+}
+
+// Leaves the page asking whether to load the file, or saying why it won't.
+pub fn choose_file(tab: BrowserTab, contents: [u8], name: Str = "a.csv") {
+  tab.add_file(name, "text/csv", contents)
+  tab.type(css("input[type=file]"), name)
+}
+
+pub fn load(tab: BrowserTab, contents: [u8], name: Str = "a.csv") {
+  choose_file(tab, contents, name: name)
+  tab.click("Load")
+}
+
+// A form that retires file A's Pro for Growth, which is too small for Tern Clinic.
+pub fn growth() -> Proposal {
+  Proposal {
+    retiring: [Name("Pro")],
+    schedule: Schedule {
+      notice_on: day("2027-03-08"),
+      notice_days: 60,
+      starts_on: day("2027-05-07"),
+    },
+    plans: [Plan { id: 1, name: "Growth", price: 50, seat_limit: 10, features: [Name("Exports")] }],
+    moves: [Move { id: 1, plan_id: 1 }],
+  }
+}
+
+pub fn open_with_file(contents: [u8], proposal: Proposal = growth()) -> BrowserTab {
+  tab = open_saved(proposal)
+  load(tab, contents)
   tab
 }

@@ -6,16 +6,17 @@ import time { Date }
 import extra/undo { History }
 import widgets/toasts
 import ./rules/gaps { find_gaps }
-import ./rules/proposal { Move, Plan, Proposal }
+import ./rules/proposal { Exception, Move, Plan, Proposal }
 import ./rules/record { Signature }
 import ./rules/repairs { Repair }
-import ./rules/request { Request }
+import ./rules/request { Draft, Request }
 import ./rules/review { review }
+import ./rules/roster { Roster, Source }
 import ./sample { first_draft, made_up_customers }
 
 var opened_on = read_today()
 var today = read_today()
-var history = History<Proposal>.new()
+var history = History<Draft>.new()
 
 // Earlier versions of the page saved in `:local`. This one goes on from that until its first save.
 var inherited_text = if Storage.get(:unsent, "request") is none {
@@ -64,10 +65,10 @@ fn read_today() -> Date { locale.local_date(Clock.now()) else time.date(Clock.no
 
 // Makes a change to the proposal, as one step that can be undone.
 pub fn revise(change: fn(edit Proposal)) {
-  var revised = newest_proposal()
+  var revised = newest_request().draft()
   if @is_approved { return }
-  @history.change(edit revised, change)
-  save(revised)
+  @history.change(edit revised, it => change(edit it.proposal))
+  _ = @saved.change(it => it.revise(revised.proposal))
 }
 
 pub fn revise_plan(id: Int, change: fn(edit Plan)) {
@@ -86,6 +87,12 @@ pub fn revise_move(id: Int, change: fn(edit Move)) {
   })
 }
 
+pub fn make_exception(account: Str, exception: Exception) {
+  // Another tab may have loaded a file that doesn't have them.
+  if not newest_request().roster.accounts().has(account) { return report_change() }
+  revise(revised => revised.exceptions[account] = exception)
+}
+
 pub fn repair(chosen: Repair) {
   // Another tab may have started over, which gives the customers new dates.
   @saved.read_again()
@@ -94,13 +101,28 @@ pub fn repair(chosen: Repair) {
 }
 
 pub fn step_back() {
-  var revised = newest_proposal()
-  if @history.undo(edit revised) { save(revised) }
+  var revised = newest_request().draft()
+  if @history.undo(edit revised) { _ = @saved.change(it => it.restore(revised)) }
 }
 
 pub fn step_forward() {
-  var revised = newest_proposal()
-  if @history.redo(edit revised) { save(revised) }
+  var revised = newest_request().draft()
+  if @history.redo(edit revised) { _ = @saved.change(it => it.restore(revised)) }
+}
+
+pub fn source_for(file_name: Str) -> Source { Source { file_name, loaded_on: read_today() } }
+
+// Replaces the customers, as one step that can be undone.
+pub fn load(seen: Request, loaded: Roster) {
+  if not @saved.change(it => it.load(seen, loaded)) { return report_change() }
+  if not @saved.has_failed { return @history.record(seen.draft()) }
+
+  // Otherwise these customers, and every edit after them, would be gone at the next reload.
+  @saved.set(seen)
+  toasts.show(
+    "This browser has no room to save those customers, so nothing was loaded.",
+    kind: :error,
+  )
 }
 
 pub fn sign(name: Str) {
@@ -126,9 +148,7 @@ fn report_change() {
 }
 
 // This tab may not have heard of another's save yet, and mustn't write an older proposal over it.
-fn newest_proposal() -> Proposal {
+pub fn newest_request() -> Request {
   @saved.read_again()
-  @proposal
+  @request
 }
-
-fn save(revised: Proposal) { _ = @saved.change(it => it.revise(revised)) }

@@ -1,8 +1,9 @@
 // How the page puts a case into words. What customers are told is in rules/wording.stet.
+import ./rules/calendar { long_date }
 import ./rules/names { Feature }
-import ./rules/proposal { Audience, Move, Proposal, Schedule }
+import ./rules/proposal { Audience, Exception, Move, Proposal, Schedule }
 import ./rules/review { Case }
-import ./rules/roster { Roster }
+import ./rules/roster { Roster, Source }
 
 pub table Standing | label: Str        | tone: Literal {
   blocked          | "Needs a fix"     | "danger"
@@ -30,6 +31,18 @@ pub fn headline(proposal: Proposal, roster: Roster) -> Text {
   if proposal.retiring.is_empty() { return "Retire a plan" }
   retiring = roster.plans_with(proposal.retiring).filter(plan => plan.is_in(proposal.retiring))
   "Retire {in_series(retiring.map(plan => plan.label), "and")}"
+}
+
+pub fn describe_source(source: Source) -> Text {
+  "The customers were loaded from {source.file_name} on {long_date(source.loaded_on)}."
+}
+
+// What follows a customer's name.
+pub fn describe_exception(exception: Exception) -> Text {
+  match exception {
+    :exempt(reason) => "is exempt: {reason}"
+    :assign(move_id) => "always uses Move {move_id}."
+  }
 }
 
 pub fn describe_audience(audience: Audience, roster: Roster) -> Text {

@@ -1,6 +1,6 @@
 import icons { Icon }
 import ../desk
-import ../rules/proposal { Proposal }
+import ../rules/request { Request }
 import ../rules/review { Fault }
 import ../viewing
 import ./findings { all_clear }
@@ -39,13 +39,12 @@ view Check(problems: Int, text: Str) {
 }
 
 view SignatureForm() {
-  // The tick is for one version of the proposal, since any edit may change who loses what.
-  var accepted: Proposal? = none
+  // The tick is for one version of the request, since any edit or load may change who loses what.
+  var accepted: Request? = none
 
   live losing = desk.migrations.count(migration => not migration.lost_features().is_empty())
-  live can_sign = desk.problem_count == 0
-    and not @name.is_blank()
-    and (@losing == 0 or @accepted == desk.proposal)
+  live can_sign =
+    desk.problem_count == 0 and not @name.is_blank() and (@losing == 0 or @accepted == desk.request)
 
   <form class="entry" on.submit={if @can_sign { desk.sign(@name.trim()) }}>
     <label>"Approver’s name" <input autocomplete="name" value={edit @name}/></label>
@@ -53,8 +52,8 @@ view SignatureForm() {
       <label>
         <input
           type="checkbox"
-          checked={@accepted == desk.proposal}
-          on.change={@accepted = if checked { desk.proposal } else { none }}
+          checked={@accepted == desk.request}
+          on.change={@accepted = if checked { desk.request } else { none }}
         />
         "I accept that {@losing.with_noun("customer", "customers")} will lose a feature"
       </label>

@@ -15,9 +15,7 @@ pub view Decision(customer: Customer) {
   live reason = @unfinished_reasons.get(customer.account) else ""
   live current = desk.proposal.exceptions.get(customer.account)
 
-  fn decide(exception: Exception) {
-    desk.revise(it => it.exceptions[customer.account] = exception)
-  }
+  fn decide(exception: Exception) { desk.make_exception(customer.account, exception) }
 
   fn exempt() {
     decide(:exempt(Reason.of(@reason.trim()) else return))

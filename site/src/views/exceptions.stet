@@ -1,4 +1,5 @@
 import ../desk
+import ../phrases { describe_exception }
 import ./controls { RemoveButton }
 
 pub view Exceptions() {
@@ -9,13 +10,7 @@ pub view Exceptions() {
       customer = case.customer
       exception = desk.proposal.exceptions.get(customer.account) else continue
       <div class="entry exception">
-        <p>
-          <b>{customer.name}</b>
-          match exception {
-            :exempt(reason) => " is exempt: {reason}"
-            :assign(move_id) => " always uses Move {move_id}."
-          }
-        </p>
+        <p><b>{customer.name}</b>" {describe_exception(exception)}"</p>
         <RemoveButton
           name="the exception for {customer.name}"
           on.click={desk.revise(it => it.remove_exception(customer.account))}

@@ -2,19 +2,15 @@ import browser
 import ../desk
 import ../rules/calendar { long_date }
 import ./controls { DateField, Part, set_ticked }
+import ./customer_source { CustomerSource }
 import ./exceptions { Exceptions }
 import ./move_cards { MoveCards }
 import ./plan_cards { PlanCards }
 
 pub view ProposalForm() {
-  // The key clears any entry that another tab's approval has cut off.
-  <fieldset
-    key={desk.is_approved}
-    class="form"
-    aria-label="Change request"
-    disabled={desk.is_approved}
-    on.mount={save_typing_when_hidden(element)}
-  >
+  noun = if desk.roster.source is none { "made-up customer" } else { "customer" }
+
+  <div class="form">
     if desk.is_unreadable {
       <p class="alert warning">"The saved request couldn’t be read, so this is the sample."</p>
     }
@@ -22,16 +18,25 @@ pub view ProposalForm() {
       <p class="alert success">"This request is approved. To change it, withdraw the approval."</p>
     } else {
       <p class="muted">
-        "Describe the change. Every edit is tried on {desk.customers.size} made-up customers, to "
-        "show who it would let down before anyone is told."
+        "Describe the change. Every edit is tried on {desk.customers.size.with_noun(noun, "{noun}s")}, "
+        "to show who it would let down before anyone is told."
       </p>
     }
-    <Part number={1} title="What’s being retired"><Retiring/></Part>
-    <Part number={2} title="Notice and timing"><ScheduleFields/></Part>
-    <Part number={3} title="Replacement plans"><PlanCards/></Part>
-    <Part number={4} title="Who moves where"><MoveCards/></Part>
-    <Part number={5} title="Exceptions"><Exceptions/></Part>
-  </fieldset>
+    <CustomerSource/>
+    // The key clears any entry that another tab's approval has cut off.
+    <fieldset
+      key={desk.is_approved}
+      aria-label="Change request"
+      disabled={desk.is_approved}
+      on.mount={save_typing_when_hidden(element)}
+    >
+      <Part number={1} title="What’s being retired"><Retiring/></Part>
+      <Part number={2} title="Notice and timing"><ScheduleFields/></Part>
+      <Part number={3} title="Replacement plans"><PlanCards/></Part>
+      <Part number={4} title="Who moves where"><MoveCards/></Part>
+      <Part number={5} title="Exceptions"><Exceptions/></Part>
+    </fieldset>
+  </div>
 }
 
 // A field is saved as it's left, and a reload or a close hides the page without leaving it.
