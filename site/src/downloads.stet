@@ -1,31 +1,41 @@
 // The files that an approved record can be saved as.
 import csv
 import ./listing { Exemption, Line, exemption_list, migration_list }
-import ./phrases { headline }
+import ./phrases { describe_source, headline }
 import ./rules/calendar { long_date }
 import ./rules/money { dollars }
 import ./rules/notices { Notice }
 import ./rules/record { Record }
+import ./rules/roster { Roster }
 import ./rules/wording { letter }
 
 // Excel needs this at the start of a file to read it as UTF-8.
 const byte_order_mark = "\u{feff}"
 
 const headings: List<Text> = [
-  "Customer", "Old plan", "Old price", "Exemption", "Moves on", "New plan", "Discounted price",
-  "Discount from", "New price", "New price from", "Loses", "Notice",
+  "Account", "Customer", "Old plan", "Old price", "Exemption", "Moves on", "New plan",
+  "Discounted price", "Discount from", "New price", "New price from", "Loses", "Notice",
 ]
 
 // Exempt customers come last, so that the file accounts for everyone who's affected.
 pub fn list_as_csv(record: Record) -> Text {
   var sheet = csv.Writer.for_people(',')
-  sheet.write_row(headings)
-  for line in migration_list(record) { sheet.write_row(cells_of(line)) }
+
+  // The made-up customers' accounts are left out.
+  from = if record.roster.source is none { 1 } else { 0 }
+  sheet.write_row(headings[from..])
+  for line in migration_list(record) { sheet.write_row(cells_of(line)[from..]) }
   for case in record.cases {
     :exempt(reason) = case.outcome else continue
     customer = case.customer
-    cells: List<Text> = [customer.name, customer.plan.label, "{customer.price}", reason]
-    sheet.write_row(cells + List.filled(headings.size - cells.size, ""))
+    cells: List<Text> = [
+      customer.account,
+      customer.name,
+      customer.plan.label,
+      "{customer.price}",
+      reason,
+    ]
+    sheet.write_row(cells[from..] + List.filled(headings.size - cells.size, ""))
   }
 
   "{byte_order_mark}{sheet.take_text()}"
@@ -33,6 +43,7 @@ pub fn list_as_csv(record: Record) -> Text {
 
 fn cells_of(line: Line) -> List<Text> {
   [
+    line.account,
     line.customer,
     line.old_plan,
     "{line.old_price}",
@@ -64,7 +75,8 @@ pub fn all_letters(record: Record) -> Text {
         text.contains(letter(done, record.proposal.explanation))
       }
 
-      text.add("=== Notice {i + 1}, to send to {migration.customer.name} on {sent_on} ===\n\n")
+      recipient = record.roster.title_of(migration.customer)
+      text.add("=== Notice {i + 1}, to send to {recipient} on {sent_on} ===\n\n")
       text.add("{letter(migration, record.proposal.explanation)}\n\n")
     }
   }
@@ -81,13 +93,21 @@ spec fn has_letters(text: Str, notices: [Notice], explanation: Str) -> Bool {
 // A notice doesn't list those who get it, so that each customer appears just once.
 pub fn record_as_text(record: Record) -> Text {
   claim result.starts_with(describe_approval(record))
-  claim result.contains(section("Migration list", migration_list(record).map(describe_line)))
-  claim result.contains(section("Exemptions", exemption_list(record).map(describe_exemption)))
+  claim result.contains(
+    section("Migration list", migration_list(record).map(it => describe_line(it, record.roster)))
+  )
+  claim result.contains(
+    section("Exemptions", exemption_list(record).map(it => describe_exemption(it, record.roster)))
+  )
   claim every notice in record.notices { result.contains(notice.wording) }
 
   var text = describe_approval(record)
-  text.add(section("Migration list", migration_list(record).map(describe_line)))
-  text.add(section("Exemptions", exemption_list(record).map(describe_exemption)))
+  text.add(
+    section("Migration list", migration_list(record).map(it => describe_line(it, record.roster)))
+  )
+  text.add(
+    section("Exemptions", exemption_list(record).map(it => describe_exemption(it, record.roster)))
+  )
   for i, notice in record.notices {
     invariant every done in record.notices[..i] { text.contains(done.wording) }
 
@@ -107,12 +127,15 @@ fn describe_approval(record: Record) -> Text {
     + "Approved by {signature.name} on {long_date(signature.signed_on)}.\n"
     + "Notices go out on {long_date(schedule.notice_on)}.\n"
     + "The notice period ends on {long_date(schedule.notice_ends_on())}.\n"
+    + (record.roster.source.map(source => "{describe_source(source)}\n") else "")
 }
 
-fn describe_line(line: Line) -> Text {
+fn describe_line(line: Line, roster: Roster) -> Text {
   claim result.contains(line.customer) and result.contains(line.loses)
+  claim roster.source is none or result.contains(line.account)
 
-  var text = "{long_date(line.moves_on)}: {line.customer} moves from {line.old_plan} to "
+  title = roster.title(line.customer, line.account)
+  var text = "{long_date(line.moves_on)}: {title} moves from {line.old_plan} to "
     + "{line.new_plan}. Pays {dollars(line.old_price)} a month now, "
   if line.discounted_price is some(price) and line.discount_from is some(from) {
     text.add("{dollars(price)} from {long_date(from)}, ")
@@ -124,8 +147,9 @@ fn describe_line(line: Line) -> Text {
   text
 }
 
-fn describe_exemption(exemption: Exemption) -> Text {
+fn describe_exemption(exemption: Exemption, roster: Roster) -> Text {
   claim result.contains(exemption.customer.name) and result.contains(exemption.reason)
+  claim roster.source is none or result.contains(exemption.customer.account)
 
-  "{exemption.customer.name} stays on {exemption.customer.plan.label}: {exemption.reason}"
+  "{roster.title_of(exemption.customer)} stays on {exemption.customer.plan.label}: {exemption.reason}"
 }

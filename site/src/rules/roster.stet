@@ -38,8 +38,12 @@ pub fn Roster.accounts(self) -> Set<Text> { Set.of(@customers.map(customer => cu
 
 // Two accounts may share a name, so a loaded customer's is always shown with it.
 pub fn Roster.title(self, name: Str, account: Str) -> Text {
+  claim result.contains(name) and (@source is none or result.contains(account))
+
   if @source is none { name } else { "{name} ({account})" }
 }
+
+pub fn Roster.title_of(self, customer: Customer) -> Text { @title(customer.name, customer.account) }
 
 // What the form already names stays on offer there, even if no customer has it.
 pub fn Roster.plans_with(self, named: [OldPlan]) -> List<OldPlan> { distinct(@plans + named) }

@@ -5,7 +5,7 @@ import widgets/dialog
 import ../desk
 import ../downloads { all_letters, list_as_csv, record_as_text }
 import ../listing { Line, migration_list }
-import ../phrases { headline }
+import ../phrases { describe_source, headline }
 import ../rules/calendar { long_date, short_date }
 import ../rules/money { dollars }
 import ../rules/record { Record }
@@ -24,6 +24,7 @@ pub view ApprovedRecord(record: Record) {
         "{long_date(schedule.notice_on)}, and the notice period ends on "
         "{long_date(schedule.notice_ends_on())}."
       </p>
+      if record.roster.source is some(source) { <p class="muted">{describe_source(source)}</p> }
     </div>
     <div class="stamp" aria-hidden="true">
       "Approved"<small>{short_date(signature.signed_on)}</small>
@@ -102,7 +103,7 @@ view Exemptions(record: Record) {
   <ul class="exemptions">
     for case in record.cases key case.customer.account {
       :exempt(reason) = case.outcome else continue
-      <li><b>{case.customer.name}</b>" stays on {case.customer.plan.label}: {reason}"</li>
+      <li><b>{record.roster.title_of(case.customer)}</b>" stays on {case.customer.plan.label}: {reason}"</li>
     }
     if record.cases.all(case => case.outcome is :moved(_)) { <li>"Nobody is exempt."</li> }
   </ul>

@@ -12,7 +12,7 @@ import ../viewing
 import ./decision { Decision }
 
 pub view CustomerLink(account: Str, name: Str) {
-  <button class="link customer-link" on.click={viewing.open_customer(account)}>{name}</button>
+  <button class="link customer-link" on.click={viewing.open_customer(account)}>{desk.roster.title(name, account)}</button>
 }
 
 pub view CustomerSheet() {
@@ -26,16 +26,17 @@ pub view CustomerSheet() {
   }
 
   case = @shown else return
+  title = desk.roster.title_of(case.customer)
 
   <dialog.Sheet
     side={:right}
     class="customer"
-    aria-label={case.customer.name}
+    aria-label={title}
     on.close={viewing.close_customer()}
   >
     <div class="stack">
       <header class="row">
-        <h2>{case.customer.name}</h2>
+        <h2>{title}</h2>
         <button class="ghost icon end" aria-label="Close" on.click={viewing.close_customer()}>
           <Icon name={icons.x}/>
         </button>

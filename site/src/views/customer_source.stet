@@ -70,7 +70,7 @@ fn describe_changes(changes: Changes, before: Roster) -> Text {
   var text = "{counts}\n\nAn exception goes with its account, so this would drop:"
   for customer in before.customers {
     exception = changes.dropped.get(customer.account) else continue
-    text.add("\n• {before.title(customer.name, customer.account)} {describe_exception(exception)}")
+    text.add("\n• {before.title_of(customer)} {describe_exception(exception)}")
   }
 
   text

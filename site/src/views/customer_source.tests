@@ -37,10 +37,10 @@ test "a load keeps the form, and what it says of plans and features that the fil
   expect tab.texts(css(".move-summary .badge")) == ["2 customers", "1 customer", "0 customers"]
   expect destinations(tab) == "Starter 2, Team 1, Business 0, Stranded 1"
   expect tab.texts(css(".verdict-pill")) == ["1 problem"]
-  expect tab.texts(css(".stranded li")) == ["Tern Clinic No move claims them."]
+  expect tab.texts(css(".stranded li")) == ["Tern Clinic (A5) No move claims them."]
   expect tab.texts(css(".losses li")) == [
-    "Moss, Reed & Co Loses Exports and Webhooks on Starter.",
-    "Kiln Studio Loses Exports on Team.",
+    "Moss, Reed & Co (A1) Loses Exports and Webhooks on Starter.",
+    "Kiln Studio (A2) Loses Exports on Team.",
   ]
 
   // Each goes once it's removed.

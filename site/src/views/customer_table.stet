@@ -7,6 +7,7 @@ import ../rules/calendar { short_date }
 import ../rules/money { Usd, dollars }
 import ../rules/proposal { Schedule }
 import ../rules/review { Case }
+import ../rules/roster { Roster }
 import ./customer_sheet { CustomerLink }
 
 data Row {
@@ -25,11 +26,11 @@ data Row {
 }
 
 // The search can't see what a cell draws, so a row has these as the page writes them.
-data Spelled { price: Text, guaranteed_through: Text, moves_on: Text }
+data Spelled { name: Text, price: Text, guaranteed_through: Text, moves_on: Text }
 
 Row is fields.Fields
 
-fn row_of(case: Case, schedule: Schedule) -> Row {
+fn row_of(case: Case, schedule: Schedule, roster: Roster) -> Row {
   (customer, standing) = (case.customer, standing_of(case, schedule))
   faults = case.faults(schedule).map(fault => "{fault.label}")
   moves_on = case.migration()?.moves_on
@@ -46,6 +47,7 @@ fn row_of(case: Case, schedule: Schedule) -> Row {
     status: if faults.is_empty() { standing.label } else { faults.join(", ") },
     standing,
     spelled: Spelled {
+      name: roster.title_of(customer),
       price: dollars(customer.price),
       guaranteed_through: customer.guaranteed_through.map(short_date) else "",
       moves_on: moves_on.map(short_date) else "",
@@ -56,7 +58,7 @@ fn row_of(case: Case, schedule: Schedule) -> Row {
 pub view CustomerTable() {
   var query = Query { page_size: 50 }
   live columns = [
-    column("name", "Customer"),
+    column("name", "Customer", also_shows: ["spelled.name"]),
     column("old_plan", "From"),
     column("seats", "Seats"),
     column("uses", "Uses", hidden: true, cell_class: "wrap"),
@@ -68,7 +70,7 @@ pub view CustomerTable() {
     column("moves_on", "On", also_shows: ["spelled.moves_on"]),
     column("status", "Status", filter: true),
   ]
-  live rows = desk.cases.map(case => row_of(case, desk.schedule))
+  live rows = desk.cases.map(case => row_of(case, desk.schedule, desk.roster))
   live table =
     data_table.table(@rows, row => row.account, @columns, @query, on.query: @query = value)
 

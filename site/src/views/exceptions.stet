@@ -7,12 +7,12 @@ pub view Exceptions() {
 
   <div class="stack" tabindex="-1">
     for case in @excepted key case.customer.account {
-      customer = case.customer
+      (customer, title) = (case.customer, desk.roster.title_of(case.customer))
       exception = desk.proposal.exceptions.get(customer.account) else continue
       <div class="entry exception">
-        <p><b>{customer.name}</b>" {describe_exception(exception)}"</p>
+        <p><b>{title}</b>" {describe_exception(exception)}"</p>
         <RemoveButton
-          name="the exception for {customer.name}"
+          name="the exception for {title}"
           on.click={desk.revise(it => it.remove_exception(customer.account))}
         />
       </div>
