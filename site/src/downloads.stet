@@ -1,8 +1,10 @@
-// The files that an approved record can be saved as.
+// The files that the customers and an approved record can be saved as.
 import csv
+import ./file_rows { Column }
 import ./listing { Exemption, Line, exemption_list, migration_list }
 import ./phrases { describe_source, headline }
 import ./rules/calendar { long_date }
+import ./rules/customers { Customer }
 import ./rules/money { dollars }
 import ./rules/notices { Notice }
 import ./rules/record { Record }
@@ -16,6 +18,36 @@ const headings: List<Text> = [
   "Account", "Customer", "Old plan", "Old price", "Exemption", "Moves on", "New plan",
   "Discounted price", "Discount from", "New price", "New price from", "Loses", "Notice",
 ]
+
+// This file is for loading again, so it can't mark a formula with a ', as the list does.
+pub fn customers_as_csv(customers: [Customer]) -> Text {
+  var sheet = csv.Writer.for_programs(',')
+  sheet.write_row(Column.all.map(column => "{column.label}"))
+  for customer in customers {
+    sheet.write_row(Column.all.map(column => without_formula(value_of(customer, column))))
+  }
+
+  "{byte_order_mark}{sheet.take_text()}"
+}
+
+fn value_of(customer: Customer, column: Column) -> Text {
+  match column {
+    :account => customer.account
+    :customer => customer.name
+    :plan => customer.plan.label
+    :price => "{customer.price}"
+    :seats => "{customer.seats}"
+    :billing => customer.billing.name
+    :renews => "{customer.renews_on}"
+    :guaranteed_through => customer.guaranteed_through.map(day => "{day}") else ""
+    :features => customer.features.map(feature => feature.label).join("; ")
+  }
+}
+
+// A spreadsheet takes a cell that starts with a space as text, and a load ignores the space.
+fn without_formula(value: Str) -> Text {
+  if value.bytes.first() is some('=' | '+' | '-' | '@') { " {value}" } else { value }
+}
 
 // Exempt customers come last, so that the file accounts for everyone who's affected.
 pub fn list_as_csv(record: Record) -> Text {

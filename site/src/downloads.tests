@@ -1,5 +1,8 @@
-import test_tabs { open_tab }
-import ./browsing { approve_draft }
+import test_tabs { css, open_tab }
+import ./browsing { approve_draft, choose_file, mended, open_saved }
+import ./customer_file { read_customers }
+import ./rules/fixtures { acme }
+import ./rules/names { Name }
 
 test "the files have a row for every affected customer, and a letter for each who moves"
     with test_tabs {
@@ -63,4 +66,48 @@ test "the record's file has the approval, the list, the exemptions and the notic
   for i, part in parts[3..] {
     expect part.starts_with("Notice {i + 1} ===\n\nDear [customer],")
   }
+}
+
+test "the made-up customers can be downloaded, and loaded with nothing changed" with test_tabs {
+  set_time_limit(120s)
+  tab = open_saved(mended())
+  tab.click("Download the customers")
+  [file] = tab.downloads() else panic("one was saved")
+  rows = file.body.utf8_lossy().trim().split_text("\r\n")
+  expect rows.size == 35 and rows[34].starts_with("SAMPLE-34,")
+  expect rows[0]
+    == "\u{feff}Account,Customer,Plan,Price,Seats,Billing,Renews,Guaranteed through,Features"
+  expect rows[2]
+    == "SAMPLE-2,Bramble & Finch,Classic,25.00,2,monthly,2027-03-21,2027-09-17,Guest access"
+
+  choose_file(tab, file.body)
+  expect tab.texts(css("dialog.confirm p"))
+    == ["Accounts: 0 added, 0 removed and 0 changed. No exception would be dropped."]
+  tab.click("Load")
+  expect tab.count(css(".exception")) == 6 and tab.texts(css(".stats dd"))[0] == "28 of 30"
+  expect tab.texts(css(".verdict-pill")) == ["Ready to approve"]
+}
+
+test "the customers can still be downloaded once the request is approved" with test_tabs {
+  set_time_limit(120s)
+  tab = open_tab("/")
+  approve_draft(tab)
+  tab.click("Download the customers")
+  expect tab.downloads().map(file => file.name) == ["customers.csv"]
+}
+
+test "awkward text comes back from the customers' file as it was, and never as a formula" {
+  text =
+    each("=1+1", "+A", "-7", "@home", "'=1", "'t Hoekje", "007", "a,\"b\"", "a\rb\r\nc\nd", "é")
+  customer = Customer {
+    ..acme,
+    account: text,
+    name: text,
+    plan: Name(text),
+    features: [Name(text)],
+  }
+
+  file = customers_as_csv([customer])
+  expect read_customers(file) == [customer]
+  expect csv.rows(file, ',')[1].all(cell => cell.bytes.first() is not some('=' | '+' | '-' | '@'))
 }

@@ -3,7 +3,8 @@
 import csv
 import random { Rng }
 import time { Date }
-import ./downloads { all_letters, list_as_csv, record_as_text }
+import ./customer_file { read_customers }
+import ./downloads { all_letters, customers_as_csv, list_as_csv, record_as_text }
 import ./model { Journey, fate_of, faults_of, losses, shift, spoils_paid_year }
 import ./rules/customers { Billing, Customer }
 import ./rules/fixtures { day }
@@ -13,8 +14,10 @@ import ./rules/names { Name }
 import ./rules/proposal { Audience, GuaranteePolicy, Move, Plan, Proposal, Schedule, Timing }
 import ./rules/record { Record, Signature, approve }
 import ./rules/review { Fault, review }
+import ./rules/roster { Roster, Source }
 
 const signature = Signature { name: "Ines", signed_on: day("2027-01-01") }
+const source = Source { file_name: "a.csv", loaded_on: day("2027-01-01") }
 const prices: List<Price> = [0, 45, 59.99, 60, 60.01, 80, 1200.05]
 const first_days = [day("2027-01-29"), day("2027-12-29"), day("2028-02-27"), day("2099-12-29")]
 
@@ -33,11 +36,13 @@ test "a dry run finds just the model's faults, and is approved only if there are
 
 test "the downloaded list has the model's row for each affected customer" (seed: u32) {
   (record, journeys) = draw_record(seed)
-  var expected = journeys.sorted_by(it => it.moves_on).map(it => row_for(it, notice_of(it, record)))
+  var expected = journeys
+    .sorted_by(it => it.moves_on)
+    .map(it => first_cells(it.customer, record) + row_for(it, notice_of(it, record)))
   for customer in record.roster.customers {
     :exempt(reason) = fate_of(customer, record.proposal) else continue
     cells: List<Text> = [customer.name, customer.plan.label, "{customer.price}", reason]
-    expected.push(cells + List.filled(8, ""))
+    expected.push(first_cells(customer, record) + cells + List.filled(8, ""))
   }
 
   expect csv.rows(list_as_csv(record), ',')[1..] == expected
@@ -50,7 +55,9 @@ test "each letter is the model's, and is its group's wording with the blanks fil
   for journey in journeys.sorted_by(it => notice_of(it, record)) {
     (number, text) = (notice_of(journey, record), letter_for(journey))
     expect fill_blanks(record.notices[number - 1].wording, journey) == text
-    expected.add("=== Notice {number}, to send to {journey.customer.name} on {sent_on} ===\n\n")
+    expected.add(
+      "=== Notice {number}, to send to {shown(journey.customer, record)} on {sent_on} ===\n\n"
+    )
     expected.add("{text}\n\n")
   }
 
@@ -65,11 +72,11 @@ test "the downloaded record is the model's, and names each affected customer onc
     fate = fate_of(customer, record.proposal)
     expect text.split_text(customer.name).size - 1 == if fate is :unaffected { 0 } else { 1 }
     if fate is :exempt(reason) {
-      exemptions.push("{customer.name} stays on {customer.plan.label}: {reason}")
+      exemptions.push("{shown(customer, record)} stays on {customer.plan.label}: {reason}")
     }
   }
 
-  lines = journeys.sorted_by(it => it.moves_on).map(it => sentence_for(it, notice_of(it, record)))
+  lines = journeys.sorted_by(it => it.moves_on).map(it => sentence_for(it, record))
   var expected = "=== Migration list ===\n\n{lines_or_none(lines)}\n\n"
     + "=== Exemptions ===\n\n{lines_or_none(exemptions)}\n"
   for i, notice in record.notices {
@@ -77,6 +84,12 @@ test "the downloaded record is the model's, and names each affected customer onc
   }
 
   expect text.ends_with(expected)
+}
+
+test "random customers come back from their file as they were" (seed: u32) {
+  var rng = random.new(seed)
+  customers = draw_request(edit rng).1
+  expect read_customers(customers_as_csv(customers)) == customers
 }
 
 test "the random requests reach the cases that matter" {
@@ -120,10 +133,8 @@ fn draw_record(seed: u32) -> (Record, List<Journey>) {
     }
   }
 
-  (
-    approve(proposal, roster_of(customers), signature) else panic("the model finds no fault"),
-    journeys,
-  )
+  roster = Roster(customers, source: seldom(edit rng, [source]), first_features: all_features)
+  (approve(proposal, roster, signature) else panic("the model finds no fault"), journeys)
 }
 
 fn notice_of(journey: Journey, record: Record) -> Int {
@@ -132,6 +143,14 @@ fn notice_of(journey: Journey, record: Record) -> Int {
     notice => notice.recipients.any(it => it.customer.account == account)
   )
   (at else panic("everyone who moves has a notice")) + 1
+}
+
+fn shown(customer: Customer, record: Record) -> Text {
+  if record.roster.source is none { customer.name } else { "{customer.name} ({customer.account})" }
+}
+
+fn first_cells(customer: Customer, record: Record) -> List<Text> {
+  if record.roster.source is none { [] } else { [customer.account] }
 }
 
 fn row_for(journey: Journey, notice: Int) -> List<Text> {
@@ -144,12 +163,12 @@ fn row_for(journey: Journey, notice: Int) -> List<Text> {
   ]
 }
 
-fn sentence_for(journey: Journey, notice: Int) -> Text {
-  (customer, plan) = (journey.customer, journey.plan)
+fn sentence_for(journey: Journey, record: Record) -> Text {
+  (customer, plan, notice) = (journey.customer, journey.plan, notice_of(journey, record))
   reduced =
     journey.discount.map(((price, from)) => "{spell_price(price)} from {spell_date(from)}, ")
   lost = if losses(journey).is_empty() { "no feature" } else { losses(journey).join("; ") }
-  "{spell_date(journey.moves_on)}: {customer.name} moves from {customer.plan.label} to "
+  "{spell_date(journey.moves_on)}: {shown(customer, record)} moves from {customer.plan.label} to "
     + "{plan.name}. Pays {spell_price(customer.price)} a month now, {reduced else ""}and "
     + "{spell_price(plan.price)} from {spell_date(journey.full_price_from)}. Loses {lost}. "
     + "Gets notice {notice}."

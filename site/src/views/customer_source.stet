@@ -1,10 +1,12 @@
 // Where the customers came from, and the way to load others.
+import browser
 import icons { Icon }
 import uploads
 import widgets/dialog
 import widgets/toasts
 import ../customer_file { max_customers, read_customers }
 import ../desk
+import ../downloads { customers_as_csv }
 import ../file_rows { Mistake, Refusal }
 import ../phrases { describe_exception, describe_source }
 import ../rules/changes { Changes, changes_from }
@@ -27,7 +29,11 @@ pub view CustomerSource() {
     >
       <Icon name={icons.upload}/>"Load customers"
     </uploads.FileButton>
+    <button on.click={Files.download(File([customers_as_csv(desk.customers)], "customers.csv"))}>
+      <Icon name={icons.download}/>"Download the customers"
+    </button>
   </div>
+  <p class="hint">"Load a CSV file from your billing system. The download shows its columns."</p>
 }
 
 action ask_to_load(file: File) {
