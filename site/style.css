@@ -44,6 +44,8 @@ p, .move-summary, .choices, .finding li, .plan-name, [role=tooltip], [popover] l
 .legend { display: flex; flex-wrap: wrap; justify-content: center; gap: 0.25rem 1.1rem; font-size: 0.8rem; color: var(--muted-foreground) }
 .legend > span { display: inline-flex; align-items: center; gap: 0.4rem }
 
+.pages { flex-wrap: wrap; justify-content: center; margin-top: 0.25rem; font-size: 0.82rem }
+
 /* The frame */
 
 .app { display: grid; grid-template: auto minmax(0, 1fr) / minmax(0, 1fr) }

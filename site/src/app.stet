@@ -29,7 +29,11 @@ const layout = [
 ]
 
 view Page() {
-  <div class="app" class.form-in-front={viewing.is_form_in_front}>
+  <div
+    class="app"
+    class.form-in-front={viewing.is_form_in_front}
+    on.mount={viewing.follow_printing()}
+  >
     <Masthead/>
     <main>
       <Panes panes={layout}>

@@ -1,4 +1,5 @@
 // What the person is looking at. None of this is saved.
+import browser
 
 pub table Tab | label: Str {
   dry_run     | "Dry run"
@@ -13,6 +14,16 @@ pub var account: Text? = none
 
 // A narrow screen has room for the form or the results, but not for both.
 pub var is_form_in_front = false
+
+// Paper has no pages to turn, so a long list is drawn whole while this is true.
+pub var is_printing = false
+
+pub fn follow_printing() {
+  window.on_beforeprint(_ => @is_printing = true)
+  window.on_afterprint(_ => @is_printing = false)
+  paper = window.match_media("print")
+  paper.on_change(_ => @is_printing = paper.matches)
+}
 
 pub fn show(chosen: Tab) {
   @tab = chosen

@@ -34,7 +34,9 @@ view Check(problems: Int, text: Str) {
   <li class.failed={problems > 0}>
     <Icon name={if problems == 0 { icons.circle_check } else { icons.circle_x }}/>
     {text}
-    if problems > 0 { <span class="badge danger">" {problems} to fix"</span> }
+    if problems > 0 {
+      <span class="badge danger">" {problems.with_commas()} to fix"</span>
+    }
   </li>
 }
 

@@ -12,6 +12,7 @@ import ../rules/record { Record }
 import ./customer_sheet { CustomerLink }
 import ./dry_run { Figures }
 import ./notice_cards { NoticeCards }
+import ./paged { usual_page_size, whole_if_printing }
 
 pub view ApprovedRecord(record: Record) {
   (signature, schedule) = (record.signature, record.proposal.schedule)
@@ -58,8 +59,7 @@ pub view ApprovedRecord(record: Record) {
 }
 
 view MigrationList(record: Record) {
-  // One page has every line, so that a printout does too.
-  var query = Query { page_size: 50 }
+  var query = Query { page_size: usual_page_size }
   live columns = [
     column("moves_on", "Moves on"),
     column("customer", "Customer"),
@@ -72,7 +72,7 @@ view MigrationList(record: Record) {
     migration_list(record),
     line => line.account,
     @columns,
-    @query,
+    whole_if_printing(@query),
     on.query: @query = value,
   )
 
@@ -88,6 +88,9 @@ view MigrationList(record: Record) {
       }
     }
   </data_table.Table>
+  if @table.records.size > usual_page_size {
+    <data_table.Footer table={@table} label="Pages of the migration list" class="screen-only"/>
+  }
 }
 
 view NewPrices(line: Line) {
@@ -103,7 +106,10 @@ view Exemptions(record: Record) {
   <ul class="exemptions">
     for case in record.cases key case.customer.account {
       :exempt(reason) = case.outcome else continue
-      <li><b>{record.roster.title_of(case.customer)}</b>" stays on {case.customer.plan.label}: {reason}"</li>
+      <li>
+        <b>{record.roster.title_of(case.customer)}</b>
+        " stays on {case.customer.plan.label}: {reason}"
+      </li>
     }
     if record.cases.all(case => case.outcome is :moved(_)) { <li>"Nobody is exempt."</li> }
   </ul>

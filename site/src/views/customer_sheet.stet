@@ -12,7 +12,9 @@ import ../viewing
 import ./decision { Decision }
 
 pub view CustomerLink(account: Str, name: Str) {
-  <button class="link customer-link" on.click={viewing.open_customer(account)}>{desk.roster.title(name, account)}</button>
+  <button class="link customer-link" on.click={viewing.open_customer(account)}>
+    {desk.roster.title(name, account)}
+  </button>
 }
 
 pub view CustomerSheet() {

@@ -9,6 +9,7 @@ import ../rules/proposal { Schedule }
 import ../rules/review { Case }
 import ../rules/roster { Roster }
 import ./customer_sheet { CustomerLink }
+import ./paged { usual_page_size, whole_if_printing }
 
 data Row {
   account: Text,
@@ -56,7 +57,7 @@ fn row_of(case: Case, schedule: Schedule, roster: Roster) -> Row {
 }
 
 pub view CustomerTable() {
-  var query = Query { page_size: 50 }
+  var query = Query { page_size: usual_page_size }
   live columns = [
     column("name", "Customer", also_shows: ["spelled.name"]),
     column("old_plan", "From"),
@@ -71,8 +72,13 @@ pub view CustomerTable() {
     column("status", "Status", filter: true),
   ]
   live rows = desk.cases.map(case => row_of(case, desk.schedule, desk.roster))
-  live table =
-    data_table.table(@rows, row => row.account, @columns, @query, on.query: @query = value)
+  live table = data_table.table(
+    @rows,
+    row => row.account,
+    @columns,
+    whole_if_printing(@query),
+    on.query: @query = value,
+  )
 
   <DataTable table={@table} label="Affected customers" class="in-pane">
     view cell(row, field) {

@@ -17,19 +17,21 @@ pub view Figures() {
   <dl class="stats">
     <div>
       <dt>"Moving"</dt>
-      <dd>"{desk.migrations.size} of {desk.cases.size}"</dd>
+      <dd>"{desk.migrations.size.with_commas()} of {desk.cases.size.with_commas()}"</dd>
       if desk.migrations.map(it => it.moves_on).max() is some(last) {
         <dd>"by {short_date(last)}"</dd>
       }
     </div>
     <div>
       <dt>"Will pay more"</dt>
-      <dd>"{desk.migrations.count(it => it.plan.price > it.customer.price)}"</dd>
-      <dd>"and {desk.migrations.count(it => it.plan.price < it.customer.price)} will pay less"</dd>
+      <dd>"{desk.migrations.count(it => it.plan.price > it.customer.price).with_commas()}"</dd>
+      <dd>
+        "and {desk.migrations.count(it => it.plan.price < it.customer.price).with_commas()} will pay less"
+      </dd>
     </div>
     <div>
       <dt>"Lose a feature"</dt>
-      <dd>"{desk.migrations.count(it => not it.lost_features().is_empty())}"</dd>
+      <dd>"{desk.migrations.count(it => not it.lost_features().is_empty()).with_commas()}"</dd>
       <dd>"that they use today"</dd>
     </div>
     <div>

@@ -6,6 +6,9 @@ import ../rules/calendar { FormDate, short_date }
 import ../rules/repairs { Repair }
 import ../rules/review { Fault }
 import ./customer_sheet { CustomerLink }
+import ./paged { Paged }
+
+const page_size = 10
 
 pub table all_clear(fault: Fault) -> Str {
   :stranded       => "Nobody is left with nowhere to go."
@@ -31,18 +34,24 @@ pub view Findings() {
 
 view FaultCard(fault: Fault) {
   live cases = desk.cases.filter(case => case.has(fault, desk.schedule))
-  live found = @cases.map(case => (case.customer, explain_fault(case, fault, desk.schedule)))
 
-  <section class="finding {fault.name}" class.clear={@found.is_empty()} tabindex="-1">
-    <Heading title={fault.label} count={@found.size}/>
-    if @found.is_empty() {
+  <section class="finding {fault.name}" class.clear={@cases.is_empty()} tabindex="-1">
+    <Heading title={fault.label} count={@cases.size}/>
+    if @cases.is_empty() {
       <p>{all_clear(fault)}</p>
     } else {
-      <ul>
-        for (customer, why) in @found key customer.account {
-          <li><CustomerLink account={customer.account} name={customer.name}/>" {why}"</li>
+      <Paged count={@cases.size} page_size={page_size} label="Pages of {fault.label}">
+        view items(from, until) {
+          <ul>
+            for case in @cases[from..until] key case.customer.account {
+              <li>
+                <CustomerLink account={case.customer.account} name={case.customer.name}/>
+                " {explain_fault(case, fault, desk.schedule)}"
+              </li>
+            }
+          </ul>
         }
-      </ul>
+      </Paged>
       <footer><Remedy fault={fault}/></footer>
     }
   </section>
@@ -80,14 +89,18 @@ view LossCard() {
     if @losing.is_empty() {
       <p>"Everyone who moves keeps the features that they use."</p>
     } else {
-      <ul>
-        for migration in @losing key migration.customer.account {
-          <li>
-            <CustomerLink account={migration.customer.account} name={migration.customer.name}/>
-            " Loses {name_features(migration.lost_features(), "and")} on {migration.plan.title()}."
-          </li>
+      <Paged count={@losing.size} page_size={page_size} label="Pages of Lost features">
+        view items(from, until) {
+          <ul>
+            for migration in @losing[from..until] key migration.customer.account {
+              <li>
+                <CustomerLink account={migration.customer.account} name={migration.customer.name}/>
+                " Loses {name_features(migration.lost_features(), "and")} on {migration.plan.title()}."
+              </li>
+            }
+          </ul>
         }
-      </ul>
+      </Paged>
       <footer>
         <p>
           "These don’t stop an approval, unless they cut into a paid year. Each customer’s notice "
@@ -102,6 +115,6 @@ view Heading(title: Str, count: Int) {
   <h2>
     <Icon name={if count == 0 { icons.circle_check } else { icons.triangle_alert }}/>
     {title}
-    if count > 0 { <span class="count">" {count}"</span> }
+    if count > 0 { <span class="count">" {count.with_commas()}"</span> }
   </h2>
 }

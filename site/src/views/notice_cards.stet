@@ -4,6 +4,7 @@ import ../desk
 import ../rules/notices { Notice, group_notices }
 import ../rules/wording { Terms }
 import ./customer_sheet { CustomerLink }
+import ./paged { Paged, usual_page_size }
 
 pub view DraftNotices() {
   live notices = group_notices(desk.migrations, desk.proposal.explanation)
@@ -20,29 +21,41 @@ pub view DraftNotices() {
 }
 
 pub view NoticeCards(notices: [Notice], explanation: Str) {
-  for i, notice in notices key i {
-    <article class="notice">
-      <div class="audience">
-        <h3>"Notice {i + 1}: to {notice.terms.plan.title()}"</h3>
-        <TermBadges terms={notice.terms}/>
-        <ul>
-          for migration in notice.recipients key migration.customer.account {
-            <li>
-              <CustomerLink account={migration.customer.account} name={migration.customer.name}/>
-            </li>
-          }
-        </ul>
-        <button
-          class="small screen-only"
-          aria-label="Copy notice {i + 1}"
-          on.click={copy_wording(notice.wording)}
-        >
-          <Icon name={icons.clipboard_copy}/>"Copy"
-        </button>
-      </div>
-      <Wording pieces={cut_at_blanks(notice, explanation)}/>
-    </article>
-  }
+  <Paged count={notices.size} label="Pages of notices">
+    view items(from, until) {
+      for i in from..until {
+        <NoticeCard number={i + 1} notice={notices[i]} explanation={explanation}/>
+      }
+    }
+  </Paged>
+}
+
+view NoticeCard(number: Int, notice: Notice, explanation: Str) {
+  <article class="notice" class.crowded={notice.recipients.size > usual_page_size}>
+    <div class="audience">
+      <h3>"Notice {number}: to {notice.terms.plan.title()}"</h3>
+      <TermBadges terms={notice.terms}/>
+      <Paged count={notice.recipients.size} label="Pages of those who get notice {number}">
+        view items(from, until) {
+          <ul>
+            for migration in notice.recipients[from..until] key migration.customer.account {
+              <li>
+                <CustomerLink account={migration.customer.account} name={migration.customer.name}/>
+              </li>
+            }
+          </ul>
+        }
+      </Paged>
+      <button
+        class="small screen-only"
+        aria-label="Copy notice {number}"
+        on.click={copy_wording(notice.wording)}
+      >
+        <Icon name={icons.clipboard_copy}/>"Copy"
+      </button>
+    </div>
+    <Wording pieces={cut_at_blanks(notice, explanation)}/>
+  </article>
 }
 
 view TermBadges(terms: Terms) {

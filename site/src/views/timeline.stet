@@ -4,9 +4,11 @@ import ../rules/migration { Migration }
 import ../rules/money { dollars }
 import ../spans { Phase, Span, guarantee_ends_on, stretches, whole_span }
 import ./customer_sheet { CustomerLink }
+import ./paged { Paged }
 
 pub view Timeline() {
   live whole = whole_span(desk.migrations, desk.schedule)
+  live lanes = desk.migrations.sorted_by(it => it.moves_on)
   live staying = desk.cases.size - desk.migrations.size
 
   <Legend/>
@@ -20,9 +22,13 @@ pub view Timeline() {
         }
       </div>
     </div>
-    for migration in desk.migrations.sorted_by(it => it.moves_on) key migration.customer.account {
-      <Lane migration={migration} whole={@whole}/>
-    }
+    <Paged count={@lanes.size} label="Pages of the timeline">
+      view items(from, until) {
+        for migration in @lanes[from..until] key migration.customer.account {
+          <Lane migration={migration} whole={@whole}/>
+        }
+      }
+    </Paged>
   </div>
   if @staying > 0 {
     <p class="hint">
