@@ -15,6 +15,20 @@ pub const file_a = file_of(rows_of_a)
 
 pub fn file_of(rows: [Text]) -> Text { "{headings}\n{rows.join("\n")}\n" }
 
+// As many plans and features as a file can have. Each customer uses about half of the features, and
+// hardly any two the same ones.
+pub fn crowded_file(count: Size) -> Text {
+  file_of(List.filled_by(count, i => {
+    used = List.filled_by(30, bit => if (((i + 1) * 2_654_435_761) >> bit) % 2 == 1 {
+      "Feature {bit}"
+    } else {
+      ""
+    })
+
+    "N{i},Customer {i},Plan {i % 20},{i % 90},{i % 12 + 1},monthly,2000-01-31,,{used.join(";")}"
+  }))
+}
+
 // File A's customers over and over, with the accounts N1, N2 and so on.
 pub fn repeated_a(count: Size) -> Text {
   file_of(List.filled_by(count, i => "N{i + 1}{rows_of_a[i % 5][2..]}"))

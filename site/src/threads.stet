@@ -1,54 +1,121 @@
 // Lays out the diagram in which each customer is a thread from their old plan to their destination.
+// When there are too many to draw, those who fare alike are one band.
+import ./phrases { Standing, standing_of }
 import ./rules/names { OldPlan }
-import ./rules/proposal { Plan }
+import ./rules/proposal { Plan, Proposal }
 import ./rules/review { Case }
 
 const thread_spacing = 6
 const bundle_gap = 20
+const max_threads = 40
+
+// The bands get what the gaps leave of this height, but never less than the least.
+const banded_height = 400
+const least_for_bands = 60
 
 // The threads that start or end in one place.
-pub data Bundle { label: Text, count: Int, top: Int = 0, is_dead_end: Bool = false }
+pub data Bundle {
+  label: Text,
+  count: Int,
+  top: Int = 0,
+  height: Int = 0,
+  is_dead_end: Bool = false,
+}
+
 pub data Thread { case: Case, from_y: Int, to_y: Int }
-pub data Diagram { sources: List<Bundle>, ends: List<Bundle>, threads: List<Thread>, height: Int }
+
+// `from` and `to` each have its top and its bottom.
+pub data Band { label: Text, standing: Standing, count: Int, from: (Int, Int), to: (Int, Int) }
+
+pub data Diagram {
+  sources: List<Bundle>,
+  ends: List<Bundle>,
+  threads: List<Thread> = [],
+  bands: List<Band> = [],
+  height: Int,
+}
 
 type End = plan(Plan) | exempt | contested | stranded
 
-pub fn Bundle.height(self) -> Int { @count * thread_spacing }
+// This many customers take up that many pixels.
+data Scale { customers: Int, pixels: Int }
 
-pub fn lay_out(cases: [Case], offered: [OldPlan], plans: [Plan]) -> Diagram {
+fn Scale.height_of(self, count: Int) -> Int {
+  if count == 0 { 0 } else { (count * @pixels).ceil_div(@customers) }
+}
+
+pub fn lay_out(cases: [Case], offered: [OldPlan], proposal: Proposal) -> Diagram {
   old_plans = offered.filter(plan => cases.any(case => case.customer.plan.is_same(plan)))
-  others = [End.exempt, :contested, :stranded].filter(end => cases.any(case => end_of(case) == end))
-  places = plans.map(plan => End.plan(plan)) + others
+  others = [End.exempt, :contested, :stranded].filter(end => cases.any(case => ends_at(case, end)))
+  places = proposal.plans.map(plan => End.plan(plan)) + others
 
-  var sources = old_plans.map(plan => source_bundle(plan, cases))
-  var ends = places.map(end => end_bundle(end, cases))
-  height = max(stack_height(sources), stack_height(ends))
-  center(edit sources, height)
-  center(edit ends, height)
+  is_banded = cases.size > max_threads
+  room = max(least_for_bands, banded_height - bundle_gap * max(old_plans.size, places.size))
+  scale = Scale {
+    customers: cases.size,
+    pixels: if is_banded { room } else { cases.size * thread_spacing },
+  }
+
+  var diagram = stack(
+    old_plans.map(plan => source_bundle(plan, cases)),
+    places.map(end => end_bundle(end, cases)),
+    scale,
+  )
 
   // Taken in this order, threads that go the same way stay side by side.
-  var threads = List<Thread>()
-  var next_to_y = ends.map(bundle => bundle.top + thread_spacing / 2)
+  var arrived = List.filled(places.size, 0)
   for i, old_plan in old_plans {
-    var from_y = sources[i].top + thread_spacing / 2
+    var left = 0
     for j, end in places {
-      for case in cases.filter(it => it.customer.plan.is_same(old_plan) and end_of(it) == end) {
-        threads.push(Thread { case, from_y, to_y: next_to_y[j] })
-        from_y += thread_spacing
-        next_to_y[j] += thread_spacing
+      going = cases.filter(it => it.customer.plan.is_same(old_plan) and ends_at(it, end))
+      (source, destination) = (copy diagram.sources[i], copy diagram.ends[j])
+      if is_banded {
+        standings = going.map(case => standing_of(case, proposal.schedule))
+        for standing in Standing.all.filter(it => standings.has(it)) {
+          count = standings.count(it => it == standing)
+          diagram.bands.push(Band {
+            label: "{source.label} → {destination.label}",
+            standing,
+            count,
+            from: source.part(left, count, scale),
+            to: destination.part(arrived[j], count, scale),
+          })
+
+          left += count
+          arrived[j] += count
+        }
+      } else {
+        for case in going {
+          diagram.threads.push(Thread {
+            case,
+            from_y: source.thread_y(left),
+            to_y: destination.thread_y(arrived[j]),
+          })
+
+          left += 1
+          arrived[j] += 1
+        }
       }
     }
   }
 
-  Diagram { sources, ends, threads, height }
+  diagram
 }
 
-fn end_of(case: Case) -> End {
+fn Bundle.thread_y(self, earlier: Int) -> Int {
+  @top + earlier * thread_spacing + thread_spacing / 2
+}
+
+fn Bundle.part(self, earlier: Int, count: Int, scale: Scale) -> (Int, Int) {
+  (@top + scale.height_of(earlier), @top + scale.height_of(earlier + count))
+}
+
+fn ends_at(case: Case, end: End) -> Bool {
   match case.outcome {
-    :moved(migration) => :plan(migration.plan)
-    :exempt(_) => :exempt
-    :contested(_) => :contested
-    :stranded(_) => :stranded
+    :moved(migration) => end is :plan(plan) and plan.id == migration.plan.id
+    :exempt(_) => end is :exempt
+    :contested(_) => end is :contested
+    :stranded(_) => end is :stranded
   }
 }
 
@@ -66,17 +133,27 @@ fn end_bundle(end: End, cases: [Case]) -> Bundle {
 
   Bundle {
     label,
-    count: cases.count(case => end_of(case) == end),
+    count: cases.count(case => ends_at(case, end)),
     is_dead_end: end is :contested | :stranded,
   }
 }
 
-fn stack_height(bundles: [Bundle]) -> Int { bundles.sum(bundle => bundle.height() + bundle_gap) }
+fn stack(take sources: List<Bundle>, take ends: List<Bundle>, scale: Scale) -> Diagram {
+  height = max(stack_height(sources, scale), stack_height(ends, scale))
+  center(edit sources, height, scale)
+  center(edit ends, height, scale)
+  Diagram { sources, ends, height }
+}
 
-fn center(edit bundles: List<Bundle>, height: Int) {
-  var top = (height - stack_height(bundles) + bundle_gap) / 2
+fn stack_height(bundles: [Bundle], scale: Scale) -> Int {
+  bundles.sum(bundle => scale.height_of(bundle.count) + bundle_gap)
+}
+
+fn center(edit bundles: List<Bundle>, height: Int, scale: Scale) {
+  var top = (height - stack_height(bundles, scale) + bundle_gap) / 2
   for edit bundle in bundles {
     bundle.top = top
-    top += bundle.height() + bundle_gap
+    bundle.height = scale.height_of(bundle.count)
+    top += bundle.height + bundle_gap
   }
 }

@@ -19,6 +19,10 @@ svg { width: 100%; height: 100% }
 svg:has(.thread:hover) .thread { opacity: 0.35 }
 svg:has(.thread:hover) .thread:hover { opacity: 1; stroke-width: 6 }
 
+/* The outline keeps a band of one customer in sight. */
+.band { fill: currentColor; stroke: currentColor; stroke-width: 1.5; vector-effect: non-scaling-stroke; opacity: 0.65 }
+.band:hover { opacity: 1 }
+
 .swatch { width: 1rem; height: 4px; background: currentColor }
 
 ul { position: relative; margin: 0; padding: 0; list-style: none }

@@ -8,7 +8,7 @@ const width = 100
 const middle = width / 2
 
 pub view Diagram() {
-  live diagram = lay_out(desk.cases, desk.roster.plans, desk.proposal.plans)
+  live diagram = lay_out(desk.cases, desk.roster.plans, desk.proposal)
 
   <figure>
     <div class="loom" style.height="{@diagram.height}px">
@@ -23,11 +23,26 @@ pub view Diagram() {
             on.click={viewing.open_customer(thread.case.customer.account)}
           />
         }
+        for i, band in @diagram.bands key i {
+          ((from_top, from_bottom), (to_top, to_bottom)) = (band.from, band.to)
+          <path
+            role="presentation"
+            class="band {band.standing.name}"
+            d="M 0 {from_top} C {middle} {from_top} {middle} {to_top} {width} {to_top} V {to_bottom} C {middle} {to_bottom} {middle} {from_bottom} 0 {from_bottom} Z"
+            data-tip="{band.label}: {band.count.with_noun("customer", "customers")} · {band.standing.label}"
+          />
+        }
       </svg>
       <Bundles class="ends" aria-label="Destinations" bundles={@diagram.ends}/>
     </div>
     <figcaption class="legend">
-      <span>"Each thread is one customer."</span>
+      <span>
+        if @diagram.bands.is_empty() {
+          "Each thread is one customer."
+        } else {
+          "A wider band has more customers."
+        }
+      </span>
       for standing in Standing.all {
         <span><i class="swatch {standing.name}"></i>{standing.label}</span>
       }
@@ -41,10 +56,10 @@ view Bundles(bundles: [Bundle], ...ul) {
       <li
         class.dead-end={bundle.is_dead_end}
         style.top="{bundle.top}px"
-        style.height="{bundle.height()}px"
+        style.height="{bundle.height}px"
       >
         <span>"{bundle.label} "</span>
-        <b>"{bundle.count}"</b>
+        <b>"{bundle.count.with_commas()}"</b>
       </li>
     }
   </ul>

@@ -1,0 +1,44 @@
+import test_tabs { css }
+import ../browsing { destinations, growth, open_with_file }
+import ../files { crowded_file, repeated_a }
+import ../rules/names { Name }
+import ../rules/proposal { Audience, Move, Plan }
+
+with test_tabs
+
+test "up to 40 customers are threads, and more are bands" {
+  tab = open_with_file(repeated_a(50))
+  expect tab.count(css(".thread")) == 40 and tab.count(css(".band")) == 0
+
+  tab.click("Retire Basic")
+  expect destinations(tab) == "Growth 40, Stranded 10" and tab.count(css(".thread")) == 0
+  tips = [
+    "Pro → Growth: 10 customers · Loses a feature",
+    "Pro → Growth: 20 customers · Ready",
+    "Pro → Stranded: 10 customers · Needs a fix",
+    "Basic → Growth: 10 customers · Ready",
+  ]
+  expect tab.count(css(".band")) == 4
+  for tip in tips { expect tab.count(css(".band[data-tip='{tip}']")) == 1 }
+
+  // Ten of the fifty have a fifth of the 360 pixels, at the bottom of Pro and all of Stranded.
+  expect tab.attribute(css(".band.blocked"), "d")
+    == "M 0 226 C 50 226 50 318 100 318 V 390 C 50 390 50 298 0 298 Z"
+}
+
+test "2,000 customers on 20 plans fit on one screen, with no label on another" {
+  set_time_limit(240s)
+  var proposal = growth()
+  proposal.retiring = List.filled_by(20, i => Name("Plan {i}"))
+  proposal.plans = List.filled_by(20, i => Plan { id: i + 1, name: "New {i}", seat_limit: 11 })
+  proposal.moves = List.filled_by(20, i => {
+    Move { id: i + 1, plan_id: i + 1, audience: Audience { plan: Name("Plan {i}") } }
+  })
+
+  tab = open_with_file(crowded_file(2000), proposal: proposal)
+  tab.resize(1280, 720)
+  expect tab.bounding_box(css("figure")).height <= 560.0
+  labels = tab.bounding_boxes(css(".sources b"))
+  expect labels.size == 20
+  for i in 1..20 { expect not labels[i].overlaps(labels[i - 1]) }
+}
