@@ -31,34 +31,14 @@ pub fn group_notices(migrations: [Migration], explanation: Str) -> List<Notice> 
 
   claim every notice in result { notice.wording == notice.terms.wording(explanation) }
 
+  var groups = Map<Terms, List<Migration>>()
+  for migration in migrations {
+    groups.get_or_insert(terms_of(migration), []).push(migration)
+  }
+
   var notices = List<Notice>()
-  for i, migration in migrations {
-    invariant every done in migrations[..i] {
-      any notice in notices { notice.terms == terms_of(done) }
-    }
-
-    invariant every notice in notices {
-      notice.recipients == migrations.filter(other => terms_of(other) == notice.terms)
-    }
-
-    // A group is complete from the moment that it's made.
-    invariant every one: Migration {
-      notices.flat_map(notice => notice.recipients).count_of(one)
-        == if notices.any(notice => notice.terms == terms_of(one)) {
-          migrations.count_of(one)
-        } else {
-          0
-        }
-    }
-
-    terms = terms_of(migration)
-    if notices.any(notice => notice.terms == terms) { continue }
-    recipients = migrations.filter(other => terms_of(other) == terms)
-    group = Notice { terms, wording: terms.wording(explanation), recipients }
-
-    // Without this step, the second invariant takes the prover a minute.
-    prove group.recipients == migrations.filter(other => terms_of(other) == group.terms)
-    notices.push(group)
+  for terms, recipients in groups {
+    notices.push(Notice { terms, wording: terms.wording(explanation), recipients })
   }
 
   notices
