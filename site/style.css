@@ -13,10 +13,12 @@
 
 h1, h2 { font-family: var(--font-heading) }
 
-/* These show typed text, which may be one long word. A table's other cells keep their words whole. */
-p, .move-summary, .choices, .finding li, .plan-name, [role=tooltip], [popover] label { overflow-wrap: anywhere }
-.plan-name { width: max-content; max-width: 11rem; white-space: normal }
+/* These show typed or loaded text, which may be one long word. A table's other cells keep their words whole. */
+p, h1, h2, .customer-link, .stats dd, .tile, .ticks, .facts, .badge, .chip, [role=option], .move-summary, .choices, .finding li, .plan-name, [role=tooltip], [popover] label { overflow-wrap: anywhere }
+.plan-name { min-width: 5rem; max-width: 11rem; white-space: normal }
 .plan-name.alone { max-width: 9rem }
+.customer-link { max-width: 100%; text-align: start; white-space: normal }
+table .customer-link { min-width: 5rem; max-width: 12rem }
 [popover] label { max-width: 19rem }
 [popover] label > :last-child { flex: none } /* A filter's count. */
 
@@ -29,7 +31,7 @@ p, .move-summary, .choices, .finding li, .plan-name, [role=tooltip], [popover] l
   background: linear-gradient(100deg, #2b1a3d, #5a2a55 55%, #8f3a48);
   border-bottom: 3px solid #f2a65a;
 }
-.masthead h1 { margin: 0; font-size: 1.25rem; font-weight: 500; color: inherit }
+.masthead h1 { display: -webkit-box; -webkit-box-orient: vertical; -webkit-line-clamp: 2; overflow: hidden; margin: 0; font-size: 1.25rem; font-weight: 500; color: inherit }
 .wordmark { display: flex; align-items: center; gap: 0.4rem; font-weight: 650; color: #ffc98f }
 
 .results { container-type: inline-size; max-width: 75rem; margin-inline: auto; padding: 0 1.5rem 3rem }
@@ -79,7 +81,7 @@ p, .move-summary, .choices, .finding li, .plan-name, [role=tooltip], [popover] l
 .tile small { display: block; color: var(--muted-foreground) }
 
 .ticks { display: grid; grid-template-columns: repeat(auto-fill, minmax(7.5rem, 1fr)); gap: 0.35rem 0.25rem }
-.ticks label { gap: 0.35rem; font-size: 0.8rem; white-space: nowrap }
+.ticks label { gap: 0.35rem; font-size: 0.8rem }
 
 .move-summary { display: grid; grid-template-columns: minmax(0, 1fr) auto auto; gap: 0.2rem 0.5rem; align-items: center; width: 100%; text-align: start; white-space: normal }
 .move-summary small { grid-column: 1 / -1; color: var(--muted-foreground) }

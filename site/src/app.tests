@@ -1,6 +1,8 @@
 import json
 import test_tabs { BrowserTab, css, open_tab }
-import ./browsing { approved_by, enter, mended, open_move, open_saved }
+import ./browsing { approved_by, choose_file, enter, growth, mended, open_move, open_saved }
+import ./files { file_of }
+import ./rules/names { Name }
 
 with test_tabs
 
@@ -116,7 +118,7 @@ test "a plan's name of 90 letters doesn't make the panes scroll sideways" {
 
 fn expect_to_fit(tab: BrowserTab) {
   boxes = [
-    "html", ".pane", ".entry", ".finding", ".gap", ".notice", "dialog", "[popover]",
+    "html", ".pane", ".entry", ".finding", ".gap", ".notice", ".stats > div", "dialog", "[popover]",
     ":has(> table)",
   ]
   for box in boxes {
@@ -161,6 +163,41 @@ test "no word that's typed is too long for its box, on any screen" {
   if width == 390 { tab.click("Edit the form") }
   if not is_approved { open_move(tab, 2) }
   expect_to_fit(tab)
+}
+
+test "nor is any word from a file, or any sum of its prices" {
+  set_time_limit(240s)
+  word = "W".repeat(90)
+  var proposal = growth()
+  proposal.retiring = [Name(word)]
+  proposal.plans[0].price = 999_999.98
+  proposal.moves[0].audience.uses_any = [Name(word)]
+  tab = open_saved(proposal)
+  width = each(1280, 390)
+  tab.resize(width, 800)
+  if width == 390 { tab.click("Edit the form") }
+  choose_file(tab, file_of(["{word},{word},{word},{word},1,monthly,2027-03-31,,"]), name: word)
+  expect_to_fit(tab)
+  tab.click("Close")
+  rows = List.filled_by(2000, i => "{word}{i},{word},{word},999999.99,1,monthly,2027-03-31,,{word}")
+  choose_file(tab, file_of(rows), name: word)
+  expect_to_fit(tab)
+  tab.click("Load")
+  open_move(tab, 1)
+  expect_to_fit(tab)
+
+  if width == 390 { tab.click("See the results") }
+  tab.click("{word} ({word}0)")
+  expect_to_fit(tab)
+  tab.click("Close")
+  tab.click("Approval")
+  tab.type("Approver’s name", "Ines")
+  tab.click(css(".approval [type=checkbox]"))
+  tab.click("Approve")
+  for result in viewing.Tab.all {
+    tab.click(result.label)
+    expect_to_fit(tab)
+  }
 }
 
 test "the furthest dates that the form takes can still be shown" {

@@ -10,7 +10,7 @@ const bundle_gap = 20
 const max_threads = 40
 
 // The bands get what the gaps leave of this height, but never less than the least.
-const banded_height = 400
+const banded_height = 320
 const least_for_bands = 60
 
 // The threads that start or end in one place.

@@ -1,6 +1,8 @@
 import test_tabs { BrowserTab, css }
-import ../browsing { mended, open_saved, prepare_to_sign, sample_customers }
+import ../browsing { growth, mended, open_saved, open_with_file, prepare_to_sign, sample_customers }
+import ../files { file_of }
 import ../rules/fixtures { day }
+import ../rules/names { Name }
 import ../rules/record { Signature, approve }
 
 with test_tabs
@@ -76,4 +78,22 @@ test "the list can be sorted by what each customer will pay" {
     == List<Text>.filled(7, "Starter")
       + List<Text>.filled(12, "Team")
       + List<Text>.filled(9, "Business")
+}
+
+test "a printed list has room for long names from a file" {
+  set_time_limit(120s)
+  word = "W".repeat(90)
+  var proposal = growth()
+  proposal.retiring = [Name(word)]
+  tab = open_with_file(
+    file_of(["{word},{word},{word},999999.99,1,monthly,2027-03-31,,"]),
+    proposal: proposal,
+  )
+  tab.click("Approval")
+  tab.type("Approver’s name", "Ines")
+  tab.click("Approve")
+  tab.resize(paper_width, 1040)
+  tab.set_printing(true)
+  last = tab.bounding_box(css("tbody td:last-child"))
+  expect last.x + last.width <= F64(paper_width) and not tab.overflows_horizontally(css("html"))
 }

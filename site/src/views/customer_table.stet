@@ -84,6 +84,7 @@ pub view CustomerTable() {
     view cell(row, field) {
       match field {
         "name" => <CustomerLink account={row.account} name={row.name}/>
+        "old_plan" => <div class="plan-name alone">{row.old_plan}</div>
         "price" => "{row.spelled.price}"
         "guaranteed_through" => "{row.spelled.guaranteed_through}"
         "destination" => <div class="plan-name alone">{row.destination}</div>

@@ -21,9 +21,9 @@ test "up to 40 customers are threads, and more are bands" {
   expect tab.count(css(".band")) == 4
   for tip in tips { expect tab.count(css(".band[data-tip='{tip}']")) == 1 }
 
-  // Ten of the fifty have a fifth of the 360 pixels, at the bottom of Pro and all of Stranded.
+  // Ten of the fifty have a fifth of the 280 pixels, at the bottom of Pro and all of Stranded.
   expect tab.attribute(css(".band.blocked"), "d")
-    == "M 0 226 C 50 226 50 318 100 318 V 390 C 50 390 50 298 0 298 Z"
+    == "M 0 178 C 50 178 50 254 100 254 V 310 C 50 310 50 234 0 234 Z"
 }
 
 test "2,000 customers on 20 plans fit on one screen, with no label on another" {

@@ -4,6 +4,7 @@
 }
 
 .audience { display: grid; gap: 0.6rem; align-content: start; justify-items: start; overflow-wrap: anywhere }
+.badge { max-width: 100%; white-space: normal }
 .badges { display: flex; flex-wrap: wrap; gap: 0.3rem }
 h3 { margin: 0; font: 700 1.1rem var(--font-heading) }
 ul { margin: 0; padding: 0; list-style: none; font-size: 0.82rem }
