@@ -18,6 +18,24 @@ const quoted_bytes = 40
 pub fn read_customers(text: Str) -> List<Customer> fails Refusal { customers_in(read_sheet(text)) }
 
 fn customers_in(sheet: Sheet) -> List<Customer> fails Refusal {
+  // No row is passed over, and each gives its own customer as written.
+  claim if succeeds {
+    sheet.misshapen.is_empty() and result.size == sheet.rows.size
+  }
+
+  claim if succeeds {
+    every i, row in sheet.rows { is_as_written(result[i], row) }
+  }
+
+  claim if succeeds { 1 <= result.size <= 2000 }
+
+  // Otherwise one exception would cover two customers.
+  claim if succeeds {
+    every later in 0..result.size {
+      every earlier in 0..later { result[earlier].account != result[later].account }
+    }
+  }
+
   rows = sheet.rows
   if rows.size > max_customers { fail Refusal.too_many_customers(rows.size) }
   mistakes = sheet.misshapen
@@ -33,7 +51,23 @@ fn customers_in(sheet: Sheet) -> List<Customer> fails Refusal {
   rows.map(row => customer_in(row) else panic("each of its values has been accepted"))
 }
 
+spec fn is_as_written(customer: Customer, row: Row) -> Bool {
+  guarantee = row.value(:guaranteed_through)
+  customer.account == row.value(:account)
+    and customer.name == row.value(:customer)
+    and customer.plan.label == row.value(:plan)
+    and Usd.read(row.value(:price)) == customer.price
+    and row.value(:seats).parse_digits(10) == customer.seats
+    and customer.billing.name == row.value(:billing).lower_ascii()
+    and Date.parse(row.value(:renews)) == customer.renews_on
+    and Date.parse(guarantee) == customer.guaranteed_through
+    and guarantee.is_empty() == (customer.guaranteed_through is none)
+    and customer.features == read_features(row.value(:features))
+}
+
 fn customer_in(row: Row) -> Customer? {
+  claim if result is some(customer) { is_as_written(customer, row) }
+
   guarantee = row.value(:guaranteed_through)
   Customer {
     account: row.value(:account),
@@ -61,6 +95,8 @@ fn is_accepted(value: Str, column: Column) -> Bool {
 }
 
 fn bad_values(row: Row) -> List<Mistake> {
+  claim result.is_empty() == every column: Column { is_accepted(row.value(column), column) }
+
   Column.all.filter(column => not is_accepted(row.value(column), column)).map(column => {
     value = row.value(column)
     fault = if value.is_empty() { "It’s blank." } else { "{quoted(value)} won’t do." }
@@ -69,8 +105,16 @@ fn bad_values(row: Row) -> List<Mistake> {
 }
 
 fn repeated_accounts(rows: [Row]) -> List<Mistake> {
+  claim if result.is_empty() { has_no_repeats(rows) }
+
   var first_rows = Map<Text, Int>(), mistakes = List<Mistake>()
-  for row in rows {
+  for i, row in rows {
+    invariant every done in rows[..i] {
+      done.value(:account).is_empty() or first_rows.has(done.value(:account))
+    }
+
+    invariant if mistakes.is_empty() { has_no_repeats(rows[..i]) }
+
     account = row.value(:account)
     if account.is_empty() { continue }
     if first_rows.get(account) is some(first) {
@@ -82,6 +126,13 @@ fn repeated_accounts(rows: [Row]) -> List<Mistake> {
   }
 
   mistakes
+}
+
+spec fn has_no_repeats(rows: [Row]) -> Bool {
+  every later in 0..rows.size {
+    account = rows[later].value(:account)
+    account.is_empty() or every earlier in 0..later { rows[earlier].value(:account) != account }
+  }
 }
 
 // Each plan or feature that's over the limit is one mistake, where it first appears.

@@ -167,16 +167,18 @@ fn describe_line(line: Line, roster: Roster) -> Text {
   claim roster.source is none or result.contains(line.account)
 
   title = roster.title(line.customer, line.account)
-  var text = "{long_date(line.moves_on)}: {title} moves from {line.old_plan} to "
-    + "{line.new_plan}. Pays {dollars(line.old_price)} a month now, "
+  lost = if line.loses.is_empty() { "no feature" } else { line.loses }
+  "{long_date(line.moves_on)}: {title} moves from {line.old_plan} to {line.new_plan}. "
+    + "{describe_prices(line)} Loses {lost}. Gets notice {line.notice}."
+}
+
+fn describe_prices(line: Line) -> Text {
+  var text = "Pays {dollars(line.old_price)} a month now, "
   if line.discounted_price is some(price) and line.discount_from is some(from) {
     text.add("{dollars(price)} from {long_date(from)}, ")
   }
 
-  text.add("and {dollars(line.new_price)} from {long_date(line.new_price_from)}. ")
-  text.add(if line.loses.is_empty() { "Loses no feature. " } else { "Loses {line.loses}. " })
-  text.add("Gets notice {line.notice}.")
-  text
+  "{text}and {dollars(line.new_price)} from {long_date(line.new_price_from)}."
 }
 
 fn describe_exemption(exemption: Exemption, roster: Roster) -> Text {

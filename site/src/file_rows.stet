@@ -20,7 +20,7 @@ pub data Mistake { row: Int, column: Text, advice: Text }
 
 pub type Refusal = no_customers | too_many_customers(Int) | mistakes(List<Mistake>)
 
-pub data Row { number: Int, values: List<Text> }
+pub data Row { number: Int, values: List<Text> } where values.size == Column.all.size
 
 // `misshapen` has a mistake for each row that couldn't be cut into its values.
 pub data Sheet { rows: List<Row> = [], misshapen: List<Mistake> = [] }

@@ -87,10 +87,17 @@ pub fn migration_list(record: Record) -> List<Line> {
 
   // Lines with the same date keep the customers' order.
   var places = Map<Text, Int>()
-  for place, case in record.cases { places[case.customer.account] = place }
-  sorted = lines.sorted_by(
-    line => (line.moves_on, places.get(line.account) else panic("a line is for a case"))
-  )
+  for place, case in record.cases {
+    invariant every done in record.cases[..place] { places.has(done.customer.account) }
+
+    places[case.customer.account] = place
+  }
+
+  prove every line in lines { places.has(line.account) } by { is_fair_if_from_notice(line, record) }
+
+  sorted = lines.sorted_by(line => {
+    (line.moves_on, places.get(line.account) else panic("each line is for one of the cases"))
+  })
 
   // The notices hold just those who move, so the record's claims carry over to each line.
   spec told = record.notices.flat_map(it => it.recipients)
@@ -138,6 +145,7 @@ spec fn wrongs_nobody(line: Line, record: Record) -> Bool {
 proof fn is_fair_if_from_notice(line: Line, record: Record) {
   require is_from_notice(line, record.notices)
   claim wrongs_nobody(line, record)
+  claim any case in record.cases { case.customer.account == line.account }
 
   recipients = record.notices[line.notice - 1].recipients
   if recipients.first_where(it => is_line_for(line, it)) is some(migration) {

@@ -76,7 +76,7 @@ pub fn CustomerV1.upgraded(self) -> Customer {
     plan: plan_for(@plan),
     price: @price,
     seats: @seats,
-    features: @features.map(feature_for),
+    features: @features.map(it => feature_for(it)),
     billing: @billing,
     renews_on: @renews_on,
     guaranteed_through: @guaranteed_through,
@@ -85,7 +85,7 @@ pub fn CustomerV1.upgraded(self) -> Customer {
 
 pub fn ProposalV1.upgraded(self) -> Proposal {
   Proposal {
-    retiring: @retiring.map(plan_for),
+    retiring: @retiring.map(it => plan_for(it)),
     explanation: @explanation,
     schedule: @schedule,
     plans: @plans.map(plan => plan.upgraded()),
@@ -100,7 +100,7 @@ fn PlanV1.upgraded(self) -> Plan {
     name: @name,
     price: @price,
     seat_limit: @seat_limit,
-    features: @features.map(feature_for),
+    features: @features.map(it => feature_for(it)),
   }
 }
 
@@ -108,12 +108,12 @@ fn MoveV1.upgraded(self) -> Move {
   Move {
     id: @id,
     audience: Audience {
-      plan: @audience.plan.map(plan_for),
+      plan: @audience.plan.map(it => plan_for(it)),
       billing: @audience.billing,
       min_seats: @audience.min_seats,
       max_seats: @audience.max_seats,
-      uses_any: @audience.uses_any.map(feature_for),
-      uses_none: @audience.uses_none.map(feature_for),
+      uses_any: @audience.uses_any.map(it => feature_for(it)),
+      uses_none: @audience.uses_none.map(it => feature_for(it)),
     },
     plan_id: @plan_id,
     timing: @timing,

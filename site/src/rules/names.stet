@@ -2,8 +2,8 @@
 // compare them by `is_same` and `is_in`, and never by `==`.
 import unicode
 
+// Only `Name.new` makes one, even when it's read from storage.
 pub type Name { pub readonly label: Text, pub readonly folded: Text }
-  claim @folded == unicode.name_key(@label)
 
 pub type OldPlan = Name
 pub type Feature = Name
@@ -17,17 +17,13 @@ pub Name is FromText {
 }
 
 pub fn Name.new(label: Str) -> Name {
-  claim result.label == label
+  // This is how new plans' names are compared.
+  claim result.label == label and result.folded == unicode.name_key(label)
 
   Name { label, folded: unicode.name_key(label) }
 }
 
-pub fn Name.is_same(self, other: Name) -> Bool {
-  // This is how new plans' names are compared.
-  claim result == (unicode.name_key(@label) == unicode.name_key(other.label))
-
-  @folded == other.folded
-}
+pub fn Name.is_same(self, other: Name) -> Bool { @folded == other.folded }
 
 pub fn Name.is_in(self, names: [Name]) -> Bool { names.any(name => @is_same(name)) }
 

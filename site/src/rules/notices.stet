@@ -32,13 +32,42 @@ pub fn group_notices(migrations: [Migration], explanation: Str) -> List<Notice> 
   claim every notice in result { notice.wording == notice.terms.wording(explanation) }
 
   var groups = Map<Terms, List<Migration>>()
-  for migration in migrations {
+  for i, migration in migrations {
+    invariant every done in migrations[..i] { groups.has(terms_of(done)) }
+    invariant every terms, recipients in groups {
+      recipients == migrations[..i].filter(other => terms_of(other) == terms)
+    }
+
     groups.get_or_insert(terms_of(migration), []).push(migration)
   }
 
   var notices = List<Notice>()
   for terms, recipients in groups {
-    notices.push(Notice { terms, wording: terms.wording(explanation), recipients })
+    invariant every other, _ in groups {
+      notices.any(notice => notice.terms == other) == not _rest.has(other)
+    }
+
+    invariant every notice in notices {
+      notice.recipients == migrations.filter(other => terms_of(other) == notice.terms)
+    }
+
+    // A group is complete from the moment that it's made.
+    invariant every one: Migration {
+      notices.flat_map(notice => notice.recipients).count_of(one)
+        == if notices.any(notice => notice.terms == terms_of(one)) {
+          migrations.count_of(one)
+        } else {
+          0
+        }
+    }
+
+    prove recipients == migrations.filter(other => terms_of(other) == terms)
+    prove every migration in recipients { terms_of(migration) == terms }
+    group = Notice { terms, wording: terms.wording(explanation), recipients }
+
+    // Without this step, the second invariant takes the prover a minute.
+    prove group.recipients == migrations.filter(other => terms_of(other) == group.terms)
+    notices.push(group)
   }
 
   notices

@@ -23,6 +23,16 @@ pub fn Roster.new(
   first_plans: [OldPlan] = [],
   first_features: [Feature] = [],
 ) -> Roster {
+  // Everyone is there, in their order, and only spelling has changed.
+  claim result.customers.size == customers.size and result.source == source
+  claim every i, customer in customers { result.customers[i].has_same_facts(customer) }
+
+  // The form offers every plan and feature that a customer has.
+  claim every customer in customers {
+    customer.plan.is_in(result.plans)
+      and every feature in customer.features { feature.is_in(result.features) }
+  }
+
   plans = distinct(first_plans + customers.map(customer => customer.plan))
   features = distinct(first_features + customers.flat_map(customer => customer.features))
   respelled = customers.map(customer => Customer {
@@ -46,9 +56,17 @@ pub fn Roster.title(self, name: Str, account: Str) -> Text {
 pub fn Roster.title_of(self, customer: Customer) -> Text { @title(customer.name, customer.account) }
 
 // What the form already names stays on offer there, even if no customer has it.
-pub fn Roster.plans_with(self, named: [OldPlan]) -> List<OldPlan> { distinct(@plans + named) }
+pub fn Roster.plans_with(self, named: [OldPlan]) -> List<OldPlan> {
+  claim every plan in named { plan.is_in(result) }
 
-pub fn Roster.features_with(self, named: [Feature]) -> List<Feature> { distinct(@features + named) }
+  distinct(@plans + named)
+}
+
+pub fn Roster.features_with(self, named: [Feature]) -> List<Feature> {
+  claim every feature in named { feature.is_in(result) }
+
+  distinct(@features + named)
+}
 
 pub fn Roster.spell(self, features: [Feature]) -> List<Feature> {
   features.map(feature => feature.as_in(@features))

@@ -34,6 +34,7 @@ data Details {
 }
 
 pub fn terms_of(migration: Migration) -> Terms {
+  claim never panics
   claim result.plan == migration.plan and result.lost == migration.lost_features()
   claim (result.change == :higher) == (migration.plan.price > migration.customer.price)
   claim (result.change == :lower) == (migration.plan.price < migration.customer.price)
