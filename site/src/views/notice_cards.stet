@@ -1,6 +1,7 @@
 import icons { Icon }
 import widgets/toasts
 import ../desk
+import ../rules/names { Name }
 import ../rules/notices { Notice, group_notices }
 import ../rules/wording { Terms }
 import ./customer_sheet { CustomerLink }
@@ -81,11 +82,12 @@ view Wording(pieces: [Piece]) {
   </p>
 }
 
-// No letter fills in brackets that were typed in a plan's name or in the reason. So the blanks are
-// found in a second wording, which has a dash for each of those.
+// No letter fills in brackets that are in the reason, or in a plan's or a feature's name. So the
+// blanks are found in a second wording, which has a dash for each of those.
 fn cut_at_blanks(notice: Notice, explanation: Str) -> List<Piece> {
   var terms = copy notice.terms
   terms.plan.name = without_brackets(terms.plan.name)
+  terms.lost = terms.lost.map(feature => Name(without_brackets(feature.label)))
 
   var pieces = List<Piece>(), from = 0
   for at, byte in terms.wording(without_brackets(explanation)).bytes {

@@ -1,5 +1,6 @@
 import test_tabs { css, open_tab }
-import ../browsing { enter, mended, open_saved }
+import ../browsing { enter, mended, open_saved, open_with_file }
+import ../files { file_a }
 
 with test_tabs
 
@@ -63,4 +64,11 @@ test "the notices follow the reason and a plan's name as they're edited" {
   enter(tab, "The reason to give customers", "")
   enter(tab, css("#plan-1 [name=name]"), "É")
   expect tab.texts(css(".letter"))[0].contains("É, which has room for 5 seats. É costs $29")
+}
+
+test "brackets in a feature's name aren't shown as a blank either" {
+  tab = open_with_file(file_a.replace("Webhooks", "Hooks [beta]"))
+  tab.click("Notices")
+  expect tab.has_text(css(".notice:nth-of-type(1) .letter"), "you will lose:\n• Hooks [beta]")
+  expect tab.texts(css(".notice:nth-of-type(1) mark")).last() == "[move date]"
 }
