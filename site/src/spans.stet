@@ -18,11 +18,15 @@ pub table Phase | label: Str {
 pub data Span { from: Date, until: Date }
 pub data Stretch { span: Span, phase: Phase, price: Price }
 
-// Whole months, which take in every date that's drawn and leave room to see the last price.
-pub fn whole_span(migrations: [Migration], schedule: Schedule) -> Span {
+// Whole months, which take in every date that's drawn and leave room to see the last price. A
+// file can have guarantees that ended years before it was loaded, and those don't stretch it.
+pub fn whole_span(migrations: [Migration], schedule: Schedule, loaded_on: Date?) -> Span {
   dates = migrations.flat_map(it => turning_points(it, schedule))
     + [schedule.notice_on, schedule.notice_ends_on()]
-  (some(first), some(last)) = (dates.min(), dates.max()) else panic("there are two dates at least")
+  starts = dates.filter(day => day >= (loaded_on else day))
+    + migrations.map(it => it.moves_on)
+    + [schedule.notice_on]
+  (some(first), some(last)) = (starts.min(), dates.max()) else panic("the notices have a date")
   Span { from: first.with_day(1), until: months_after(last.with_day(1), 2) }
 }
 
@@ -40,7 +44,7 @@ pub fn Span.ticks(self) -> List<Date> {
 pub fn stretches(migration: Migration, schedule: Schedule, whole: Span) -> List<Stretch> {
   var found = List<Stretch>()
   cuts = turning_points(migration, schedule) + [whole.from, schedule.notice_ends_on()]
-  for from in cuts.sorted() {
+  for from in cuts.filter(day => day >= whole.from).sorted() {
     (phase, price) = (phase_on(from, migration, schedule), migration.price_on(from))
     if edit found.last() is some(last) {
       if last.phase == phase and last.price == price { continue }

@@ -152,6 +152,10 @@ test "nor if the browser has no room to save it" {
   load(tab, file_a)
   expect tab.is_visible("This browser has no room to save those customers, so nothing was loaded.")
   expect tab.texts(css(".verdict-pill")) == ["Ready to approve"] and tab.is_disabled("Undo")
+
+  tab.set_storage_full(false)
+  load(tab, file_a)
+  expect tab.is_visible("Retire Pro")
 }
 
 test "a tab that's behind makes no exception for an account that another's load has removed" {

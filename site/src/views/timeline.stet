@@ -7,7 +7,7 @@ import ./customer_sheet { CustomerLink }
 import ./paged { Paged }
 
 pub view Timeline() {
-  live whole = whole_span(desk.migrations, desk.schedule)
+  live whole = whole_span(desk.migrations, desk.schedule, desk.roster.source?.loaded_on)
   live lanes = desk.migrations.sorted_by(it => it.moves_on)
   live staying = desk.cases.size - desk.migrations.size
 
@@ -57,7 +57,7 @@ view Lane(migration: Migration, whole: Span) {
     </span>
     <div class="track">
       <Bar class="notice-period" span={notice_period} whole={whole}/>
-      if guarantee_ends_on(migration) is some(until) {
+      if guarantee_ends_on(migration) is some(until) and until >= whole.from {
         <Bar
           class="guarantee"
           span={Span { from: whole.from, until }}

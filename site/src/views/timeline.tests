@@ -1,5 +1,6 @@
 import test_tabs { BrowserTab, css, open_tab }
-import ../browsing { hasty, open_saved }
+import ../browsing { hasty, open_saved, open_with_file }
+import ../files { file_a }
 
 with test_tabs
 
@@ -52,4 +53,12 @@ test "lanes are in date order, and their breaches go as they're fixed" {
   tab.click("Begin moves on May 7, 2027")
   tab.click("Timeline")
   expect tab.count(css(".track .breach")) == 0
+}
+
+test "a guarantee that was long over when its file was loaded doesn't stretch the timeline" {
+  tab = open_with_file(file_a.replace("2027-08-31", "2019-08-31"))
+  tab.click("Timeline")
+  expect tab.texts(css(".tick"))[..2] == ["Mar 2027", "Apr 2027"]
+  expect tab.count(css(".track .guarantee")) == 0
+  expect tip(tab, "[data-account=A3] .unchanged") == "$60 from Mar 1, 2027"
 }
