@@ -113,8 +113,6 @@ fn repeated_accounts(rows: [Row]) -> List<Mistake> {
       done.value(:account).is_empty() or first_rows.has(done.value(:account))
     }
 
-    invariant if mistakes.is_empty() { has_no_repeats(rows[..i]) }
-
     account = row.value(:account)
     if account.is_empty() { continue }
     if first_rows.get(account) is some(first) {

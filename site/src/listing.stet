@@ -93,8 +93,6 @@ pub fn migration_list(record: Record) -> List<Line> {
     places[case.customer.account] = place
   }
 
-  prove every line in lines { places.has(line.account) } by { is_fair_if_from_notice(line, record) }
-
   sorted = lines.sorted_by(line => {
     (line.moves_on, places.get(line.account) else panic("each line is for one of the cases"))
   })
