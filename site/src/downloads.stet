@@ -140,8 +140,16 @@ pub fn record_as_text(record: Record) -> Text {
   text.add(
     section("Exemptions", exemption_list(record).map(it => describe_exemption(it, record.roster)))
   )
-  for i, notice in record.notices {
-    invariant every done in record.notices[..i] { text.contains(done.wording) }
+  text.add(all_wordings(record.notices))
+  text
+}
+
+fn all_wordings(notices: [Notice]) -> Text {
+  claim every notice in notices { result.contains(notice.wording) }
+
+  var text = ""
+  for i, notice in notices {
+    invariant every done in notices[..i] { text.contains(done.wording) }
 
     text.add("\n=== Notice {i + 1} ===\n\n{notice.wording}\n")
   }
