@@ -1,8 +1,12 @@
-// Approvals that were saved before paid years and retired names were checked.
+// Approvals that were saved before paid years and retired names were checked, and before customers
+// could be loaded.
 import codec
+import json
 import sha256 { sha256 }
 import test_tabs { BrowserTab, css, open_tab }
-import ./browsing { enter, prepare_to_sign }
+import ./browsing { approved_by, enter, mended, prepare_to_sign }
+import ./rules/made_up { classic_plus, phone_support, solo }
+import ./rules/request { Request }
 
 with test_tabs
 
@@ -67,4 +71,22 @@ test "a sound one opens approved, with the very list, letters and record that it
     "fbc3bc77ee2e85bb1397dbcf0bc153e4465a7cab31daf0d04293b5089abde0e5",
     "6d77eac7ac39dc29bde8625b9c46abeb42e715ffc6837b4d7b64f9103ef5f886",
   ]
+}
+
+test "every part of an earlier request is read as it was" {
+  expect json.try_decode<Request>(mended_text) == approved_by("Ines", mended())
+
+  // These are the names and conditions that the sample's form doesn't use.
+  text = mended_text
+    .replace(`"retiring":["classic",`, `"retiring":["solo",`)
+    .replace(
+      `{"max_seats":5,"uses_any":[]`,
+      `{"plan":"classic_plus","billing":"yearly","uses_any":["phone_support"]`,
+    )
+  var proposal = mended()
+  proposal.retiring[0] = solo
+  edit audience = proposal.moves[0].audience
+  (audience.plan, audience.billing, audience.max_seats) = (classic_plus, :yearly, none)
+  audience.uses_any = [phone_support]
+  expect json.try_decode<Request>(text)?.proposal == proposal
 }
