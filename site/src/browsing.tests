@@ -2,6 +2,7 @@
 // out on March 8, its moves begin on April 30, and its notice period ends on May 7.
 import json
 import test_tabs { BrowserTab, css, open_blank_tab }
+import ./files { file_b }
 import ./rules/fixtures { day }
 import ./rules/names { Name }
 import ./rules/proposal { Move, Plan, Proposal, Schedule }
@@ -135,4 +136,26 @@ pub fn open_with_file(contents: [u8], proposal: Proposal = growth()) -> BrowserT
   tab = open_saved(proposal)
   load(tab, contents)
   tab
+}
+
+// Loads file B into a form that moves all three of its customers to Growth.
+pub fn open_coded_draft() -> BrowserTab {
+  var proposal = growth()
+  proposal.retiring = [Name("pro_2019"), Name("lite_v1")]
+  proposal.plans[0].features = [Name("csv_exp")]
+  open_with_file(file_b, proposal: proposal)
+}
+
+pub fn approve_coded_draft(tab: BrowserTab) {
+  tab.click("Approval")
+  tab.type("Approver’s name", "Ines")
+  tab.click("I accept that 2 customers will lose a feature")
+  tab.click("Approve")
+}
+
+// Returns an approved request's list, letters and record.
+pub fn download_all(tab: BrowserTab) -> List<Text> {
+  before = tab.downloads().size
+  for name in ["list", "letters", "record"] { tab.click("Download the {name}") }
+  tab.downloads()[before..].map(file => Text(file.body.utf8() else panic("it's saved as UTF-8")))
 }

@@ -1,10 +1,12 @@
-// Approvals that were saved before paid years and retired names were checked, and before customers
-// could be loaded.
+// Approvals that earlier versions of the page saved: before paid years and retired names were
+// checked, before customers could be loaded, and before there were names in letters.
 import codec
 import json
 import sha256 { sha256 }
 import test_tabs { BrowserTab, css, open_tab }
-import ./browsing { approved_by, enter, mended, prepare_to_sign }
+import ./browsing {
+  approve_coded_draft, approved_by, download_all, enter, mended, open_coded_draft, prepare_to_sign,
+}
 import ./rules/made_up { classic_plus, phone_support, solo }
 import ./rules/request { Request }
 
@@ -13,6 +15,9 @@ with test_tabs
 // That version of the page wrote this. It's the mended sample with Move 2 at once, signed by Ines.
 const hasty_text: Str = embed "earlier_approval.json"
 const mended_text = hasty_text.replace("at_start", "at_renewal")
+
+// A later version wrote this, just before names in letters. It has file B, and Ines signed it too.
+const coded_text: Str = embed "coded_approval.json"
 
 const lapse = "Ines’s approval of March 1, 2027 no longer holds, since today’s rules refuse this "
   + "request. It’s a draft again."
@@ -89,4 +94,16 @@ test "every part of an earlier request is read as it was" {
   (audience.plan, audience.billing, audience.max_seats) = (classic_plus, :yearly, none)
   audience.uses_any = [phone_support]
   expect json.try_decode<Request>(text)?.proposal == proposal
+}
+
+test "file B's downloads are as they were before names in letters, whenever it was approved" {
+  set_time_limit(120s)
+  is_earlier = each(true, false)
+  tab = if is_earlier { open_stored(coded_text) } else { open_coded_draft() }
+  if is_earlier { tab.click("Approved") } else { approve_coded_draft(tab) }
+  expect download_all(tab).map(text => codec.hex(sha256(text))) == [
+    "2956ed71e65559bb594f0652c2aeb8b66542619c78b11872823c83f90b0df1ab",
+    "26ac327889ba74d8cfdab52337789f883dfd2c8c50564a896548842a1fedd6f2",
+    "582ca426dcbfea9c0c491bc343b6fd752b968c5235427f72f8e8843b969c26a1",
+  ]
 }

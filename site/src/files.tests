@@ -13,6 +13,15 @@ pub const rows_of_a: List<Text> = [
 
 pub const file_a = file_of(rows_of_a)
 
+// An export that calls its plans and features by codes.
+pub const rows_of_b: List<Text> = [
+  "B1,Moss & Reed,pro_2019,40,3,monthly,2027-03-31,,csv_exp; wh_out; Sandbox",
+  "B2,Kiln Studio,pro_2019,60,2,monthly,2027-03-10,,csv_exp",
+  "B3,Dune Books,lite_v1,10,1,monthly,2027-03-20,,wh_out",
+]
+
+pub const file_b = "{headings.replace(",Region", "")}\n{rows_of_b.join("\n")}\n"
+
 pub fn file_of(rows: [Text]) -> Text { "{headings}\n{rows.join("\n")}\n" }
 
 // As many plans and features as a file can have. Each customer uses about half of the features, and
