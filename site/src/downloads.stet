@@ -7,6 +7,7 @@ import ./rules/calendar { long_date }
 import ./rules/customers { Customer }
 import ./rules/money { dollars }
 import ./rules/notices { Notice }
+import ./rules/proposal { Proposal }
 import ./rules/record { Record }
 import ./rules/roster { Roster }
 import ./rules/wording { letter }
@@ -94,7 +95,7 @@ fn cells_of(line: Line) -> List<Text> {
 pub fn all_letters(record: Record) -> Text {
   claim every case in record.cases {
     if case.outcome is :moved(migration) {
-      result.contains(letter(migration, record.proposal.explanation))
+      result.contains(letter(migration, record.proposal.explanation, record.proposal.letter_names))
     }
   }
 
@@ -102,23 +103,24 @@ pub fn all_letters(record: Record) -> Text {
   var text = ""
   for i, notice in record.notices {
     for j, migration in notice.recipients {
-      invariant has_letters(text, record.notices[..i], record.proposal.explanation)
+      invariant has_letters(text, record.notices[..i], record.proposal)
       invariant every done in notice.recipients[..j] {
-        text.contains(letter(done, record.proposal.explanation))
+        text.contains(letter(done, record.proposal.explanation, record.proposal.letter_names))
       }
 
       recipient = record.roster.title_of(migration.customer)
       text.add("=== Notice {i + 1}, to send to {recipient} on {sent_on} ===\n\n")
-      text.add("{letter(migration, record.proposal.explanation)}\n\n")
+      text.add(letter(migration, record.proposal.explanation, record.proposal.letter_names))
+      text.add("\n\n")
     }
   }
 
   text
 }
 
-spec fn has_letters(text: Str, notices: [Notice], explanation: Str) -> Bool {
+spec fn has_letters(text: Str, notices: [Notice], proposal: Proposal) -> Bool {
   every notice in notices {
-    every migration in notice.recipients { text.contains(letter(migration, explanation)) }
+    every migration in notice.recipients { text.contains(letter(migration, proposal.explanation, proposal.letter_names)) }
   }
 }
 

@@ -6,7 +6,6 @@ import ./rules/migration { Migration }
 import ./rules/money { Usd }
 import ./rules/notices { Notice }
 import ./rules/record { Record, has_notice_run, may_charge }
-import ./rules/wording { names_every_loss }
 
 pub data Line {
   moves_on: Date,
@@ -117,7 +116,9 @@ spec fn is_line_for(line: Line, migration: Migration) -> Bool {
   (line.account, line.customer, line.old_plan)
       == (customer.account, customer.name, customer.plan.label)
     and (line.new_plan, line.moves_on) == (migration.plan.name, migration.moves_on)
-    and names_every_loss(line.loses, migration)
+    and every feature in customer.features {
+      feature.is_in(migration.plan.features) or line.loses.contains(feature.label)
+    }
     and every day: Date { listed_price(line, day) == migration.price_on(day) }
 }
 

@@ -3,6 +3,7 @@
 import time { Date }
 import unicode
 import ./rules/customers { Customer }
+import ./rules/letter_names { Kind }
 import ./rules/made_up { all_features }
 import ./rules/money { Usd }
 import ./rules/names { Name }
@@ -73,6 +74,14 @@ pub fn spoils_paid_year(journey: Journey, proposal: Proposal) -> Bool {
 pub fn losses(journey: Journey) -> List<Text> {
   used = all_features.filter(feature => has_name(journey.customer.features, feature))
   used.filter(feature => not has_name(journey.plan.features, feature)).map(feature => feature.label)
+}
+
+pub fn told_as(label: Str, kind: Kind, proposal: Proposal) -> Text {
+  for entry in proposal.letter_names.entries {
+    if entry.kind == kind and has_name([entry.original], Name(label)) { return entry.words }
+  }
+
+  label
 }
 
 pub fn shift(day: Date, days: Int) -> Date { Date.from_day_number(day.day_number() + days) }

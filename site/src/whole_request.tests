@@ -5,9 +5,10 @@ import random { Rng }
 import time { Date }
 import ./customer_file { read_customers }
 import ./downloads { all_letters, customers_as_csv, list_as_csv, record_as_text }
-import ./model { Journey, fate_of, faults_of, losses, shift, spoils_paid_year }
+import ./model { Journey, fate_of, faults_of, losses, shift, spoils_paid_year, told_as }
 import ./rules/customers { Billing, Customer }
 import ./rules/fixtures { day }
+import ./rules/letter_names { Kind, LetterNames }
 import ./rules/made_up { all_features, old_plans, roster_of }
 import ./rules/money { Price, Usd }
 import ./rules/names { Name }
@@ -53,8 +54,8 @@ test "each letter is the model's, and is its group's wording with the blanks fil
   sent_on = spell_date(record.proposal.schedule.notice_on)
   var expected = ""
   for journey in journeys.sorted_by(it => notice_of(it, record)) {
-    (number, text) = (notice_of(journey, record), letter_for(journey))
-    expect fill_blanks(record.notices[number - 1].wording, journey) == text
+    (number, text) = (notice_of(journey, record), letter_for(journey, record.proposal))
+    expect fill_blanks(record.notices[number - 1].wording, journey, record.proposal) == text
     expected.add(
       "=== Notice {number}, to send to {shown(journey.customer, record)} on {sent_on} ===\n\n"
     )
@@ -84,6 +85,13 @@ test "the downloaded record is the model's, and names each affected customer onc
   }
 
   expect text.ends_with(expected)
+}
+
+test "the downloaded list is the same with names in letters as without" (seed: u32) {
+  record = draw_record(seed).0
+  plain =
+    approve(Proposal { ..record.proposal, letter_names: LetterNames {} }, record.roster, signature)
+  expect plain.map(it => list_as_csv(it)) == list_as_csv(record)
 }
 
 test "random customers come back from their file as they were" (seed: u32) {
@@ -178,15 +186,16 @@ fn lines_or_none(lines: [Text]) -> Text {
   if lines.is_empty() { "None." } else { lines.join("\n") }
 }
 
-fn letter_for(journey: Journey) -> Text {
+fn letter_for(journey: Journey, proposal: Proposal) -> Text {
   (customer, plan, move) = (journey.customer, journey.plan, journey.move)
   (moves_on, price) = (spell_date(journey.moves_on), spell_price(plan.price))
   room = plan.seat_limit.map(limit => "room for {limit} seats") else "no limit on seats"
+  old_plan = told_as(customer.plan.label, :plan, proposal)
   var comparison = "the same as"
   if plan.price > customer.price { comparison = "more than" }
   if plan.price < customer.price { comparison = "less than" }
 
-  var text = "Dear {customer.name},\n\nWe’re retiring {customer.plan.label}. On {moves_on}, your "
+  var text = "Dear {customer.name},\n\nWe’re retiring {old_plan}. On {moves_on}, your "
     + "account will move to {plan.name}, which has {room}.\n\nIt’s old.\n\n{plan.name} costs "
     + "{price} a month, which is {comparison} the {spell_price(customer.price)} that you pay now. "
   if journey.held_through is some(last_day) {
@@ -205,16 +214,16 @@ fn letter_for(journey: Journey) -> Text {
     text.add("has every feature that you use today.")
   } else {
     text.add("doesn’t have everything that you use today. On {moves_on}, you will lose:\n• ")
-    text.add(losses(journey).join("\n• "))
+    text.add(losses(journey).map(label => told_as(label, :feature, proposal)).join("\n• "))
   }
 
   "{text}\n\nThank you for staying with us."
 }
 
-fn fill_blanks(wording: Str, journey: Journey) -> Text {
+fn fill_blanks(wording: Str, journey: Journey, proposal: Proposal) -> Text {
   wording
     .replace("[customer]", journey.customer.name)
-    .replace("[current plan]", journey.customer.plan.label)
+    .replace("[current plan]", told_as(journey.customer.plan.label, :plan, proposal))
     .replace("[current price]", spell_price(journey.customer.price))
     .replace("[move date]", spell_date(journey.moves_on))
     .replace("[last guaranteed day]", journey.held_through.map(spell_date) else "?")
@@ -257,7 +266,20 @@ fn draw_request(edit rng: Rng) -> (Proposal, List<Customer>) {
     }
   }
 
+  proposal.letter_names = draw_names(edit rng)
   (proposal, customers)
+}
+
+// A name may be given twice, or be another's in the file, or be for something that no file has.
+fn draw_names(edit rng: Rng) -> LetterNames {
+  originals = shouted(old_plans + all_features) + [Name("gone")]
+  words: List<Text> = ["", "Extras", " The “old” one ", "Solo", "Audit log"]
+  var names = LetterNames {}
+  for _ in 0..pick(edit rng, [0, 3, 20]) {
+    names.give(pick(edit rng, Kind.all), pick(edit rng, originals), pick(edit rng, words))
+  }
+
+  names
 }
 
 fn draw_customer(edit rng: Rng, id: Int, first_day: Date) -> Customer {

@@ -1,4 +1,5 @@
 // Customers share a notice only if their terms are the same, so its wording is true of them all.
+import ./letter_names { LetterNames }
 import ./migration { Migration }
 import ./wording { Terms, is_wording_for, names_every_loss, terms_of }
 
@@ -7,11 +8,14 @@ pub type Notice {
   pub readonly wording: Text,
   pub readonly recipients: List<Migration>,
 }
-  claim every migration in @recipients { names_every_loss(@wording, migration) }
   claim every migration in @recipients { is_wording_for(@wording, migration) }
   claim every migration in @recipients { terms_of(migration) == @terms }
 
-pub fn group_notices(migrations: [Migration], explanation: Str) -> List<Notice> {
+pub fn group_notices(
+  migrations: [Migration],
+  explanation: Str,
+  names: LetterNames,
+) -> List<Notice> {
   // Everyone gets a notice, only one, and one that has their own terms.
   claim every migration in migrations {
     any notice in result { notice.recipients.has(migration) }
@@ -29,7 +33,10 @@ pub fn group_notices(migrations: [Migration], explanation: Str) -> List<Notice> 
     }
   }
 
-  claim every notice in result { notice.wording == notice.terms.wording(explanation) }
+  claim every notice in result { notice.wording == notice.terms.wording(explanation, names) }
+  claim every notice in result {
+    every migration in notice.recipients { names_every_loss(notice.wording, migration, names) }
+  }
 
   var groups = Map<Terms, List<Migration>>()
   for i, migration in migrations {
@@ -63,7 +70,7 @@ pub fn group_notices(migrations: [Migration], explanation: Str) -> List<Notice> 
 
     prove recipients == migrations.filter(other => terms_of(other) == terms)
     prove every migration in recipients { terms_of(migration) == terms }
-    group = Notice { terms, wording: terms.wording(explanation), recipients }
+    group = Notice { terms, wording: terms.wording(explanation, names), recipients }
 
     // Without this step, the second invariant takes the prover a minute.
     prove group.recipients == migrations.filter(other => terms_of(other) == group.terms)

@@ -4,6 +4,7 @@ import json { Json }
 import time { Date }
 import ./calendar { FormDate, days_after }
 import ./customers { Billing, Customer }
+import ./letter_names { LetterNames }
 import ./money { Percent, Price }
 import ./names { Feature, OldPlan }
 
@@ -64,6 +65,7 @@ pub data Proposal {
   plans: List<Plan> = [],
   moves: List<Move> = [],
   exceptions: Map<Text, Exception> = Map(),  // By the customer's account.
+  letter_names: LetterNames = LetterNames {},
 }
 
 pub Proposal is Json

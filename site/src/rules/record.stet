@@ -42,14 +42,16 @@ pub type Record {
   claim every case in @cases {
     if case.outcome is :moved(migration) { can_leave_first(migration, @proposal.schedule) }
   }
-  // A customer's notice names every feature that they use and would lose.
+  // A customer's notice names every feature that they use and would lose, by its name in letters.
   claim every case in @cases {
     if case.outcome is :moved(migration) {
       any notice in @notices { notice.recipients.has(migration) }
     }
   }
   claim every notice in @notices {
-    every migration in notice.recipients { names_every_loss(notice.wording, migration) }
+    every migration in notice.recipients {
+      names_every_loss(notice.wording, migration, @proposal.letter_names)
+    }
   }
   // Nobody gets two notices, and nobody who stays gets one.
   claim is_permutation(
@@ -161,6 +163,10 @@ pub fn approve(proposal: Proposal, roster: Roster, signature: Signature) -> Reco
   if not find_gaps(proposal, roster.customers, signature.signed_on).is_empty() { return none }
   cases = review(proposal, roster.customers)
   if cases.any(case => not case.faults(proposal.schedule).is_empty()) { return none }
-  notices = group_notices(cases.filter_map(case => case.migration()), proposal.explanation)
+  notices = group_notices(
+    cases.filter_map(case => case.migration()),
+    proposal.explanation,
+    proposal.letter_names,
+  )
   Record { proposal, roster, signature, cases, notices }
 }

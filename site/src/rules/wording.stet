@@ -1,6 +1,7 @@
 // The words of a notice. They come from the terms, which a group shares, and from details that are
 // each customer's own. One function writes both a group's wording and a customer's letter.
 import ./calendar { days_after, long_date }
+import ./letter_names { LetterNames }
 import ./migration { Migration }
 import ./money { Percent, Price, dollars }
 import ./names { Feature }
@@ -19,7 +20,7 @@ pub data Terms {
   change: PriceChange,
   is_price_held: Bool,
   discount: Discount?,
-  lost: List<Feature>,
+  lost: List<Feature>,  // By the file's names, so that a name in letters never merges two groups.
 }
 
 // The defaults are the blanks that a group's wording shows.
@@ -62,9 +63,9 @@ pub fn terms_of(migration: Migration) -> Terms {
   }
 }
 
-fn details_of(migration: Migration) -> Details {
+fn details_of(migration: Migration, names: LetterNames) -> Details {
   spec customer = migration.customer
-  claim result.name == customer.name and result.old_plan == customer.plan.label
+  claim result.name == customer.name and result.old_plan == names.in_letters(:plan, customer.plan)
   claim result.old_price == dollars(customer.price)
   claim result.moves_on == long_date(migration.moves_on)
   claim result.discount_from == long_date(migration.charged_from)
@@ -75,7 +76,7 @@ fn details_of(migration: Migration) -> Details {
 
   Details {
     name: migration.customer.name,
-    old_plan: migration.customer.plan.label,
+    old_plan: names.in_letters(:plan, migration.customer.plan),
     old_price: dollars(migration.customer.price),
     moves_on: long_date(migration.moves_on),
     held_through: long_date(days_after(migration.charged_from, -1)),
@@ -85,9 +86,9 @@ fn details_of(migration: Migration) -> Details {
 }
 
 // The text itself names every feature that the customer uses and that their new plan lacks.
-pub spec fn names_every_loss(text: Str, migration: Migration) -> Bool {
+pub spec fn names_every_loss(text: Str, migration: Migration, names: LetterNames) -> Bool {
   every feature in migration.customer.features {
-    feature.is_in(migration.plan.features) or text.contains(feature.label)
+    feature.is_in(migration.plan.features) or text.contains(names.in_letters(:feature, feature))
   }
 }
 
@@ -96,8 +97,8 @@ pub spec fn is_wording_for(text: Str, migration: Migration) -> Bool {
   tells(text, terms_of(migration), Details {})
 }
 
-pub spec fn is_letter_for(text: Str, migration: Migration) -> Bool {
-  tells(text, terms_of(migration), details_of(migration))
+pub spec fn is_letter_for(text: Str, migration: Migration, names: LetterNames) -> Bool {
+  tells(text, terms_of(migration), details_of(migration, names))
 }
 
 // The claims on `terms_of` and `details_of` say that these are the customer's own.
@@ -128,28 +129,28 @@ spec fn tells_of_price(text: Str, terms: Terms, details: Details) -> Bool {
     }
 }
 
-pub fn letter(migration: Migration, explanation: Str) -> Text {
-  claim names_every_loss(result, migration)
-  claim is_letter_for(result, migration)
+pub fn letter(migration: Migration, explanation: Str, names: LetterNames) -> Text {
+  claim names_every_loss(result, migration, names)
+  claim is_letter_for(result, migration, names)
 
-  write(terms_of(migration), details_of(migration), explanation)
+  write(terms_of(migration), details_of(migration, names), explanation, names)
 }
 
-pub fn Terms.wording(self, explanation: Str) -> Text {
-  claim every feature in @lost { result.contains(feature.label) }
+pub fn Terms.wording(self, explanation: Str, names: LetterNames) -> Text {
+  claim every feature in @lost { result.contains(names.in_letters(:feature, feature)) }
   claim tells(result, self, Details {})
 
-  write(self, Details {}, explanation)
+  write(self, Details {}, explanation, names)
 }
 
-fn write(terms: Terms, details: Details, explanation: Str) -> Text {
-  claim every feature in terms.lost { result.contains(feature.label) }
+fn write(terms: Terms, details: Details, explanation: Str, names: LetterNames) -> Text {
+  claim every feature in terms.lost { result.contains(names.in_letters(:feature, feature)) }
   claim tells(result, terms, details)
 
   var text = "Dear {details.name},\n\n{about_move(terms.plan, details)}\n\n"
   if not explanation.is_blank() { text.add("{explanation.trim()}\n\n") }
   text.add("{about_price(terms, details)}\n\n")
-  text.add(about_features(terms, details))
+  text.add(about_features(terms, details, names))
   text.add("\n\nThank you for staying with us.")
   text
 }
@@ -189,8 +190,8 @@ fn about_price(terms: Terms, details: Details) -> Text {
   text
 }
 
-fn about_features(terms: Terms, details: Details) -> Text {
-  claim every feature in terms.lost { result.contains(feature.label) }
+fn about_features(terms: Terms, details: Details, names: LetterNames) -> Text {
+  claim every feature in terms.lost { result.contains(names.in_letters(:feature, feature)) }
 
   if terms.lost.is_empty() {
     return "{terms.plan.title()} has every feature that you use today."
@@ -200,10 +201,10 @@ fn about_features(terms: Terms, details: Details) -> Text {
     + "On {details.moves_on}, you will lose:"
 
   for i, feature in terms.lost {
-    invariant every named in terms.lost[..i] { text.contains(named.label) }
+    invariant every named in terms.lost[..i] { text.contains(names.in_letters(:feature, named)) }
 
     text.add("\n• ")
-    text.add(feature.label)
+    text.add(names.in_letters(:feature, feature))
   }
 
   text

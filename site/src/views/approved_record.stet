@@ -55,7 +55,7 @@ pub view ApprovedRecord(record: Record) {
   <h2>"Exemptions"</h2>
   <Exemptions record={record}/>
   <h2>"Notices to send"</h2>
-  <NoticeCards notices={record.notices} explanation={record.proposal.explanation}/>
+  <NoticeCards notices={record.notices} proposal={record.proposal}/>
 }
 
 view MigrationList(record: Record) {

@@ -1,14 +1,17 @@
 import icons { Icon }
 import widgets/toasts
 import ../desk
+import ../rules/letter_names { LetterNames }
 import ../rules/names { Name }
 import ../rules/notices { Notice, group_notices }
+import ../rules/proposal { Proposal }
 import ../rules/wording { Terms }
 import ./customer_sheet { CustomerLink }
 import ./paged { Paged, usual_page_size }
 
 pub view DraftNotices() {
-  live notices = group_notices(desk.migrations, desk.proposal.explanation)
+  live notices =
+    group_notices(desk.migrations, desk.proposal.explanation, desk.proposal.letter_names)
 
   if @notices.is_empty() {
     <p class="empty">"Nobody has a destination yet, so there’s nothing to tell them."</p>
@@ -17,21 +20,21 @@ pub view DraftNotices() {
       "Customers share a notice only when all of it is true of each of them. Open a customer to "
       "read theirs with the blanks filled in."
     </p>
-    <NoticeCards notices={@notices} explanation={desk.proposal.explanation}/>
+    <NoticeCards notices={@notices} proposal={desk.proposal}/>
   }
 }
 
-pub view NoticeCards(notices: [Notice], explanation: Str) {
+pub view NoticeCards(notices: [Notice], proposal: Proposal) {
   <Paged count={notices.size} label="Pages of notices">
     view items(from, until) {
       for i in from..until {
-        <NoticeCard number={i + 1} notice={notices[i]} explanation={explanation}/>
+        <NoticeCard number={i + 1} notice={notices[i]} proposal={proposal}/>
       }
     }
   </Paged>
 }
 
-view NoticeCard(number: Int, notice: Notice, explanation: Str) {
+view NoticeCard(number: Int, notice: Notice, proposal: Proposal) {
   <article class="notice" class.crowded={notice.recipients.size > usual_page_size}>
     <div class="audience">
       <h3>"Notice {number}: to {notice.terms.plan.title()}"</h3>
@@ -55,7 +58,7 @@ view NoticeCard(number: Int, notice: Notice, explanation: Str) {
         <Icon name={icons.clipboard_copy}/>"Copy"
       </button>
     </div>
-    <Wording pieces={cut_at_blanks(notice, explanation)}/>
+    <Wording pieces={cut_at_blanks(notice, proposal)}/>
   </article>
 }
 
@@ -84,13 +87,15 @@ view Wording(pieces: [Piece]) {
 
 // No letter fills in brackets that are in the reason, or in a plan's or a feature's name. So the
 // blanks are found in a second wording, which has a dash for each of those.
-fn cut_at_blanks(notice: Notice, explanation: Str) -> List<Piece> {
+fn cut_at_blanks(notice: Notice, proposal: Proposal) -> List<Piece> {
   var terms = copy notice.terms
   terms.plan.name = without_brackets(terms.plan.name)
-  terms.lost = terms.lost.map(feature => Name(without_brackets(feature.label)))
+  terms.lost = terms.lost.map(feature => {
+    Name(without_brackets(proposal.letter_names.in_letters(:feature, feature)))
+  })
 
   var pieces = List<Piece>(), from = 0
-  for at, byte in terms.wording(without_brackets(explanation)).bytes {
+  for at, byte in terms.wording(without_brackets(proposal.explanation), LetterNames {}).bytes {
     if byte is not '[' | ']' { continue }
     until = if byte == ']' { at + 1 } else { at }
     pieces.push(Piece { text: notice.wording[from..until], is_blank: byte == ']' })

@@ -1,0 +1,63 @@
+// What the letters call the old plans and the features, where that isn't the file's name.
+import unicode
+import ./names { Name }
+
+// A plan and a feature may have the same name in the file, and are still named separately.
+pub table Kind | label: Str {
+  plan         | "Plan"
+  feature      | "Feature"
+}
+
+// So that no letter has a gap where a lost feature should be.
+pub type Words = Text where not it.is_blank()
+
+pub data LetterName { kind: Kind, original: Name, words: Words }
+
+pub data LetterNames { entries: List<LetterName> = [] }
+
+fn LetterName.is_for(self, kind: Kind, name: Name) -> Bool {
+  @kind == kind and @original.is_same(name)
+}
+
+pub fn LetterNames.given(self, kind: Kind, name: Name) -> Words? {
+  @entries.first_where(entry => entry.is_for(kind, name))?.words
+}
+
+pub fn LetterNames.in_letters(self, kind: Kind, name: Name) -> Text {
+  // It's the file's name, or else one that was given for this very plan or feature.
+  spec own = @entries.filter(entry => entry.kind == kind and entry.original.is_same(name))
+  claim if own.is_empty() {
+    result == name.label
+  } else {
+    any entry in own { result == entry.words }
+  }
+
+  @given(kind, name) else name.label
+}
+
+// A blank entry clears the name.
+pub fn LetterNames.give(edit self, kind: Kind, name: Name, typed: Str) {
+  // The name holds however a file spells that plan or feature, and no other's changes.
+  claim every other_kind: Kind {
+    every other: Name {
+      @given(other_kind, other)
+        == if other_kind == kind and other.is_same(name) {
+          Words.of(unicode.trim(typed))
+        } else {
+          (old self).given(other_kind, other)
+        }
+    }
+  }
+
+  words = Words.of(unicode.trim(typed)) else {
+    @entries.retain(entry => not entry.is_for(kind, name))
+    return
+  }
+
+  // An entry keeps its place, or one that the file lacks would jump about in the form.
+  if @entries.find_where(entry => entry.is_for(kind, name)) is some(at) {
+    @entries[at].words = words
+  } else {
+    @entries.push(LetterName { kind, original: name, words })
+  }
+}
