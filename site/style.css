@@ -91,6 +91,13 @@ table .customer-link { min-width: 5rem; max-width: 12rem }
 .form p { margin: 0 }
 .picker { display: grid; gap: 0.35rem }
 
+.names summary .badge { margin-left: 0.5rem }
+.names .stack { --gap: 0.4rem }
+.names .fields { align-items: center; overflow-wrap: anywhere }
+.names label > * { grid-column: auto }
+.names .headings { margin-top: 0.5rem; font-size: 0.8rem; color: var(--muted-foreground) }
+.names small { display: block; font-weight: 400; color: var(--muted-foreground) }
+
 /* Loading a file */
 
 dialog.confirm p { max-height: 50dvh; overflow-y: auto; white-space: pre-line }

@@ -159,3 +159,18 @@ pub fn download_all(tab: BrowserTab) -> List<Text> {
   for name in ["list", "letters", "record"] { tab.click("Download the {name}") }
   tab.downloads()[before..].map(file => Text(file.body.utf8() else panic("it's saved as UTF-8")))
 }
+
+pub fn unfold_names(tab: BrowserTab) { tab.click(css(".names summary")) }
+
+// The target is a kind and the file's name, as in "plan pro_2019".
+pub fn name_field(target: Str) -> Text { "Name in letters for the {target}" }
+
+// The names aren't given in the form's order.
+pub fn open_named_draft() -> BrowserTab {
+  tab = open_coded_draft()
+  unfold_names(tab)
+  enter(tab, name_field("feature wh_out"), " Webhooks ")
+  enter(tab, name_field("plan pro_2019"), "Pro (2019)")
+  enter(tab, name_field("feature csv_exp"), "Spreadsheet exports")
+  tab
+}

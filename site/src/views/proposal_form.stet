@@ -5,6 +5,7 @@ import ./controls { DateField, Part, set_ticked }
 import ./customer_source { CustomerSource }
 import ./exceptions { Exceptions }
 import ./move_cards { MoveCards }
+import ./name_fields { NameFields }
 import ./plan_cards { PlanCards }
 
 pub view ProposalForm() {
@@ -35,6 +36,7 @@ pub view ProposalForm() {
       <Part number={3} title="Replacement plans"><PlanCards/></Part>
       <Part number={4} title="Who moves where"><MoveCards/></Part>
       <Part number={5} title="Exceptions"><Exceptions/></Part>
+      <Part number={6} title="Names in letters"><NameFields/></Part>
     </fieldset>
   </div>
 }
