@@ -75,5 +75,8 @@ pub fn explain_gap(gap: Gap) -> Text {
     :name_taken(plan) => "More than one plan is called {plan.name}."
     :name_retired(plan) =>
       "A new plan can’t be called {plan.name}, since that plan is being retired."
+    :name_retired_in_letters(plan) =>
+      "A new plan can’t be called {plan.name}, since that’s the name in letters of a plan that’s "
+        + "being retired."
   }
 }

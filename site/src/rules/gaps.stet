@@ -11,6 +11,7 @@ pub type Gap =
   | unnamed(Plan)
   | name_taken(Plan)
   | name_retired(Plan)
+  | name_retired_in_letters(Plan)
 
 pub fn find_gaps(proposal: Proposal, customers: [Customer], today: Date) -> List<Gap> {
   // Otherwise a backdated notice would count days on which nobody had been told.
@@ -42,6 +43,8 @@ pub spec fn has_no_retired_name(proposal: Proposal) -> Bool {
   every plan in proposal.plans {
     every retired in proposal.retiring {
       unicode.name_key(plan.name) != unicode.name_key(retired.label)
+        and unicode.name_key(plan.name)
+          != unicode.name_key(proposal.letter_names.in_letters(:plan, retired))
     }
   }
 }
@@ -56,6 +59,11 @@ fn gap_in_name(plan: Plan, proposal: Proposal) -> Gap? {
 
   if proposal.retiring.any(retired => unicode.name_key(retired.label) == name) {
     return :name_retired(plan)
+  }
+
+  in_letters = proposal.retiring.map(retired => proposal.letter_names.in_letters(:plan, retired))
+  if in_letters.any(words => unicode.name_key(words) == name) {
+    return :name_retired_in_letters(plan)
   }
 
   none

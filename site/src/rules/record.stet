@@ -58,7 +58,7 @@ pub type Record {
     @notices.flat_map(notice => notice.recipients),
     @cases.filter_map(case => case.migration()),
   )
-  // No new plan has the name of one that's being retired.
+  // No new plan has the name of one that's being retired, in the file or in letters.
   claim has_no_retired_name(@proposal)
 
 spec fn keeps_rules(case: Case, schedule: Schedule) -> Bool {

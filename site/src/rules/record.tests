@@ -60,3 +60,11 @@ test "a new plan can have an old plan's name only if that one is staying" {
   expect find_gaps(proposal, [acme], signature.signed_on) == [:name_retired(namesake)]
   expect approve(proposal, roster_of([acme]), signature) is none
 }
+
+test "a retired plan's name is barred from the new plans, both in the file and in letters" {
+  var proposal = simple
+  proposal.letter_names.give(:plan, acme.plan, "Legacy")
+  expect approve(proposal, roster_of([acme]), signature) is not none
+  proposal.plans[0].name = each("Classic", "legacy")
+  expect approve(proposal, roster_of([acme]), signature) is none
+}

@@ -164,3 +164,20 @@ test "two tabs that give names at once keep them both" {
   first.press("enter")
   expect listed_for(second, moss) == "• Webhooks • Test space"
 }
+
+test "no letter retires Growth and moves its customer to Growth" {
+  set_time_limit(120s)
+  tab = open_coded_draft()
+  unfold_names(tab)
+  enter(tab, name_field("feature csv_exp"), "Growth")
+  expect tab.texts(css(".verdict-pill")) == ["Ready to approve"]
+
+  enter(tab, name_field("plan lite_v1"), " GROWTH ")
+  expect tab.texts(css(".verdict-pill")) == ["1 problem"]
+  expect tab.texts(css(".gap")) == [
+    "A new plan can’t be called Growth, since that’s the name in letters of a plan that’s being "
+      + "retired.",
+  ]
+  tab.click("Retire lite_v1")
+  expect tab.texts(css(".verdict-pill")) == ["Ready to approve"]
+}
