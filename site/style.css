@@ -152,7 +152,7 @@ dialog.customer { width: min(34rem, 100vw); max-width: none }
 
 .record-heading { display: flex; align-items: center; justify-content: space-between; gap: 2rem }
 .record-heading h2 { margin: 0.5rem 0; font-size: 1.75rem }
-.record-heading p, .exemptions { margin: 0; overflow-wrap: anywhere }
+.record-heading p, .exemptions, .given-names { margin: 0; overflow-wrap: anywhere }
 .stamp {
   display: grid;
   flex: none;

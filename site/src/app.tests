@@ -1,6 +1,8 @@
 import json
 import test_tabs { BrowserTab, css, open_tab }
-import ./browsing { approved_by, choose_file, enter, growth, mended, open_move, open_saved }
+import ./browsing {
+  approved_by, choose_file, enter, growth, mended, open_move, open_saved, unfold_names,
+}
 import ./files { file_of }
 import ./rules/names { Name }
 
@@ -133,6 +135,11 @@ test "no word that's typed is too long for its box, on any screen" {
   proposal.explanation = word
   proposal.exceptions["SAMPLE-18"] = :exempt(word)
   for edit plan in proposal.plans { plan.name = "{word}{plan.id}" }
+  proposal.letter_names.give(:plan, Name("Classic"), word)
+  for feature in ["Phone support", word] {
+    proposal.letter_names.give(:feature, Name(feature), word)
+  }
+
   approved = approved_by(word, proposal)
 
   // The draft also has a plan that's too small, and two that have one name.
@@ -162,6 +169,7 @@ test "no word that's typed is too long for its box, on any screen" {
 
   if width == 390 { tab.click("Edit the form") }
   if not is_approved { open_move(tab, 2) }
+  unfold_names(tab)
   expect_to_fit(tab)
 }
 

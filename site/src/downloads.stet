@@ -2,10 +2,11 @@
 import csv
 import ./file_rows { Column }
 import ./listing { Exemption, Line, exemption_list, migration_list }
-import ./phrases { describe_source, headline }
+import ./phrases { describe_name, describe_source, headline }
 import ./rules/calendar { long_date }
 import ./rules/customers { Customer }
 import ./rules/money { dollars }
+import ./rules/naming { given_names }
 import ./rules/notices { Notice }
 import ./rules/proposal { Proposal }
 import ./rules/record { Record }
@@ -133,6 +134,7 @@ pub fn record_as_text(record: Record) -> Text {
   claim result.contains(
     section("Exemptions", exemption_list(record).map(it => describe_exemption(it, record.roster)))
   )
+  claim result.contains(names_section(record))
   claim every notice in record.notices { result.contains(notice.wording) }
 
   var text = describe_approval(record)
@@ -142,8 +144,16 @@ pub fn record_as_text(record: Record) -> Text {
   text.add(
     section("Exemptions", exemption_list(record).map(it => describe_exemption(it, record.roster)))
   )
+  text.add(names_section(record))
   text.add(all_wordings(record.notices))
   text
+}
+
+fn names_section(record: Record) -> Text {
+  claim result.is_empty() == record.proposal.letter_names.entries.is_empty()
+
+  names = given_names(record.proposal, record.roster)
+  if names.is_empty() { "" } else { section("Names in letters", names.map(it => describe_name(it))) }
 }
 
 fn all_wordings(notices: [Notice]) -> Text {

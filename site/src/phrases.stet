@@ -1,5 +1,6 @@
 // How the page puts a case into words. What customers are told is in rules/wording.stet.
 import ./rules/calendar { long_date }
+import ./rules/letter_names { LetterName }
 import ./rules/names { Feature }
 import ./rules/proposal { Audience, Exception, Move, Proposal, Schedule }
 import ./rules/review { Case }
@@ -35,6 +36,12 @@ pub fn headline(proposal: Proposal, roster: Roster) -> Text {
 
 pub fn describe_source(source: Source) -> Text {
   "The customers were loaded from {source.file_name} on {long_date(source.loaded_on)}."
+}
+
+pub fn describe_name(name: LetterName) -> Text {
+  claim result.contains(name.original.label) and result.contains(name.words)
+
+  "The {name.kind.name} {name.original.label} is called “{name.words}”."
 }
 
 // What follows a customer's name.

@@ -80,6 +80,11 @@ test "the downloaded record is the model's, and names each affected customer onc
   lines = journeys.sorted_by(it => it.moves_on).map(it => sentence_for(it, record))
   var expected = "=== Migration list ===\n\n{lines_or_none(lines)}\n\n"
     + "=== Exemptions ===\n\n{lines_or_none(exemptions)}\n"
+  pairs = pairs_for(record)
+  if not pairs.is_empty() {
+    expected.add("\n=== Names in letters ===\n\n{pairs.join("\n")}\n")
+  }
+
   for i, notice in record.notices {
     expected.add("\n=== Notice {i + 1} ===\n\n{notice.wording}\n")
   }
@@ -180,6 +185,24 @@ fn sentence_for(journey: Journey, record: Record) -> Text {
     + "{plan.name}. Pays {spell_price(customer.price)} a month now, {reduced else ""}and "
     + "{spell_price(plan.price)} from {spell_date(journey.full_price_from)}. Loses {lost}. "
     + "Gets notice {notice}."
+}
+
+// The form has the file's names, then those that it retires or matches on, and then any others.
+fn pairs_for(record: Record) -> List<Text> {
+  proposal = record.proposal
+  plans =
+    record.roster.plans + proposal.retiring + proposal.moves.filter_map(it => it.audience.plan)
+  var pairs = List<Text>()
+  for (kind, offered) in [(Kind.plan, plans), (Kind.feature, record.roster.features)] {
+    var left = proposal.letter_names.entries.filter(entry => entry.kind == kind)
+    for name in offered + left.map(entry => entry.original) {
+      at = left.find_where(entry => entry.original.label.equals_no_case_ascii(name.label))
+        else continue
+      pairs.push("The {kind.name} {name.label} is called “{left.remove(at).words}”.")
+    }
+  }
+
+  pairs
 }
 
 fn lines_or_none(lines: [Text]) -> Text {

@@ -1,5 +1,5 @@
 // The plans and features that can be given a name in letters.
-import ./letter_names { Kind }
+import ./letter_names { Kind, LetterName }
 import ./names { Name }
 import ./proposal { Proposal }
 import ./roster { Roster }
@@ -22,4 +22,21 @@ pub fn nameable(kind: Kind, proposal: Proposal, roster: Roster) -> List<Name> {
         + named
     )
   }
+}
+
+// The names that the record lists, in the form's order and beside its spelling of the file's.
+pub fn given_names(proposal: Proposal, roster: Roster) -> List<LetterName> {
+  // They're just those that a letter would use.
+  claim every it in result { proposal.letter_names.given(it.kind, it.original) == it.words }
+  claim every entry in proposal.letter_names.entries {
+    any it in result { it.kind == entry.kind and it.original.is_same(entry.original) }
+  }
+
+  given_for(:plan, proposal, roster) + given_for(:feature, proposal, roster)
+}
+
+fn given_for(kind: Kind, proposal: Proposal, roster: Roster) -> List<LetterName> {
+  nameable(kind, proposal, roster).filter_map(original => {
+    LetterName { kind, original, words: try proposal.letter_names.given(kind, original) }
+  })
 }

@@ -5,9 +5,10 @@ import widgets/dialog
 import ../desk
 import ../downloads { all_letters, list_as_csv, record_as_text }
 import ../listing { Line, migration_list }
-import ../phrases { describe_source, headline }
+import ../phrases { describe_name, describe_source, headline }
 import ../rules/calendar { long_date, short_date }
 import ../rules/money { dollars }
+import ../rules/naming { given_names }
 import ../rules/record { Record }
 import ./customer_sheet { CustomerLink }
 import ./dry_run { Figures }
@@ -54,6 +55,7 @@ pub view ApprovedRecord(record: Record) {
   <MigrationList record={record}/>
   <h2>"Exemptions"</h2>
   <Exemptions record={record}/>
+  <GivenNames record={record}/>
   <h2>"Notices to send"</h2>
   <NoticeCards notices={record.notices} proposal={record.proposal}/>
 }
@@ -112,6 +114,17 @@ view Exemptions(record: Record) {
       </li>
     }
     if record.cases.all(case => case.outcome is :moved(_)) { <li>"Nobody is exempt."</li> }
+  </ul>
+}
+
+view GivenNames(record: Record) {
+  names = given_names(record.proposal, record.roster)
+
+  if names.is_empty() { return }
+
+  <h2>"Names in letters"</h2>
+  <ul class="given-names">
+    for i, name in names key i { <li>{describe_name(name)}</li> }
   </ul>
 }
 

@@ -1,6 +1,10 @@
+import csv
 import test_tabs { BrowserTab, css }
-import ../browsing { growth, mended, open_saved, open_with_file, prepare_to_sign, sample_customers }
-import ../files { file_of }
+import ../browsing {
+  approve_coded_draft, download_all, growth, load, mended, open_coded_draft, open_named_draft,
+  open_saved, open_with_file, prepare_to_sign, sample_customers,
+}
+import ../files { file_b, file_of }
 import ../rules/fixtures { day }
 import ../rules/names { Name }
 import ../rules/record { Signature, approve }
@@ -96,4 +100,52 @@ test "a printed list has room for long names from a file" {
   tab.set_printing(true)
   last = tab.bounding_box(css("tbody td:last-child"))
   expect last.x + last.width <= F64(paper_width) and not tab.overflows_horizontally(css("html"))
+}
+
+test "the record lists the names in letters, which change the letters and not the list" {
+  set_time_limit(120s)
+  tab = open_named_draft()
+  approve_coded_draft(tab)
+  [list, letters, record] = download_all(tab) else panic("three were saved")
+  tab.click("Download the customers")
+  pairs: List<Text> = [
+    "The plan pro_2019 is called “Pro (2019)”.",
+    "The feature csv_exp is called “Spreadsheet exports”.",
+    "The feature wh_out is called “Webhooks”.",
+  ]
+  expect record.contains("None.\n\n=== Names in letters ===\n\n{pairs.join("\n")}\n\n=== Notice 1")
+  expect record.contains("moves from pro_2019 to Growth")
+    and record.contains("Loses wh_out; Sandbox.")
+  expect not record.split_text("=== Notice 1")[1].contains("wh_out")
+  expect letters.contains("retiring Pro (2019).") and letters.contains("• Webhooks\n• Sandbox")
+  expect not letters.contains("pro_2019") and not letters.contains("wh_out")
+  expect csv.rows(list, ',')[3].join("|")
+    == "B1|Moss & Reed|pro_2019|40.00||2027-05-31|Growth|||50.00|2027-05-31|wh_out; Sandbox|1"
+  for is_printing in [true, false] {
+    tab.set_printing(is_printing)
+    expect tab.texts(css(".given-names li")) == pairs and tab.is_visible(css(".given-names"))
+    expect tab.texts(css(".plan-name"))
+      .all(it => it.starts_with("pro_2019") or it.starts_with("lite_v1"))
+    expect tab.texts(css(".notice .letter")).count(it => it.contains("• Webhooks")) == 2
+  }
+
+  customers = tab.downloads()[3].body
+  tab.close()
+  plain = open_coded_draft()
+  plain.click("Download the customers")
+  expect plain.downloads()[4].body == customers
+  approve_coded_draft(plain)
+  expect download_all(plain)[0] == list
+  expect plain.texts(css(".panel > h2")) == ["Migration list", "Exemptions", "Notices to send"]
+}
+
+test "the record spells the names as the newest file does, and lists last those that it lacks" {
+  set_time_limit(120s)
+  tab = open_named_draft()
+  load(tab, file_b.replace("csv_exp; ", "").replace("csv_exp", "").replace("wh_out", "WH_OUT"))
+  approve_coded_draft(tab)
+  expect tab.texts(css(".given-names li"))[1..] == [
+    "The feature WH_OUT is called “Webhooks”.",
+    "The feature csv_exp is called “Spreadsheet exports”.",
+  ]
 }
