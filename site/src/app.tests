@@ -213,10 +213,14 @@ test "the furthest dates that the form takes can still be shown" {
   tab = open_tab("/")
   enter(tab, "Notices go out", "2199-12-31")
   enter(tab, "Days of notice", "3650")
-  enter(tab, "Moves begin", each("2000-01-01", "2199-12-31"))
+  starts_on = each("2000-01-01", "2199-12-31")
+  enter(tab, "Moves begin", starts_on)
   expect tab.texts(css(".late_notice h2")) == ["Late notice 24"]
   tab.click("Timeline")
-  expect tab.count(css(".move-day.late")) == 24
+  expect tab.count(css(".goes-on.too-soon")) == 24
+
+  // The timeline ends in 2003 if moves begin in 2000, and nobody renews until 2027.
+  expect tab.count(css(".move-day.late")) == if starts_on == "2000-01-01" { 0 } else { 24 }
 }
 
 test "clicking and typing at random breaks nothing" {

@@ -1,11 +1,12 @@
 // Turns migrations into spans of days, for the timeline to draw.
 import time { Date, days_between }
-import ./rules/calendar { days_after, months_after }
+import ./rules/calendar { days_after, later, months_after }
 import ./rules/migration { Migration }
 import ./rules/money { Price }
 import ./rules/proposal { Schedule }
 
 const max_ticks = 8
+const max_years = 3
 
 pub table Phase | label: Str {
   unchanged     | "Same price"
@@ -19,7 +20,8 @@ pub data Span { from: Date, until: Date }
 pub data Stretch { span: Span, phase: Phase, price: Price }
 
 // Whole months, which take in every date that's drawn and leave room to see the last price. A
-// file can have guarantees that ended years before it was loaded, and those don't stretch it.
+// file can have guarantees that ended years before it was loaded, and those don't stretch it. Nor
+// does anything stretch it past the month that's three years after moves begin.
 pub fn whole_span(migrations: [Migration], schedule: Schedule, loaded_on: Date?) -> Span {
   dates = migrations.flat_map(it => turning_points(it, schedule))
     + [schedule.notice_on, schedule.notice_ends_on()]
@@ -27,7 +29,12 @@ pub fn whole_span(migrations: [Migration], schedule: Schedule, loaded_on: Date?)
     + migrations.map(it => it.moves_on)
     + [schedule.notice_on]
   (some(first), some(last)) = (starts.min(), dates.max()) else panic("the notices have a date")
-  Span { from: first.with_day(1), until: months_after(last.with_day(1), 2) }
+  limit = months_after(schedule.starts_on.with_day(1), max_years * 12 + 1)
+
+  // If moves begin years before the notices, even the first date can be past the limit.
+  from = if first < limit { first } else { schedule.starts_on }
+  until = months_after(last.with_day(1), 2)
+  Span { from: from.with_day(1), until: if until < limit { until } else { limit } }
 }
 
 pub fn Span.percent_at(self, day: Date) -> F64 {
@@ -40,7 +47,22 @@ pub fn Span.ticks(self) -> List<Date> {
   List.filled_by(months / step, i => months_after(@from, i * step))
 }
 
-// Cuts the whole span wherever the customer's price changes, or a breach starts or ends.
+// Whether the customer's row has something that the whole span has no room for.
+pub fn goes_on(migration: Migration, schedule: Schedule, whole: Span) -> Bool {
+  // A row with no mark hides no move, no change of price and no day of a guarantee.
+  claim result or migration.moves_on < whole.until
+  claim result or every day: Date {
+    day < whole.until
+      or (migration.price_on(day) == migration.plan.price and not migration.customer.is_guaranteed_on(day))
+  }
+
+  migration.full_price_from >= whole.until
+    or migration.customer.is_guaranteed_on(whole.until)
+    or phase_on(whole.until, migration, schedule) == :breach
+}
+
+// Cuts the row wherever the customer's price changes, or a breach starts or ends. If it goes on,
+// the last stretches are beyond the whole span.
 pub fn stretches(migration: Migration, schedule: Schedule, whole: Span) -> List<Stretch> {
   var found = List<Stretch>()
   cuts = turning_points(migration, schedule) + [whole.from, schedule.notice_ends_on()]
@@ -51,7 +73,7 @@ pub fn stretches(migration: Migration, schedule: Schedule, whole: Span) -> List<
       last.span.until = from
     }
 
-    found.push(Stretch { span: Span { from, until: whole.until }, phase, price })
+    found.push(Stretch { span: Span { from, until: later(from, whole.until) }, phase, price })
   }
 
   found

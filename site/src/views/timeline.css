@@ -22,6 +22,10 @@
 /* The dot would otherwise hide a breach that lasts only a day or two. */
 .move-day.late { width: 13px; height: 13px; border-color: var(--bad); background: var(--bad) }
 
+.cut-short .track { margin-right: 1.25rem }
+.goes-on { position: absolute; inset: 0 auto 0 100%; display: grid; align-items: center; padding-left: 0.2rem }
+.goes-on.too-soon { color: var(--bad) }
+
 .legend i:not(.move-day) { width: 1.1rem }
 .legend .notice-period { height: 1rem }
 

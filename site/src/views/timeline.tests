@@ -1,6 +1,6 @@
 import test_tabs { BrowserTab, css, open_tab }
-import ../browsing { hasty, open_saved, open_with_file }
-import ../files { file_a }
+import ../browsing { hasty, load, open_coded_draft, open_move, open_saved, open_with_file, enter }
+import ../files { file_a, file_b }
 
 with test_tabs
 
@@ -61,4 +61,70 @@ test "a guarantee that was long over when its file was loaded doesn't stretch th
   expect tab.texts(css(".tick"))[..2] == ["Mar 2027", "Apr 2027"]
   expect tab.count(css(".track .guarantee")) == 0
   expect tip(tab, "[data-account=A3] .unchanged") == "$60 from Mar 1, 2027"
+}
+
+fn open_with_b1_guaranteed(last_day: Str) -> BrowserTab {
+  tab = open_coded_draft()
+  load(tab, file_b.replace("2027-03-31,", "2027-03-31,{last_day}"))
+  tab.click("Timeline")
+  tab
+}
+
+test "a guarantee for life ends with the timeline in May 2030, and its row is marked" {
+  set_time_limit(120s)
+  tab = open_with_b1_guaranteed("2099-12-31")
+  expect tab.count(css(".goes-on")) == 1 and tab.count(css(".too-soon")) == 0
+  expect tip(tab, "[data-account=B1] .goes-on")
+    == "Goes on past May 2030. Guaranteed through Dec 31, 2099. $50 from Jan 1, 2100."
+  expect tab.texts(css(".legend > span")).last() == "Goes on past May 2030"
+
+  // The track has the 1,188 days from March 1, 2027 through May 31, 2030.
+  track = tab.bounding_box(css("[data-account=B1] .track"))
+  dot = tab.bounding_box(css("[data-account=B1] .move-day"))
+  expect ((dot.x + dot.width / 2.0 - track.x) / track.width * 1188.0).round() == 91.0
+  for drawn in tab.bounding_boxes(css(".track > i")) {
+    expect drawn.x + drawn.width <= track.x + track.width + 1.0
+  }
+
+  tab.click("Moss & Reed (B1)")
+  expect tab.has_text(css(".customer .letter"), "From January 1, 2100, you’ll pay $50 a month.")
+}
+
+test "a row is marked from the first day that's beyond the end" {
+  set_time_limit(120s)
+
+  // B1's price is held, and changes on the day after the guarantee. B2's has fallen by then.
+  (b1, b2, marked) = each(
+    ("2030-05-30", "2030-05-31", ""),
+    ("2030-05-31", "", "Moss & Reed (B1)"),
+    ("", "2030-06-01", "Kiln Studio (B2)"),
+  )
+
+  tab = open_coded_draft()
+  load(
+    tab,
+    file_b.replace("2027-03-31,", "2027-03-31,{b1}").replace("2027-03-10,", "2027-03-10,{b2}"),
+  )
+  tab.click("Timeline")
+  expect tab.texts(css(".lane:has(.goes-on) .who")).join(", ") == marked
+  expect tab.has_text(css(".legend"), "Goes on past May 2030") == not marked.is_empty()
+}
+
+test "the mark tells of a move or a broken promise that's beyond the end" {
+  set_time_limit(120s)
+  tab = open_with_b1_guaranteed("2099-12-31")
+  open_move(tab, 1)
+  tab.type("If they have a price guarantee", "Wait until it has ended")
+  expect tab.count(css("[data-account=B1] .move-day")) == 0
+  expect tip(tab, ".goes-on")
+    == "Goes on past May 2030. Guaranteed through Dec 31, 2099. Moves to Growth on Jan 31, 2100. "
+      + "$50 from Jan 31, 2100."
+
+  tab.type("If they have a price guarantee", "Charge the new price anyway")
+  enter(tab, "Discount, in %", "50")
+  enter(tab, "Months of discount", "48")
+  expect tab.count(css(".track .breach")) == 0 and tab.count(css(".goes-on")) == 3
+  expect tip(tab, ".goes-on.too-soon")
+    == "Goes on past May 2030. Guaranteed through Dec 31, 2099. $50 from May 31, 2031, which is "
+      + "too soon. $50 from Jan 1, 2100."
 }
