@@ -121,7 +121,9 @@ pub fn all_letters(record: Record) -> Text {
 
 spec fn has_letters(text: Str, notices: [Notice], proposal: Proposal) -> Bool {
   every notice in notices {
-    every migration in notice.recipients { text.contains(letter(migration, proposal.explanation, proposal.letter_names)) }
+    every migration in notice.recipients {
+      text.contains(letter(migration, proposal.explanation, proposal.letter_names))
+    }
   }
 }
 
@@ -151,9 +153,18 @@ pub fn record_as_text(record: Record) -> Text {
 
 fn names_section(record: Record) -> Text {
   claim result.is_empty() == record.proposal.letter_names.entries.is_empty()
+  claim result.is_empty()
+    or result == section(
+      "Names in letters",
+      given_names(record.proposal, record.roster).map(it => describe_name(it)),
+    )
 
   names = given_names(record.proposal, record.roster)
-  if names.is_empty() { "" } else { section("Names in letters", names.map(it => describe_name(it))) }
+  if names.is_empty() {
+    ""
+  } else {
+    section("Names in letters", names.map(it => describe_name(it)))
+  }
 }
 
 fn all_wordings(notices: [Notice]) -> Text {

@@ -23,6 +23,11 @@ pub data Stretch { span: Span, phase: Phase, price: Price }
 // file can have guarantees that ended years before it was loaded, and those don't stretch it. Nor
 // does anything stretch it past the month that's three years after moves begin.
 pub fn whole_span(migrations: [Migration], schedule: Schedule, loaded_on: Date?) -> Span {
+  spec begins = schedule.starts_on
+  claim result.until.day == 1
+    and (result.until.year - begins.year) * 12 + result.until.month - begins.month <= 37
+  claim result.from < result.until
+
   dates = migrations.flat_map(it => turning_points(it, schedule))
     + [schedule.notice_on, schedule.notice_ends_on()]
   starts = dates.filter(day => day >= (loaded_on else day))
@@ -53,7 +58,8 @@ pub fn goes_on(migration: Migration, schedule: Schedule, whole: Span) -> Bool {
   claim result or migration.moves_on < whole.until
   claim result or every day: Date {
     day < whole.until
-      or (migration.price_on(day) == migration.plan.price and not migration.customer.is_guaranteed_on(day))
+      or (migration.price_on(day) == migration.plan.price
+        and not migration.customer.is_guaranteed_on(day))
   }
 
   migration.full_price_from >= whole.until

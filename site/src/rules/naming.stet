@@ -27,9 +27,14 @@ pub fn nameable(kind: Kind, proposal: Proposal, roster: Roster) -> List<Name> {
 // The names that the record lists, in the form's order and beside its spelling of the file's.
 pub fn given_names(proposal: Proposal, roster: Roster) -> List<LetterName> {
   // They're just those that a letter would use.
-  claim every it in result { proposal.letter_names.given(it.kind, it.original) == it.words }
+  claim every it in result {
+    proposal.letter_names.given(it.kind, it.original) == it.words
+  }
+
   claim every entry in proposal.letter_names.entries {
-    any it in result { it.kind == entry.kind and it.original.is_same(entry.original) }
+    any it in result {
+      it.kind == entry.kind and it.original.is_same(entry.original)
+    }
   }
 
   given_for(:plan, proposal, roster) + given_for(:feature, proposal, roster)

@@ -1,5 +1,6 @@
 // The dry run, which applies a proposal to every customer whom it affects.
 import ./customers { Customer }
+import ./letter_names { LetterNames }
 import ./migration { Migration }
 import ./money { Price }
 import ./proposal { Move, Plan, Proposal, Reason, Schedule }
@@ -26,6 +27,12 @@ pub fn review(proposal: Proposal, customers: [Customer]) -> List<Case> {
 
   affected = customers.filter(customer => proposal.affects(customer))
   affected.map(customer => Case { customer, outcome: decide(proposal, customer) })
+}
+
+// A name in letters never changes who moves, where, when, at what price, or what they lose.
+pub proof fn names_change_no_case(proposal: Proposal, customers: [Customer], names: LetterNames) {
+  claim review(Proposal { ..proposal, letter_names: names }, customers)
+    == review(proposal, customers)
 }
 
 // Nobody is moved or let off by default, and no move wins just by coming first.

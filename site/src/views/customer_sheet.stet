@@ -48,7 +48,9 @@ pub view CustomerSheet() {
       if not desk.is_approved { <Decision customer={case.customer}/> }
       if case.outcome is :moved(migration) {
         <h3>"Their notice"</h3>
-        <p class="letter">{letter(migration, desk.proposal.explanation, desk.proposal.letter_names)}</p>
+        <p class="letter">
+          {letter(migration, desk.proposal.explanation, desk.proposal.letter_names)}
+        </p>
       }
     </div>
   </dialog.Sheet>
