@@ -78,3 +78,81 @@ in the program. README.md now says that these things are only tested.
 - The downloaded list's Loses column was left empty.
 - The downloaded record gave the move's date as the new price's.
 - Every downloaded letter was headed with the same account.
+
+## January 9, 2027, at 4b87978
+
+A second review of the same code, which looked where the first didn't. One bug: a customer's letter
+that's printed to a PDF holds other customers' data, out of sight.
+
+### What was tried
+
+All of it was on the built page in Chromium.
+
+- Printing a draft's tabs, the record and a customer's sheet to PDFs, on Letter and A4 and in dark
+  mode. The record of 2,000 customers has every account, and a long letter isn't cut off.
+- 1,600 random edits, loads, exceptions, repairs, undos and redos. After every eighth, the page was
+  compared with a newly opened tab. Nothing panicked, no edit was lost, and no result was stale.
+- Sorting and filtering the customers. Plans and features with commas, quotes, line breaks and names
+  such as `none`, through a move's conditions. A reason and an approver of only Unicode spaces.
+- Dates typed key by key, Undo and Remove with a field half typed, and seat limits up to 2⁶³ − 1.
+- Seven browser languages, with Thai, Persian and Arabic, in time zones from UTC−11 to UTC+14.
+- Storage that's blocked, a request saved by a later version, and an approval opened 45 days on.
+- 2,000 customers who renew from 2012 and are guaranteed through 2099, with moves as late as 2199.
+  Edits took about 0.2 seconds at most. With 30 features, 90 edits left the heap at 7 MB.
+
+### Bugs
+
+1. **One customer's letter, printed to a PDF, invisibly holds the other customers' names, prices and
+   exemptions.** Start over with a blank form, and load this:
+
+       Account,Customer,Plan,Price,Seats,Billing,Renews,Guaranteed through,Features
+       B1,Moss & Reed,Pro,40,3,monthly,2027-03-31,,
+       B2,Kiln Studio,Pro,60,2,monthly,2027-03-10,,
+       B3,Dune Books,Pro,10,1,monthly,2027-03-20,,
+
+   Retire Pro, add Growth at $50 and a move to it, exempt Dune Books for "Threatened to sue", and
+   approve. Open Moss & Reed from the migration list, and use the browser's Print to make a PDF.
+   Only a customer's sheet prints their filled-in letter, and TICKET.md has letters being printed.
+
+   The PDF should hold just what it shows, since whoever checks it will take it as safe to send to
+   that customer. It shows Moss & Reed's details and letter, and then a blank sheet. But Select All
+   and Copy in Chromium's PDF viewer give the whole record too, with the monthly revenue and these:
+
+       Mar 10, 2027 Kiln Studio (B2) Pro → Growth $60 $50 from Mar 10, 2027 2
+       Dune Books (B3) stays on Pro: Threatened to sue
+
+   Both lines are still there if only page 1 is printed, or with backgrounds on. With 2,000
+   customers, one letter comes out as 75 sheets. All but the first look blank, and the file holds
+   all 2,000 accounts and their prices. In a draft, a customer who's opened from the dry run has its
+   findings hidden in their PDF.
+
+### For the owner to decide
+
+Each of these was seen, and none is in the first review. README.md allows it or leaves it open.
+
+1. **A retired plan that matches nobody is no problem, as long as another matches someone.** Retire
+   both plans of TICKET.md's file B, and load it again with pro_2019 spelled `pro-2019`. The page
+   says "2 changed", and then "Ready to approve". The record is headed "Retire lite_v1 and pro_2019",
+   but B1 and B2 aren't in it and get no letter. `Pro Plus` with one space and with two are likewise
+   two plans, whose tiles look the same.
+2. **Nothing warns that an approved request's letters would now be late.** Approve file B on January
+   9, with notices that day and 30 days of notice. On February 23 the letters download as before,
+   with no warning. If they're sent then, B2 has 15 days before their move.
+3. **"Hold guaranteed prices" also changes moves that break no promise.** Move 2 charges the new
+   price anyway, at 50% off $50 for 12 months. So Bo, who's guaranteed $40 through 2027, would pay $25
+   from March. Pressing the button for a customer of Move 1 keeps Bo at $40 until January 2028.
+4. **Removing a move drops the exceptions that use it, without a word.** A customer who was placed by
+   hand on a $12 plan falls to another move and its $50 plan, and the request stays ready to approve.
+   Undo brings the move back. A load names each exception that it would drop.
+5. **Two accounts with one name get letters that don't say which is which.** Tern Clinic is told in
+   one that it will lose Exports, and in the other that Growth "has every feature that you use
+   today". The account is only in the heading above each letter.
+6. **A year's amount in the Price column is taken as a month's.** A yearly customer at 480, who's
+   guaranteed through August 2028, is told that $50 a month is "less than the $480 that you pay
+   now". Their rise from $40 a month can be approved inside both the guarantee and the paid year.
+7. **The Status filter leaves out customers who have two things wrong.** In the sample, begin moves
+   four days after the notices. The dry run has 4 broken promises and 6 customers who lose a feature,
+   but those filters give 1 and 4. Three are under "Broken promise, Late notice", and the other two
+   losses aren't shown in the table.
+8. **No notice at all can be approved.** With 0 days, a letter that's sent on January 9 says that the
+   price rises and a feature goes on January 9, and the page finds no problem.
