@@ -22,10 +22,10 @@ async function open(page, request) {
   await page.find("h1", "pro_2019")
 }
 
-async function printMoss(page) {
+async function printMoss(page, paper) {
   await page.click(".customer-link", "Moss & Reed (B1)")
   const letter = await page.find("dialog .letter", "", it => it.textContent)
-  const sheets = await page.print()
+  const sheets = await page.print(paper)
   const text = sheets.join("")
   for (const part of ["Moss & Reed (B1)", "$40 a month", "csv_exp, wh_out and Sandbox", letter]) {
     assert.ok(text.includes(squeeze(part)), `The PDF lacks "${part}".`)
@@ -36,11 +36,11 @@ async function printMoss(page) {
   }
 
   assert.ok(!sheets.includes(""), "The PDF has a blank sheet.")
-  await page.click("dialog [aria-label=Close]")
+  await page.click("dialog.customer [aria-label=Close]")
   return sheets
 }
 
-await withPage(process.env.SITE, async page => {
+async function printsFromEachTab(page) {
   await open(page, draft())
   for (const tab of ["Dry run", "Customers", "Timeline", "Notices"]) {
     await page.click("[role=tab]", tab)
@@ -57,4 +57,56 @@ await withPage(process.env.SITE, async page => {
   for (const part of ["Moss & Reed (B1)", "Kiln Studio (B2)", "Dune Books (B3)", "Threatened", "revenue"]) {
     assert.ok(record.includes(squeeze(part)), `The record lacks "${part}".`)
   }
+}
+
+// Whatever else the request or the screen has, a sheet prints as it would if nobody else existed.
+async function printsAsIfAlone(page, isApproved) {
+  const alone = draft(), crowded = draft()
+  alone.roster.customers.length = 1
+  alone.proposal.retiring.length = 1
+  alone.proposal.exceptions = {}
+  for (let i = 4; i <= 2000; i++) {
+    crowded.roster.customers.push({ ...crowded.roster.customers[1], account: `B${i}`, renews_on: "2027-07-01" })
+  }
+
+  if (isApproved) alone.signature = crowded.signature = { name: "Ines", signed_on: "2027-03-01" }
+  await open(page, alone)
+  const expected = await printMoss(page)
+
+  await open(page, crowded)
+  for (const tab of ["Dry run", "Customers", "Timeline", "Notices", ...isApproved ? ["Approval"] : []]) {
+    await page.click("[role=tab]", tab)
+    assert.deepEqual(await printMoss(page), expected, `It differs over ${tab}.`)
+  }
+
+  // A file that's slow to read can bring up its question while a sheet is open.
+  if (isApproved) return
+  await page.find("[type=file]", "", field => {
+    const chosen = new DataTransfer()
+    const headings = "Account,Customer,Plan,Price,Seats,Billing,Renews,Guaranteed through,Features"
+    chosen.items.add(new File([`${headings}\nC1,Acme,Pro,1,1,monthly,2027-03-31,,`], "c.csv"))
+    field.files = chosen.files
+    field.dispatchEvent(new Event("change", { bubbles: true }))
+  })
+  await page.find("dialog.confirm", "Threatened")
+  assert.deepEqual(await printMoss(page), expected, "It differs under a question.")
+}
+
+// The paper's height changes a little at a time, so that its edge falls all along the letter's end.
+async function printsWholeOnAnyPaper(page) {
+  const request = draft()
+  request.proposal.explanation = Array.from({ length: 20 }, (_, i) => `Reason ${i}.`).join("\n")
+  await open(page, request)
+  const whole = (await printMoss(page)).join("")
+  for (let paperHeight = 6; paperHeight < 9; paperHeight += 0.05) {
+    const sheets = await printMoss(page, { paperHeight })
+    assert.ok(sheets.length > 1 && sheets.join("") === whole, `It differs at ${paperHeight} inches.`)
+  }
+}
+
+await withPage(process.env.SITE, async page => {
+  await printsFromEachTab(page)
+  await printsAsIfAlone(page, false)
+  await printsAsIfAlone(page, true)
+  await printsWholeOnAnyPaper(page)
 })
