@@ -202,4 +202,8 @@ dialog.customer { width: min(34rem, 100vw); max-width: none }
   .customer-link { color: inherit; text-decoration: none }
   .panel { outline: none } /* It has the focus after an approval by the keyboard. */
   .panel > h2:has(+ .notice) { break-before: page }
+
+  /* The look only paints over what's behind a dialog, and a PDF would still hold its text. */
+  .app:has(> dialog.customer) > :not(dialog.customer) { display: none }
+  dialog.customer { padding-bottom: 0 } /* It could spill onto a sheet of its own. */
 }

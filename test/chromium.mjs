@@ -9,8 +9,8 @@ import { inflateSync } from "node:zlib"
 
 const types = { ".html": "text/html", ".css": "text/css", ".js": "text/javascript" }
 
-// Gives `steps` a tab in which it's March 1, 2027, as it is in the page tests.
-export async function withPage(site, steps) {
+// Gives `steps` a function that opens a saved request in a new tab.
+export async function withSite(site, steps) {
   const server = createServer((request, reply) => {
     const path = join(site, request.url === "/" ? "index.html" : request.url)
     try {
@@ -30,22 +30,32 @@ export async function withPage(site, steps) {
   const closed = new Promise(done => browser.on("close", done))
   const call = connect(browser)
   try {
-    const { targetId } = await call("Target.createTarget", { url: "about:blank" })
-    const { sessionId } = await call("Target.attachToTarget", { targetId, flatten: true })
-    const page = new Page((method, params) => call(method, params, sessionId))
-    await page.send("Page.enable")
-    await page.send("Page.addScriptToEvaluateOnNewDocument", {
-      source: `{ const now = Date.now, shift = Date.UTC(2027, 2, 1, 12) - now(); Date.now = () => now() + shift }`,
-    })
-    await page.send("Page.navigate", { url: `http://127.0.0.1:${server.address().port}/` })
-    await page.find("h1")
-    await steps(page)
+    await steps(request => openPage(call, `http://127.0.0.1:${server.address().port}/`, request))
   } finally {
     call("Browser.close")
     await closed
     server.close()
     rmSync(profile, { recursive: true, force: true, maxRetries: 5 })
   }
+}
+
+// Each tab has storage of its own. It's March 1, 2027 there, as it is in the page tests.
+async function openPage(call, url, request) {
+  const context = await call("Target.createBrowserContext")
+  const target = await call("Target.createTarget", { url: "about:blank", ...context })
+  const { sessionId } = await call("Target.attachToTarget", { ...target, flatten: true })
+  const page = new Page((method, params) => call(method, params, sessionId))
+  const prepare = saved => {
+    const now = Date.now, shift = Date.UTC(2027, 2, 1, 12) - now()
+    Date.now = () => now() + shift
+    localStorage.setItem("request", JSON.stringify(saved))
+  }
+
+  await page.send("Page.enable")
+  await page.send("Page.addScriptToEvaluateOnNewDocument", { source: `(${prepare})(${JSON.stringify(request)})` })
+  await page.send("Page.navigate", { url })
+  await page.find("h1", request.proposal.retiring[0])
+  return page
 }
 
 function connect(browser) {
@@ -108,8 +118,8 @@ class Page {
 function sheetsOf(pdf) {
   const object = id => pdf.slice(pdf.indexOf(`\n${id} 0 obj`)).split("endobj", 1)[0]
   const stream = id => {
-    const [, packed] = object(id).match(/stream\n(.*)\nendstream/s)
-    return inflateSync(Buffer.from(packed, "latin1")).toString("latin1")
+    const [, head, body] = object(id).match(/(.*?)stream\n(.*)\nendstream/s)
+    return head.includes("/FlateDecode") ? inflateSync(Buffer.from(body, "latin1")).toString("latin1") : body
   }
 
   const fonts = new Map()

@@ -2,7 +2,7 @@
 // Prints a customer's sheet to a PDF, and reads all the text that the file holds.
 import assert from "node:assert/strict"
 import { readFileSync } from "node:fs"
-import { squeeze, withPage } from "./chromium.mjs"
+import { squeeze, withSite } from "./chromium.mjs"
 
 // File B, with all three of its customers moving to Growth.
 function draft() {
@@ -12,20 +12,12 @@ function draft() {
   return request
 }
 
-async function open(page, request) {
-  await page.run(text => {
-    localStorage.clear()
-    localStorage.setItem("request", text)
-    document.body.replaceChildren()
-    location.reload()
-  }, JSON.stringify(request))
-  await page.find("h1", "pro_2019")
-}
-
 async function printMoss(page, paper) {
   await page.click(".customer-link", "Moss & Reed (B1)")
   const letter = await page.find("dialog .letter", "", it => it.textContent)
-  const sheets = await page.print(paper)
+
+  // A disabled button is drawn last on its sheet, which may be in the middle of the letter.
+  const sheets = (await page.print(paper)).map(text => text.replace(/Exempt$/, ""))
   const text = sheets.join("")
   for (const part of ["Moss & Reed (B1)", "$40 a month", "csv_exp, wh_out and Sandbox", letter]) {
     assert.ok(text.includes(squeeze(part)), `The PDF lacks "${part}".`)
@@ -40,8 +32,8 @@ async function printMoss(page, paper) {
   return sheets
 }
 
-async function printsFromEachTab(page) {
-  await open(page, draft())
+async function printsFromEachTab(open) {
+  const page = await open(draft())
   for (const tab of ["Dry run", "Customers", "Timeline", "Notices"]) {
     await page.click("[role=tab]", tab)
     await printMoss(page)
@@ -60,7 +52,7 @@ async function printsFromEachTab(page) {
 }
 
 // Whatever else the request or the screen has, a sheet prints as it would if nobody else existed.
-async function printsAsIfAlone(page, isApproved) {
+async function printsAsIfAlone(open, isApproved) {
   const alone = draft(), crowded = draft()
   alone.roster.customers.length = 1
   alone.proposal.retiring.length = 1
@@ -70,10 +62,10 @@ async function printsAsIfAlone(page, isApproved) {
   }
 
   if (isApproved) alone.signature = crowded.signature = { name: "Ines", signed_on: "2027-03-01" }
-  await open(page, alone)
-  const expected = await printMoss(page)
+  const expected = await printMoss(await open(alone))
 
-  await open(page, crowded)
+  const page = await open(crowded)
+  await page.find(".verdict-pill", isApproved ? "Approved" : "Ready to approve")
   for (const tab of ["Dry run", "Customers", "Timeline", "Notices", ...isApproved ? ["Approval"] : []]) {
     await page.click("[role=tab]", tab)
     assert.deepEqual(await printMoss(page), expected, `It differs over ${tab}.`)
@@ -93,10 +85,10 @@ async function printsAsIfAlone(page, isApproved) {
 }
 
 // The paper's height changes a little at a time, so that its edge falls all along the letter's end.
-async function printsWholeOnAnyPaper(page) {
+async function printsWholeOnAnyPaper(open) {
   const request = draft()
   request.proposal.explanation = Array.from({ length: 20 }, (_, i) => `Reason ${i}.`).join("\n")
-  await open(page, request)
+  const page = await open(request)
   const whole = (await printMoss(page)).join("")
   for (let paperHeight = 6; paperHeight < 9; paperHeight += 0.05) {
     const sheets = await printMoss(page, { paperHeight })
@@ -104,9 +96,9 @@ async function printsWholeOnAnyPaper(page) {
   }
 }
 
-await withPage(process.env.SITE, async page => {
-  await printsFromEachTab(page)
-  await printsAsIfAlone(page, false)
-  await printsAsIfAlone(page, true)
-  await printsWholeOnAnyPaper(page)
+await withSite(process.env.SITE, async open => {
+  await printsFromEachTab(open)
+  await printsAsIfAlone(open, false)
+  await printsAsIfAlone(open, true)
+  await printsWholeOnAnyPaper(open)
 })
