@@ -1,4 +1,4 @@
-import ./files { file_a, file_of, headings, repeated_a }
+import ./files { file_a, file_b, file_of, headings, repeated_a }
 import ./rules/fixtures { day }
 
 fn mistakes_in(text: Str) -> List<Mistake> {
@@ -83,6 +83,37 @@ test "accounts are compared exactly, and one that's repeated is found even in a 
 test "mistakes of every kind come in the order of their rows" {
   text = file_a.replace("Pro,40,", "Pro,x,").replace("A2,Kiln", "A2,Kiln,").replace("A4,", "A3,")
   expect places_in("{text}A6,\"Open") == ["2 Price", "3 column 11", "5 Account", "7 Customer"]
+}
+
+test "a file that's cut off in its last row is refused, though it needs no line end" {
+  cut = file_b.replace("2027-03-20,,wh_out\n", "2027-03-20{each("", "\n", "\r\n", "\r")}")
+  expect mistakes_in(cut) is [mistake]
+    and mistake.row == 4
+    and mistake.advice.starts_with("It has 7 cells, and the first row has 9.")
+  expect read_customers(file_b.trim()) == read_customers(file_b)
+}
+
+test "a comma can't push a feature into a blank column, which may still have line breaks" {
+  text = file_b.replace("\n", ",\n").replace("Features,", "Features,Region")
+  expect read_customers(text) == read_customers(file_b)
+  expect read_customers(text.replace("Sandbox,", "Sandbox,\"North\nEast\""))
+    == read_customers(file_b)
+  expect mistakes_in(text.replace("csv_exp; wh_out; Sandbox", "csv_exp, wh_out")) is [mistake]
+    and mistake.row == 2
+    and mistake.advice.starts_with("It has 11 cells, and the first row has 10.")
+}
+
+test "two ditto marks can't swallow a customer" {
+  expect places_in(file_b.replace(",,csv_exp\n", ",,\"\n").replace(",,wh_out", ",,\""))
+    == ["3 Features"]
+}
+
+test "a quote in a name is read the same with any line ends" {
+  text =
+    file_b.replace("Moss & Reed", `The 12" Record Shop`).replace("\n", each("\n", "\r\n", "\r"))
+  expect read_customers(text).map(it => it.name)
+    == [`The 12" Record Shop`, "Kiln Studio", "Dune Books"]
+  expect read_customers(text)[1..] == read_customers(file_b)[1..]
 }
 
 test "a file has 1 to 2,000 customers" {
