@@ -29,6 +29,13 @@ fn customers_in(sheet: Sheet) -> List<Customer> fails Refusal {
 
   claim if succeeds { 1 <= result.size <= 2000 }
 
+  // Otherwise a cell could have swallowed the rows below it.
+  claim if succeeds {
+    every row in sheet.rows {
+      every column: Column { not row.has_line_break(column) }
+    }
+  }
+
   // Otherwise one exception would cover two customers.
   claim if succeeds {
     every later in 0..result.size {
@@ -82,7 +89,9 @@ fn customer_in(row: Row) -> Customer? {
   }
 }
 
-fn is_accepted(value: Str, column: Column) -> Bool {
+fn is_accepted(row: Row, column: Column) -> Bool {
+  if row.has_line_break(column) { return false }
+  value = row.value(column)
   match column {
     :account | :customer | :plan => not value.is_empty()
     :price => read_price(value) is not none
@@ -95,11 +104,18 @@ fn is_accepted(value: Str, column: Column) -> Bool {
 }
 
 fn bad_values(row: Row) -> List<Mistake> {
-  claim result.is_empty() == every column: Column { is_accepted(row.value(column), column) }
+  claim result.is_empty() == every column: Column { is_accepted(row, column) }
 
-  Column.all.filter(column => not is_accepted(row.value(column), column)).map(column => {
+  Column.all.filter(column => not is_accepted(row, column)).map(column => {
     value = row.value(column)
-    fault = if value.is_empty() { "It’s blank." } else { "{quoted(value)} won’t do." }
+    fault = if row.has_line_break(column) {
+      "It has a line break, which a stray quote can cause."
+    } else if value.is_empty() {
+      "It’s blank."
+    } else {
+      "{quoted(value)} won’t do."
+    }
+
     Mistake { row: row.number, column: column.label, advice: "{fault} Give {column.accepts}." }
   })
 }
@@ -138,6 +154,8 @@ fn names_past(limit: Int, column: Column, rows: [Row]) -> List<Mistake> {
   noun = if column == :plan { "plans" } else { "features" }
   var seen = Set<Text>(), mistakes = List<Mistake>()
   for row in rows {
+    // That's a mistake already, and the rows that it may have swallowed aren't names.
+    if row.has_line_break(column) { continue }
     value = row.value(column)
     for name in if column == :plan { [Name(value)] } else { read_features(value) } {
       if not name.label.is_empty() and seen.add(name.folded) and seen.size > limit {

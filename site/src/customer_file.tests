@@ -10,7 +10,9 @@ fn mistakes_in(text: Str) -> List<Mistake> {
   []
 }
 
-fn places_in(text: Str) -> List<Text> { mistakes_in(text).map(it => "{it.row} {it.column}") }
+fn places_in(text: Str) -> List<Text> {
+  mistakes_in(text).map(it => "{it.row} {it.column else "whole"}")
+}
 
 // A file of one customer, who has that value in that column.
 fn with_value(column: Column, value: Str) -> Text {
@@ -68,7 +70,8 @@ test "any other value is one mistake, which says what's accepted" {
 
   for value in values {
     expect mistakes_in(with_value(column, value)) is [mistake]
-      and (mistake.row, mistake.column) == (2, column.label)
+      and mistake.row == 2
+      and mistake.column == column.label
       and mistake.advice.ends_with("Give {column.accepts}.")
   }
 }
@@ -82,7 +85,7 @@ test "accounts are compared exactly, and one that's repeated is found even in a 
 
 test "mistakes of every kind come in the order of their rows" {
   text = file_a.replace("Pro,40,", "Pro,x,").replace("A2,Kiln", "A2,Kiln,").replace("A4,", "A3,")
-  expect places_in("{text}A6,\"Open") == ["2 Price", "3 column 11", "5 Account", "7 Customer"]
+  expect places_in("{text}A6,\"Open") == ["2 Price", "3 whole", "5 Account", "7 Customer"]
 }
 
 test "a file that's cut off in its last row is refused, though it needs no line end" {
@@ -106,6 +109,14 @@ test "a comma can't push a feature into a blank column, which may still have lin
 test "two ditto marks can't swallow a customer" {
   expect places_in(file_b.replace(",,csv_exp\n", ",,\"\n").replace(",,wh_out", ",,\""))
     == ["3 Features"]
+}
+
+test "a line break is one mistake, however much it swallowed, and hides no other in its row" {
+  rows = List.filled_by(
+    40,
+    i => "N{i},Acme,Pro,{i},1,monthly,2027-03-31,,{if i % 39 == 0 { "\"" } else { "a;b" }}",
+  )
+  expect places_in(file_of(rows).replace("Pro,0,", "Pro,x,")) == ["2 Price", "2 Features"]
 }
 
 test "a quote in a name is read the same with any line ends" {

@@ -15,21 +15,24 @@ pub table Column     | label: Str           | accepts: Str {
   features           | "Features"           | "names separated by semicolons, or nothing"
 }
 
-// Rows are numbered as a spreadsheet numbers them.
-pub data Mistake { row: Int, column: Text, advice: Text }
+// Rows are numbered as a spreadsheet numbers them. A mistake in a whole row has no column.
+pub data Mistake { row: Int, column: Text?, advice: Text }
 
 pub type Refusal = no_customers | too_many_customers(Int) | mistakes(List<Mistake>)
 
-pub data Row { number: Int, values: List<Text> } where values.size == Column.all.size
+pub data Row { number: Int, cells: List<Text> } where cells.size == Column.all.size
 
 // `misshapen` has a mistake for each row that couldn't be cut into its values.
 pub data Sheet { rows: List<Row> = [], misshapen: List<Mistake> = [] }
 
-pub fn Row.value(self, column: Column) -> Str { @values[Int(column)] }
+pub fn Row.value(self, column: Column) -> Str { unicode.trim(@cells[Int(column)]) }
+
+// One at either end counts too, since that's where two stray quotes leave it.
+pub fn Row.has_line_break(self, column: Column) -> Bool { @cells[Int(column)].has('\n') }
 
 pub fn read_sheet(text: Str) -> Sheet fails Refusal {
   leniency = csv.Leniency { quotes: :allow_bare, trim_around_quotes: true }
-  strict = csv.repair(end_rows_in_lf(text.strip_prefix("\u{feff}") else text), ',', leniency)
+  strict = csv.repair(end_lines_in_lf(text.strip_prefix("\u{feff}") else text), ',', leniency)
   var reader = csv.reader_with_blank_lines(strict, ',')
   var sheet = Sheet {}, headings = List<Text>(), places = List<Int>()
   loop {
@@ -51,20 +54,30 @@ pub fn read_sheet(text: Str) -> Sheet fails Refusal {
       places = find_columns(cells, reader.row_number)
       headings = cells
     } else {
-      sheet.add_row(reader.row_number, cells, places, headings.size)
+      sheet.add_row(reader.row_number, reader.row, places, headings.size)
     }
   }
 }
 
 fn Sheet.add_row(edit self, number: Int, cells: [Text], places: [Int], width: Int) {
-  if cells.find_last_where(cell => not cell.is_empty()) is some(last) and last >= width {
-    advice = "The first row names only {width} columns. Put quotes around a value that has a comma."
-    return @misshapen.push(Mistake { row: number, column: name_column(last, []), advice })
+  // A row that has lost or gained a cell may have any value in the wrong column.
+  claim cells.size == width or @rows == old @rows
+
+  // A row is empty if it has nothing in the nine columns, and nothing past the last column.
+  counted = places.filter_map(place => cells.get(place)) + cells[min(width, cells.size)..]
+  if counted.all(cell => unicode.trim(cell).is_empty()) { return }
+  if cells.size == width {
+    return @rows.push(Row { number, cells: places.map(place => cells[place]) })
   }
 
-  // Some spreadsheets leave out the blank cells at the end of a row.
-  values = places.map(place => if place < cells.size { copy cells[place] } else { Text() })
-  if values.any(value => not value.is_empty()) { @rows.push(Row { number, values }) }
+  remedy = if cells.size < width {
+    "The file may have been cut off. A blank cell needs its comma too."
+  } else {
+    "Put quotes around a value that has a comma."
+  }
+
+  advice = "It has {cells.size.with_noun("cell", "cells")}, and the first row has {width.with_commas()}. {remedy}"
+  @misshapen.push(Mistake { row: number, column: none, advice })
 }
 
 // Returns each Column's place in a row.
@@ -105,12 +118,6 @@ fn name_column(place: Int, headings: [Text]) -> Text {
   "column {place + 1}"
 }
 
-// The reader takes no mixture of line ends. Those inside quotes are part of a value, and stay.
-fn end_rows_in_lf(text: Str) -> Text {
-  var parts = text.split('"').list().map(part => "{part}")
-  for i in 0..parts.size by 2 {
-    parts[i] = parts[i].replace("\r\n", "\n").replace("\r", "\n")
-  }
-
-  parts.join("\"")
-}
+// The reader takes no mixture of line ends. Those inside quotes change too, but no value that's
+// loaded has one.
+fn end_lines_in_lf(text: Str) -> Text { text.replace("\r\n", "\n").replace("\r", "\n") }

@@ -3,10 +3,14 @@ const headings = "Account,Customer,Plan,Price,Seats,Billing,Renews,Guaranteed th
 fn numbered(text: Str) -> List<Text> {
   sheet = read_sheet(text)
   expect sheet.misshapen.is_empty()
-  sheet.rows.map(row => "{row.number}: {row.values.join("|")}")
+  sheet.rows.map(
+    row => "{row.number}: {Column.all.map(column => Text(row.value(column))).join("|")}"
+  )
 }
 
-fn places(mistakes: [Mistake]) -> List<Text> { mistakes.map(it => "{it.row} {it.column}") }
+fn places(mistakes: [Mistake]) -> List<Text> {
+  mistakes.map(it => "{it.row} {it.column else "whole"}")
+}
 
 test "columns are found in any order or case, and others are ignored" {
   text =
@@ -15,19 +19,19 @@ test "columns are found in any order or case, and others are ignored" {
   expect numbered(text) == ["2: 1|2|3|4|5|6|7|8|9"]
 }
 
-test "any line ends will do, even a mixture, and those in quotes are kept" {
+test "any line ends will do, even a mixture, and one in quotes doesn't end its row" {
   (first, second) = (each("\n", "\r\n", "\r"), each("\n", "\r\n", "\r"))
-  text = "{each("", "\u{feff}")}\"Account\"{headings[7..]}{first}a,\"b{second}c\"{second}d,e{each("", first)}"
-  expect numbered(text) == ["2: a|b{second}c|||||||", "3: d|e|||||||"]
+  text = "{each("", "\u{feff}")}\"Account\"{headings[7..]}{first}a,\"b{second}c\",,,,,,,{second}d,e,,,,,,,{each("", first)}"
+  expect numbered(text) == ["2: a|b\nc|||||||", "3: d|e|||||||"]
 }
 
 test "quotes are read as spreadsheets write them, and spaces around a value are dropped" {
-  text = "{headings}\n a\u{a0}, \"Moss, \"\"Reed\"\" \" ,5\" pipe,'=1"
+  text = "{headings}\n a\u{a0}, \"Moss, \"\"Reed\"\" \" ,5\" pipe,'=1,,,,,"
   expect numbered(text) == ["2: a|Moss, \"Reed\"|5\" pipe|'=1|||||"]
 }
 
 test "empty rows are skipped, and still counted" {
-  text = "\n{headings},Region\n\n, ,,,,,,,,\n,,,,,,,,,North\na,,,,,,,,,,,\n\n"
+  text = "\n{headings},Region\n\n, ,,,,,,,,\n,,,,,,,,,North\na,,,,,,,,,\n,,,,,,,,,North,,\n\n"
   expect numbered(text) == ["6: a||||||||"]
   expect numbered(each("", "\n\n", headings)).is_empty()
 }
@@ -47,15 +51,23 @@ test "each column that's missing or repeated is a mistake" {
   ])
 }
 
-test "a value past the last column is a mistake, since a comma may have split a cell" {
-  sheet = read_sheet("{headings}\na,b,c,d,e,f,g,h,Exports, Webhooks\nz")
-  expect places(sheet.misshapen) == ["2 column 10"] and sheet.rows.map(row => row.number) == [3]
+test "a row with more or fewer cells than the first is a mistake, even if they're blank" {
+  row = each("a,b,c,d,e,f,g,h,Exports, Webhooks", "a,,,,,,,,,", ",,,,,,,,,x", "a,,,,,,,", "a")
+  sheet = read_sheet("{headings}\n{row}\nz,,,,,,,,")
+  expect places(sheet.misshapen) == ["2 whole"] and sheet.rows.map(it => it.number) == [3]
 }
 
 test "a broken quote is a mistake in its own row and column" {
-  sheet = read_sheet("{headings}\n\"a\nb\"\n\nc,{each("\"Open", "\"Chef\" knife")},d\ne")
+  sheet = read_sheet("{headings}\n\"a\nb\",,,,,,,,\n\nc,{each("\"Open", "\"Chef\" knife")},d\ne")
   expect places(sheet.misshapen) == ["4 Customer"]
   expect places(read_sheet("{headings}\n\"a,\"\"\nb\",\"\",c,\"Open,\n\"d\",e").misshapen)
     == ["2 Price"]
   expect places(read_sheet("Account,\"Open").misshapen) == ["1 column 2"]
+
+  // A quote that's a part of an earlier value doesn't move it.
+  text = "{headings}\na,12\" Shop,c,{each("\"Open", "\"Chef\" knife")},e\nf".replace(
+    "\n",
+    each("\n", "\r"),
+  )
+  expect places(read_sheet(text).misshapen) == ["2 Price"]
 }

@@ -1,7 +1,7 @@
 // The files that the tests load.
 
 pub const headings =
-  "Account,Customer,Plan,Price,Seats,Billing,Renews,Guaranteed through,Features,Region"
+  "Account,Customer,Plan,Price,Seats,Billing,Renews,Guaranteed through,Features"
 
 pub const rows_of_a: List<Text> = [
   `A1,"Moss, Reed & Co",Pro,40,3,monthly,2027-03-31,,Exports; Webhooks,North`,
@@ -11,7 +11,7 @@ pub const rows_of_a: List<Text> = [
   "A5,Tern Clinic,Pro,30,40,monthly,2027-03-20,,Webhooks,North",
 ]
 
-pub const file_a = file_of(rows_of_a)
+pub const file_a = with_regions(rows_of_a)
 
 // An export that calls its plans and features by codes.
 pub const rows_of_b: List<Text> = [
@@ -20,9 +20,12 @@ pub const rows_of_b: List<Text> = [
   "B3,Dune Books,lite_v1,10,1,monthly,2027-03-20,,wh_out",
 ]
 
-pub const file_b = "{headings.replace(",Region", "")}\n{rows_of_b.join("\n")}\n"
+pub const file_b = file_of(rows_of_b)
 
 pub fn file_of(rows: [Text]) -> Text { "{headings}\n{rows.join("\n")}\n" }
+
+// For rows that have a tenth cell, as file A's do.
+pub fn with_regions(rows: [Text]) -> Text { "{headings},Region\n{rows.join("\n")}\n" }
 
 // As many plans and features as a file can have. Each customer uses about half of the features, and
 // hardly any two the same ones.
@@ -40,5 +43,5 @@ pub fn crowded_file(count: Size) -> Text {
 
 // File A's customers over and over, with the accounts N1, N2 and so on.
 pub fn repeated_a(count: Size) -> Text {
-  file_of(List.filled_by(count, i => "N{i + 1}{rows_of_a[i % 5][2..]}"))
+  with_regions(List.filled_by(count, i => "N{i + 1}{rows_of_a[i % 5][2..]}"))
 }

@@ -1,7 +1,7 @@
 // Takes loaded customers all the way from a blank form to the downloads.
 import test_tabs { BrowserTab, css, open_tab }
 import ./browsing { assign, choose_file, enter, exempt, load, open_with_file }
-import ./files { file_a, file_of, rows_of_a }
+import ./files { file_a, rows_of_a, with_regions }
 
 with test_tabs
 
@@ -126,7 +126,7 @@ test "an exception follows its account into a fresher file, and one Undo brings 
   rows = rows_of_a.reversed()
     .filter(row => not row.starts_with("A3"))
     .map(row => row.replace("Clinic", "Health"))
-  fresher = file_of(rows + ["A6,Tern Clinic,Pro,30,40,monthly,2027-03-20,,Sandbox,North"])
+  fresher = with_regions(rows + ["A6,Tern Clinic,Pro,30,40,monthly,2027-03-20,,Sandbox,North"])
   choose_file(tab, fresher)
   expect tab.texts(css("dialog.confirm p")) == [
     "Accounts: 1 added, 1 removed and 1 changed. An exception goes with its account, so this would "

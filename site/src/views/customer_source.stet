@@ -114,7 +114,8 @@ pub view RefusedFile() {
       if listed > 0 {
         <ul>
           for i, mistake in shown.mistakes[..listed] key i {
-            <li><b>"Row {mistake.row}, {mistake.column}: "</b>{mistake.advice}</li>
+            column = mistake.column.map(name => ", {name}") else ""
+            <li><b>"Row {mistake.row}{column}: "</b>{mistake.advice}</li>
           }
         </ul>
       }

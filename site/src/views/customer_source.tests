@@ -1,10 +1,10 @@
 import json
 import test_tabs { BrowserTab, css, open_tab }
 import ../browsing {
-  approved_by, choose_file, destinations, enter, growth, load, mended, open_move, open_saved,
-  open_with_file, sample_customers,
+  approved_by, choose_file, destinations, enter, growth, load, mended, open_coded_draft, open_move,
+  open_saved, open_with_file, sample_customers,
 }
-import ../files { file_a, file_of, headings, repeated_a }
+import ../files { file_a, file_b, file_of, headings, repeated_a }
 import ../rules/request { Request }
 
 with test_tabs
@@ -70,6 +70,33 @@ test "a file's mistakes are listed by row and column, and nothing is loaded" {
   // It can be chosen again once it's been mended.
   load(tab, file_a)
   expect tab.is_visible("Retire Pro")
+}
+
+test "a damaged row is told with both counts, or its line break, and nothing is loaded" {
+  tab = open_saved(mended())
+  before = saved(tab)
+  choose_file(
+    tab,
+    file_b
+      .replace("; wh_out;", ", wh_out,")
+      .replace(",,csv_exp\n", ",,\"\n\"\n")
+      .replace(",,wh_out\n", ""),
+  )
+  expect tab.texts(css(".refusal li")) == [
+    "Row 2: It has 11 cells, and the first row has 9. Put quotes around a value that has a comma.",
+    "Row 3, Features: It has a line break, which a stray quote can cause. Give names separated by "
+      + "semicolons, or nothing.",
+    "Row 4: It has 7 cells, and the first row has 9. The file may have been cut off. A blank cell "
+      + "needs its comma too.",
+  ]
+  expect saved(tab) == before
+}
+
+test "a quote in a name reaches its letter, from a file whose lines end in CR" {
+  tab = open_coded_draft()
+  load(tab, file_b.replace("Moss & Reed", `The 12" Record Shop`).replace("\n", "\r"))
+  tab.click(`The 12" Record Shop (B1)`)
+  expect tab.texts(css(".letter"))[0].starts_with(`Dear The 12" Record Shop,`)
 }
 
 test "a file that's refused as a whole is told why" {
