@@ -107,3 +107,11 @@ test "file B's downloads are as they were before names in letters, whenever it w
     "582ca426dcbfea9c0c491bc343b6fd752b968c5235427f72f8e8843b969c26a1",
   ]
 }
+
+test "an approval lapses if one of its retired plans has no customers" {
+  text = coded_text
+    .replace(`"plan":"pro_2019"`, `"plan":"pro-2019"`)
+    .replace(`"plans":["pro_2019"`, `"plans":["pro-2019"`)
+  tab = open_stored(text)
+  expect tab.texts(css(".verdict-pill")) == ["1 problem"] and tab.is_visible(lapse)
+}

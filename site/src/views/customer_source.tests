@@ -49,6 +49,21 @@ test "a load keeps the form, and what it says of plans and features that the fil
   expect tab.count(css(".tile")) == 3 and tab.count(css("#plan-1 .ticks label")) == 2
 }
 
+test "a retired plan that a fresh file spells another way is a problem, until it's unticked" {
+  set_time_limit(120s)
+  tab = open_coded_draft()
+  load(tab, file_b.replace("pro_2019", "pro-2019"))
+  for plan in ["pro-2019", "pro_2019"] {
+    expect tab.texts(css(".verdict-pill")) == ["1 problem"]
+    expect tab.texts(css(".gap")) == ["Nobody is on pro_2019, which is being retired."]
+    tab.click("Retire {plan}")
+  }
+
+  expect tab.texts(css(".verdict-pill")) == ["Ready to approve"]
+  figures = tab.texts(css(".stats dd"))
+  expect figures[0] == "3 of 3" and figures[6..] == ["$150", "at full price, $110 now"]
+}
+
 test "a file's mistakes are listed by row and column, and nothing is loaded" {
   tab = open_saved(mended())
   before = saved(tab)
