@@ -24,6 +24,10 @@ pub type Record {
   claim every case in @cases {
     case.outcome is :moved(_) | :exempt(_) and is_decided_by(@proposal, case)
   }
+  // The record never says that a plan is retired without accounting for someone who's on it.
+  claim every plan in @proposal.retiring {
+    any case in @cases { case.customer.plan.is_same(plan) }
+  }
   // Nobody is moved before their notice has run, even to a cheaper plan.
   claim every case in @cases {
     if case.outcome is :moved(migration) { has_notice_run(@proposal.schedule, migration.moves_on) }
