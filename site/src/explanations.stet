@@ -69,7 +69,9 @@ fn describe_rise(migration: Migration, rise: Date) -> Text {
 pub fn explain_gap(gap: Gap) -> Text {
   match gap {
     :nothing_retired => "No plan is being retired."
-    :nobody_affected => "Nobody is on a plan that’s being retired."
+    :nobody_on([plan]) => "Nobody is on {plan}, which is being retired."
+    :nobody_on(plans) =>
+      "Nobody is on {in_series(plans.map(plan => plan.label), "or")}, which are being retired."
     :notice_in_past => "The date for the notices has already passed."
     :unnamed(plan) => "{plan.title()} needs a name."
     :name_taken(plan) => "More than one plan is called {plan.name}."

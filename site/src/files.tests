@@ -1,7 +1,6 @@
 // The files that the tests load.
 
-pub const headings =
-  "Account,Customer,Plan,Price,Seats,Billing,Renews,Guaranteed through,Features"
+pub const headings = "Account,Customer,Plan,Price,Seats,Billing,Renews,Guaranteed through,Features"
 
 pub const rows_of_a: List<Text> = [
   `A1,"Moss, Reed & Co",Pro,40,3,monthly,2027-03-31,,Exports; Webhooks,North`,

@@ -55,6 +55,10 @@ pub fn faults_of(fate: Fate, proposal: Proposal) -> List<Fault> {
   faults
 }
 
+pub fn plans_without_customers(proposal: Proposal, customers: [Customer]) -> List<Name> {
+  proposal.retiring.filter(plan => not has_name(customers.map(customer => customer.plan), plan))
+}
+
 pub fn spoils_paid_year(journey: Journey, proposal: Proposal) -> Bool {
   (customer, schedule) = (journey.customer, proposal.schedule)
   if customer.billing == :monthly { return false }

@@ -5,9 +5,12 @@ import random { Rng }
 import time { Date }
 import ./customer_file { read_customers }
 import ./downloads { all_letters, customers_as_csv, list_as_csv, record_as_text }
-import ./model { Journey, fate_of, faults_of, losses, shift, spoils_paid_year, told_as }
+import ./model {
+  Journey, fate_of, faults_of, losses, plans_without_customers, shift, spoils_paid_year, told_as,
+}
 import ./rules/customers { Billing, Customer }
 import ./rules/fixtures { day }
+import ./rules/gaps { Gap, find_gaps }
 import ./rules/letter_names { Kind, LetterNames }
 import ./rules/made_up { all_features, old_plans, roster_of }
 import ./rules/money { Price, Usd }
@@ -30,9 +33,19 @@ test "a dry run finds just the model's faults, and is approved only if there are
     faults = faults_of(fate, proposal)
     found = review(proposal, [customer]).map(case => case.faults(proposal.schedule))
     expect found == if fate is :unaffected { List<List<Fault>>() } else { [faults] }
-    expect (approve(proposal, roster_of([customer]), signature) is not none)
+    expect (approve(in_order(proposal, [customer]), roster_of([customer]), signature) is not none)
       == (faults.is_empty() and fate is not :unaffected)
   }
+}
+
+test "the form has just the model's problems" (seed: u32) {
+  var rng = random.new(seed)
+  (proposal, everyone) = draw_request(edit rng)
+  customers = everyone[..1 + rng.below(6)]
+  var expected = List<Gap>()
+  unmatched = plans_without_customers(proposal, customers)
+  if not unmatched.is_empty() { expected.push(:nobody_on(unmatched)) }
+  expect find_gaps(proposal, customers, signature.signed_on) == expected
 }
 
 test "the downloaded list has the model's row for each affected customer" (seed: u32) {
@@ -132,11 +145,19 @@ test "the random requests break paid years in each way, and move others early wi
   expect spared.any(it => it.moves_on < it.customer.renews_on and it.plan.price > it.customer.price)
 }
 
+// Mends what the model finds wrong with the form itself, which changes nobody's fate.
+fn in_order(draft: Proposal, customers: [Customer]) -> Proposal {
+  var proposal = copy draft
+  unmatched = plans_without_customers(draft, customers)
+  proposal.retiring.retain(plan => not unmatched.has(plan))
+  proposal
+}
+
 // Exempts whomever the model finds at fault, and returns the journeys of the rest.
 fn draw_record(seed: u32) -> (Record, List<Journey>) {
   var rng = random.new(seed)
   (draft, customers) = draw_request(edit rng)
-  var proposal = copy draft, journeys = List<Journey>()
+  var proposal = in_order(draft, customers), journeys = List<Journey>()
   for customer in customers {
     fate = fate_of(customer, draft)
     if not faults_of(fate, draft).is_empty() {

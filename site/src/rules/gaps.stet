@@ -2,11 +2,12 @@
 import time { Date }
 import unicode
 import ./customers { Customer }
+import ./names { OldPlan }
 import ./proposal { Plan, Proposal }
 
 pub type Gap =
   | nothing_retired
-  | nobody_affected
+  | nobody_on(List<OldPlan>)
   | notice_in_past
   | unnamed(Plan)
   | name_taken(Plan)
@@ -20,21 +21,23 @@ pub fn find_gaps(proposal: Proposal, customers: [Customer], today: Date) -> List
   // No letter retires a plan and then moves its customer to one of the same name.
   claim if result.is_empty() { has_no_retired_name(proposal) }
 
-  // Nobody approves a retirement whose plans have matched none of the customers.
-  spec is_anyone_affected = any customer in customers { proposal.affects(customer) }
-  claim if result.is_empty() { is_anyone_affected }
+  // A retired plan that matches nobody may be spelled another way in the file.
+  spec has_customers = not proposal.retiring.is_empty() and every plan in proposal.retiring {
+    any customer in customers { customer.plan.is_same(plan) }
+  }
+
+  claim if result.is_empty() { has_customers }
 
   // A form that's in order is never turned away.
   spec has_names = every plan in proposal.plans { gap_in_name(plan, proposal) is none }
-  claim if has_names and is_anyone_affected and proposal.schedule.notice_on >= today {
+  claim if has_names and has_customers and proposal.schedule.notice_on >= today {
     result.is_empty()
   }
 
   var gaps = proposal.plans.filter_map(plan => gap_in_name(plan, proposal))
-  if not customers.any(customer => proposal.affects(customer)) {
-    gaps.push(if proposal.retiring.is_empty() { :nothing_retired } else { :nobody_affected })
-  }
-
+  if proposal.retiring.is_empty() { gaps.push(:nothing_retired) }
+  unmatched = proposal.retiring.filter(plan => not customers.any(it => it.plan.is_same(plan)))
+  if not unmatched.is_empty() { gaps.push(:nobody_on(unmatched)) }
   if proposal.schedule.notice_on < today { gaps.push(:notice_in_past) }
   gaps
 }

@@ -44,11 +44,15 @@ test "the form has to retire something, and to tell its plans apart" {
   expect approve(proposal, roster_of([acme]), signature) is none
 }
 
-test "someone has to be on a plan that's being retired, though not on every one" {
+test "someone has to be on each plan that's being retired, even if they're exempt" {
   var proposal = Proposal { ..simple, retiring: [solo, classic_plus] }
-  expect find_gaps(proposal, [acme], signature.signed_on) == [:nobody_affected]
+  expect find_gaps(proposal, [acme], signature.signed_on) == [:nobody_on([solo, classic_plus])]
   expect approve(proposal, roster_of([acme]), signature) is none
-  proposal.retiring.push(classic)
+  proposal.retiring = [classic, solo]
+  expect find_gaps(proposal, [acme], signature.signed_on) == [:nobody_on([solo])]
+  expect approve(proposal, roster_of([acme]), signature) is none
+  proposal.retiring = [classic]
+  proposal.exceptions["A1"] = :exempt("A charity")
   expect approve(proposal, roster_of([acme]), signature) is not none
 }
 
@@ -57,8 +61,9 @@ test "a new plan can have an old plan's name only if that one is staying" {
   var proposal = Proposal { ..simple, plans: [namesake] }
   expect approve(proposal, roster_of([acme]), signature) is not none
   proposal.retiring.push(classic_plus)
-  expect find_gaps(proposal, [acme], signature.signed_on) == [:name_retired(namesake)]
-  expect approve(proposal, roster_of([acme]), signature) is none
+  customers = [acme, Customer { ..acme, account: "A2", plan: classic_plus }]
+  expect find_gaps(proposal, customers, signature.signed_on) == [:name_retired(namesake)]
+  expect approve(proposal, roster_of(customers), signature) is none
 }
 
 test "a retired plan's name is barred from the new plans, both in the file and in letters" {

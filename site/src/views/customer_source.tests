@@ -28,7 +28,8 @@ test "a load keeps the form, and what it says of plans and features that the fil
     == ["4 customers", "1 customer", "0 customers", "0 customers"]
   expect tab.is_checked("Retire Classic") and tab.is_checked("Retire Classic Plus")
   expect tab.texts(css(".verdict-pill")) == ["1 problem"]
-  expect tab.texts(css(".gap")) == ["Nobody is on a plan that’s being retired."]
+  expect tab.texts(css(".gap"))
+    == ["Nobody is on Classic or Classic Plus, which are being retired."]
   expect tab.texts(css("#plan-1 .ticks label")) == ["Exports", "Webhooks", "Guest access"]
   expect tab.count(css("#plan-1 :checked")) == 1 and tab.is_checked("Guest access in Starter")
 
@@ -36,7 +37,7 @@ test "a load keeps the form, and what it says of plans and features that the fil
   expect tab.texts(css(".claims"))[2] == "Customers using Single sign-on or Audit log"
   expect tab.texts(css(".move-summary .badge")) == ["2 customers", "1 customer", "0 customers"]
   expect destinations(tab) == "Starter 2, Team 1, Business 0, Stranded 1"
-  expect tab.texts(css(".verdict-pill")) == ["1 problem"]
+  expect tab.texts(css(".verdict-pill")) == ["2 problems"]
   expect tab.texts(css(".stranded li")) == ["Tern Clinic (A5) No move claims them."]
   expect tab.texts(css(".losses li")) == [
     "Moss, Reed & Co (A1) Loses Exports and Webhooks on Starter.",

@@ -182,8 +182,11 @@ test "plans that are ticked with nobody on them are one problem, in the form" {
   on_solo = roster_of(sample_customers.customers.filter(it => it.plan == solo))
   tab.store(:unsent, "request", json.encode(Request(on_solo, mended())))
   expect tab.texts(css(".verdict-pill")) == ["1 problem"]
-  expect tab.texts(css(".gap")) == ["Nobody is on a plan that’s being retired."]
-  tab.click("Retire Solo")
+  expect tab.texts(css(".gap"))
+    == ["Nobody is on Classic or Classic Plus, which are being retired."]
+  for plan in ["Solo", "Classic"] { tab.click("Retire {plan}") }
+  expect tab.texts(css(".gap")) == ["Nobody is on Classic Plus, which is being retired."]
+  tab.click("Retire Classic Plus")
   expect tab.count(css(".gap")) == 0
 }
 
