@@ -19,6 +19,13 @@ const mended_text = hasty_text.replace("at_start", "at_renewal")
 // A later version wrote this, just before names in letters. It has file B, and Ines signed it too.
 const coded_text: Str = embed "coded_approval.json"
 
+// The hashes of its list, letters and record, as that version made them.
+const coded_hashes: List<Text> = [
+  "2956ed71e65559bb594f0652c2aeb8b66542619c78b11872823c83f90b0df1ab",
+  "26ac327889ba74d8cfdab52337789f883dfd2c8c50564a896548842a1fedd6f2",
+  "582ca426dcbfea9c0c491bc343b6fd752b968c5235427f72f8e8843b969c26a1",
+]
+
 const lapse = "Ines’s approval of March 1, 2027 no longer holds, since today’s rules refuse this "
   + "request. It’s a draft again."
 
@@ -101,11 +108,7 @@ test "file B's downloads are as they were before names in letters, whenever it w
   is_earlier = each(true, false)
   tab = if is_earlier { open_stored(coded_text) } else { open_coded_draft() }
   if is_earlier { tab.click("Approved") } else { approve_coded_draft(tab) }
-  expect download_all(tab).map(text => codec.hex(sha256(text))) == [
-    "2956ed71e65559bb594f0652c2aeb8b66542619c78b11872823c83f90b0df1ab",
-    "26ac327889ba74d8cfdab52337789f883dfd2c8c50564a896548842a1fedd6f2",
-    "582ca426dcbfea9c0c491bc343b6fd752b968c5235427f72f8e8843b969c26a1",
-  ]
+  expect download_all(tab).map(text => codec.hex(sha256(text))) == coded_hashes
 }
 
 test "an approval lapses if one of its retired plans has no customers" {
@@ -114,4 +117,25 @@ test "an approval lapses if one of its retired plans has no customers" {
     .replace(`"plans":["pro_2019"`, `"plans":["pro-2019"`)
   tab = open_stored(text)
   expect tab.texts(css(".verdict-pill")) == ["1 problem"] and tab.is_visible(lapse)
+}
+
+fn with_name_for_wh_out(words: Str) -> Text {
+  entry = `{"kind":"feature","original":"wh_out","words":"WORDS"}`.replace("WORDS", words)
+  coded_text.replace(
+    `"exceptions":{}`,
+    `"exceptions":{},"letter_names":{"entries":[` + entry + "]}",
+  )
+}
+
+test "an approval lapses if two of its features read the same in letters" {
+  tab = open_stored(with_name_for_wh_out("Sand\u{ad}box"))
+  expect tab.texts(css(".verdict-pill")) == ["1 problem"] and tab.is_visible(lapse)
+}
+
+test "an approval with an invisible name still holds, as if it had no name" {
+  set_time_limit(120s)
+  tab = open_stored(with_name_for_wh_out("\u{3164}"))
+  tab.click("Approved")
+  expect download_all(tab).map(text => codec.hex(sha256(text))) == coded_hashes
+  expect tab.count(css(".names .badge")) == 0
 }

@@ -181,3 +181,47 @@ test "no letter retires Growth and moves its customer to Growth" {
   tab.click("Retire lite_v1")
   expect tab.texts(css(".verdict-pill")) == ["Ready to approve"]
 }
+
+test "two features that read the same in letters are one problem, which says which" {
+  set_time_limit(120s)
+  tab = open_coded_draft()
+  unfold_names(tab)
+  clashes: List<(List<Text>, Text, Text)> = [
+    (["wh_out", "csv_exp"], "Exports", "csv_exp and wh_out"),
+    (["wh_out"], " CSV_EXP ", "csv_exp and wh_out"),
+    (["wh_out", "Sandbox"], "Webhooks", "wh_out and Sandbox"),
+    (["wh_out"], "Sand\u{ad}box", "wh_out and Sandbox"),
+    (["wh_out", "csv_exp"], "sandbox", "csv_exp, wh_out and Sandbox"),
+  ]
+
+  for (features, words, named) in clashes {
+    for feature in features { enter(tab, name_field("feature {feature}"), words) }
+    expect tab.texts(css(".verdict-pill")) == ["1 problem"]
+    expect tab.texts(css(".gap"))
+      == ["The features {named} read the same in letters. Give each a name of its own."]
+    for _ in features { tab.click("Undo") }
+    expect tab.texts(css(".verdict-pill")) == ["Ready to approve"]
+  }
+}
+
+test "an invisible character doesn't set a retired plan apart from a new one, but two old ones may share a name" {
+  set_time_limit(120s)
+  tab = open_coded_draft()
+  unfold_names(tab)
+  enter(tab, name_field("plan pro_2019"), "Growth")
+  problems = tab.texts(css(".gap"))
+  enter(tab, name_field("plan pro_2019"), "Gro\u{200b}wth")
+  expect tab.texts(css(".verdict-pill")) == ["1 problem"] and tab.texts(css(".gap")) == problems
+
+  for plan in ["pro_2019", "lite_v1"] { enter(tab, name_field("plan {plan}"), "Pro") }
+  expect tab.texts(css(".verdict-pill")) == ["Ready to approve"]
+}
+
+test "a name of only invisible characters is none" {
+  set_time_limit(120s)
+  tab = open_coded_draft()
+  unfold_names(tab)
+  enter(tab, webhooks, each("\u{2060}\u{ad}", "\u{3164}"))
+  expect listed_for(tab, dune) == "• wh_out" and tab.value(webhooks) == ""
+  expect tab.texts(css(".verdict-pill")) == ["Ready to approve"]
+}
