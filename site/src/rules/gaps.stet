@@ -3,7 +3,10 @@ import time { Date }
 import unicode
 import ./customers { Customer }
 import ./names { OldPlan }
+import ./naming { nameable }
 import ./proposal { Plan, Proposal }
+import ./reading { as_read, looks_blank }
+import ./roster { Roster }
 
 pub type Gap =
   | nothing_retired
@@ -46,8 +49,17 @@ pub spec fn has_no_retired_name(proposal: Proposal) -> Bool {
   every plan in proposal.plans {
     every retired in proposal.retiring {
       unicode.name_key(plan.name) != unicode.name_key(retired.label)
-        and unicode.name_key(plan.name)
-          != unicode.name_key(proposal.letter_names.in_letters(:plan, retired))
+        and as_read(plan.name) != as_read(proposal.letter_names.in_letters(:plan, retired))
+    }
+  }
+}
+
+pub spec fn tells_features_apart(proposal: Proposal, roster: Roster) -> Bool {
+  (offered, names) = (nameable(:feature, proposal, roster), proposal.letter_names)
+  every one in offered {
+    every other in offered {
+      one.is_same(other)
+        or as_read(names.in_letters(:feature, one)) != as_read(names.in_letters(:feature, other))
     }
   }
 }

@@ -1,11 +1,13 @@
 // The approved record. Its claims are the rules in README.md, and only `approve` can make one.
 import time { Date }
 import ./customers { Customer }
-import ./gaps { find_gaps, has_no_retired_name }
+import ./gaps { find_gaps, has_no_retired_name, tells_features_apart }
 import ./migration { Migration }
 import ./money { Usd }
+import ./naming { nameable }
 import ./notices { Notice, group_notices }
 import ./proposal { Proposal, Schedule }
+import ./reading { looks_blank }
 import ./review { Case, Fault, is_decided_by, review }
 import ./roster { Roster }
 import ./wording { names_every_loss }
@@ -64,6 +66,14 @@ pub type Record {
   )
   // No new plan has the name of one that's being retired, in the file or in letters.
   claim has_no_retired_name(@proposal)
+  // No two features read the same in letters, so that nobody can take one for another.
+  claim tells_features_apart(@proposal, @roster)
+  // Nobody loses a feature that their letter would list as a blank.
+  claim every feature in nameable(:feature, @proposal, @roster) {
+    if looks_blank(@proposal.letter_names.in_letters(:feature, feature)) {
+      every case in @cases { not case.loses(feature) }
+    }
+  }
 
 spec fn keeps_rules(case: Case, schedule: Schedule) -> Bool {
   match case.outcome {

@@ -3,6 +3,7 @@ import ./customers { Customer }
 import ./letter_names { LetterNames }
 import ./migration { Migration }
 import ./money { Price }
+import ./names { Feature }
 import ./proposal { Move, Plan, Proposal, Reason, Schedule }
 
 // Why a customer has nowhere to go.
@@ -106,6 +107,10 @@ pub fn Case.faults(self, schedule: Schedule) -> List<Fault> {
 
 pub fn Case.migration(self) -> Migration? {
   if @outcome is :moved(migration) { migration } else { none }
+}
+
+pub fn Case.loses(self, feature: Feature) -> Bool {
+  @outcome is :moved(migration) and feature.is_in(migration.lost_features())
 }
 
 // What they'll pay once any hold and discount are over.
