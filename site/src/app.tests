@@ -137,7 +137,7 @@ test "no word that's typed is too long for its box, on any screen" {
   for edit plan in proposal.plans { plan.name = "{word}{plan.id}" }
   proposal.letter_names.give(:plan, Name("Classic"), word)
   for feature in ["Phone support", word] {
-    proposal.letter_names.give(:feature, Name(feature), word)
+    proposal.letter_names.give(:feature, Name(feature), "{word}{feature.size}")
   }
 
   approved = approved_by(word, proposal)

@@ -55,6 +55,8 @@ fn customers_in(sheet: Sheet) -> List<Customer> fails Refusal {
   }
 
   if rows.is_empty() { fail Refusal.no_customers }
+  prove every row in rows { is_accepted(row, :account) }
+  prove has_no_repeats(rows)
   rows.map(row => customer_in(row) else panic("each of its values has been accepted"))
 }
 

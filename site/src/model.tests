@@ -82,10 +82,34 @@ pub fn losses(journey: Journey) -> List<Text> {
 
 pub fn told_as(label: Str, kind: Kind, proposal: Proposal) -> Text {
   for entry in proposal.letter_names.entries {
-    if entry.kind == kind and has_name([entry.original], Name(label)) { return entry.words }
+    is_its_own = entry.kind == kind and has_name([entry.original], Name(label))
+    if is_its_own and not seen_in(entry.words).is_empty() { return entry.words }
   }
 
   label
+}
+
+// The form offers the made-up customers' features, and any other that has been given a name.
+pub fn features_read_alike(proposal: Proposal) -> List<List<Name>> {
+  var offered = copy all_features
+  for entry in proposal.letter_names.entries {
+    is_named = entry.kind == :feature and not seen_in(entry.words).is_empty()
+    if is_named and not has_name(offered, entry.original) { offered.push(entry.original) }
+  }
+
+  var sets = List<List<Name>>()
+  for feature in offered {
+    seen = seen_in(told_as(feature.label, :feature, proposal))
+    alike = offered.filter(other => seen_in(told_as(other.label, :feature, proposal)) == seen)
+    if alike.size > 1 and not sets.has(alike) { sets.push(alike) }
+  }
+
+  sets
+}
+
+// These are the only invisible characters that the random requests have.
+fn seen_in(words: Str) -> Text {
+  words.replace("\u{ad}", "").replace("\u{200b}", "").replace("\u{3164}", "").trim().lower_ascii()
 }
 
 pub fn shift(day: Date, days: Int) -> Date { Date.from_day_number(day.day_number() + days) }

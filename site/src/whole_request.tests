@@ -6,7 +6,8 @@ import time { Date }
 import ./customer_file { read_customers }
 import ./downloads { all_letters, customers_as_csv, list_as_csv, record_as_text }
 import ./model {
-  Journey, fate_of, faults_of, losses, plans_without_customers, shift, spoils_paid_year, told_as,
+  Journey, fate_of, faults_of, features_read_alike, losses, plans_without_customers, shift,
+  spoils_paid_year, told_as,
 }
 import ./rules/customers { Billing, Customer }
 import ./rules/fixtures { day }
@@ -42,10 +43,10 @@ test "the form has just the model's problems" (seed: u32) {
   var rng = random.new(seed)
   (proposal, everyone) = draw_request(edit rng)
   customers = everyone[..1 + rng.below(6)]
-  var expected = List<Gap>()
+  var expected = features_read_alike(proposal).map(features => Gap.features_alike(features))
   unmatched = plans_without_customers(proposal, customers)
   if not unmatched.is_empty() { expected.push(:nobody_on(unmatched)) }
-  expect find_gaps(proposal, customers, signature.signed_on) == expected
+  expect find_gaps(proposal, roster_of(customers), signature.signed_on) == expected
 }
 
 test "the downloaded list has the model's row for each affected customer" (seed: u32) {
@@ -128,6 +129,19 @@ test "the random requests reach the cases that matter" {
   expect journeys.any(it => losses(it).size >= 2) and journeys.any(it => losses(it).is_empty())
 }
 
+test "the random requests have features that read alike, and records that name a lost one" {
+  var clash_count = 0, named_count = 0
+  for seed in 0..30 {
+    var rng = random.new(u32(seed))
+    clash_count += features_read_alike(draw_request(edit rng).0).size
+    (record, journeys) = draw_record(u32(seed))
+    lost = journeys.flat_map(it => losses(it))
+    named_count += lost.count(label => told_as(label, :feature, record.proposal) != label)
+  }
+
+  expect clash_count > 0 and named_count > 0
+}
+
 test "the random requests break paid years in each way, and move others early without harm" {
   var spoiled = List<Journey>(), spared = List<Journey>()
   for seed in 0..60 {
@@ -150,6 +164,10 @@ fn in_order(draft: Proposal, customers: [Customer]) -> Proposal {
   var proposal = copy draft
   unmatched = plans_without_customers(draft, customers)
   proposal.retiring.retain(plan => not unmatched.has(plan))
+  while features_read_alike(proposal).first() is some(alike) {
+    for feature in alike { proposal.letter_names.give(:feature, feature, "") }
+  }
+
   proposal
 }
 
@@ -317,7 +335,16 @@ fn draw_request(edit rng: Rng) -> (Proposal, List<Customer>) {
 // A name may be given twice, or be another's in the file, or be for something that no file has.
 fn draw_names(edit rng: Rng) -> LetterNames {
   originals = shouted(old_plans + all_features) + [Name("gone")]
-  words: List<Text> = ["", "Extras", " The “old” one ", "Solo", "Audit log"]
+  words: List<Text> = [
+    "",
+    "Extras",
+    " The “old” one ",
+    "Solo",
+    "Audit log",
+    "\u{200b} EXTRAS",
+    "Audit\u{ad} log",
+    "\u{3164}",
+  ]
   var names = LetterNames {}
   for _ in 0..pick(edit rng, [0, 3, 20]) {
     names.give(pick(edit rng, Kind.all), pick(edit rng, originals), pick(edit rng, words))

@@ -1,11 +1,11 @@
 // Mistakes in the form itself, which aren't about any one customer.
 import time { Date }
 import unicode
-import ./customers { Customer }
-import ./names { OldPlan }
+import ./names { Feature, OldPlan }
 import ./naming { nameable }
 import ./proposal { Plan, Proposal }
 import ./reading { as_read, looks_blank }
+import ./review { review }
 import ./roster { Roster }
 
 pub type Gap =
@@ -16,30 +16,38 @@ pub type Gap =
   | name_taken(Plan)
   | name_retired(Plan)
   | name_retired_in_letters(Plan)
+  | features_alike(List<Feature>)
+  | blank_loss
 
-pub fn find_gaps(proposal: Proposal, customers: [Customer], today: Date) -> List<Gap> {
+pub fn find_gaps(proposal: Proposal, roster: Roster, today: Date) -> List<Gap> {
   // Otherwise a backdated notice would count days on which nobody had been told.
   claim if result.is_empty() { proposal.schedule.notice_on >= today }
 
   // No letter retires a plan and then moves its customer to one of the same name.
   claim if result.is_empty() { has_no_retired_name(proposal) }
 
+  // No letter hides a loss, behind another feature's name or behind none.
+  spec are_features_clear = tells_features_apart(proposal, roster) and not has_blank_loss(proposal, roster)
+  claim if result.is_empty() { are_features_clear }
+
   // A retired plan that matches nobody may be spelled another way in the file.
   spec has_customers = not proposal.retiring.is_empty() and every plan in proposal.retiring {
-    any customer in customers { customer.plan.is_same(plan) }
+    any customer in roster.customers { customer.plan.is_same(plan) }
   }
 
   claim if result.is_empty() { has_customers }
 
   // A form that's in order is never turned away.
   spec has_names = every plan in proposal.plans { gap_in_name(plan, proposal) is none }
-  claim if has_names and has_customers and proposal.schedule.notice_on >= today {
+  claim if has_names and are_features_clear and has_customers and proposal.schedule.notice_on >= today {
     result.is_empty()
   }
 
   var gaps = proposal.plans.filter_map(plan => gap_in_name(plan, proposal))
+  gaps.extend(features_alike(proposal, roster).map(features => Gap.features_alike(features)))
+  if has_blank_loss(proposal, roster) { gaps.push(:blank_loss) }
   if proposal.retiring.is_empty() { gaps.push(:nothing_retired) }
-  unmatched = proposal.retiring.filter(plan => not customers.any(it => it.plan.is_same(plan)))
+  unmatched = proposal.retiring.filter(plan => not roster.customers.any(it => it.plan.is_same(plan)))
   if not unmatched.is_empty() { gaps.push(:nobody_on(unmatched)) }
   if proposal.schedule.notice_on < today { gaps.push(:notice_in_past) }
   gaps
@@ -64,20 +72,52 @@ pub spec fn tells_features_apart(proposal: Proposal, roster: Roster) -> Bool {
   }
 }
 
+// Each set of features that read the same in letters, in the form's order.
+fn features_alike(proposal: Proposal, roster: Roster) -> List<List<Feature>> {
+  claim result.is_empty() == tells_features_apart(proposal, roster)
+
+  told = nameable(:feature, proposal, roster).map(feature => {
+    Told { feature, reading: as_read(proposal.letter_names.in_letters(:feature, feature)) }
+  })
+
+  clashing = told.filter(one => {
+    told.any(other => other.reading == one.reading and not other.feature.is_same(one.feature))
+  })
+
+  var sets = Map<Text, List<Feature>>()
+  for i, it in clashing {
+    invariant sets.is_empty() == (i == 0)
+
+    sets.get_or_insert(it.reading, []).push(it.feature)
+  }
+
+  sets.values()
+}
+
+data Told { feature: Feature, reading: Text }
+
+// Only a file can name a feature in invisible characters, since a name that's given so is none.
+fn has_blank_loss(proposal: Proposal, roster: Roster) -> Bool {
+  nameable(:feature, proposal, roster).any(feature => {
+    looks_blank(proposal.letter_names.in_letters(:feature, feature))
+      and review(proposal, roster.customers).any(case => case.loses(feature))
+  })
+}
+
 // A notice tells a customer of their new plan by its name, so that has to say which one it is.
 fn gap_in_name(plan: Plan, proposal: Proposal) -> Gap? {
-  name = unicode.name_key(plan.name)
-  if name.is_blank() { return :unnamed(plan) }
-  if proposal.plans.any(other => other.id < plan.id and unicode.name_key(other.name) == name) {
+  if looks_blank(plan.name) { return :unnamed(plan) }
+  name = as_read(plan.name)
+  if proposal.plans.any(other => other.id < plan.id and as_read(other.name) == name) {
     return :name_taken(plan)
   }
 
-  if proposal.retiring.any(retired => unicode.name_key(retired.label) == name) {
+  if proposal.retiring.any(retired => unicode.name_key(retired.label) == unicode.name_key(plan.name)) {
     return :name_retired(plan)
   }
 
   in_letters = proposal.retiring.map(retired => proposal.letter_names.in_letters(:plan, retired))
-  if in_letters.any(words => unicode.name_key(words) == name) {
+  if in_letters.any(words => as_read(words) == name) {
     return :name_retired_in_letters(plan)
   }
 

@@ -1,6 +1,7 @@
 // What the letters call the old plans and the features, where that isn't the file's name.
 import unicode
 import ./names { Name }
+import ./reading { looks_blank }
 
 // A plan and a feature may have the same name in the file, and are still named separately.
 pub table Kind | label: Str {
@@ -8,7 +9,6 @@ pub table Kind | label: Str {
   feature      | "Feature"
 }
 
-// So that no letter has a gap where a lost feature should be.
 pub type Words = Text where not it.is_blank()
 
 pub data LetterName { kind: Kind, original: Name, words: Words }
@@ -19,13 +19,21 @@ fn LetterName.is_for(self, kind: Kind, name: Name) -> Bool {
   @kind == kind and @original.is_same(name)
 }
 
+// An earlier version could save a name of only invisible characters, which counts as none.
+pub fn LetterNames.visible(self) -> List<LetterName> {
+  @entries.filter(entry => not looks_blank(entry.words))
+}
+
 pub fn LetterNames.given(self, kind: Kind, name: Name) -> Words? {
-  @entries.first_where(entry => entry.is_for(kind, name))?.words
+  // So that no letter has a gap where a lost feature should be.
+  claim if result is some(words) { not looks_blank(words) }
+
+  @entries.first_where(entry => entry.is_for(kind, name) and not looks_blank(entry.words))?.words
 }
 
 pub fn LetterNames.in_letters(self, kind: Kind, name: Name) -> Text {
   // It's the file's name, or else one that was given for this very plan or feature.
-  spec own = @entries.filter(entry => entry.kind == kind and entry.original.is_same(name))
+  spec own = @visible().filter(entry => entry.kind == kind and entry.original.is_same(name))
   claim if own.is_empty() {
     result == name.label
   } else {
@@ -35,6 +43,11 @@ pub fn LetterNames.in_letters(self, kind: Kind, name: Name) -> Text {
   @given(kind, name) else name.label
 }
 
+fn words_in(typed: Str) -> Words? {
+  trimmed = unicode.trim(typed)
+  if looks_blank(trimmed) { none } else { Words.of(trimmed) }
+}
+
 // A blank entry clears the name.
 pub fn LetterNames.give(edit self, kind: Kind, name: Name, typed: Str) {
   // The name holds however a file spells that plan or feature, and no other's changes.
@@ -42,14 +55,14 @@ pub fn LetterNames.give(edit self, kind: Kind, name: Name, typed: Str) {
     every other: Name {
       @given(other_kind, other)
         == if other_kind == kind and other.is_same(name) {
-          Words.of(unicode.trim(typed))
+          words_in(typed)
         } else {
           (old self).given(other_kind, other)
         }
     }
   }
 
-  words = Words.of(unicode.trim(typed)) else {
+  words = words_in(typed) else {
     @entries.retain(entry => not entry.is_for(kind, name))
     return
   }

@@ -9,7 +9,7 @@ test "a name is trimmed, and found however the file spells its feature" {
 test "a name that can't be seen is cleared, and leaves nothing behind" {
   var names = LetterNames {}
   names.give(:feature, Name("wh_out"), "Webhooks")
-  names.give(:feature, Name("WH_OUT"), each("", "   ", "\u{a0}", " \u{200b}"))
+  names.give(:feature, Name("WH_OUT"), each("", "   ", "\u{a0}", " \u{200b}", "\u{ad} \u{3164}"))
   expect names.in_letters(:feature, Name("wh_out")) == "wh_out" and names == LetterNames {}
 }
 

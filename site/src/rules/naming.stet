@@ -7,11 +7,11 @@ import ./roster { Roster }
 // The file's come first, as it spells them, and then any others that the form has.
 pub fn nameable(kind: Kind, proposal: Proposal, roster: Roster) -> List<Name> {
   // No name is ever out of sight, whatever file has been loaded since it was given.
-  claim every entry in proposal.letter_names.entries {
+  claim every entry in proposal.letter_names.visible() {
     entry.kind != kind or entry.original.is_in(result)
   }
 
-  named = proposal.letter_names.entries.filter(it => it.kind == kind).map(it => it.original)
+  named = proposal.letter_names.visible().filter(it => it.kind == kind).map(it => it.original)
   match kind {
     :plan => roster.plans_with(
       proposal.retiring + proposal.moves.filter_map(move => move.audience.plan) + named
@@ -31,7 +31,7 @@ pub fn given_names(proposal: Proposal, roster: Roster) -> List<LetterName> {
     proposal.letter_names.given(it.kind, it.original) == it.words
   }
 
-  claim every entry in proposal.letter_names.entries {
+  claim every entry in proposal.letter_names.visible() {
     any it in result {
       it.kind == entry.kind and it.original.is_same(entry.original)
     }

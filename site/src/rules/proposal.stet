@@ -7,6 +7,7 @@ import ./customers { Billing, Customer }
 import ./letter_names { LetterNames }
 import ./money { Percent, Price }
 import ./names { Feature, OldPlan }
+import ./reading { looks_blank }
 
 pub type Seats = Int where it >= 1, "Enter 1 or more, or leave it blank."
 pub type NoticeDays = Int where 0 <= it <= 3650, "Enter from 0 to 3,650 days."
@@ -71,7 +72,7 @@ pub data Proposal {
 pub Proposal is Json
 
 pub fn Plan.title(self) -> Text {
-  if @name.is_blank() { "Unnamed plan {@id}" } else { @name }
+  if looks_blank(@name) { "Unnamed plan {@id}" } else { @name }
 }
 
 pub fn Plan.has_room_for(self, customer: Customer) -> Bool {

@@ -3,7 +3,7 @@ import ../rules/letter_names { Kind }
 import ../rules/naming { nameable }
 
 pub view NameFields() {
-  live count = desk.proposal.letter_names.entries.size
+  live count = desk.proposal.letter_names.visible().size
 
   <details class="names">
     <summary>

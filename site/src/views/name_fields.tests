@@ -225,3 +225,16 @@ test "a name of only invisible characters is none" {
   expect listed_for(tab, dune) == "• wh_out" and tab.value(webhooks) == ""
   expect tab.texts(css(".verdict-pill")) == ["Ready to approve"]
 }
+
+test "a lost feature that the file names in invisible characters needs a name" {
+  set_time_limit(120s)
+  tab = open_coded_draft()
+  load(tab, file_b.replace("Sandbox", "\u{3164}"))
+  expect tab.texts(css(".gap")) == [
+    "A feature that someone would lose has an invisible name in the file. Give it a name in letters.",
+  ]
+  unfold_names(tab)
+  enter(tab, css(".names label:last-of-type input"), "Sandbox")
+  expect tab.texts(css(".verdict-pill")) == ["Ready to approve"]
+  expect listed_for(tab, moss) == "• wh_out • Sandbox"
+}
