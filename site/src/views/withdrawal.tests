@@ -1,4 +1,5 @@
-import test_tabs { BrowserTab, css, open_tab, wait }
+import test_tabs { BrowserTab, css, open_blank_tab, open_tab, wait }
+import time
 import ../browsing { approve_coded_draft, open_coded_draft }
 
 with test_tabs
@@ -9,11 +10,11 @@ const no_way_back = "The form unlocks. The date for the notices has passed, so t
   + "be made again. Download it first if you may need it."
 
 // The request is approved on March 1 at about 09:00, and its notices go out on March 8.
-fn open_record_after(time: Duration) -> BrowserTab {
+fn open_record_after(delay: Duration) -> BrowserTab {
   first = open_coded_draft()
   approve_coded_draft(first)
   first.close()
-  wait(time)
+  wait(delay)
   tab = open_tab("/")
   tab.click("Approved")
   tab
@@ -51,4 +52,36 @@ test "after it, the question says that the record can't be made again, and offer
   tab.click("Withdraw approval")
   tab.click("Withdraw")
   expect verdict(tab) == "1 problem" and question(tab) == ""
+}
+
+// Midnight may come before the question or while it's open, and sooner than the page would notice.
+test "whenever it's withdrawn, the last question says truly whether there's a way back" {
+  set_time_limit(240s)
+  (zone, midnight) = each(("UTC", "2027-03-09T00:00:00Z"), ("Asia/Tokyo", "2027-03-08T15:00:00Z"))
+  (before_asking, before_answering) = each((0s, 0s), (40s, 0s), (0s, 40s), (0s, 1h))
+  first = open_coded_draft()
+  approve_coded_draft(first)
+  first.close()
+  wait((time.parse(midnight) else panic("it's a moment")) - Clock.now() - 30s)
+  tab = open_blank_tab()
+  tab.set_time_zone(zone)
+  tab.visit("/")
+  tab.click("Approved")
+
+  wait(before_asking)
+  tab.click("Withdraw approval")
+  wait(before_answering)
+  var last_asked = ""
+  for _ in 0..2 {
+    if verdict(tab) != "Approved" { break }
+    last_asked = question(tab)
+    tab.click("Withdraw")
+  }
+
+  expect verdict(tab) != "Approved"
+  tab.type("Approver’s name", "Ines")
+  tab.click(css(".approval [type=checkbox]"))
+  if tab.is_enabled("Approve") { tab.click("Approve") }
+  expect (verdict(tab) == "Approved") == (before_asking + before_answering == 0s)
+  expect last_asked == if verdict(tab) == "Approved" { way_back } else { no_way_back }
 }
