@@ -10,12 +10,18 @@ import ./views/customer_source { RefusedFile }
 import ./views/masthead { Masthead }
 import ./views/proposal_form { ProposalForm }
 import ./views/results { Results }
+import ./views/withdrawal { FinalQuestion, confirm_final }
 
 // Neither of these can be undone, so the page always asks first.
 claim before desk.start_over(_, _) { dialog.confirm returned true }
-claim before desk.withdraw(_) { dialog.confirm returned true }
+claim before desk.withdraw(_) { dialog.confirm returned true or confirm_final returned true }
 claim before Request.start_over(_, _, _) { dialog.confirm returned true }
-claim before Request.withdraw(_, _) { dialog.confirm returned true }
+claim before Request.withdraw(_, _) { dialog.confirm returned true or confirm_final returned true }
+
+// The usual question will do only for a record that was found to have a way back.
+claim before Request.withdraw(_, _) {
+  desk.can_be_made_again returned true or confirm_final returned true
+}
 
 // A load can drop exceptions, so it's asked about too.
 claim before Request.load(_, _, _) { dialog.confirm returned true }
@@ -52,6 +58,7 @@ view Page() {
     </nav>
     <CustomerSheet/>
     <RefusedFile/>
+    <FinalQuestion/>
     <dialog.ConfirmDialog/>
     <toasts.ToastList/>
     <tooltips.Tooltips delay={100ms}/>

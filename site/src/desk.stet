@@ -7,7 +7,7 @@ import extra/undo { History }
 import widgets/toasts
 import ./rules/gaps { find_gaps }
 import ./rules/proposal { Exception, Move, Plan, Proposal }
-import ./rules/record { Signature }
+import ./rules/record { Record, Signature }
 import ./rules/repairs { Repair }
 import ./rules/request { Draft, Request }
 import ./rules/review { review }
@@ -132,6 +132,8 @@ pub fn sign(name: Str) {
   @saved.change(it => it.sign(seen, signature))
   if @is_approved { @history.clear() }
 }
+
+pub fn can_be_made_again(approved: Record) -> Bool { approved.can_be_made_again(read_today()) }
 
 pub fn withdraw(seen: Request) {
   if not @saved.change(it => it.withdraw(seen)) { report_change() }

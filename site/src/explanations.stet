@@ -80,9 +80,7 @@ pub fn explain_gap(gap: Gap) -> Text {
     :name_retired_in_letters(plan) =>
       "A new plan can’t be called {plan.name}, since that’s the name in letters of a plan that’s "
         + "being retired."
-    :features_alike(features) =>
-      "The features {name_features(features, "and")} read the same in letters. Give each a name of its own."
-    :blank_loss =>
-      "A feature that someone would lose has an invisible name in the file. Give it a name in letters."
+    :features_alike(features) => "The features {name_features(features, "and")} read the same in letters. Give each a name of its own."
+    :blank_loss => "A feature that someone would lose has an invisible name in the file. Give it a name in letters."
   }
 }

@@ -27,7 +27,8 @@ pub fn find_gaps(proposal: Proposal, roster: Roster, today: Date) -> List<Gap> {
   claim if result.is_empty() { has_no_retired_name(proposal) }
 
   // No letter hides a loss, behind another feature's name or behind none.
-  spec are_features_clear = tells_features_apart(proposal, roster) and not has_blank_loss(proposal, roster)
+  spec are_features_clear =
+    tells_features_apart(proposal, roster) and not has_blank_loss(proposal, roster)
   claim if result.is_empty() { are_features_clear }
 
   // A retired plan that matches nobody may be spelled another way in the file.
@@ -39,7 +40,10 @@ pub fn find_gaps(proposal: Proposal, roster: Roster, today: Date) -> List<Gap> {
 
   // A form that's in order is never turned away.
   spec has_names = every plan in proposal.plans { gap_in_name(plan, proposal) is none }
-  claim if has_names and are_features_clear and has_customers and proposal.schedule.notice_on >= today {
+  claim if has_names
+      and are_features_clear
+      and has_customers
+      and proposal.schedule.notice_on >= today {
     result.is_empty()
   }
 
@@ -47,7 +51,8 @@ pub fn find_gaps(proposal: Proposal, roster: Roster, today: Date) -> List<Gap> {
   gaps.extend(features_alike(proposal, roster).map(features => Gap.features_alike(features)))
   if has_blank_loss(proposal, roster) { gaps.push(:blank_loss) }
   if proposal.retiring.is_empty() { gaps.push(:nothing_retired) }
-  unmatched = proposal.retiring.filter(plan => not roster.customers.any(it => it.plan.is_same(plan)))
+  unmatched =
+    proposal.retiring.filter(plan => not roster.customers.any(it => it.plan.is_same(plan)))
   if not unmatched.is_empty() { gaps.push(:nobody_on(unmatched)) }
   if proposal.schedule.notice_on < today { gaps.push(:notice_in_past) }
   gaps
@@ -112,14 +117,14 @@ fn gap_in_name(plan: Plan, proposal: Proposal) -> Gap? {
     return :name_taken(plan)
   }
 
-  if proposal.retiring.any(retired => unicode.name_key(retired.label) == unicode.name_key(plan.name)) {
+  if proposal.retiring.any(
+    retired => unicode.name_key(retired.label) == unicode.name_key(plan.name)
+  ) {
     return :name_retired(plan)
   }
 
   in_letters = proposal.retiring.map(retired => proposal.letter_names.in_letters(:plan, retired))
-  if in_letters.any(words => as_read(words) == name) {
-    return :name_retired_in_letters(plan)
-  }
+  if in_letters.any(words => as_read(words) == name) { return :name_retired_in_letters(plan) }
 
   none
 }

@@ -146,6 +146,20 @@ pub spec fn has_notice_run(schedule: Schedule, day: Date) -> Bool {
   time.days_between(schedule.notice_on, day) >= schedule.notice_days
 }
 
+pub fn Record.can_be_made_again(self, today: Date) -> Bool { today <= @proposal.schedule.notice_on }
+
+// The date is all that can stop a request that's been approved from being approved again.
+pub proof fn way_back_is_real(
+  proposal: Proposal,
+  roster: Roster,
+  first: Signature,
+  again: Signature,
+) {
+  claim if approve(proposal, roster, first) is some(record) {
+    record.can_be_made_again(again.signed_on) == (approve(proposal, roster, again) is not none)
+  }
+}
+
 pub fn approve(proposal: Proposal, roster: Roster, signature: Signature) -> Record? {
   // A proposal is refused only for a reason that the page shows.
   spec is_faultless = every case in review(proposal, roster.customers) {

@@ -1,9 +1,7 @@
 import browser
 import icons { Icon }
 import extra/data_table { Query, column }
-import widgets/dialog
-import ../desk
-import ../downloads { all_letters, list_as_csv, record_as_text }
+import ../downloads { all_letters, list_as_csv }
 import ../listing { Line, migration_list }
 import ../phrases { describe_name, describe_source, headline }
 import ../rules/calendar { long_date, short_date }
@@ -14,6 +12,7 @@ import ./customer_sheet { CustomerLink }
 import ./dry_run { Figures }
 import ./notice_cards { NoticeCards }
 import ./paged { usual_page_size, whole_if_printing }
+import ./withdrawal { download_record }
 
 pub view ApprovedRecord(record: Record) {
   (signature, schedule) = (record.signature, record.proposal.schedule)
@@ -42,11 +41,11 @@ pub view ApprovedRecord(record: Record) {
     <button on.click={Files.download(File([all_letters(record)], "letters.txt"))}>
       <Icon name={icons.mails}/>"Download the letters"
     </button>
-    <button on.click={Files.download(File([record_as_text(record)], "record.txt"))}>
+    <button on.click={download_record(record)}>
       <Icon name={icons.file_text}/>"Download the record"
     </button>
     <button on.click={Window.print()}><Icon name={icons.printer}/>"Print"</button>
-    <button class="ghost end" on.click={withdraw()}>
+    <button class="ghost end" on.click={withdrawal.ask_to_withdraw()}>
       <Icon name={icons.lock_open}/>"Withdraw approval"
     </button>
   </div>
@@ -126,19 +125,4 @@ view GivenNames(record: Record) {
   <ul class="given-names">
     for i, name in names key i { <li>{describe_name(name)}</li> }
   </ul>
-}
-
-action withdraw() {
-  skip if running
-
-  seen = copy desk.request
-  detail = "The form unlocks, and this record is gone until the request is approved again."
-  if await dialog.confirm(
-    "Withdraw the approval?",
-    detail: detail,
-    accept: "Withdraw",
-    is_destructive: true,
-  ) {
-    desk.withdraw(seen)
-  }
 }

@@ -1,6 +1,8 @@
+import json
 import test_tabs { BrowserTab, css, open_blank_tab, open_tab, wait }
 import time
-import ../browsing { approve_coded_draft, open_coded_draft }
+import ../browsing { approve_coded_draft, approved_by, mended, open_coded_draft, sample_customers }
+import ../rules/request { Request }
 
 with test_tabs
 
@@ -84,4 +86,18 @@ test "whenever it's withdrawn, the last question says truly whether there's a wa
   if tab.is_enabled("Approve") { tab.click("Approve") }
   expect (verdict(tab) == "Approved") == (before_asking + before_answering == 0s)
   expect last_asked == if verdict(tab) == "Approved" { way_back } else { no_way_back }
+}
+
+test "the final question offers and withdraws only the record that it asked about" {
+  set_time_limit(120s)
+  tab = open_record_after(24h * 8)
+  tab.click("Download the record")
+  tab.click("Withdraw approval")
+  theirs = json.encode(each(approved_by("Omar", mended()), Request(sample_customers, mended())))
+  tab.store(:unsent, "request", theirs, is_heard: each(true, false))
+  tab.click("Download the record first")
+  expect tab.downloads() is [usual, offered] and offered == usual
+  tab.click("Withdraw")
+  expect tab.stored(:unsent, "request") == theirs
+  expect tab.is_visible("Another tab has changed the request, so it was left as it is.")
 }
