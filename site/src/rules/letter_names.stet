@@ -21,6 +21,8 @@ fn LetterName.is_for(self, kind: Kind, name: Name) -> Bool {
 
 // An earlier version could save a name of only invisible characters, which counts as none.
 pub fn LetterNames.visible(self) -> List<LetterName> {
+  claim every entry in @entries { result.has(entry) == not looks_blank(entry.words) }
+
   @entries.filter(entry => not looks_blank(entry.words))
 }
 
@@ -44,6 +46,12 @@ pub fn LetterNames.in_letters(self, kind: Kind, name: Name) -> Text {
 }
 
 fn words_in(typed: Str) -> Words? {
+  claim if result is some(words) {
+    words == unicode.trim(typed)
+  } else {
+    looks_blank(unicode.trim(typed)) or unicode.trim(typed).is_blank()
+  }
+
   trimmed = unicode.trim(typed)
   if looks_blank(trimmed) { none } else { Words.of(trimmed) }
 }

@@ -17,7 +17,7 @@ pub Name is FromText {
 }
 
 pub fn Name.new(label: Str) -> Name {
-  // This is how new plans' names are compared.
+  // An invisible character counts here, though it doesn't in a letter (reading.stet).
   claim result.label == label and result.folded == unicode.name_key(label)
 
   Name { label, folded: unicode.name_key(label) }
