@@ -20,6 +20,7 @@ export async function withSite(site, steps) {
     }
   })
   await new Promise(listening => server.listen(0, "127.0.0.1", listening))
+  server.unref() // So that the script fails, and doesn't hang, if the browser dies.
 
   const profile = mkdtempSync(join(tmpdir(), "sundown-"))
   const browser = spawn(
