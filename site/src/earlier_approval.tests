@@ -5,7 +5,8 @@ import json
 import sha256 { sha256 }
 import test_tabs { BrowserTab, css, open_tab }
 import ./browsing {
-  approve_coded_draft, approved_by, download_all, enter, mended, open_coded_draft, prepare_to_sign,
+  approve_coded_draft, approved_by, download_all, enter, mended, name_field, open_coded_draft,
+  prepare_to_sign, unfold_names,
 }
 import ./rules/made_up { classic_plus, phone_support, solo }
 import ./rules/request { Request }
@@ -119,23 +120,47 @@ test "an approval lapses if one of its retired plans has no customers" {
   expect tab.texts(css(".verdict-pill")) == ["1 problem"] and tab.is_visible(lapse)
 }
 
-fn with_name_for_wh_out(words: Str) -> Text {
-  entry = `{"kind":"feature","original":"wh_out","words":"WORDS"}`.replace("WORDS", words)
+// Each name has its kind, the file's name and the words, which are saved just as they're given.
+fn with_names(names: [(Str, Str, Str)]) -> Text {
+  entries = names.map(((kind, original, words)) => {
+    "\{\"kind\":\"{kind}\",\"original\":\"{original}\",\"words\":\"{words}\"}"
+  })
+
   coded_text.replace(
     `"exceptions":{}`,
-    `"exceptions":{},"letter_names":{"entries":[` + entry + "]}",
+    `"exceptions":{},"letter_names":{"entries":[` + entries.join(",") + "]}",
   )
 }
 
 test "an approval lapses if two of its features read the same in letters" {
-  tab = open_stored(with_name_for_wh_out("Sand\u{ad}box"))
+  tab = open_stored(with_names([("feature", "wh_out", "Sand\u{ad}box")]))
   expect tab.texts(css(".verdict-pill")) == ["1 problem"] and tab.is_visible(lapse)
 }
 
 test "an approval with an invisible name still holds, as if it had no name" {
   set_time_limit(120s)
-  tab = open_stored(with_name_for_wh_out("\u{3164}"))
+  tab = open_stored(with_names([("feature", "wh_out", "\u{3164}")]))
   tab.click("Approved")
   expect download_all(tab).map(text => codec.hex(sha256(text))) == coded_hashes
   expect tab.count(css(".names .badge")) == 0
+}
+
+test "a draft's invisible names aren't counted, offered or listed, and its others are" {
+  set_time_limit(120s)
+  text = with_names([
+    ("plan", "pro_2019", "\u{3164}"),
+    ("feature", "wh_out", "Webhooks"),
+    ("feature", "fax", "\u{2060}\u{ad}"),
+  ])
+  tab = open_stored(text.cut_text(",\n\"signature\"").0 + "}")
+  expect tab.texts(css(".names .badge")) == ["1 name"]
+  unfold_names(tab)
+  expect tab.texts(css(".names label")) == ["pro_2019", "lite_v1", "csv_exp", "wh_out", "Sandbox"]
+  expect tab.value(name_field("plan pro_2019")) == ""
+
+  approve_coded_draft(tab)
+  expect tab.texts(css(".given-names li")) == ["The feature wh_out is called “Webhooks”."]
+  letter = download_all(tab)[1].split_text("=== Notice")[1]
+  expect letter.contains("Dear Moss & Reed,\n\nWe’re retiring pro_2019. ")
+  expect letter.contains("you will lose:\n• Webhooks\n• Sandbox\n\n")
 }

@@ -1,8 +1,8 @@
 import csv
 import test_tabs { BrowserTab, css }
 import ../browsing {
-  approve_coded_draft, download_all, growth, load, mended, open_coded_draft, open_named_draft,
-  open_saved, open_with_file, prepare_to_sign, sample_customers,
+  approve_coded_draft, download_all, exempt, growth, load, mended, open_coded_draft,
+  open_named_draft, open_saved, open_with_file, prepare_to_sign, sample_customers,
 }
 import ../files { file_b, file_of }
 import ../rules/fixtures { day }
@@ -148,4 +148,44 @@ test "the record spells the names as the newest file does, and lists last those 
     "The feature WH_OUT is called “Webhooks”.",
     "The feature csv_exp is called “Spreadsheet exports”.",
   ]
+}
+
+test "a record in which everyone is exempt has no moves, notices or letters" {
+  set_time_limit(120s)
+  tab = open_coded_draft()
+  tab.click("Customers")
+  for customer in ["Moss & Reed (B1)", "Kiln Studio (B2)", "Dune Books (B3)"] {
+    exempt(tab, customer, "A charity")
+  }
+
+  tab.click("Approval")
+  expect tab.count(css(".approval [type=checkbox]")) == 0
+  tab.type("Approver’s name", "Ines")
+  tab.click("Approve")
+  expect tab.texts(css(".stats dd"))[0] == "0 of 3" and tab.is_visible("Nobody moves.")
+  expect tab.count(css(".exemptions li")) == 3 and tab.count(css(".notice")) == 0
+
+  [list, letters, record] = download_all(tab) else panic("three were saved")
+  expect list.trim().split_text("\r\n")[1..] == [
+    "B1,Moss & Reed,pro_2019,40.00,A charity,,,,,,,,",
+    "B2,Kiln Studio,pro_2019,60.00,A charity,,,,,,,,",
+    "B3,Dune Books,lite_v1,10.00,A charity,,,,,,,,",
+  ]
+  expect letters == ""
+  expect record.contains("=== Migration list ===\n\nNone.\n")
+  expect record.ends_with("\nDune Books (B3) stays on lite_v1: A charity\n")
+}
+
+test "a reason that a spreadsheet would run is marked in the downloaded list, and nowhere else" {
+  set_time_limit(120s)
+  tab = open_coded_draft()
+  exempt(tab, "Dune Books (B3)", "=1+1, they said")
+  tab.click("Approval")
+  tab.type("Approver’s name", "Ines")
+  tab.click("I accept that 1 customer will lose a feature")
+  tab.click("Approve")
+  [list, _, record] = download_all(tab) else panic("three were saved")
+  expect csv.rows(list, ',')[3][..5] == ["B3", "Dune Books", "lite_v1", "10.00", "'=1+1, they said"]
+  line = "Dune Books (B3) stays on lite_v1: =1+1, they said"
+  expect tab.texts(css(".exemptions li")) == [line] and record.contains("\n{line}\n")
 }

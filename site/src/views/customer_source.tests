@@ -4,7 +4,7 @@ import ../browsing {
   approved_by, choose_file, destinations, enter, growth, load, mended, open_coded_draft, open_move,
   open_saved, open_with_file, sample_customers,
 }
-import ../files { file_a, file_b, file_of, headings, repeated_a }
+import ../files { file_a, file_b, file_of, headings, repeated_a, rows_of_b }
 import ../rules/request { Request }
 
 with test_tabs
@@ -106,6 +106,36 @@ test "a damaged row is told with both counts, or its line break, and nothing is 
       + "needs its comma too.",
   ]
   expect saved(tab) == before
+}
+
+test "a file with semicolons for commas lacks each of the nine columns" {
+  tab = open_coded_draft()
+  choose_file(tab, file_b.replace(",", ";"))
+  expect tab.texts(css(".refusal p")) == ["a.csv: It has 9 mistakes."]
+  expect tab.texts(css(".refusal li b")) == headings.split(',').list().map(it => "Row 1, {it}:")
+}
+
+test "rows keep their numbers past empty ones, up to a quote that's never closed" {
+  tab = open_coded_draft()
+  lines: List<Text> = [
+    "",
+    "",
+    headings,
+    rows_of_b[0].replace(",40,", ",forty,"),
+    ",,,",
+    rows_of_b[1].replace(",,", ","),
+    rows_of_b[2].replace("Dune", "\"Dune"),
+  ]
+  choose_file(tab, lines.join("\n"))
+  expect tab.texts(css(".refusal p")) == ["a.csv: It has 3 mistakes."]
+  expect tab.texts(css(".refusal li")) == [
+    "Row 4, Price: “forty” won’t do. Give a monthly price from 0 to 1,000,000, in digits with at "
+      + "most two decimals.",
+    "Row 6: It has 8 cells, and the first row has 9. The file may have been cut off. A blank cell "
+      + "needs its comma too.",
+    "Row 7, Customer: Put quotes around the whole value, and double any quote inside it. Nothing "
+      + "after this could be read.",
+  ]
 }
 
 test "a quote in a name reaches its letter, from a file whose lines end in CR" {

@@ -1,6 +1,10 @@
 import json
 import test_tabs { css, open_tab, wait }
-import ../browsing { enter, hasty, mended, open_move, open_saved, sample_customers }
+import ../browsing {
+  enter, hasty, load, mended, name_field, open_coded_draft, open_move, open_saved, sample_customers,
+  unfold_names,
+}
+import ../files { file_of, rows_of_b }
 import ../rules/fixtures { day }
 import ../rules/made_up { api, roster_of, solo }
 import ../rules/request { Request }
@@ -175,6 +179,26 @@ test "mistakes in the form itself are listed" {
   tab.click("Add a plan")
   expect tab.texts(css(".gap"))
     == ["More than one plan is called starter.", "Unnamed plan 4 needs a name."]
+}
+
+test "the form's problems come in a fixed order, with the plans' names first" {
+  set_time_limit(120s)
+  tab = open_coded_draft()
+  tab.click("Add a plan")
+  unfold_names(tab)
+  enter(tab, name_field("plan pro_2019"), "growth")
+  enter(tab, name_field("feature wh_out"), "csv_exp")
+  enter(tab, "Notices go out", "2027-02-28")
+  load(tab, file_of(rows_of_b[..2]))
+  expect tab.texts(css(".verdict-pill")) == ["5 problems"]
+  expect tab.texts(css(".gap")) == [
+    "A new plan can’t be called Growth, since that’s the name in letters of a plan that’s being "
+      + "retired.",
+    "Unnamed plan 2 needs a name.",
+    "The features csv_exp and wh_out read the same in letters. Give each a name of its own.",
+    "Nobody is on lite_v1, which is being retired.",
+    "The date for the notices has already passed.",
+  ]
 }
 
 test "plans that are ticked with nobody on them are one problem, in the form" {
