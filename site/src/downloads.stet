@@ -1,12 +1,11 @@
 // The files that the customers and an approved record can be saved as.
 import csv
 import ./file_rows { Column }
-import ./listing { Exemption, Line, exemption_list, migration_list }
+import ./listing { Exemption, Line, exemption_list, given_names, migration_list }
 import ./phrases { describe_name, describe_source, headline }
 import ./rules/calendar { long_date }
 import ./rules/customers { Customer }
 import ./rules/money { dollars }
-import ./rules/naming { given_names }
 import ./rules/notices { Notice }
 import ./rules/proposal { Proposal }
 import ./rules/record { Record }
@@ -154,12 +153,9 @@ pub fn record_as_text(record: Record) -> Text {
 fn names_section(record: Record) -> Text {
   claim result.is_empty() == record.proposal.letter_names.visible().is_empty()
   claim result.is_empty()
-    or result == section(
-      "Names in letters",
-      given_names(record.proposal, record.roster).map(it => describe_name(it)),
-    )
+    or result == section("Names in letters", given_names(record).map(it => describe_name(it)))
 
-  names = given_names(record.proposal, record.roster)
+  names = given_names(record)
   if names.is_empty() {
     ""
   } else {

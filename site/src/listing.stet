@@ -1,7 +1,8 @@
-// The approved record's dated migration list, and its exemptions.
+// The approved record's three lists: its dated migrations, its exemptions and its names in letters.
 import fields
 import time { Date }
 import ./rules/customers { Customer }
+import ./rules/letter_names { Kind, LetterName }
 import ./rules/migration { Migration }
 import ./rules/money { Usd }
 import ./rules/notices { Notice }
@@ -172,4 +173,26 @@ fn line_for(migration: Migration, notice: Int) -> Line {
     loses: migration.lost_features().map(feature => "{feature.label}").join("; "),
     notice,
   }
+}
+
+// These are in the form's order, and beside its spelling of the file's names.
+pub fn given_names(record: Record) -> List<LetterName> {
+  // They're just those that a letter would use.
+  claim every it in result {
+    record.proposal.letter_names.given(it.kind, it.original) == it.words
+  }
+
+  claim every entry in record.proposal.letter_names.visible() {
+    any it in result {
+      it.kind == entry.kind and it.original.is_same(entry.original)
+    }
+  }
+
+  given_for(:plan, record) + given_for(:feature, record)
+}
+
+fn given_for(kind: Kind, record: Record) -> List<LetterName> {
+  record.proposal.nameable(kind, record.roster).filter_map(original => {
+    LetterName { kind, original, words: try record.proposal.letter_names.given(kind, original) }
+  })
 }

@@ -1,10 +1,8 @@
 // Mistakes in the form itself, which aren't about any one customer.
 import time { Date }
 import unicode
-import ./names { Feature, OldPlan }
-import ./naming { nameable }
+import ./names { Feature, OldPlan, as_read, looks_blank }
 import ./proposal { Plan, Proposal }
-import ./reading { as_read, looks_blank }
 import ./review { review }
 import ./roster { Roster }
 
@@ -68,7 +66,7 @@ pub spec fn has_no_retired_name(proposal: Proposal) -> Bool {
 }
 
 pub spec fn tells_features_apart(proposal: Proposal, roster: Roster) -> Bool {
-  (offered, names) = (nameable(:feature, proposal, roster), proposal.letter_names)
+  (offered, names) = (proposal.nameable(:feature, roster), proposal.letter_names)
   every one in offered {
     every other in offered {
       one.is_same(other)
@@ -81,7 +79,7 @@ pub spec fn tells_features_apart(proposal: Proposal, roster: Roster) -> Bool {
 fn features_alike(proposal: Proposal, roster: Roster) -> List<List<Feature>> {
   claim result.is_empty() == tells_features_apart(proposal, roster)
 
-  told = nameable(:feature, proposal, roster).map(feature => {
+  told = proposal.nameable(:feature, roster).map(feature => {
     Told { feature, reading: as_read(proposal.letter_names.in_letters(:feature, feature)) }
   })
 
@@ -103,7 +101,7 @@ data Told { feature: Feature, reading: Text }
 
 // Only a file can name a feature in invisible characters, since a name that's given so is none.
 fn has_blank_loss(proposal: Proposal, roster: Roster) -> Bool {
-  nameable(:feature, proposal, roster).any(feature => {
+  proposal.nameable(:feature, roster).any(feature => {
     looks_blank(proposal.letter_names.in_letters(:feature, feature))
       and review(proposal, roster.customers).any(case => case.loses(feature))
   })

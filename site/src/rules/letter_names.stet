@@ -1,7 +1,6 @@
 // What the letters call the old plans and the features, where that isn't the file's name.
 import unicode
-import ./names { Name }
-import ./reading { looks_blank }
+import ./names { Name, looks_blank }
 
 // A plan and a feature may have the same name in the file, and are still named separately.
 pub table Kind | label: Str {

@@ -1,5 +1,8 @@
-// The names of old plans and of features. Two files may spell one name differently, so the rules
-// compare them by `is_same` and `is_in`, and never by `==`.
+// When two names count as the same. There are two answers:
+// - A customer file's plans and features are `Name`s. Two files may spell one differently, so the
+//   rules compare them by `is_same` and `is_in`, and never by `==`.
+// - Someone who has only their letter can't see invisible characters either, so its words are
+//   compared by `as_read`.
 import unicode
 
 // Only `Name.new` makes one, even when it's read from storage.
@@ -17,7 +20,7 @@ pub Name is FromText {
 }
 
 pub fn Name.new(label: Str) -> Name {
-  // An invisible character counts here, though it doesn't in a letter (reading.stet).
+  // An invisible character counts here, though it doesn't in `as_read`.
   claim result.label == label and result.folded == unicode.name_key(label)
 
   Name { label, folded: unicode.name_key(label) }
@@ -45,6 +48,20 @@ pub fn distinct(names: [Name]) -> List<Name> {
   }
 
   found
+}
+
+// Two names read the same if this is equal for both.
+pub fn as_read(name: Str) -> Text {
+  var seen = ""
+  for char in name.chars {
+    if not unicode.is_default_ignorable(char) { seen.push_char(char) }
+  }
+
+  unicode.name_key(seen)
+}
+
+pub fn looks_blank(name: Str) -> Bool {
+  name.chars.all(char => char.is_space() or unicode.is_default_ignorable(char))
 }
 
 expect Name("Café").is_same(Name(" CAFE\u{301}")) and not Name("Café").is_same(Name("Cafe"))

@@ -4,10 +4,10 @@ import json { Json }
 import time { Date }
 import ./calendar { FormDate, days_after }
 import ./customers { Billing, Customer }
-import ./letter_names { LetterNames }
+import ./letter_names { Kind, LetterNames }
 import ./money { Percent, Price }
-import ./names { Feature, OldPlan }
-import ./reading { looks_blank }
+import ./names { Feature, Name, OldPlan, looks_blank }
+import ./roster { Roster }
 
 pub type Seats = Int where it >= 1, "Enter 1 or more, or leave it blank."
 pub type NoticeDays = Int where 0 <= it <= 3650, "Enter from 0 to 3,650 days."
@@ -111,6 +111,25 @@ pub fn Proposal.destination(self, move: Move) -> Plan? {
   }
 
   @plans.first_where(plan => plan.id == move.plan_id)
+}
+
+// The plans or features that can be given a name in letters. The file's come first, as it spells
+// them, and then any others that the form has.
+pub fn Proposal.nameable(self, kind: Kind, roster: Roster) -> List<Name> {
+  // No name is ever out of sight, whatever file has been loaded since it was given.
+  claim every entry in @letter_names.visible() {
+    entry.kind != kind or entry.original.is_in(result)
+  }
+
+  named = @letter_names.visible().filter(it => it.kind == kind).map(it => it.original)
+  match kind {
+    :plan => roster.plans_with(@retiring + @moves.filter_map(move => move.audience.plan) + named)
+    :feature => roster.features_with(
+      @plans.flat_map(plan => plan.features)
+        + @moves.flat_map(move => move.audience.uses_any + move.audience.uses_none)
+        + named
+    )
+  }
 }
 
 pub fn Proposal.add_plan(edit self) {

@@ -4,10 +4,9 @@ import ./customers { Customer }
 import ./gaps { find_gaps, has_no_retired_name, tells_features_apart }
 import ./migration { Migration }
 import ./money { Usd }
-import ./naming { nameable }
+import ./names { looks_blank }
 import ./notices { Notice, group_notices }
 import ./proposal { Proposal, Schedule }
-import ./reading { looks_blank }
 import ./review { Case, Fault, is_decided_by, review }
 import ./roster { Roster }
 import ./wording { names_every_loss }
@@ -69,7 +68,7 @@ pub type Record {
   // No two features read the same in letters, so that nobody can take one for another.
   claim tells_features_apart(@proposal, @roster)
   // Nobody loses a feature that their letter would list as a blank.
-  claim every feature in nameable(:feature, @proposal, @roster) {
+  claim every feature in @proposal.nameable(:feature, @roster) {
     if looks_blank(@proposal.letter_names.in_letters(:feature, feature)) {
       every case in @cases { not case.loses(feature) }
     }

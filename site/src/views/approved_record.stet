@@ -2,11 +2,10 @@ import browser
 import icons { Icon }
 import extra/data_table { Query, column }
 import ../downloads { all_letters, list_as_csv }
-import ../listing { Line, migration_list }
+import ../listing { Line, given_names, migration_list }
 import ../phrases { describe_name, describe_source, headline }
 import ../rules/calendar { long_date, short_date }
 import ../rules/money { dollars }
-import ../rules/naming { given_names }
 import ../rules/record { Record }
 import ./customer_sheet { CustomerLink }
 import ./dry_run { Figures }
@@ -117,7 +116,7 @@ view Exemptions(record: Record) {
 }
 
 view GivenNames(record: Record) {
-  names = given_names(record.proposal, record.roster)
+  names = given_names(record)
 
   if names.is_empty() { return }
 

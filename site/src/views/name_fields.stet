@@ -1,6 +1,5 @@
 import ../desk
 import ../rules/letter_names { Kind }
-import ../rules/naming { nameable }
 
 pub view NameFields() {
   live count = desk.proposal.letter_names.visible().size
@@ -23,7 +22,7 @@ pub view NameFields() {
 }
 
 view FieldsFor(kind: Kind) {
-  live names = nameable(kind, desk.proposal, desk.roster)
+  live names = desk.proposal.nameable(kind, desk.roster)
   live in_file = if kind == :plan { desk.roster.plans } else { desk.roster.features }
 
   if @names.is_empty() { return }

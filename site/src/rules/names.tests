@@ -1,4 +1,4 @@
-test "case, spaces at either end and every invisible character make no difference" {
+test "case, spaces at either end and every invisible character make no difference in a letter" {
   for code in 0..=0x10ffff {
     char = Char.of(code) else continue
     is_invisible = unicode.is_default_ignorable(char)
