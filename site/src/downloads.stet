@@ -151,7 +151,7 @@ pub fn record_as_text(record: Record) -> Text {
 }
 
 fn names_section(record: Record) -> Text {
-  claim result.is_empty() == record.proposal.letter_names.visible().is_empty()
+  claim result.is_empty() == record.proposal.letter_names.all().is_empty()
   claim result.is_empty()
     or result == section("Names in letters", given_names(record).map(it => describe_name(it)))
 

@@ -182,7 +182,7 @@ pub fn given_names(record: Record) -> List<LetterName> {
     record.proposal.letter_names.given(it.kind, it.original) == it.words
   }
 
-  claim every entry in record.proposal.letter_names.visible() {
+  claim every entry in record.proposal.letter_names.all() {
     any it in result {
       it.kind == entry.kind and it.original.is_same(entry.original)
     }

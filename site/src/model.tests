@@ -3,7 +3,7 @@
 import time { Date }
 import unicode
 import ./rules/customers { Customer }
-import ./rules/letter_names { Kind }
+import ./rules/letter_names { Kind, saved_names }
 import ./rules/made_up { all_features }
 import ./rules/money { Usd }
 import ./rules/names { Name }
@@ -81,7 +81,7 @@ pub fn losses(journey: Journey) -> List<Text> {
 }
 
 pub fn told_as(label: Str, kind: Kind, proposal: Proposal) -> Text {
-  for entry in proposal.letter_names.entries {
+  for entry in saved_names(proposal.letter_names) {
     is_its_own = entry.kind == kind and has_name([entry.original], Name(label))
     if is_its_own and not seen_in(entry.words).is_empty() { return entry.words }
   }
@@ -92,7 +92,7 @@ pub fn told_as(label: Str, kind: Kind, proposal: Proposal) -> Text {
 // The form offers the made-up customers' features, and any other that has been given a name.
 pub fn features_read_alike(proposal: Proposal) -> List<List<Name>> {
   var offered = copy all_features
-  for entry in proposal.letter_names.entries {
+  for entry in saved_names(proposal.letter_names) {
     is_named = entry.kind == :feature and not seen_in(entry.words).is_empty()
     if is_named and not has_name(offered, entry.original) { offered.push(entry.original) }
   }

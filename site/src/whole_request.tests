@@ -12,7 +12,7 @@ import ./model {
 import ./rules/customers { Billing, Customer }
 import ./rules/fixtures { day }
 import ./rules/gaps { Gap, find_gaps }
-import ./rules/letter_names { Kind, LetterNames }
+import ./rules/letter_names { Kind, LetterNames, saved_names }
 import ./rules/made_up { all_features, old_plans, roster_of }
 import ./rules/money { Price, Usd }
 import ./rules/names { Name }
@@ -109,7 +109,7 @@ test "the downloaded record is the model's, and names each affected customer onc
 test "the downloaded list is the same with names in letters as without" (seed: u32) {
   record = draw_record(seed).0
   plain =
-    approve(Proposal { ..record.proposal, letter_names: LetterNames {} }, record.roster, signature)
+    approve(Proposal { ..record.proposal, letter_names: LetterNames() }, record.roster, signature)
   expect plain.map(it => list_as_csv(it)) == list_as_csv(record)
 }
 
@@ -233,7 +233,7 @@ fn pairs_for(record: Record) -> List<Text> {
     record.roster.plans + proposal.retiring + proposal.moves.filter_map(it => it.audience.plan)
   var pairs = List<Text>()
   for (kind, offered) in [(Kind.plan, plans), (Kind.feature, record.roster.features)] {
-    var left = proposal.letter_names.entries.filter(entry => entry.kind == kind)
+    var left = saved_names(proposal.letter_names).filter(entry => entry.kind == kind)
     for name in offered + left.map(entry => entry.original) {
       at = left.find_where(entry => entry.original.label.equals_no_case_ascii(name.label))
         else continue
@@ -345,7 +345,7 @@ fn draw_names(edit rng: Rng) -> LetterNames {
     "Audit\u{ad} log",
     "\u{3164}",
   ]
-  var names = LetterNames {}
+  var names = LetterNames()
   for _ in 0..pick(edit rng, [0, 3, 20]) {
     names.give(pick(edit rng, Kind.all), pick(edit rng, originals), pick(edit rng, words))
   }

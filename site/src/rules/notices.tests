@@ -15,13 +15,13 @@ test "one move's customers are split by what they lose and by how their price ch
 
   migrations =
     roster_of(customers).customers.map(it => Migration(it, to_team, team, spring.starts_on))
-  notices = group_notices(migrations, "", LetterNames {})
+  notices = group_notices(migrations, "", LetterNames())
   groups = notices.map(notice => notice.recipients.map(it => it.customer.account))
   expect groups == [["A1", "A3"], ["A2", "A4"], ["A5"], ["A6"]]
 }
 
 test "two features with one name in letters are both listed, and keep their notices apart" {
-  var names = LetterNames {}
+  var names = LetterNames()
   for feature in [audit_log, phone_support] { names.give(:feature, feature, "Extras") }
   uses: List<List<Feature>> = [[audit_log], [phone_support], [audit_log, phone_support]]
   migrations =

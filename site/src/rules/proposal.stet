@@ -66,7 +66,7 @@ pub data Proposal {
   plans: List<Plan> = [],
   moves: List<Move> = [],
   exceptions: Map<Text, Exception> = Map(),  // By the customer's account.
-  letter_names: LetterNames = LetterNames {},
+  letter_names: LetterNames = LetterNames(),
 }
 
 pub Proposal is Json
@@ -117,11 +117,9 @@ pub fn Proposal.destination(self, move: Move) -> Plan? {
 // them, and then any others that the form has.
 pub fn Proposal.nameable(self, kind: Kind, roster: Roster) -> List<Name> {
   // No name is ever out of sight, whatever file has been loaded since it was given.
-  claim every entry in @letter_names.visible() {
-    entry.kind != kind or entry.original.is_in(result)
-  }
+  claim every entry in @letter_names.all() { entry.kind != kind or entry.original.is_in(result) }
 
-  named = @letter_names.visible().filter(it => it.kind == kind).map(it => it.original)
+  named = @letter_names.all().filter(it => it.kind == kind).map(it => it.original)
   match kind {
     :plan => roster.plans_with(@retiring + @moves.filter_map(move => move.audience.plan) + named)
     :feature => roster.features_with(

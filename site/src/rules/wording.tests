@@ -7,7 +7,7 @@ test "a letter tells of a held price, a discount and each lost feature" {
   customer = Customer { ..acme, guaranteed_through: day("2027-08-31") }
   move = Move { ..to_team, discount: 10, discount_months: 1 }
   migration = Migration(customer, move, Plan { ..team, features: [] }, spring.starts_on)
-  expect letter(migration, " It's old. ", LetterNames {}).split_text("\n\n") == [
+  expect letter(migration, " It's old. ", LetterNames()).split_text("\n\n") == [
     "Dear Acme,",
     "We’re retiring Classic. On April 15, 2027, your account will move to Team, which has room "
       + "for 20 seats.",
@@ -25,7 +25,7 @@ test "a letter tells of a held price, a discount and each lost feature" {
 test "a group's wording has blanks, and promises no hold or discount that it doesn't get" {
   plan = Plan { ..team, price: 45, seat_limit: none }
   migration = Migration(acme, to_team, plan, spring.starts_on)
-  expect terms_of(migration).wording("", LetterNames {}).split_text("\n\n") == [
+  expect terms_of(migration).wording("", LetterNames()).split_text("\n\n") == [
     "Dear [customer],",
     "We’re retiring [current plan]. On [move date], your account will move to Team, which has no "
       + "limit on seats.",
@@ -39,13 +39,13 @@ test "a group's wording has blanks, and promises no hold or discount that it doe
 
 test "an equal price is called the same" {
   migration = Migration(acme, to_team, Plan { ..team, price: 50 }, spring.starts_on)
-  expect letter(migration, "", LetterNames {})
+  expect letter(migration, "", LetterNames())
     .contains("which is the same as the $50 that you pay now")
 }
 
 test "a held price with no discount lasts until the guarantee is over" {
   customer = Customer { ..acme, plan: classic_plus, guaranteed_through: day("2027-08-31") }
-  paragraphs = letter(Migration(customer, to_team, team, spring.starts_on), "", LetterNames {})
+  paragraphs = letter(Migration(customer, to_team, team, spring.starts_on), "", LetterNames())
     .split_text("\n\n")
   expect paragraphs[1].starts_with("We’re retiring Classic Plus. On April 15, 2027, ")
   expect paragraphs[2]
@@ -55,7 +55,7 @@ test "a held price with no discount lasts until the guarantee is over" {
 }
 
 test "a name in letters stands for the old plan or a lost feature, and for no other word" {
-  var names = LetterNames {}
+  var names = LetterNames()
   names.give(:plan, classic, "API access")
   names.give(:feature, api, "Classic")
   migration = Migration(acme, to_team, Plan { ..team, features: [] }, spring.starts_on)

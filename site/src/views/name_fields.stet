@@ -2,7 +2,7 @@ import ../desk
 import ../rules/letter_names { Kind }
 
 pub view NameFields() {
-  live count = desk.proposal.letter_names.visible().size
+  live count = desk.proposal.letter_names.all().size
 
   <details class="names">
     <summary>

@@ -95,7 +95,7 @@ fn cut_at_blanks(notice: Notice, proposal: Proposal) -> List<Piece> {
   })
 
   var pieces = List<Piece>(), from = 0
-  for at, byte in terms.wording(without_brackets(proposal.explanation), LetterNames {}).bytes {
+  for at, byte in terms.wording(without_brackets(proposal.explanation), LetterNames()).bytes {
     if byte is not '[' | ']' { continue }
     until = if byte == ']' { at + 1 } else { at }
     pieces.push(Piece { text: notice.wording[from..until], is_blank: byte == ']' })
