@@ -42,7 +42,7 @@ pub live proposal = @request.proposal
 pub live schedule = @proposal.schedule
 pub live cases = review(@proposal, @customers)
 pub live migrations = @cases.filter_map(case => case.migration())
-pub live gaps = find_gaps(@proposal, @roster, @today)
+pub live gaps = find_gaps(@proposal, @roster, @cases, @today)
 pub live problem_count = @gaps.size + @cases.sum(case => case.faults(@schedule).size)
 pub live record = @request.record()
 pub live is_approved = @record is not none

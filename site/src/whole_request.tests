@@ -46,7 +46,9 @@ test "the form has just the model's problems" (seed: u32) {
   var expected = features_read_alike(proposal).map(features => Gap.features_alike(features))
   unmatched = plans_without_customers(proposal, customers)
   if not unmatched.is_empty() { expected.push(:nobody_on(unmatched)) }
-  expect find_gaps(proposal, roster_of(customers), signature.signed_on) == expected
+  roster = roster_of(customers)
+  cases = review(proposal, roster.customers)
+  expect find_gaps(proposal, roster, cases, signature.signed_on) == expected
 }
 
 test "the downloaded list has the model's row for each affected customer" (seed: u32) {

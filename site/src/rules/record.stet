@@ -166,7 +166,9 @@ pub fn approve(proposal: Proposal, roster: Roster, signature: Signature) -> Reco
   }
 
   claim (result is not none)
-    == (is_faultless and find_gaps(proposal, roster, signature.signed_on).is_empty())
+    == (is_faultless
+      and find_gaps(proposal, roster, review(proposal, roster.customers), signature.signed_on)
+        .is_empty())
 
   // Nor does the page show a fault unless one of the record's rules would be broken.
   claim is_faultless
@@ -187,8 +189,8 @@ pub fn approve(proposal: Proposal, roster: Roster, signature: Signature) -> Reco
     if case.outcome is :moved(migration) { paid_year_is_checked(migration, proposal.schedule) }
   }
 
-  if not find_gaps(proposal, roster, signature.signed_on).is_empty() { return none }
   cases = review(proposal, roster.customers)
+  if not find_gaps(proposal, roster, cases, signature.signed_on).is_empty() { return none }
   if cases.any(case => not case.faults(proposal.schedule).is_empty()) { return none }
   notices = group_notices(
     cases.filter_map(case => case.migration()),
