@@ -1,4 +1,5 @@
-// The approved record. Its claims are the rules in README.md, and only `approve` can make one.
+// The approved record, which only `approve` can make. Its claims are README.md's seven rules, by
+// number. listing.stet carries them on to the migration list, and wording.stet to each letter.
 import time { Date }
 import ./customers { Customer }
 import ./gaps { find_gaps, has_no_retired_name, tells_features_apart }
@@ -20,34 +21,27 @@ pub type Record {
   pub readonly cases: List<Case>,
   pub readonly notices: List<Notice>,
 }
-  // Every affected customer gets exactly one destination or an explicit exemption.
+  // Rule 1. Every affected customer gets exactly one destination or an explicit exemption.
   claim @cases.map(case => case.customer) == @roster.customers.filter(it => @proposal.affects(it))
   claim every case in @cases {
     case.outcome is :moved(_) | :exempt(_) and is_decided_by(@proposal, case)
   }
-  // The record never says that a plan is retired without accounting for someone who's on it.
-  claim every plan in @proposal.retiring {
-    any case in @cases { case.customer.plan.is_same(plan) }
+  // Nobody gets two notices, and nobody who stays gets one.
+  claim is_permutation(
+    @notices.flat_map(notice => notice.recipients),
+    @cases.filter_map(case => case.migration()),
+  )
+  // Rule 2. No price rises before both the notice period and any guarantee have ended.
+  claim @proposal.schedule.notice_on >= @signature.signed_on
+  claim every case in @cases {
+    if case.outcome is :moved(migration) { keeps_promises(migration, @proposal.schedule) }
   }
   // Nobody is moved before their notice has run, even to a cheaper plan.
   claim every case in @cases {
     if case.outcome is :moved(migration) { has_notice_run(@proposal.schedule, migration.moves_on) }
   }
-  // No price rises before both the notice period and any guarantee have ended.
-  claim @proposal.schedule.notice_on >= @signature.signed_on
-  claim every case in @cases {
-    if case.outcome is :moved(migration) { keeps_promises(migration, @proposal.schedule) }
-  }
-  // No yearly customer pays more, or loses a feature that they use, in the year that they've paid
-  // for.
-  claim every case in @cases {
-    if case.outcome is :moved(migration) { keeps_paid_year(migration, @proposal.schedule) }
-  }
-  // So before either happens, they come to a renewal with their full notice behind them.
-  claim every case in @cases {
-    if case.outcome is :moved(migration) { can_leave_first(migration, @proposal.schedule) }
-  }
-  // A customer's notice names every feature that they use and would lose, by its name in letters.
+  // Rule 3. A customer's notice names every feature that they use and would lose, by its name in
+  // letters.
   claim every case in @cases {
     if case.outcome is :moved(migration) {
       any notice in @notices { notice.recipients.has(migration) }
@@ -58,14 +52,22 @@ pub type Record {
       names_every_loss(notice.wording, migration, @proposal.letter_names)
     }
   }
-  // Nobody gets two notices, and nobody who stays gets one.
-  claim is_permutation(
-    @notices.flat_map(notice => notice.recipients),
-    @cases.filter_map(case => case.migration()),
-  )
-  // No new plan has the name of one that's being retired, in the file or in letters.
+  // Rule 4. No yearly customer pays more, or loses a feature that they use, in the year that
+  // they've paid for.
+  claim every case in @cases {
+    if case.outcome is :moved(migration) { keeps_paid_year(migration, @proposal.schedule) }
+  }
+  // So before either happens, they come to a renewal with their full notice behind them.
+  claim every case in @cases {
+    if case.outcome is :moved(migration) { can_leave_first(migration, @proposal.schedule) }
+  }
+  // Rule 5. No new plan has the name of one that's being retired, in the file or in letters.
   claim has_no_retired_name(@proposal)
-  // No two features read the same in letters, so that nobody can take one for another.
+  // Rule 6. Every retired plan has a customer, who is moved or exempt.
+  claim every plan in @proposal.retiring {
+    any case in @cases { case.customer.plan.is_same(plan) }
+  }
+  // Rule 7. No two features read the same in letters, so that nobody can take one for another.
   claim tells_features_apart(@proposal, @roster)
   // Nobody loses a feature that their letter would list as a blank.
   claim every feature in @proposal.nameable(:feature, @roster) {
@@ -74,6 +76,47 @@ pub type Record {
     }
   }
 
+pub fn approve(proposal: Proposal, roster: Roster, signature: Signature) -> Record? {
+  spec dry_run = review(proposal, roster.customers)
+
+  // A proposal is refused only for a reason that the page shows.
+  spec is_faultless = every case in dry_run {
+    every fault: Fault { not case.has(fault, proposal.schedule) }
+  }
+
+  claim (result is not none)
+    == (is_faultless and find_gaps(proposal, roster, dry_run, signature.signed_on).is_empty())
+
+  // Nor does the page show a fault unless one of the record's rules would be broken.
+  claim is_faultless == every case in dry_run { keeps_rules(case, proposal.schedule) }
+
+  claim if result is some(record) {
+    record.proposal == proposal and record.roster == roster and record.signature == signature
+  }
+
+  prove every case in dry_run {
+    if case.outcome is :moved(migration) {
+      if migration.breaks_paid_year(proposal.schedule) returns is_broken {
+        keeps_paid_year(migration, proposal.schedule) == not is_broken
+          and (is_broken or can_leave_first(migration, proposal.schedule))
+      }
+    }
+  } by {
+    if case.outcome is :moved(migration) { paid_year_is_checked(migration, proposal.schedule) }
+  }
+
+  cases = review(proposal, roster.customers)
+  if not find_gaps(proposal, roster, cases, signature.signed_on).is_empty() { return none }
+  if cases.any(case => not case.faults(proposal.schedule).is_empty()) { return none }
+  notices = group_notices(
+    cases.filter_map(case => case.migration()),
+    proposal.explanation,
+    proposal.letter_names,
+  )
+  Record { proposal, roster, signature, cases, notices }
+}
+
+// Rules 1, 2 and 4, which are those that one customer's case can break.
 spec fn keeps_rules(case: Case, schedule: Schedule) -> Bool {
   match case.outcome {
     :moved(migration) => has_notice_run(schedule, migration.moves_on)
@@ -88,6 +131,17 @@ spec fn keeps_promises(migration: Migration, schedule: Schedule) -> Bool {
   every day: Date {
     may_charge(migration.customer, migration.price_on(day), day, schedule)
   }
+}
+
+pub spec fn may_charge(customer: Customer, price: Usd, day: Date, schedule: Schedule) -> Bool {
+  if price > customer.price {
+    has_notice_run(schedule, day)
+      and if customer.guaranteed_through is some(last_day) { day > last_day }
+  }
+}
+
+pub spec fn has_notice_run(schedule: Schedule, day: Date) -> Bool {
+  time.days_between(schedule.notice_on, day) >= schedule.notice_days
 }
 
 spec fn keeps_paid_year(migration: Migration, schedule: Schedule) -> Bool {
@@ -134,17 +188,7 @@ proof fn paid_year_is_checked(migration: Migration, schedule: Schedule) {
   }
 }
 
-pub spec fn may_charge(customer: Customer, price: Usd, day: Date, schedule: Schedule) -> Bool {
-  if price > customer.price {
-    has_notice_run(schedule, day)
-      and if customer.guaranteed_through is some(last_day) { day > last_day }
-  }
-}
-
-pub spec fn has_notice_run(schedule: Schedule, day: Date) -> Bool {
-  time.days_between(schedule.notice_on, day) >= schedule.notice_days
-}
-
+// Whether the request could be approved again today, if this approval were withdrawn.
 pub fn Record.can_be_made_again(self, today: Date) -> Bool { today <= @proposal.schedule.notice_on }
 
 // The date is all that can stop a request that's been approved from being approved again.
@@ -157,45 +201,4 @@ pub proof fn way_back_is_real(
   claim if approve(proposal, roster, first) is some(record) {
     record.can_be_made_again(again.signed_on) == (approve(proposal, roster, again) is not none)
   }
-}
-
-pub fn approve(proposal: Proposal, roster: Roster, signature: Signature) -> Record? {
-  // A proposal is refused only for a reason that the page shows.
-  spec is_faultless = every case in review(proposal, roster.customers) {
-    every fault: Fault { not case.has(fault, proposal.schedule) }
-  }
-
-  claim (result is not none)
-    == (is_faultless
-      and find_gaps(proposal, roster, review(proposal, roster.customers), signature.signed_on)
-        .is_empty())
-
-  // Nor does the page show a fault unless one of the record's rules would be broken.
-  claim is_faultless
-    == every case in review(proposal, roster.customers) { keeps_rules(case, proposal.schedule) }
-
-  claim if result is some(record) {
-    record.proposal == proposal and record.roster == roster and record.signature == signature
-  }
-
-  prove every case in review(proposal, roster.customers) {
-    if case.outcome is :moved(migration) {
-      if migration.breaks_paid_year(proposal.schedule) returns is_broken {
-        keeps_paid_year(migration, proposal.schedule) == not is_broken
-          and (is_broken or can_leave_first(migration, proposal.schedule))
-      }
-    }
-  } by {
-    if case.outcome is :moved(migration) { paid_year_is_checked(migration, proposal.schedule) }
-  }
-
-  cases = review(proposal, roster.customers)
-  if not find_gaps(proposal, roster, cases, signature.signed_on).is_empty() { return none }
-  if cases.any(case => not case.faults(proposal.schedule).is_empty()) { return none }
-  notices = group_notices(
-    cases.filter_map(case => case.migration()),
-    proposal.explanation,
-    proposal.letter_names,
-  )
-  Record { proposal, roster, signature, cases, notices }
 }
