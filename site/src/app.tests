@@ -1,7 +1,7 @@
 import json
 import test_tabs { BrowserTab, css, open_tab }
 import ./browsing {
-  approved_by, choose_file, enter, growth, mended, open_move, open_saved, unfold_names,
+  approved_by, choose_file, enter, growth, mended, open_move, open_saved, sign_off, unfold_names,
 }
 import ./files { file_of }
 import ./rules/names { Name }
@@ -198,10 +198,7 @@ test "nor is any word from a file, or any sum of its prices" {
   tab.click("{word} ({word}0)")
   expect_to_fit(tab)
   tab.click("Close")
-  tab.click("Approval")
-  tab.type("Approver’s name", "Ines")
-  tab.click(css(".approval [type=checkbox]"))
-  tab.click("Approve")
+  sign_off(tab, losing: 2000)
   for result in viewing.Tab.all {
     tab.click(result.label)
     expect_to_fit(tab)

@@ -29,6 +29,15 @@ pub fn enter(tab: BrowserTab, target: Str, text: Str) {
   tab.click(css("h1"))
 }
 
+// What the top of the page says of the request, such as "3 problems" or "Approved".
+pub fn verdict(tab: BrowserTab) -> Text {
+  [text] = tab.texts(css(".verdict-pill")) else panic("the page has one verdict")
+  text
+}
+
+// What the open dialog asks, which is nothing if there's none.
+pub fn question(tab: BrowserTab) -> Text { tab.texts(css("dialog p")).join(" ") }
+
 pub fn destinations(tab: BrowserTab) -> Text { tab.texts(css(".ends li")).join(", ") }
 
 pub fn open_move(tab: BrowserTab, id: Int) {
@@ -61,16 +70,30 @@ pub fn mend_draft(tab: BrowserTab) {
   exempt(tab, "Dunmore County", "A public contract")
 }
 
-pub fn approve_draft(tab: BrowserTab) {
-  mend_draft(tab)
-  prepare_to_sign(tab)
+// `losing` is how many customers the page has to say will lose a feature.
+pub fn prepare_to_sign(tab: BrowserTab, losing: Int = 0, name: Str = "Ines") {
+  tab.click("Approval")
+  tab.type("Approver’s name", name)
+  if losing > 0 {
+    tab.click("I accept that {losing.with_noun("customer", "customers")} will lose a feature")
+  }
+}
+
+pub fn sign_off(tab: BrowserTab, losing: Int = 0, name: Str = "Ines") {
+  prepare_to_sign(tab, losing: losing, name: name)
   tab.click("Approve")
 }
 
-pub fn prepare_to_sign(tab: BrowserTab) {
-  tab.click("Approval")
-  tab.type("Approver’s name", "Ines")
-  tab.click("I accept that 7 customers will lose a feature")
+pub fn approve_draft(tab: BrowserTab) {
+  mend_draft(tab)
+  sign_off(tab, losing: 7)
+}
+
+// Returns an approved request's list, letters and record.
+pub fn download_all(tab: BrowserTab) -> List<Text> {
+  before = tab.downloads().size
+  for name in ["list", "letters", "record"] { tab.click("Download the {name}") }
+  tab.downloads()[before..].map(file => Text(file.body.utf8() else panic("it's saved as UTF-8")))
 }
 
 // What `mend_draft` ends with, for tests that needn't click their way there.
@@ -144,20 +167,6 @@ pub fn open_coded_draft() -> BrowserTab {
   proposal.retiring = [Name("pro_2019"), Name("lite_v1")]
   proposal.plans[0].features = [Name("csv_exp")]
   open_with_file(file_b, proposal: proposal)
-}
-
-pub fn approve_coded_draft(tab: BrowserTab) {
-  tab.click("Approval")
-  tab.type("Approver’s name", "Ines")
-  tab.click("I accept that 2 customers will lose a feature")
-  tab.click("Approve")
-}
-
-// Returns an approved request's list, letters and record.
-pub fn download_all(tab: BrowserTab) -> List<Text> {
-  before = tab.downloads().size
-  for name in ["list", "letters", "record"] { tab.click("Download the {name}") }
-  tab.downloads()[before..].map(file => Text(file.body.utf8() else panic("it's saved as UTF-8")))
 }
 
 pub fn unfold_names(tab: BrowserTab) { tab.click(css(".names summary")) }

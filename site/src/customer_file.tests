@@ -1,4 +1,4 @@
-import ./files { file_a, file_b, file_of, headings, repeated_a }
+import ./files { file_a, file_b, file_of, headings, places, repeated_a }
 import ./rules/fixtures { day }
 
 fn mistakes_in(text: Str) -> List<Mistake> {
@@ -8,10 +8,6 @@ fn mistakes_in(text: Str) -> List<Mistake> {
   }
 
   []
-}
-
-fn places_in(text: Str) -> List<Text> {
-  mistakes_in(text).map(it => "{it.row} {it.column else "whole"}")
 }
 
 // A file of one customer, who has that value in that column.
@@ -77,15 +73,16 @@ test "any other value is one mistake, which says what's accepted" {
 }
 
 test "accounts are compared exactly, and one that's repeated is found even in a faulty row" {
-  expect places_in(file_a.replace("A2,", "a1,")).is_empty()
-  expect places_in(file_a.replace("A2,", " A1 ,").replace("Pro,40,", "Pro,,"))
+  expect places(mistakes_in(file_a.replace("A2,", "a1,"))).is_empty()
+  expect places(mistakes_in(file_a.replace("A2,", " A1 ,").replace("Pro,40,", "Pro,,")))
     == ["2 Price", "3 Account"]
-  expect places_in(file_a.replace("A1,", ",").replace("A2,", ",")) == ["2 Account", "3 Account"]
+  expect places(mistakes_in(file_a.replace("A1,", ",").replace("A2,", ",")))
+    == ["2 Account", "3 Account"]
 }
 
 test "mistakes of every kind come in the order of their rows" {
   text = file_a.replace("Pro,40,", "Pro,x,").replace("A2,Kiln", "A2,Kiln,").replace("A4,", "A3,")
-  expect places_in("{text}A6,\"Open") == ["2 Price", "3 whole", "5 Account", "7 Customer"]
+  expect places(mistakes_in("{text}A6,\"Open")) == ["2 Price", "3 whole", "5 Account", "7 Customer"]
 }
 
 test "a file that's cut off in its last row is refused, though it needs no line end" {
@@ -107,7 +104,7 @@ test "a comma can't push a feature into a blank column, which may still have lin
 }
 
 test "two ditto marks can't swallow a customer" {
-  expect places_in(file_b.replace(",,csv_exp\n", ",,\"\n").replace(",,wh_out", ",,\""))
+  expect places(mistakes_in(file_b.replace(",,csv_exp\n", ",,\"\n").replace(",,wh_out", ",,\"")))
     == ["3 Features"]
 }
 
@@ -116,7 +113,7 @@ test "a line break is one mistake, however much it swallowed, and hides no other
     40,
     i => "N{i},Acme,Pro,{i},1,monthly,2027-03-31,,{if i % 39 == 0 { "\"" } else { "a;b" }}",
   )
-  expect places_in(file_of(rows).replace("Pro,0,", "Pro,x,")) == ["2 Price", "2 Features"]
+  expect places(mistakes_in(file_of(rows).replace("Pro,0,", "Pro,x,"))) == ["2 Price", "2 Features"]
 }
 
 test "a quote in a name is read the same with any line ends" {
@@ -139,7 +136,7 @@ test "a file has at most 20 plans and 30 features, however often they're spelled
     "N{i},Acme,{plan} {i % 20},1,1,monthly,2027-03-31,,{feature} {i % 30};{feature} 0"
   })
 
-  expect places_in(file_of(rows)).is_empty()
+  expect places(mistakes_in(file_of(rows))).is_empty()
   extra = List.filled_by(2, i => "X{i},Acme,Gold,1,1,monthly,2027-03-31,,Fax")
   expect mistakes_in(file_of(rows + extra)) == [
     Mistake {

@@ -1,8 +1,8 @@
 import json
 import test_tabs { BrowserTab, css, open_blank_tab, wait }
 import ./browsing {
-  approved_by, assign, enter, hasty, mended, open_move, typed_fields, open_saved, prepare_to_sign,
-  sample_customers,
+  approved_by, assign, enter, hasty, mended, open_move, open_saved, prepare_to_sign,
+  sample_customers, sign_off, typed_fields, verdict,
 }
 import ./rules/fixtures { day }
 import ./rules/made_up { roster_of }
@@ -21,7 +21,7 @@ fn prepare_to_sign_after_midnight(draft: Proposal) -> BrowserTab {
   tab = open_saved(draft)
   wait(40s)
   tab.reload()
-  prepare_to_sign(tab)
+  prepare_to_sign(tab, losing: 7)
   wait(day("2027-03-02").start_of_day() + 10s - Clock.now())
   tab
 }
@@ -29,26 +29,26 @@ fn prepare_to_sign_after_midnight(draft: Proposal) -> BrowserTab {
 test "a signature doesn't land on a sound proposal that its signer never saw" {
   set_time_limit(120s)
   tab = open_saved(mended())
-  prepare_to_sign(tab)
+  prepare_to_sign(tab, losing: 7)
   var dearer = mended()
   dearer.plans[0].price = 31
   save_unheard(tab, Request(sample_customers, dearer))
   tab.click("Approve")
-  expect tab.texts(css(".verdict-pill")) == ["Ready to approve"]
+  expect verdict(tab) == "Ready to approve"
   expect tab.value(css("#plan-1 [name=price]")) == "31.00"
 
   tab.click("I accept that 7 customers will lose a feature")
   tab.click("Approve")
-  expect tab.texts(css(".verdict-pill")) == ["Approved"]
+  expect verdict(tab) == "Approved"
 }
 
 test "nor on the same proposal for customers with other dates" {
   set_time_limit(120s)
   tab = open_saved(mended())
-  prepare_to_sign(tab)
+  prepare_to_sign(tab, losing: 7)
   save_unheard(tab, Request(made_up_customers(day("2027-03-02")), mended()))
   tab.click("Approve")
-  expect tab.texts(css(".verdict-pill")) == ["Ready to approve"]
+  expect verdict(tab) == "Ready to approve"
 }
 
 test "notices that were due yesterday can't be approved just after midnight" {
@@ -56,9 +56,9 @@ test "notices that were due yesterday can't be approved just after midnight" {
   var due_today = mended()
   due_today.schedule.notice_on = day("2027-03-01")
   tab = prepare_to_sign_after_midnight(due_today)
-  expect tab.texts(css(".verdict-pill")) == ["Ready to approve"]
+  expect verdict(tab) == "Ready to approve"
   tab.click("Approve")
-  expect tab.texts(css(".verdict-pill")) == ["1 problem"]
+  expect verdict(tab) == "1 problem"
   expect tab.texts(css(".gap")) == ["The date for the notices has already passed."]
 }
 
@@ -81,8 +81,7 @@ test "a blank form that's started just after midnight isn't already overdue" {
 test "a signature has the signer's own date" {
   set_time_limit(120s)
   tab = open_saved(mended(), zone: "Pacific/Honolulu")
-  prepare_to_sign(tab)
-  tab.click("Approve")
+  sign_off(tab, losing: 7)
   expect tab.has_text(css(".record-heading p"), "Approved by Ines on February 28, 2027.")
 }
 
@@ -93,7 +92,7 @@ test "an edit doesn't change a request that another tab has just approved" {
   save_unheard(tab, approved)
   tab.click("Retire Solo")
   expect tab.stored(:unsent, "request") == json.encode(approved)
-  expect tab.texts(css(".verdict-pill")) == ["Approved"]
+  expect verdict(tab) == "Approved"
   expect not tab.is_checked("Retire Solo") and tab.is_disabled("Undo")
 }
 
@@ -143,8 +142,7 @@ test "edits add up, and can be undone, while the browser has no room to save the
 test "an approval is saved where a killed browser keeps it" {
   set_time_limit(120s)
   tab = open_saved(mended())
-  prepare_to_sign(tab)
-  tab.click("Approve")
+  sign_off(tab, losing: 7)
   kept = json.try_decode<Request>(tab.stored(:unsent, "request") else "")
   expect kept?.record()?.signature.name == "Ines"
 }
@@ -162,12 +160,12 @@ test "a request that an earlier version saved is still there, and can be taken f
   tab.click("Withdraw approval")
   tab.click("Withdraw")
   tab.reload()
-  expect tab.texts(css(".verdict-pill")) == ["Ready to approve"]
+  expect verdict(tab) == "Ready to approve"
 
   // The withdrawn approval doesn't come back even if the newer copy is damaged.
   tab.store(:unsent, "request", "[1, 2")
   tab.reload()
-  expect tab.texts(css(".verdict-pill")) == ["12 problems"]
+  expect verdict(tab) == "12 problems"
   expect tab.count(css(".form .alert.warning")) == 1
 }
 
@@ -177,7 +175,7 @@ test "starting over doesn't throw away an approval that its asker never saw" {
   tab.click("Start over with a blank form")
   save_unheard(tab, approved_by("Omar", mended()))
   tab.click("Discard it")
-  expect tab.texts(css(".verdict-pill")) == ["Approved"]
+  expect verdict(tab) == "Approved"
 }
 
 test "a step that can't be undone is taken only on the request that it was asked about" {
@@ -254,7 +252,7 @@ test "nor does any other entry that was cut off by an approval stay on the form"
     is_heard: each(true, false),
   )
   tab.click(css("h1"))
-  expect tab.texts(css(".verdict-pill")) == ["Approved"]
+  expect verdict(tab) == "Approved"
 
   // A move's fields may have been folded away.
   expect tab.count(css(field)) == 0 or tab.value(css(field)) == approved

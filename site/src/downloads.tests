@@ -1,5 +1,7 @@
 import test_tabs { css, open_tab }
-import ./browsing { approve_draft, choose_file, mended, open_saved }
+import ./browsing {
+  approve_draft, choose_file, download_all, mended, open_saved, question, verdict,
+}
 import ./customer_file { read_customers }
 import ./rules/fixtures { acme }
 import ./rules/names { Name }
@@ -9,9 +11,7 @@ test "the files have a row for every affected customer, and a letter for each wh
   set_time_limit(120s)
   tab = open_tab("/")
   approve_draft(tab)
-  tab.click("Download the list")
-  tab.click("Download the letters")
-  [list, letters] = tab.downloads().map(file => file.body.utf8_lossy()) else panic("two were saved")
+  [list, letters, _] = download_all(tab) else panic("three were saved")
 
   rows = list.replace("\"", "").trim().split_text("\r\n")
   expect rows.size == 31
@@ -81,11 +81,11 @@ test "the made-up customers can be downloaded, and loaded with nothing changed" 
     == "SAMPLE-2,Bramble & Finch,Classic,25.00,2,monthly,2027-03-21,2027-09-17,Guest access"
 
   choose_file(tab, file.body)
-  expect tab.texts(css("dialog.confirm p"))
-    == ["Accounts: 0 added, 0 removed and 0 changed. No exception would be dropped."]
+  expect question(tab)
+    == "Accounts: 0 added, 0 removed and 0 changed. No exception would be dropped."
   tab.click("Load")
   expect tab.count(css(".exception")) == 6 and tab.texts(css(".stats dd"))[0] == "28 of 30"
-  expect tab.texts(css(".verdict-pill")) == ["Ready to approve"]
+  expect verdict(tab) == "Ready to approve"
 }
 
 test "the customers can still be downloaded once the request is approved" with test_tabs {

@@ -5,8 +5,8 @@ import json
 import sha256 { sha256 }
 import test_tabs { BrowserTab, css, open_tab }
 import ./browsing {
-  approve_coded_draft, approved_by, download_all, enter, mended, name_field, open_coded_draft,
-  prepare_to_sign, unfold_names,
+  approved_by, download_all, enter, mended, name_field, open_coded_draft, sign_off, unfold_names,
+  verdict,
 }
 import ./rules/made_up { classic_plus, phone_support, solo }
 import ./rules/request { Request }
@@ -40,7 +40,7 @@ fn open_stored(text: Str) -> BrowserTab {
 test "an approval that breaks a paid year opens as a draft, and says so until the next edit" {
   set_time_limit(120s)
   tab = open_stored(hasty_text)
-  expect tab.texts(css(".verdict-pill")) == ["3 problems"] and not tab.is_disabled("Retire Solo")
+  expect verdict(tab) == "3 problems" and not tab.is_disabled("Retire Solo")
   expect tab.count(css(".exception")) == 6
   tab.reload()
   for name in ["Customers", "Timeline", "Notices", "Approval", "Dry run"] {
@@ -49,24 +49,23 @@ test "an approval that breaks a paid year opens as a draft, and says so until th
   }
 
   tab.click("Move them at renewal")
-  expect tab.texts(css(".verdict-pill")) == ["Ready to approve"] and not tab.is_visible(lapse)
+  expect verdict(tab) == "Ready to approve" and not tab.is_visible(lapse)
   tab.click("Undo")
   expect not tab.is_visible(lapse)
   tab.click("Redo")
   tab.reload()
-  expect tab.texts(css(".verdict-pill")) == ["Ready to approve"]
-  prepare_to_sign(tab)
-  tab.click("Approve")
-  expect tab.texts(css(".verdict-pill")) == ["Approved"] and not tab.is_visible(lapse)
+  expect verdict(tab) == "Ready to approve"
+  sign_off(tab, losing: 7)
+  expect verdict(tab) == "Approved" and not tab.is_visible(lapse)
 }
 
 test "so does one whose new plan has a retired plan's name, wherever it was saved" {
   tab = open_tab("/")
   tab.store(each(:local, :unsent), "request", mended_text.replace("Team", "Classic"))
   tab.reload()
-  expect tab.texts(css(".verdict-pill")) == ["1 problem"] and tab.is_visible(lapse)
+  expect verdict(tab) == "1 problem" and tab.is_visible(lapse)
   enter(tab, css("#plan-2 [name=name]"), "Team")
-  expect tab.texts(css(".verdict-pill")) == ["Ready to approve"] and not tab.is_visible(lapse)
+  expect verdict(tab) == "Ready to approve" and not tab.is_visible(lapse)
 }
 
 test "a sound one opens approved, with the very list, letters and record that it had" {
@@ -74,12 +73,9 @@ test "a sound one opens approved, with the very list, letters and record that it
   tab = open_stored(mended_text)
   tab.click("Approved")
   expect not tab.is_visible(lapse)
-  tab.click("Download the list")
-  tab.click("Download the letters")
-  tab.click("Download the record")
 
   // These are the hashes of the files that earlier versions made.
-  expect tab.downloads().map(file => codec.hex(sha256(file.body))) == [
+  expect download_all(tab).map(text => codec.hex(sha256(text))) == [
     "2dc8f0d66ab55ca74e52c468aa0876218d101f88f410a4f70ce5376c0cdb6759",
     "fbc3bc77ee2e85bb1397dbcf0bc153e4465a7cab31daf0d04293b5089abde0e5",
     "6d77eac7ac39dc29bde8625b9c46abeb42e715ffc6837b4d7b64f9103ef5f886",
@@ -108,7 +104,7 @@ test "file B's downloads are as they were before names in letters, whenever it w
   set_time_limit(120s)
   is_earlier = each(true, false)
   tab = if is_earlier { open_stored(coded_text) } else { open_coded_draft() }
-  if is_earlier { tab.click("Approved") } else { approve_coded_draft(tab) }
+  if is_earlier { tab.click("Approved") } else { sign_off(tab, losing: 2) }
   expect download_all(tab).map(text => codec.hex(sha256(text))) == coded_hashes
 }
 
@@ -117,7 +113,7 @@ test "an approval lapses if one of its retired plans has no customers" {
     .replace(`"plan":"pro_2019"`, `"plan":"pro-2019"`)
     .replace(`"plans":["pro_2019"`, `"plans":["pro-2019"`)
   tab = open_stored(text)
-  expect tab.texts(css(".verdict-pill")) == ["1 problem"] and tab.is_visible(lapse)
+  expect verdict(tab) == "1 problem" and tab.is_visible(lapse)
 }
 
 // Each name has its kind, the file's name and the words, which are saved just as they're given.
@@ -134,7 +130,7 @@ fn with_names(names: [(Str, Str, Str)]) -> Text {
 
 test "an approval lapses if two of its features read the same in letters" {
   tab = open_stored(with_names([("feature", "wh_out", "Sand\u{ad}box")]))
-  expect tab.texts(css(".verdict-pill")) == ["1 problem"] and tab.is_visible(lapse)
+  expect verdict(tab) == "1 problem" and tab.is_visible(lapse)
 }
 
 test "an approval with an invisible name still holds, as if it had no name" {
@@ -158,7 +154,7 @@ test "a draft's invisible names aren't counted, offered or listed, and its other
   expect tab.texts(css(".names label")) == ["pro_2019", "lite_v1", "csv_exp", "wh_out", "Sandbox"]
   expect tab.value(name_field("plan pro_2019")) == ""
 
-  approve_coded_draft(tab)
+  sign_off(tab, losing: 2)
   expect tab.texts(css(".given-names li")) == ["The feature wh_out is called “Webhooks”."]
   letter = download_all(tab)[1].split_text("=== Notice")[1]
   expect letter.contains("Dear Moss & Reed,\n\nWe’re retiring pro_2019. ")

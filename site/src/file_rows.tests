@@ -1,4 +1,4 @@
-const headings = "Account,Customer,Plan,Price,Seats,Billing,Renews,Guaranteed through,Features"
+import ./files { headings, places }
 
 fn numbered(text: Str) -> List<Text> {
   sheet = read_sheet(text)
@@ -6,10 +6,6 @@ fn numbered(text: Str) -> List<Text> {
   sheet.rows.map(
     row => "{row.number}: {Column.all.map(column => Text(row.value(column))).join("|")}"
   )
-}
-
-fn places(mistakes: [Mistake]) -> List<Text> {
-  mistakes.map(it => "{it.row} {it.column else "whole"}")
 }
 
 test "columns are found in any order or case, and others are ignored" {

@@ -1,4 +1,5 @@
-// The files that the tests load.
+// The files that the tests load, and where their mistakes are.
+import ./file_rows { Mistake }
 
 pub const headings = "Account,Customer,Plan,Price,Seats,Billing,Renews,Guaranteed through,Features"
 
@@ -43,4 +44,9 @@ pub fn crowded_file(count: Size) -> Text {
 // File A's customers over and over, with the accounts N1, N2 and so on.
 pub fn repeated_a(count: Size) -> Text {
   with_regions(List.filled_by(count, i => "N{i + 1}{rows_of_a[i % 5][2..]}"))
+}
+
+// Each mistake's row and column, as in "3 Price".
+pub fn places(mistakes: [Mistake]) -> List<Text> {
+  mistakes.map(it => "{it.row} {it.column else "whole"}")
 }

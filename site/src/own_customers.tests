@@ -1,6 +1,9 @@
 // Takes loaded customers all the way from a blank form to the downloads.
 import test_tabs { BrowserTab, css, open_tab }
-import ./browsing { assign, choose_file, enter, exempt, load, open_with_file }
+import ./browsing {
+  assign, choose_file, download_all, enter, exempt, load, open_with_file, question, sign_off,
+  verdict,
+}
 import ./files { file_a, rows_of_a, with_regions }
 
 with test_tabs
@@ -8,10 +11,7 @@ with test_tabs
 fn approve_with_a5_exempt() -> BrowserTab {
   tab = open_with_file(file_a)
   exempt(tab, "Tern Clinic (A5)", "A clinic")
-  tab.click("Approval")
-  tab.type("Approver’s name", "Ines")
-  tab.click("I accept that 1 customer will lose a feature")
-  tab.click("Approve")
+  sign_off(tab, losing: 1)
   tab
 }
 
@@ -36,7 +36,7 @@ test "a blank form offers the file's plans and features, and finds who's strande
   tab.click("Exports in Growth")
   tab.click("Add a move")
   tab.type("Destination", "Growth")
-  expect tab.texts(css(".verdict-pill")) == ["1 problem"]
+  expect verdict(tab) == "1 problem"
   expect tab.texts(css(".stranded li"))
     == ["Tern Clinic (A5) Growth has no room for their 40 seats."]
 
@@ -84,9 +84,7 @@ test "the record gives the file and each account, and takes no load until it's w
 test "each download tells the two Kiln Studios apart" {
   set_time_limit(120s)
   tab = approve_with_a5_exempt()
-  for name in ["list", "letters", "record"] { tab.click("Download the {name}") }
-  [list, letters, record] =
-    tab.downloads().map(file => file.body.utf8_lossy()) else panic("three were saved")
+  [list, letters, record] = download_all(tab) else panic("three were saved")
 
   expect list.trim().split_text("\r\n") == [
     "\u{feff}Account,Customer,Old plan,Old price,Exemption,Moves on,New plan,Discounted price,"
@@ -128,10 +126,9 @@ test "an exception follows its account into a fresher file, and one Undo brings 
     .map(row => row.replace("Clinic", "Health"))
   fresher = with_regions(rows + ["A6,Tern Clinic,Pro,30,40,monthly,2027-03-20,,Sandbox,North"])
   choose_file(tab, fresher)
-  expect tab.texts(css("dialog.confirm p")) == [
-    "Accounts: 1 added, 1 removed and 1 changed. An exception goes with its account, so this would "
-      + "drop: • Kiln Studio (A3) always uses Move 1.",
-  ]
+  expect question(tab)
+    == "Accounts: 1 added, 1 removed and 1 changed. An exception goes with its account, so this "
+      + "would drop: • Kiln Studio (A3) always uses Move 1."
   tab.click("Cancel")
   expect tab.stored(:unsent, "request") == before
 

@@ -1,8 +1,8 @@
 import csv
 import test_tabs { BrowserTab, css }
 import ../browsing {
-  approve_coded_draft, download_all, exempt, growth, load, mended, open_coded_draft,
-  open_named_draft, open_saved, open_with_file, prepare_to_sign, sample_customers,
+  download_all, exempt, growth, load, mended, open_coded_draft, open_named_draft, open_saved,
+  open_with_file, sample_customers, sign_off,
 }
 import ../files { file_b, file_of }
 import ../rules/fixtures { day }
@@ -19,8 +19,7 @@ const paper_width = 718
 
 fn open_record() -> BrowserTab {
   tab = open_saved(mended())
-  prepare_to_sign(tab)
-  tab.click("Approve")
+  sign_off(tab, losing: 7)
   tab
 }
 
@@ -93,9 +92,7 @@ test "a printed list has room for long names from a file" {
     file_of(["{word},{word},{word},999999.99,1,monthly,2027-03-31,,"]),
     proposal: proposal,
   )
-  tab.click("Approval")
-  tab.type("Approver’s name", "Ines")
-  tab.click("Approve")
+  sign_off(tab)
   tab.resize(paper_width, 1040)
   tab.set_printing(true)
   last = tab.bounding_box(css("tbody td:last-child"))
@@ -105,7 +102,7 @@ test "a printed list has room for long names from a file" {
 test "the record lists the names in letters, which change the letters and not the list" {
   set_time_limit(120s)
   tab = open_named_draft()
-  approve_coded_draft(tab)
+  sign_off(tab, losing: 2)
   [list, letters, record] = download_all(tab) else panic("three were saved")
   tab.click("Download the customers")
   pairs: List<Text> = [
@@ -134,7 +131,7 @@ test "the record lists the names in letters, which change the letters and not th
   plain = open_coded_draft()
   plain.click("Download the customers")
   expect plain.downloads()[4].body == customers
-  approve_coded_draft(plain)
+  sign_off(plain, losing: 2)
   expect download_all(plain)[0] == list
   expect plain.texts(css(".panel > h2")) == ["Migration list", "Exemptions", "Notices to send"]
 }
@@ -143,7 +140,7 @@ test "the record spells the names as the newest file does, and lists last those 
   set_time_limit(120s)
   tab = open_named_draft()
   load(tab, file_b.replace("csv_exp; ", "").replace("csv_exp", "").replace("wh_out", "WH_OUT"))
-  approve_coded_draft(tab)
+  sign_off(tab, losing: 2)
   expect tab.texts(css(".given-names li"))[1..] == [
     "The feature WH_OUT is called “Webhooks”.",
     "The feature csv_exp is called “Spreadsheet exports”.",
@@ -160,8 +157,7 @@ test "a record in which everyone is exempt has no moves, notices or letters" {
 
   tab.click("Approval")
   expect tab.count(css(".approval [type=checkbox]")) == 0
-  tab.type("Approver’s name", "Ines")
-  tab.click("Approve")
+  sign_off(tab)
   expect tab.texts(css(".stats dd"))[0] == "0 of 3" and tab.is_visible("Nobody moves.")
   expect tab.count(css(".exemptions li")) == 3 and tab.count(css(".notice")) == 0
 
@@ -180,10 +176,7 @@ test "a reason that a spreadsheet would run is marked in the downloaded list, an
   set_time_limit(120s)
   tab = open_coded_draft()
   exempt(tab, "Dune Books (B3)", "=1+1, they said")
-  tab.click("Approval")
-  tab.type("Approver’s name", "Ines")
-  tab.click("I accept that 1 customer will lose a feature")
-  tab.click("Approve")
+  sign_off(tab, losing: 1)
   [list, _, record] = download_all(tab) else panic("three were saved")
   expect csv.rows(list, ',')[3][..5] == ["B3", "Dune Books", "lite_v1", "10.00", "'=1+1, they said"]
   line = "Dune Books (B3) stays on lite_v1: =1+1, they said"

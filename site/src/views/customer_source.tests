@@ -1,8 +1,8 @@
 import json
 import test_tabs { BrowserTab, css, open_tab }
 import ../browsing {
-  approved_by, choose_file, destinations, enter, growth, load, mended, open_coded_draft, open_move,
-  open_saved, open_with_file, sample_customers,
+  approved_by, choose_file, destinations, growth, load, mended, open_coded_draft, open_move,
+  open_saved, open_with_file, question, sample_customers, verdict,
 }
 import ../files { file_a, file_b, file_of, headings, repeated_a, rows_of_b }
 import ../rules/request { Request }
@@ -10,8 +10,6 @@ import ../rules/request { Request }
 with test_tabs
 
 fn saved(tab: BrowserTab) -> Text? { tab.stored(:unsent, "request") }
-
-fn question(tab: BrowserTab) -> Text { tab.texts(css("dialog.confirm p")).join(" ") }
 
 test "a load keeps the form, and what it says of plans and features that the file lacks" {
   set_time_limit(120s)
@@ -27,7 +25,7 @@ test "a load keeps the form, and what it says of plans and features that the fil
   expect tab.texts(css(".tile small"))
     == ["4 customers", "1 customer", "0 customers", "0 customers"]
   expect tab.is_checked("Retire Classic") and tab.is_checked("Retire Classic Plus")
-  expect tab.texts(css(".verdict-pill")) == ["1 problem"]
+  expect verdict(tab) == "1 problem"
   expect tab.texts(css(".gap"))
     == ["Nobody is on Classic or Classic Plus, which are being retired."]
   expect tab.texts(css("#plan-1 .ticks label")) == ["Exports", "Webhooks", "Guest access"]
@@ -37,7 +35,7 @@ test "a load keeps the form, and what it says of plans and features that the fil
   expect tab.texts(css(".claims"))[2] == "Customers using Single sign-on or Audit log"
   expect tab.texts(css(".move-summary .badge")) == ["2 customers", "1 customer", "0 customers"]
   expect destinations(tab) == "Starter 2, Team 1, Business 0, Stranded 1"
-  expect tab.texts(css(".verdict-pill")) == ["2 problems"]
+  expect verdict(tab) == "2 problems"
   expect tab.texts(css(".stranded li")) == ["Tern Clinic (A5) No move claims them."]
   expect tab.texts(css(".losses li")) == [
     "Moss, Reed & Co (A1) Loses Exports and Webhooks on Starter.",
@@ -55,12 +53,12 @@ test "a retired plan that a fresh file spells another way is a problem, until it
   tab = open_coded_draft()
   load(tab, file_b.replace("pro_2019", "pro-2019"))
   for plan in ["pro-2019", "pro_2019"] {
-    expect tab.texts(css(".verdict-pill")) == ["1 problem"]
+    expect verdict(tab) == "1 problem"
     expect tab.texts(css(".gap")) == ["Nobody is on pro_2019, which is being retired."]
     tab.click("Retire {plan}")
   }
 
-  expect tab.texts(css(".verdict-pill")) == ["Ready to approve"]
+  expect verdict(tab) == "Ready to approve"
   figures = tab.texts(css(".stats dd"))
   expect figures[0] == "3 of 3" and figures[6..] == ["$150", "at full price, $110 now"]
 }
@@ -224,7 +222,7 @@ test "nor if the browser has no room to save it" {
   tab.set_storage_full(true)
   load(tab, file_a)
   expect tab.is_visible("This browser has no room to save those customers, so nothing was loaded.")
-  expect tab.texts(css(".verdict-pill")) == ["Ready to approve"] and tab.is_disabled("Undo")
+  expect verdict(tab) == "Ready to approve" and tab.is_disabled("Undo")
 
   tab.set_storage_full(false)
   load(tab, file_a)

@@ -1,5 +1,5 @@
 import test_tabs { css, open_tab }
-import ../browsing { assign, destinations, download_all, exempt, open_coded_draft }
+import ../browsing { assign, destinations, download_all, exempt, open_coded_draft, sign_off }
 
 with test_tabs
 
@@ -20,10 +20,7 @@ test "an exemption is kept out of sight while its customer's plan isn't being re
   tab.click("Retire lite_v1")
   expect tab.count(css(".exception")) == 0
 
-  tab.click("Approval")
-  tab.type("Approver’s name", "Ines")
-  tab.click("I accept that 1 customer will lose a feature")
-  tab.click("Approve")
+  sign_off(tab, losing: 1)
   expect tab.texts(css(".exemptions li")) == ["Nobody is exempt."]
   for text in download_all(tab) {
     expect text.contains("B1") and not text.contains("B3") and not text.contains("Dune Books")

@@ -2,7 +2,7 @@ import json
 import test_tabs { css, open_tab, wait }
 import ../browsing {
   enter, hasty, load, mended, name_field, open_coded_draft, open_move, open_saved, sample_customers,
-  unfold_names,
+  unfold_names, verdict,
 }
 import ../files { file_of, rows_of_b }
 import ../rules/fixtures { day }
@@ -65,10 +65,10 @@ test "a discount keeps a promise only if it's deep enough and long enough" {
 
 test "a higher price or a lost feature in a paid year is a broken promise" {
   tab = open_saved(mended())
-  expect tab.texts(css(".verdict-pill")) == ["Ready to approve"]
+  expect verdict(tab) == "Ready to approve"
   open_move(tab, 2)
   tab.type("When they move", "On the day that moves begin")
-  expect tab.texts(css(".verdict-pill")) == ["3 problems"]
+  expect verdict(tab) == "3 problems"
 
   // Quince Catering moves early too, but their price is held and they lose nothing.
   expect tab.texts(css(".broken_promise li")) == [
@@ -85,7 +85,7 @@ test "a customer with a broken guarantee and a broken paid year is one problem" 
   var proposal = hasty()
   proposal.moves[1].guarantees = :ignore
   tab = open_saved(proposal)
-  expect tab.texts(css(".verdict-pill")) == ["6 problems"]
+  expect verdict(tab) == "6 problems"
   expect tab.texts(css(".broken_promise .customer-link")) == [
     "Inkwell Press", "Kestrel Surveying", "Lantern Theatre", "Oxbow Brewing", "Quince Catering",
     "Zephyr Cycles",
@@ -99,7 +99,7 @@ test "moving them at renewal mends the paid years, in one step that can be undon
   tab = open_saved(hasty())
   expect tab.texts(css(".broken_promise footer button")) == ["Move them at renewal"]
   tab.click("Move them at renewal")
-  expect tab.texts(css(".verdict-pill")) == ["Ready to approve"] and tab.is_visible(promises_kept)
+  expect verdict(tab) == "Ready to approve" and tab.is_visible(promises_kept)
   tab.click("Undo")
   expect tab.texts(css(".broken_promise .customer-link"))
     == ["Lantern Theatre", "Oxbow Brewing", "Zephyr Cycles"]
@@ -190,7 +190,7 @@ test "the form's problems come in a fixed order, with the plans' names first" {
   enter(tab, name_field("feature wh_out"), "csv_exp")
   enter(tab, "Notices go out", "2027-02-28")
   load(tab, file_of(rows_of_b[..2]))
-  expect tab.texts(css(".verdict-pill")) == ["5 problems"]
+  expect verdict(tab) == "5 problems"
   expect tab.texts(css(".gap")) == [
     "A new plan can’t be called Growth, since that’s the name in letters of a plan that’s being "
       + "retired.",
@@ -205,7 +205,7 @@ test "plans that are ticked with nobody on them are one problem, in the form" {
   tab = open_tab("/")
   on_solo = roster_of(sample_customers.customers.filter(it => it.plan == solo))
   tab.store(:unsent, "request", json.encode(Request(on_solo, mended())))
-  expect tab.texts(css(".verdict-pill")) == ["1 problem"]
+  expect verdict(tab) == "1 problem"
   expect tab.texts(css(".gap"))
     == ["Nobody is on Classic or Classic Plus, which are being retired."]
   for plan in ["Solo", "Classic"] { tab.click("Retire {plan}") }
@@ -217,12 +217,12 @@ test "plans that are ticked with nobody on them are one problem, in the form" {
 test "a new plan can't have the name of a plan that's being retired" {
   tab = open_saved(mended())
   enter(tab, css("#plan-2 [name=name]"), "classic")
-  expect tab.texts(css(".verdict-pill")) == ["1 problem"]
+  expect verdict(tab) == "1 problem"
   expect tab.texts(css(".gap"))
     == ["A new plan can’t be called classic, since that plan is being retired."]
 
   enter(tab, css("#plan-2 [name=name]"), "Solo")
-  expect tab.texts(css(".verdict-pill")) == ["Ready to approve"]
+  expect verdict(tab) == "Ready to approve"
   tab.click("Retire Solo")
   expect tab.texts(css(".gap"))
     == ["A new plan can’t be called Solo, since that plan is being retired."]

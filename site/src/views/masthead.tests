@@ -1,5 +1,5 @@
 import test_tabs { TabStorageArea, css, open_tab }
-import ../browsing { destinations, enter }
+import ../browsing { destinations, enter, sign_off }
 
 with test_tabs
 
@@ -20,10 +20,7 @@ test "a blank form can be filled in, approved, and thrown away for the sample" {
   enter(tab, "Name", "Free")
   tab.click("Add a move")
   tab.type("Destination", "Free")
-  tab.click("Approval")
-  tab.type("Approver’s name", "Omar")
-  tab.click("I accept that 3 customers will lose a feature")
-  tab.click("Approve")
+  sign_off(tab, losing: 3, name: "Omar")
   expect tab.count(css("tbody tr")) == 4 and tab.is_visible("Nobody is exempt.")
 
   tab.click("Start over")

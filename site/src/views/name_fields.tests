@@ -1,7 +1,7 @@
 import test_tabs { BrowserTab, css, open_tab }
 import ../browsing {
-  approve_coded_draft, enter, growth, load, mended, name_field, open_coded_draft, open_named_draft,
-  open_saved, open_with_file, unfold_names,
+  enter, growth, load, mended, name_field, open_coded_draft, open_named_draft, open_saved,
+  open_with_file, sign_off, unfold_names, verdict,
 }
 import ../files { file_b, file_of, rows_of_b }
 import ../rules/names { Name }
@@ -83,7 +83,7 @@ test "a blank name gives the file's, and a name can be undone and outlasts a rel
 test "an approval locks the names, though they can still be read" {
   set_time_limit(120s)
   tab = open_named_draft()
-  approve_coded_draft(tab)
+  sign_off(tab, losing: 2)
   unfold_names(tab)
   expect tab.value(webhooks) == "Webhooks" and tab.is_visible(webhooks)
   expect tab.count(css(".names input:disabled")) == 5 and tab.is_disabled("Undo")
@@ -138,7 +138,7 @@ test "the made-up customers' features can be named too" {
   enter(tab, name_field("feature Custom domain"), "Your own web address")
   expect listed_for(tab, "Cobalt Tattoo") == "• Your own web address"
   expect not letter_to(tab, "Cobalt Tattoo").contains("Custom domain")
-  expect tab.texts(css(".verdict-pill")) == ["Ready to approve"]
+  expect verdict(tab) == "Ready to approve"
   figures = tab.texts(css(".stats dt + dd"))
   expect (figures[0], figures[2]) == ("28 of 30", "7")
   tab.click("Notices")
@@ -170,16 +170,16 @@ test "no letter retires Growth and moves its customer to Growth" {
   tab = open_coded_draft()
   unfold_names(tab)
   enter(tab, name_field("feature csv_exp"), "Growth")
-  expect tab.texts(css(".verdict-pill")) == ["Ready to approve"]
+  expect verdict(tab) == "Ready to approve"
 
   enter(tab, name_field("plan lite_v1"), " GROWTH ")
-  expect tab.texts(css(".verdict-pill")) == ["1 problem"]
+  expect verdict(tab) == "1 problem"
   expect tab.texts(css(".gap")) == [
     "A new plan can’t be called Growth, since that’s the name in letters of a plan that’s being "
       + "retired.",
   ]
   tab.click("Retire lite_v1")
-  expect tab.texts(css(".verdict-pill")) == ["Ready to approve"]
+  expect verdict(tab) == "Ready to approve"
 }
 
 test "two features that read the same in letters are one problem, which says which" {
@@ -196,11 +196,11 @@ test "two features that read the same in letters are one problem, which says whi
 
   for (features, words, named) in clashes {
     for feature in features { enter(tab, name_field("feature {feature}"), words) }
-    expect tab.texts(css(".verdict-pill")) == ["1 problem"]
+    expect verdict(tab) == "1 problem"
     expect tab.texts(css(".gap"))
       == ["The features {named} read the same in letters. Give each a name of its own."]
     for _ in features { tab.click("Undo") }
-    expect tab.texts(css(".verdict-pill")) == ["Ready to approve"]
+    expect verdict(tab) == "Ready to approve"
   }
 }
 
@@ -211,10 +211,10 @@ test "an invisible character doesn't set a retired plan apart from a new one, bu
   enter(tab, name_field("plan pro_2019"), "Growth")
   problems = tab.texts(css(".gap"))
   enter(tab, name_field("plan pro_2019"), "Gro\u{200b}wth")
-  expect tab.texts(css(".verdict-pill")) == ["1 problem"] and tab.texts(css(".gap")) == problems
+  expect verdict(tab) == "1 problem" and tab.texts(css(".gap")) == problems
 
   for plan in ["pro_2019", "lite_v1"] { enter(tab, name_field("plan {plan}"), "Pro") }
-  expect tab.texts(css(".verdict-pill")) == ["Ready to approve"]
+  expect verdict(tab) == "Ready to approve"
 }
 
 test "a name of only invisible characters is none" {
@@ -223,7 +223,7 @@ test "a name of only invisible characters is none" {
   unfold_names(tab)
   enter(tab, webhooks, each("\u{2060}\u{ad}", "\u{3164}"))
   expect listed_for(tab, dune) == "• wh_out" and tab.value(webhooks) == ""
-  expect tab.texts(css(".verdict-pill")) == ["Ready to approve"]
+  expect verdict(tab) == "Ready to approve"
 }
 
 test "a lost feature that the file names in invisible characters needs a name" {
@@ -235,6 +235,6 @@ test "a lost feature that the file names in invisible characters needs a name" {
   ]
   unfold_names(tab)
   enter(tab, css(".names label:last-of-type input"), "Sandbox")
-  expect tab.texts(css(".verdict-pill")) == ["Ready to approve"]
+  expect verdict(tab) == "Ready to approve"
   expect listed_for(tab, moss) == "• wh_out • Sandbox"
 }

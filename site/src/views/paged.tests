@@ -1,6 +1,6 @@
 import csv
 import test_tabs { BrowserTab, css }
-import ../browsing { enter, growth, open_with_file }
+import ../browsing { download_all, enter, growth, open_with_file, sign_off, verdict }
 import ../files { file_of, repeated_a }
 import ../rules/proposal { Proposal }
 
@@ -11,13 +11,6 @@ fn roomy() -> Proposal {
   var proposal = growth()
   proposal.plans[0].seat_limit = none
   proposal
-}
-
-fn sign(tab: BrowserTab) {
-  tab.click("Approval")
-  tab.type("Approver’s name", "Ines")
-  tab.click(css(".approval [type=checkbox]"))
-  tab.click("Approve")
 }
 
 fn turn(tab: BrowserTab, within: Str, page: Int) {
@@ -31,20 +24,18 @@ fn terns(from: Int, until: Int) -> List<Text> {
 test "2,000 customers are tried, approved, downloaded and kept" {
   set_time_limit(240s)
   tab = open_with_file(repeated_a(2000))
-  expect tab.texts(css(".verdict-pill")) == ["400 problems"]
+  expect verdict(tab) == "400 problems"
   expect tab.texts(css(".stats dd"))[0] == "1,200 of 1,600"
   expect tab.texts(css(".stranded .customer-link")) == terns(0, 10)
   turn(tab, ".stranded", 40)
   expect tab.texts(css(".stranded .customer-link")) == terns(390, 400)
 
   enter(tab, "Seat limit", "")
-  sign(tab)
+  sign_off(tab, losing: 800)
   tab.reload()
   tab.click("Approved")
   expect tab.texts(css(".stats dd"))[6..] == ["$80,000", "at full price, $68,200 now"]
-  for name in ["list", "letters", "record"] { tab.click("Download the {name}") }
-  [list, letters, record] =
-    tab.downloads().map(file => file.body.utf8_lossy()) else panic("three were saved")
+  [list, letters, record] = download_all(tab) else panic("three were saved")
   rows = csv.rows(list, ',')[1..]
   expect rows.size == 1600 and rows.count(row => row[11] == "Webhooks") == 800
   expect rows[..400].map(row => row[0]) == List.filled_by(400, i => "N{i * 5 + 3}")
@@ -71,7 +62,7 @@ test "a finding's pages have everyone once, and follow an edit that shortens it"
 test "a printout of any tab leaves nobody out" {
   set_time_limit(240s)
   tab = open_with_file(repeated_a(255), proposal: roomy())
-  sign(tab)
+  sign_off(tab, losing: 102)
   lists = [
     ("Dry run", ".losses li", 10, 102),
     ("Customers", "tbody tr", 50, 204),

@@ -1,5 +1,5 @@
 import test_tabs { BrowserTab, css, open_tab }
-import ../browsing { hasty, load, open_coded_draft, open_move, open_saved, open_with_file, enter }
+import ../browsing { enter, hasty, load, open_coded_draft, open_move, open_saved, open_with_file }
 import ../files { file_a, file_b }
 
 with test_tabs

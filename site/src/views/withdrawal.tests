@@ -1,7 +1,10 @@
 import json
 import test_tabs { BrowserTab, css, open_blank_tab, open_tab, wait }
 import time
-import ../browsing { approve_coded_draft, approved_by, mended, open_coded_draft, sample_customers }
+import ../browsing {
+  approved_by, mended, open_coded_draft, prepare_to_sign, question, sample_customers, sign_off,
+  verdict,
+}
 import ../rules/request { Request }
 
 with test_tabs
@@ -14,7 +17,7 @@ const no_way_back = "The form unlocks. The date for the notices has passed, so t
 // The request is approved on March 1 at about 09:00, and its notices go out on March 8.
 fn open_record_after(delay: Duration) -> BrowserTab {
   first = open_coded_draft()
-  approve_coded_draft(first)
+  sign_off(first, losing: 2)
   first.close()
   wait(delay)
   tab = open_tab("/")
@@ -22,17 +25,13 @@ fn open_record_after(delay: Duration) -> BrowserTab {
   tab
 }
 
-fn question(tab: BrowserTab) -> Text { tab.texts(css("dialog p")).join(" ") }
-
-fn verdict(tab: BrowserTab) -> Text { tab.texts(css(".verdict-pill")).join(" ") }
-
 test "on the notices' date, a withdrawn request can be approved again" {
   set_time_limit(120s)
   tab = open_record_after(24h * 7)
   tab.click("Withdraw approval")
   expect question(tab) == way_back and tab.texts(css("dialog button")) == ["Cancel", "Withdraw"]
   tab.click("Withdraw")
-  approve_coded_draft(tab)
+  sign_off(tab, losing: 2)
   expect verdict(tab) == "Approved"
 }
 
@@ -62,7 +61,7 @@ test "whenever it's withdrawn, the last question says truly whether there's a wa
   (zone, midnight) = each(("UTC", "2027-03-09T00:00:00Z"), ("Asia/Tokyo", "2027-03-08T15:00:00Z"))
   (before_asking, before_answering) = each((0s, 0s), (40s, 0s), (0s, 40s), (0s, 1h))
   first = open_coded_draft()
-  approve_coded_draft(first)
+  sign_off(first, losing: 2)
   first.close()
   wait((time.parse(midnight) else panic("it's a moment")) - Clock.now() - 30s)
   tab = open_blank_tab()
@@ -81,8 +80,7 @@ test "whenever it's withdrawn, the last question says truly whether there's a wa
   }
 
   expect verdict(tab) != "Approved"
-  tab.type("Approver’s name", "Ines")
-  tab.click(css(".approval [type=checkbox]"))
+  prepare_to_sign(tab, losing: 2)
   if tab.is_enabled("Approve") { tab.click("Approve") }
   expect (verdict(tab) == "Approved") == (before_asking + before_answering == 0s)
   expect last_asked == if verdict(tab) == "Approved" { way_back } else { no_way_back }
