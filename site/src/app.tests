@@ -1,10 +1,10 @@
-import json
 import test_tabs { BrowserTab, css, open_tab }
 import ./browsing {
   approved_by, choose_file, enter, growth, mended, open_move, open_saved, sign_off, unfold_names,
 }
 import ./files { file_of }
 import ./rules/names { Name }
+import ./saving { save }
 
 with test_tabs
 
@@ -147,7 +147,7 @@ test "no word that's typed is too long for its box, on any screen" {
   proposal.plans[0].name = "{word}2"
   tab = open_saved(proposal)
   is_approved = each(false, true)
-  if is_approved { tab.store(:unsent, "request", json.encode(approved)) }
+  if is_approved { save(tab, approved) }
   width = each(1280, 390)
   tab.resize(width, 800)
   for result in viewing.Tab.all {

@@ -1,7 +1,7 @@
 // Helpers for the page tests. In all of those, today is March 1, 2027, so the sample's notices go
 // out on March 8, its moves begin on April 30, and its notice period ends on May 7.
 import json
-import test_tabs { BrowserTab, css, open_blank_tab }
+import test_tabs { BrowserTab, css }
 import ./files { file_b }
 import ./rules/fixtures { day }
 import ./rules/names { Name }
@@ -9,6 +9,7 @@ import ./rules/proposal { Move, Plan, Proposal, Schedule }
 import ./rules/record { Signature }
 import ./rules/request { Request }
 import ./sample { first_draft, made_up_customers }
+import ./saving { open_saved_text }
 
 pub const sample_customers = made_up_customers(day("2027-03-01"))
 
@@ -122,12 +123,7 @@ pub fn approved_by(name: Str, proposal: Proposal) -> Request {
 }
 
 pub fn open_saved(proposal: Proposal, zone: Str = "UTC") -> BrowserTab {
-  tab = open_blank_tab()
-  tab.set_time_zone(zone)
-  tab.visit("/")
-  tab.store(:unsent, "request", json.encode(Request(sample_customers, proposal)))
-  tab.reload()
-  tab
+  open_saved_text(json.encode(Request(sample_customers, proposal)), zone: zone)
 }
 
 // Leaves the page asking whether to load the file, or saying why it won't.

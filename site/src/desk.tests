@@ -7,13 +7,9 @@ import ./browsing {
 import ./rules/fixtures { day }
 import ./rules/made_up { roster_of }
 import ./sample { blank_draft }
+import ./saving { earlier_area, save, save_text, saved_text }
 
 with test_tabs
-
-// Saves as another tab would, just before this one hears of it.
-fn save_unheard(tab: BrowserTab, request: Request) {
-  tab.store(:unsent, "request", json.encode(request), is_heard: false)
-}
 
 // The page looks at the calendar once a minute. After the reload, that's at 40 seconds past, so
 // this ends between midnight and its next look.
@@ -32,7 +28,7 @@ test "a signature doesn't land on a sound proposal that its signer never saw" {
   prepare_to_sign(tab, losing: 7)
   var dearer = mended()
   dearer.plans[0].price = 31
-  save_unheard(tab, Request(sample_customers, dearer))
+  save(tab, Request(sample_customers, dearer), is_heard: false)
   tab.click("Approve")
   expect verdict(tab) == "Ready to approve"
   expect tab.value(css("#plan-1 [name=price]")) == "31.00"
@@ -46,7 +42,7 @@ test "nor on the same proposal for customers with other dates" {
   set_time_limit(120s)
   tab = open_saved(mended())
   prepare_to_sign(tab, losing: 7)
-  save_unheard(tab, Request(made_up_customers(day("2027-03-02")), mended()))
+  save(tab, Request(made_up_customers(day("2027-03-02")), mended()), is_heard: false)
   tab.click("Approve")
   expect verdict(tab) == "Ready to approve"
 }
@@ -89,9 +85,9 @@ test "an edit doesn't change a request that another tab has just approved" {
   set_time_limit(120s)
   tab = open_saved(mended())
   approved = approved_by("Omar", mended())
-  save_unheard(tab, approved)
+  save(tab, approved, is_heard: false)
   tab.click("Retire Solo")
-  expect tab.stored(:unsent, "request") == json.encode(approved)
+  expect saved_text(tab) == json.encode(approved)
   expect verdict(tab) == "Approved"
   expect not tab.is_checked("Retire Solo") and tab.is_disabled("Undo")
 }
@@ -100,7 +96,7 @@ test "an edit keeps what another tab has just saved" {
   tab = open_saved(mended())
   var theirs = mended()
   theirs.exceptions["SAMPLE-1"] = :exempt("An old friend")
-  save_unheard(tab, Request(sample_customers, theirs))
+  save(tab, Request(sample_customers, theirs), is_heard: false)
   tab.click("Retire Solo")
   expect tab.is_checked("Retire Solo")
   expect tab.texts(css(".exception p"))[0] == "Alder Street Bakery is exempt: An old friend"
@@ -110,9 +106,9 @@ test "a repair goes by the customers that another tab has just saved" {
   tab = open_saved(hasty())
   theirs =
     Request(roster_of(sample_customers.customers.filter(it => it.billing == :monthly)), hasty())
-  save_unheard(tab, theirs)
+  save(tab, theirs, is_heard: false)
   tab.click("Move them at renewal")
-  expect tab.stored(:unsent, "request") == json.encode(theirs)
+  expect saved_text(tab) == json.encode(theirs)
 }
 
 test "undo and redo keep what another tab has just saved" {
@@ -122,9 +118,9 @@ test "undo and redo keep what another tab has just saved" {
   if step == "Redo" { tab.click("Undo") }
   var theirs = mended()
   theirs.exceptions["SAMPLE-1"] = :exempt("An old friend")
-  save_unheard(tab, Request(sample_customers, theirs))
+  save(tab, Request(sample_customers, theirs), is_heard: false)
   tab.click(step)
-  expect tab.stored(:unsent, "request") == json.encode(Request(sample_customers, theirs))
+  expect saved_text(tab) == json.encode(Request(sample_customers, theirs))
   expect tab.is_disabled("Undo") and tab.is_disabled("Redo")
 }
 
@@ -143,7 +139,7 @@ test "an approval is saved where a killed browser keeps it" {
   set_time_limit(120s)
   tab = open_saved(mended())
   sign_off(tab, losing: 7)
-  kept = json.try_decode<Request>(tab.stored(:unsent, "request") else "")
+  kept = json.try_decode<Request>(saved_text(tab, area: :unsent) else "")
   expect kept?.record()?.signature.name == "Ines"
 }
 
@@ -151,7 +147,7 @@ test "a request that an earlier version saved is still there, and can be taken f
   set_time_limit(120s)
   approved = approved_by("Omar", mended())
   tab = open_blank_tab()
-  tab.store(:local, "request", json.encode(approved))
+  save_text(tab, json.encode(approved), area: earlier_area)
   tab.visit("/")
   tab.click("Approved")
   expect tab.has_text(css(".record-heading p"), "Approved by Omar on March 1, 2027.")
@@ -163,7 +159,7 @@ test "a request that an earlier version saved is still there, and can be taken f
   expect verdict(tab) == "Ready to approve"
 
   // The withdrawn approval doesn't come back even if the newer copy is damaged.
-  tab.store(:unsent, "request", "[1, 2")
+  save_text(tab, "[1, 2")
   tab.reload()
   expect verdict(tab) == "12 problems"
   expect tab.count(css(".form .alert.warning")) == 1
@@ -173,7 +169,7 @@ test "starting over doesn't throw away an approval that its asker never saw" {
   tab = open_saved(mended())
   tab.click("Start over")
   tab.click("Start over with a blank form")
-  save_unheard(tab, approved_by("Omar", mended()))
+  save(tab, approved_by("Omar", mended()), is_heard: false)
   tab.click("Discard it")
   expect verdict(tab) == "Approved"
 }
@@ -189,7 +185,7 @@ test "a step that can't be undone is taken only on the request that it was asked
   )
 
   tab = open_saved(mended())
-  tab.store(:unsent, "request", json.encode(approved_by("Ines", mended())))
+  save(tab, approved_by("Ines", mended()))
   tab.click("Approved")
   answer = each("Withdraw", "Discard it")
   if answer == "Withdraw" {
@@ -199,9 +195,9 @@ test "a step that can't be undone is taken only on the request that it was asked
     tab.click("Start over with the sample")
   }
 
-  tab.store(:unsent, "request", json.encode(theirs), is_heard: each(true, false))
+  save(tab, theirs, is_heard: each(true, false))
   tab.click(answer)
-  expect tab.stored(:unsent, "request") == json.encode(theirs)
+  expect saved_text(tab) == json.encode(theirs)
   expect tab.is_visible("Another tab has changed the request, so it was left as it is.")
 }
 
@@ -209,7 +205,7 @@ test "passing through a date field doesn't put back a date that another tab has 
   tab = open_saved(mended())
   var theirs = mended()
   theirs.schedule.starts_on = day("2027-08-01")
-  save_unheard(tab, Request(sample_customers, theirs))
+  save(tab, Request(sample_customers, theirs), is_heard: false)
   tab.focus("Moves begin")
   tab.press("tab")
   tab.click(css("h1"))
@@ -222,18 +218,18 @@ test "no field saves anything unless it has been changed" {
   tab = open_saved(mended())
   open_move(tab, 2)
   theirs = Request(sample_customers, blank_draft(day("2027-03-02")))
-  save_unheard(tab, theirs)
+  save(tab, theirs, is_heard: false)
   for (field, _) in typed_fields {
     tab.focus(css(field))
     tab.click(css("h1"))
-    expect tab.stored(:unsent, "request") == json.encode(theirs)
+    expect saved_text(tab) == json.encode(theirs)
   }
 }
 
 test "the locked form shows the approved date, and not one that came too late" {
   set_time_limit(120s)
   tab = open_saved(mended())
-  save_unheard(tab, approved_by("Omar", mended()))
+  save(tab, approved_by("Omar", mended()), is_heard: false)
   enter(tab, "Moves begin", "2027-09-01")
   expect tab.is_disabled("Moves begin") and tab.value("Moves begin") == "2027-05-07"
 }
@@ -245,12 +241,7 @@ test "nor does any other entry that was cut off by an approval stay on the form"
   open_move(tab, 2)
   approved = tab.value(css(field))
   tab.type(css(field), text)
-  tab.store(
-    :unsent,
-    "request",
-    json.encode(approved_by("Omar", mended())),
-    is_heard: each(true, false),
-  )
+  save(tab, approved_by("Omar", mended()), is_heard: each(true, false))
   tab.click(css("h1"))
   expect verdict(tab) == "Approved"
 
@@ -263,7 +254,7 @@ test "a new move doesn't inherit a customer who was put in one that another tab 
   tab = open_saved(mended())
   var theirs = mended()
   theirs.remove_move(3)
-  save_unheard(tab, Request(sample_customers, theirs))
+  save(tab, Request(sample_customers, theirs), is_heard: false)
   assign(tab, "Cobalt Tattoo", 3)
   tab.click("Add a move")
   tab.type("Billing", "Only monthly")

@@ -3,13 +3,14 @@
 import codec
 import json
 import sha256 { sha256 }
-import test_tabs { BrowserTab, css, open_tab }
+import test_tabs { css }
 import ./browsing {
   approved_by, download_all, enter, mended, name_field, open_coded_draft, sign_off, unfold_names,
   verdict,
 }
 import ./rules/made_up { classic_plus, phone_support, solo }
 import ./rules/request { Request }
+import ./saving { current_area, earlier_area, open_saved_text }
 
 with test_tabs
 
@@ -30,16 +31,9 @@ const coded_hashes: List<Text> = [
 const lapse = "Ines’s approval of March 1, 2027 no longer holds, since today’s rules refuse this "
   + "request. It’s a draft again."
 
-fn open_stored(text: Str) -> BrowserTab {
-  tab = open_tab("/")
-  tab.store(:unsent, "request", text)
-  tab.reload()
-  tab
-}
-
 test "an approval that breaks a paid year opens as a draft, and says so until the next edit" {
   set_time_limit(120s)
-  tab = open_stored(hasty_text)
+  tab = open_saved_text(hasty_text)
   expect verdict(tab) == "3 problems" and not tab.is_disabled("Retire Solo")
   expect tab.count(css(".exception")) == 6
   tab.reload()
@@ -60,9 +54,8 @@ test "an approval that breaks a paid year opens as a draft, and says so until th
 }
 
 test "so does one whose new plan has a retired plan's name, wherever it was saved" {
-  tab = open_tab("/")
-  tab.store(each(:local, :unsent), "request", mended_text.replace("Team", "Classic"))
-  tab.reload()
+  area = each(earlier_area, current_area)
+  tab = open_saved_text(mended_text.replace("Team", "Classic"), area: area)
   expect verdict(tab) == "1 problem" and tab.is_visible(lapse)
   enter(tab, css("#plan-2 [name=name]"), "Team")
   expect verdict(tab) == "Ready to approve" and not tab.is_visible(lapse)
@@ -70,7 +63,7 @@ test "so does one whose new plan has a retired plan's name, wherever it was save
 
 test "a sound one opens approved, with the very list, letters and record that it had" {
   set_time_limit(120s)
-  tab = open_stored(mended_text)
+  tab = open_saved_text(mended_text)
   tab.click("Approved")
   expect not tab.is_visible(lapse)
 
@@ -103,7 +96,7 @@ test "every part of an earlier request is read as it was" {
 test "file B's downloads are as they were before names in letters, whenever it was approved" {
   set_time_limit(120s)
   is_earlier = each(true, false)
-  tab = if is_earlier { open_stored(coded_text) } else { open_coded_draft() }
+  tab = if is_earlier { open_saved_text(coded_text) } else { open_coded_draft() }
   if is_earlier { tab.click("Approved") } else { sign_off(tab, losing: 2) }
   expect download_all(tab).map(text => codec.hex(sha256(text))) == coded_hashes
 }
@@ -112,7 +105,7 @@ test "an approval lapses if one of its retired plans has no customers" {
   text = coded_text
     .replace(`"plan":"pro_2019"`, `"plan":"pro-2019"`)
     .replace(`"plans":["pro_2019"`, `"plans":["pro-2019"`)
-  tab = open_stored(text)
+  tab = open_saved_text(text)
   expect verdict(tab) == "1 problem" and tab.is_visible(lapse)
 }
 
@@ -129,13 +122,13 @@ fn with_names(names: [(Str, Str, Str)]) -> Text {
 }
 
 test "an approval lapses if two of its features read the same in letters" {
-  tab = open_stored(with_names([("feature", "wh_out", "Sand\u{ad}box")]))
+  tab = open_saved_text(with_names([("feature", "wh_out", "Sand\u{ad}box")]))
   expect verdict(tab) == "1 problem" and tab.is_visible(lapse)
 }
 
 test "an approval with an invisible name still holds, as if it had no name" {
   set_time_limit(120s)
-  tab = open_stored(with_names([("feature", "wh_out", "\u{3164}")]))
+  tab = open_saved_text(with_names([("feature", "wh_out", "\u{3164}")]))
   tab.click("Approved")
   expect download_all(tab).map(text => codec.hex(sha256(text))) == coded_hashes
   expect tab.count(css(".names .badge")) == 0
@@ -148,7 +141,7 @@ test "a draft's invisible names aren't counted, offered or listed, and its other
     ("feature", "wh_out", "Webhooks"),
     ("feature", "fax", "\u{2060}\u{ad}"),
   ])
-  tab = open_stored(text.cut_text(",\n\"signature\"").0 + "}")
+  tab = open_saved_text(text.cut_text(",\n\"signature\"").0 + "}")
   expect tab.texts(css(".names .badge")) == ["1 name"]
   unfold_names(tab)
   expect tab.texts(css(".names label")) == ["pro_2019", "lite_v1", "csv_exp", "wh_out", "Sandbox"]

@@ -5,6 +5,7 @@ import ./browsing {
   verdict,
 }
 import ./files { file_a, rows_of_a, with_regions }
+import ./saving { saved_text }
 
 with test_tabs
 
@@ -119,7 +120,7 @@ test "an exception follows its account into a fresher file, and one Undo brings 
   tab.click("Customers")
   assign(tab, "Kiln Studio (A3)", 1)
   tab.click("Dry run")
-  before = tab.stored(:unsent, "request")
+  before = saved_text(tab)
 
   rows = rows_of_a.reversed()
     .filter(row => not row.starts_with("A3"))
@@ -130,7 +131,7 @@ test "an exception follows its account into a fresher file, and one Undo brings 
     == "Accounts: 1 added, 1 removed and 1 changed. An exception goes with its account, so this "
       + "would drop: • Kiln Studio (A3) always uses Move 1."
   tab.click("Cancel")
-  expect tab.stored(:unsent, "request") == before
+  expect saved_text(tab) == before
 
   load(tab, fresher)
   expect tab.texts(css(".exception p")) == ["Tern Health (A5) is exempt: A clinic"]
@@ -138,7 +139,7 @@ test "an exception follows its account into a fresher file, and one Undo brings 
   expect tab.is_checked("Exports in Growth") and not tab.is_checked("Sandbox in Growth")
 
   tab.click("Undo")
-  expect tab.stored(:unsent, "request") == before
+  expect saved_text(tab) == before
   expect tab.texts(css(".exception p"))
     == ["Kiln Studio (A3) always uses Move 1.", "Tern Clinic (A5) is exempt: A clinic"]
 }

@@ -1,15 +1,14 @@
 import json
-import test_tabs { BrowserTab, css, open_tab }
+import test_tabs { css, open_tab }
 import ../browsing {
   approved_by, choose_file, destinations, growth, load, mended, open_coded_draft, open_move,
   open_saved, open_with_file, question, sample_customers, verdict,
 }
 import ../files { file_a, file_b, file_of, headings, repeated_a, rows_of_b }
 import ../rules/request { Request }
+import ../saving { save_text, saved_text }
 
 with test_tabs
-
-fn saved(tab: BrowserTab) -> Text? { tab.stored(:unsent, "request") }
 
 test "a load keeps the form, and what it says of plans and features that the file lacks" {
   set_time_limit(120s)
@@ -65,7 +64,7 @@ test "a retired plan that a fresh file spells another way is a problem, until it
 
 test "a file's mistakes are listed by row and column, and nothing is loaded" {
   tab = open_saved(mended())
-  before = saved(tab)
+  before = saved_text(tab)
   choose_file(
     tab,
     file_a.replace("40.50", "$40.50").replace("A3,", "A1,").replace("2027-03-05", "03/05/2027"),
@@ -79,7 +78,7 @@ test "a file's mistakes are listed by row and column, and nothing is loaded" {
   ]
 
   tab.click("Close")
-  expect saved(tab) == before and tab.is_disabled("Undo")
+  expect saved_text(tab) == before and tab.is_disabled("Undo")
 
   // It can be chosen again once it's been mended.
   load(tab, file_a)
@@ -88,7 +87,7 @@ test "a file's mistakes are listed by row and column, and nothing is loaded" {
 
 test "a damaged row is told with both counts, or its line break, and nothing is loaded" {
   tab = open_saved(mended())
-  before = saved(tab)
+  before = saved_text(tab)
   choose_file(
     tab,
     file_b
@@ -103,7 +102,7 @@ test "a damaged row is told with both counts, or its line break, and nothing is 
     "Row 4: It has 7 cells, and the first row has 9. The file may have been cut off. A blank cell "
       + "needs its comma too.",
   ]
-  expect saved(tab) == before
+  expect saved_text(tab) == before
 }
 
 test "a file with semicolons for commas lacks each of the nine columns" {
@@ -146,7 +145,7 @@ test "a quote in a name reaches its letter, from a file whose lines end in CR" {
 test "a file that's refused as a whole is told why" {
   set_time_limit(120s)
   tab = open_saved(mended())
-  before = saved(tab)
+  before = saved_text(tab)
   limits = "A file needs 1 to 2,000, under a row of column names."
   files: List<(List<u8>, Text)> = [
     (
@@ -164,7 +163,7 @@ test "a file that's refused as a whole is told why" {
     tab.click("Close")
   }
 
-  expect saved(tab) == before
+  expect saved_text(tab) == before
 }
 
 test "only the first 20 mistakes are listed, and the rest are counted" {
@@ -180,14 +179,14 @@ test "a load is one step, outlasts a reload, and ends with starting over" {
   source = "The customers were loaded from a.csv on March 1, 2027."
   tab = open_saved(mended())
   tab.click("Retire Solo")
-  before = saved(tab)
+  before = saved_text(tab)
   load(tab, file_a)
-  after = saved(tab)
+  after = saved_text(tab)
   expect tab.is_visible(source) and not tab.screen().contains("made-up")
   tab.click("Undo")
-  expect saved(tab) == before and tab.screen().contains("34 made-up customers")
+  expect saved_text(tab) == before and tab.screen().contains("34 made-up customers")
   tab.click("Redo")
-  expect saved(tab) == after
+  expect saved_text(tab) == after
 
   tab.reload()
   expect tab.is_visible(source) and tab.is_visible("Retire Pro")
@@ -202,19 +201,19 @@ test "nothing is loaded if another tab changes the request while the page asks" 
   theirs = json.encode(each(approved_by("Omar", mended()), Request(sample_customers, growth())))
   tab = open_saved(mended())
   choose_file(tab, file_a)
-  tab.store(:unsent, "request", theirs, is_heard: each(true, false))
+  save_text(tab, theirs, is_heard: each(true, false))
   tab.click("Load")
-  expect saved(tab) == theirs and tab.is_disabled("Undo")
+  expect saved_text(tab) == theirs and tab.is_disabled("Undo")
   expect tab.is_visible("Another tab has changed the request, so it was left as it is.")
 }
 
 test "nor if another has approved it while the file was being chosen" {
   tab = open_saved(mended())
   theirs = json.encode(approved_by("Omar", mended()))
-  tab.store(:unsent, "request", theirs, is_heard: false)
+  save_text(tab, theirs, is_heard: false)
   choose_file(tab, file_a)
   expect tab.is_visible("The request has been approved, so nothing was loaded.")
-  expect saved(tab) == theirs and tab.is_disabled("Load customers")
+  expect saved_text(tab) == theirs and tab.is_disabled("Load customers")
 }
 
 test "nor if the browser has no room to save it" {
@@ -230,12 +229,12 @@ test "nor if the browser has no room to save it" {
 }
 
 test "a tab that's behind makes no exception for an account that another's load has removed" {
-  theirs = saved(open_with_file(file_a))
+  theirs = saved_text(open_with_file(file_a))
   tab = open_saved(mended())
   tab.click("Cobalt Tattoo")
-  tab.store(:unsent, "request", theirs, is_heard: false)
+  save_text(tab, theirs, is_heard: false)
   tab.click(css(".choices b", text: "Always use Move 1"))
-  expect saved(tab) == theirs
+  expect saved_text(tab) == theirs
 }
 
 test "the losses have to be accepted again after a load" {

@@ -1,4 +1,3 @@
-import json
 import test_tabs { css, open_tab, wait }
 import ../browsing {
   enter, hasty, load, mended, name_field, open_coded_draft, open_move, open_saved, sample_customers,
@@ -8,6 +7,7 @@ import ../files { file_of, rows_of_b }
 import ../rules/fixtures { day }
 import ../rules/made_up { api, roster_of, solo }
 import ../rules/request { Request }
+import ../saving { save }
 
 with test_tabs
 
@@ -204,7 +204,7 @@ test "the form's problems come in a fixed order, with the plans' names first" {
 test "plans that are ticked with nobody on them are one problem, in the form" {
   tab = open_tab("/")
   on_solo = roster_of(sample_customers.customers.filter(it => it.plan == solo))
-  tab.store(:unsent, "request", json.encode(Request(on_solo, mended())))
+  save(tab, Request(on_solo, mended()))
   expect verdict(tab) == "1 problem"
   expect tab.texts(css(".gap"))
     == ["Nobody is on Classic or Classic Plus, which are being retired."]

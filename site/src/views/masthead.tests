@@ -1,5 +1,6 @@
-import test_tabs { TabStorageArea, css, open_tab }
+import test_tabs { css, open_tab }
 import ../browsing { destinations, enter, sign_off }
+import ../saving { current_area, earlier_area, open_saved_text, save_text }
 
 with test_tabs
 
@@ -30,9 +31,7 @@ test "a blank form can be filled in, approved, and thrown away for the sample" {
 }
 
 test "damaged storage gives the sample, and says so" {
-  tab = open_tab("/")
-  tab.store(each(TabStorageArea.unsent, :local), "request", "[1, 2")
-  tab.reload()
+  tab = open_saved_text("[1, 2", area: each(current_area, earlier_area))
   expect tab.is_visible("The saved request couldn’t be read, so this is the sample.")
   expect tab.is_visible("12 problems")
 }
@@ -44,7 +43,7 @@ test "starting over works even if storage is damaged or full" {
     tab.set_storage_full(true)
     tab.click("Retire Solo")
   } else {
-    tab.store(each(TabStorageArea.unsent, :local), "request", "[1, 2")
+    save_text(tab, "[1, 2", area: each(current_area, earlier_area))
     tab.reload()
   }
 

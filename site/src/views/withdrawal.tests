@@ -6,6 +6,7 @@ import ../browsing {
   verdict,
 }
 import ../rules/request { Request }
+import ../saving { save_text, saved_text }
 
 with test_tabs
 
@@ -92,10 +93,10 @@ test "the final question offers and withdraws only the record that it asked abou
   tab.click("Download the record")
   tab.click("Withdraw approval")
   theirs = json.encode(each(approved_by("Omar", mended()), Request(sample_customers, mended())))
-  tab.store(:unsent, "request", theirs, is_heard: each(true, false))
+  save_text(tab, theirs, is_heard: each(true, false))
   tab.click("Download the record first")
   expect tab.downloads() is [usual, offered] and offered == usual
   tab.click("Withdraw")
-  expect tab.stored(:unsent, "request") == theirs
+  expect saved_text(tab) == theirs
   expect tab.is_visible("Another tab has changed the request, so it was left as it is.")
 }
