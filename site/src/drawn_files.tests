@@ -1,6 +1,7 @@
 // Writes the same customers to files of many shapes, and damages those in every place.
 import random { Rng }
 import ./customer_file { read_customers }
+import ./drawing { pick }
 import ./files { file_b }
 import ./rules/customers { Customer }
 
@@ -42,8 +43,6 @@ fn write_cell(cell: Str, is_quoted: Bool) -> Text {
   if cell == "\"" or not (is_quoted or needs_quotes) { return cell }
   "\"{cell.replace("\"", "\"\"")}\""
 }
-
-fn pick(edit rng: Rng, choices: [Text]) -> Text { choices[rng.below(choices.size)] }
 
 fn loaded(text: Str) -> List<Customer>? {
   read_customers(text) catch _ { return none }
