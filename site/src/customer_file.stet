@@ -1,7 +1,8 @@
-// Reads a billing export: all of it, or none.
+// Reads a billing export: all of it, or none. It also writes the customers in that same format.
+import csv
 import time { Date }
 import unicode
-import ./file_rows { Column, Mistake, Refusal, Row, Sheet, read_sheet }
+import ./file_rows { Column, Mistake, Refusal, Row, Sheet, byte_order_mark, read_sheet }
 import ./rules/calendar { FormDate }
 import ./rules/customers { Billing, Customer }
 import ./rules/money { Price, Usd }
@@ -194,4 +195,35 @@ fn read_features(value: Str) -> List<Feature> {
 
 fn quoted(value: Str) -> Text {
   if value.size <= quoted_bytes { "“{value}”" } else { "“{value.first_bytes(quoted_bytes)}…”" }
+}
+
+// This file is for loading again, so it can't mark a formula with a ', as the migration
+// list's does.
+pub fn customers_as_csv(customers: [Customer]) -> Text {
+  var writer = csv.Writer.for_programs(',')
+  writer.write_row(Column.all.map(column => "{column.label}"))
+  for customer in customers {
+    writer.write_row(Column.all.map(column => without_formula(value_of(customer, column))))
+  }
+
+  "{byte_order_mark}{writer.take_text()}"
+}
+
+fn value_of(customer: Customer, column: Column) -> Text {
+  match column {
+    :account => customer.account
+    :customer => customer.name
+    :plan => customer.plan.label
+    :price => "{customer.price}"
+    :seats => "{customer.seats}"
+    :billing => customer.billing.name
+    :renews => "{customer.renews_on}"
+    :guaranteed_through => customer.guaranteed_through.map(day => "{day}") else ""
+    :features => customer.features.map(feature => feature.label).join("; ")
+  }
+}
+
+// A spreadsheet takes a cell that starts with a space as text, and a load ignores the space.
+fn without_formula(value: Str) -> Text {
+  if value.bytes.first() is some('=' | '+' | '-' | '@') { " {value}" } else { value }
 }

@@ -1,5 +1,5 @@
 import ./files { file_a, file_b, file_of, headings, places, repeated_a }
-import ./rules/fixtures { day }
+import ./rules/fixtures { acme, day }
 
 fn mistakes_in(text: Str) -> List<Mistake> {
   _ = read_customers(text) catch refusal {
@@ -159,4 +159,27 @@ test "no damage to a file makes the reader panic" (at: u16, size: u8, junk: Text
   _ = read_customers("{file_a[..from]}{marks[Int(sign) % marks.size]}{junk}{rest}") catch _ {
     return
   }
+}
+
+test "awkward text comes back from the customers' file as it was, and never as a formula" {
+  text =
+    each("=1+1", "+A", "-7", "@home", "'=1", "'t Hoekje", "007", "a,\"b\"", "a\rb\r\nc\nd", "é")
+  customer = Customer {
+    ..acme,
+    account: text,
+    name: text,
+    plan: Name(text),
+    features: [Name(text)],
+  }
+
+  file = customers_as_csv([customer])
+
+  // Only an earlier version could have loaded a line break.
+  if text.has('\n') {
+    expect read_customers(file) fails :mistakes([_, _, _, _])
+  } else {
+    expect read_customers(file) == [customer]
+  }
+
+  expect csv.rows(file, ',')[1].all(cell => cell.bytes.first() is not some('=' | '+' | '-' | '@'))
 }

@@ -3,6 +3,9 @@
 import csv
 import unicode
 
+// Excel needs this at the start of a file to read it as UTF-8.
+pub const byte_order_mark = "\u{feff}"
+
 pub table Column     | label: Str           | accepts: Str {
   account            | "Account"            | "any text that no other row has"
   customer           | "Customer"           | "a name"
@@ -32,7 +35,7 @@ pub fn Row.has_line_break(self, column: Column) -> Bool { @cells[Int(column)].ha
 
 pub fn read_sheet(text: Str) -> Sheet fails Refusal {
   leniency = csv.Leniency { quotes: :allow_bare, trim_around_quotes: true }
-  strict = csv.repair(end_lines_in_lf(text.strip_prefix("\u{feff}") else text), ',', leniency)
+  strict = csv.repair(end_lines_in_lf(text.strip_prefix(byte_order_mark) else text), ',', leniency)
   var reader = csv.reader_with_blank_lines(strict, ',')
   var sheet = Sheet {}, headings = List<Text>(), places = List<Int>()
   loop {

@@ -2,8 +2,10 @@
 // model.
 import csv
 import random
-import ./customer_file { read_customers }
-import ./downloads { all_letters, customers_as_csv, list_as_csv, record_as_text }
+import ./customer_file { customers_as_csv, read_customers }
+import ./downloads/letters_file { all_letters }
+import ./downloads/list_file { list_as_csv }
+import ./downloads/record_file { record_as_text }
 import ./drawn_requests { draw_record, draw_request, in_order, signature }
 import ./model { fate_of, faults_of, features_read_alike, plans_without_customers }
 import ./model_texts {

@@ -1,17 +1,17 @@
 import browser
 import icons { Icon }
 import extra/data_table { Query, column }
-import ../downloads { all_letters, list_as_csv }
-import ../listing { Line, given_names, migration_list }
+import ../listing { Line, exemption_list, given_names, migration_list }
 import ../phrases { describe_name, describe_source, headline }
 import ../rules/calendar { long_date, short_date }
 import ../rules/money { dollars }
 import ../rules/record { Record }
 import ./customer_sheet { CustomerLink }
+import ./download_buttons { DownloadLetters, DownloadList, DownloadRecord }
 import ./dry_run { Figures }
 import ./notice_cards { NoticeCards }
 import ./paged { usual_page_size, whole_if_printing }
-import ./withdrawal { download_record }
+import ./withdrawal
 
 pub view ApprovedRecord(record: Record) {
   (signature, schedule) = (record.signature, record.proposal.schedule)
@@ -31,18 +31,9 @@ pub view ApprovedRecord(record: Record) {
     </div>
   </header>
   <div class="row screen-only">
-    <button
-      class="primary"
-      on.click={Files.download(File([list_as_csv(record)], "migration-list.csv"))}
-    >
-      <Icon name={icons.download}/>"Download the list"
-    </button>
-    <button on.click={Files.download(File([all_letters(record)], "letters.txt"))}>
-      <Icon name={icons.mails}/>"Download the letters"
-    </button>
-    <button on.click={download_record(record)}>
-      <Icon name={icons.file_text}/>"Download the record"
-    </button>
+    <DownloadList record={record}/>
+    <DownloadLetters record={record}/>
+    <DownloadRecord record={record}/>
     <button on.click={Window.print()}><Icon name={icons.printer}/>"Print"</button>
     <button class="ghost end" on.click={withdrawal.ask_to_withdraw()}>
       <Icon name={icons.lock_open}/>"Withdraw approval"
@@ -103,15 +94,16 @@ view NewPrices(line: Line) {
 }
 
 view Exemptions(record: Record) {
+  exemptions = exemption_list(record)
+
   <ul class="exemptions">
-    for case in record.cases key case.customer.account {
-      :exempt(reason) = case.outcome else continue
+    for exemption in exemptions key exemption.customer.account {
       <li>
-        <b>{record.roster.title_of(case.customer)}</b>
-        " stays on {case.customer.plan.label}: {reason}"
+        <b>{record.roster.title_of(exemption.customer)}</b>
+        " stays on {exemption.customer.plan.label}: {exemption.reason}"
       </li>
     }
-    if record.cases.all(case => case.outcome is :moved(_)) { <li>"Nobody is exempt."</li> }
+    if exemptions.is_empty() { <li>"Nobody is exempt."</li> }
   </ul>
 }
 

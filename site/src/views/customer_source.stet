@@ -6,11 +6,11 @@ import widgets/dialog
 import widgets/toasts
 import ../customer_file { max_customers, read_customers }
 import ../desk
-import ../downloads { customers_as_csv }
 import ../file_rows { Mistake, Refusal }
 import ../phrases { describe_exception, describe_source }
 import ../rules/changes { Changes, changes_from }
 import ../rules/roster { Roster }
+import ./download_buttons { DownloadCustomers }
 
 const max_listed_mistakes = 20
 
@@ -29,9 +29,7 @@ pub view CustomerSource() {
     >
       <Icon name={icons.upload}/>"Load customers"
     </uploads.FileButton>
-    <button on.click={Files.download(File([customers_as_csv(desk.customers)], "customers.csv"))}>
-      <Icon name={icons.download}/>"Download the customers"
-    </button>
+    <DownloadCustomers/>
   </div>
   <p class="hint">"Load a CSV file from your billing system. The download shows its columns."</p>
 }

@@ -1,20 +1,14 @@
 // The questions before an approval is withdrawn.
-import browser
-import icons { Icon }
 import widgets/dialog
 import ../desk
-import ../downloads { record_as_text }
 import ../rules/record { Record }
+import ./download_buttons { DownloadRecord }
 
 const title = "Withdraw the approval?"
 
 // The record that the final question is about, for as long as it's being asked.
 var at_stake: Record? = none
 var is_confirmed = false
-
-pub fn download_record(record: Record) {
-  Files.download(File([record_as_text(record)], "record.txt"))
-}
 
 pub action ask_to_withdraw() {
   skip if running
@@ -61,9 +55,7 @@ pub view FinalQuestion() {
       "Download it first if you may need it."
     </p>
     <div class="confirm-buttons">
-      <button on.click={download_record(record)}>
-        <Icon name={icons.file_text}/>"Download the record first"
-      </button>
+      <DownloadRecord record={record} label="Download the record first"/>
       <button autofocus on.click={answer(false)}>"Cancel"</button>
       <button class="danger" on.click={answer(true)}>"Withdraw"</button>
     </div>

@@ -1,17 +1,17 @@
 import test_tabs { css, open_tab }
-import ./browsing {
+import ../browsing {
   approve_draft, choose_file, download_all, mended, open_saved, question, verdict,
 }
-import ./customer_file { read_customers }
-import ./rules/fixtures { acme }
-import ./rules/names { Name }
 
-test "the files have a row for every affected customer, and a letter for each who moves"
-    with test_tabs {
+with test_tabs
+
+test "the files have a row for every affected customer, and a letter for each who moves" {
   set_time_limit(120s)
   tab = open_tab("/")
   approve_draft(tab)
   [list, letters, _] = download_all(tab) else panic("three were saved")
+  expect tab.downloads().map(file => file.name)
+    == ["migration-list.csv", "letters.txt", "record.txt"]
 
   rows = list.replace("\"", "").trim().split_text("\r\n")
   expect rows.size == 31
@@ -36,7 +36,7 @@ test "the files have a row for every affected customer, and a letter for each wh
   expect not letters.has('[')
 }
 
-test "the record's file has the approval, the list, the exemptions and the notices" with test_tabs {
+test "the record's file has the approval, the list, the exemptions and the notices" {
   set_time_limit(120s)
   tab = open_tab("/")
   approve_draft(tab)
@@ -68,7 +68,7 @@ test "the record's file has the approval, the list, the exemptions and the notic
   }
 }
 
-test "the made-up customers can be downloaded, and loaded with nothing changed" with test_tabs {
+test "the made-up customers can be downloaded, and loaded with nothing changed" {
   set_time_limit(120s)
   tab = open_saved(mended())
   tab.click("Download the customers")
@@ -88,33 +88,10 @@ test "the made-up customers can be downloaded, and loaded with nothing changed" 
   expect verdict(tab) == "Ready to approve"
 }
 
-test "the customers can still be downloaded once the request is approved" with test_tabs {
+test "the customers can still be downloaded once the request is approved" {
   set_time_limit(120s)
   tab = open_tab("/")
   approve_draft(tab)
   tab.click("Download the customers")
   expect tab.downloads().map(file => file.name) == ["customers.csv"]
-}
-
-test "awkward text comes back from the customers' file as it was, and never as a formula" {
-  text =
-    each("=1+1", "+A", "-7", "@home", "'=1", "'t Hoekje", "007", "a,\"b\"", "a\rb\r\nc\nd", "é")
-  customer = Customer {
-    ..acme,
-    account: text,
-    name: text,
-    plan: Name(text),
-    features: [Name(text)],
-  }
-
-  file = customers_as_csv([customer])
-
-  // Only an earlier version could have loaded a line break.
-  if text.has('\n') {
-    expect read_customers(file) fails :mistakes([_, _, _, _])
-  } else {
-    expect read_customers(file) == [customer]
-  }
-
-  expect csv.rows(file, ',')[1].all(cell => cell.bytes.first() is not some('=' | '+' | '-' | '@'))
 }
