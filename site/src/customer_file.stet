@@ -2,7 +2,7 @@
 import csv
 import time { Date }
 import unicode
-import ./file_rows { Column, Mistake, Refusal, Row, Sheet, byte_order_mark, read_sheet }
+import ./file_rows { Column, FileRows, Mistake, Refusal, Row, byte_order_mark, read_rows }
 import ./rules/calendar { FormDate }
 import ./rules/customers { Billing, Customer }
 import ./rules/money { Price, Usd }
@@ -16,23 +16,21 @@ const max_seats = 1_000_000
 // A mistake quotes no more of a value than this.
 const quoted_bytes = 40
 
-pub fn read_customers(text: Str) -> List<Customer> fails Refusal { customers_in(read_sheet(text)) }
+pub fn read_customers(text: Str) -> List<Customer> fails Refusal { customers_in(read_rows(text)) }
 
-fn customers_in(sheet: Sheet) -> List<Customer> fails Refusal {
+fn customers_in(file: FileRows) -> List<Customer> fails Refusal {
   // No row is passed over, and each gives its own customer as written.
-  claim if succeeds {
-    sheet.misshapen.is_empty() and result.size == sheet.rows.size
-  }
+  claim if succeeds { file.misshapen.is_empty() and result.size == file.rows.size }
 
   claim if succeeds {
-    every i, row in sheet.rows { is_as_written(result[i], row) }
+    every i, row in file.rows { is_as_written(result[i], row) }
   }
 
   claim if succeeds { 1 <= result.size <= 2000 }
 
   // Otherwise a cell could have swallowed the rows below it.
   claim if succeeds {
-    every row in sheet.rows {
+    every row in file.rows {
       every column: Column { not row.has_line_break(column) }
     }
   }
@@ -44,13 +42,13 @@ fn customers_in(sheet: Sheet) -> List<Customer> fails Refusal {
     }
   }
 
-  rows = sheet.rows
+  rows = file.rows
   if rows.size > max_customers { fail Refusal.too_many_customers(rows.size) }
-  mistakes = sheet.misshapen
+  mistakes = file.misshapen
     + repeated_accounts(rows)
     + rows.flat_map(bad_values)
-    + names_past(max_plans, :plan, rows)
-    + names_past(max_features, :features, rows)
+    + names_past(max_plans, "plans", :plan, rows, value => [Name(value)])
+    + names_past(max_features, "features", :features, rows, read_features)
   if not mistakes.is_empty() {
     fail Refusal.mistakes(mistakes.sorted_by(mistake => mistake.row))
   }
@@ -153,14 +151,18 @@ spec fn has_no_repeats(rows: [Row]) -> Bool {
 }
 
 // Each plan or feature that's over the limit is one mistake, where it first appears.
-fn names_past(limit: Int, column: Column, rows: [Row]) -> List<Mistake> {
-  noun = if column == :plan { "plans" } else { "features" }
+fn names_past(
+  limit: Int,
+  noun: Str,
+  column: Column,
+  rows: [Row],
+  names_in: fn(Str) -> List<Name>,
+) -> List<Mistake> {
   var seen = Set<Text>(), mistakes = List<Mistake>()
   for row in rows {
     // That's a mistake already, and the rows that it may have swallowed aren't names.
     if row.has_line_break(column) { continue }
-    value = row.value(column)
-    for name in if column == :plan { [Name(value)] } else { read_features(value) } {
+    for name in names_in(row.value(column)) {
       if not name.label.is_empty() and seen.add(name.folded) and seen.size > limit {
         advice = "{quoted(name.label)} makes {seen.size} {noun}. A file can have at most {limit}."
         mistakes.push(Mistake { row: row.number, column: column.label, advice })

@@ -1,9 +1,9 @@
 import ./files { headings, places }
 
 fn numbered(text: Str) -> List<Text> {
-  sheet = read_sheet(text)
-  expect sheet.misshapen.is_empty()
-  sheet.rows.map(
+  file = read_rows(text)
+  expect file.misshapen.is_empty()
+  file.rows.map(
     row => "{row.number}: {Column.all.map(column => Text(row.value(column))).join("|")}"
   )
 }
@@ -33,7 +33,7 @@ test "empty rows are skipped, and still counted" {
 }
 
 test "each column that's missing or repeated is a mistake" {
-  expect read_sheet(headings.replace("Seats", "plan")) fails :mistakes([
+  expect read_rows(headings.replace("Seats", "plan")) fails :mistakes([
     Mistake {
       row: 1,
       column: "Plan",
@@ -49,21 +49,21 @@ test "each column that's missing or repeated is a mistake" {
 
 test "a row with more or fewer cells than the first is a mistake, even if they're blank" {
   row = each("a,b,c,d,e,f,g,h,Exports, Webhooks", "a,,,,,,,,,", ",,,,,,,,,x", "a,,,,,,,", "a")
-  sheet = read_sheet("{headings}\n{row}\nz,,,,,,,,")
-  expect places(sheet.misshapen) == ["2 whole"] and sheet.rows.map(it => it.number) == [3]
+  file = read_rows("{headings}\n{row}\nz,,,,,,,,")
+  expect places(file.misshapen) == ["2 whole"] and file.rows.map(it => it.number) == [3]
 }
 
 test "a broken quote is a mistake in its own row and column" {
-  sheet = read_sheet("{headings}\n\"a\nb\",,,,,,,,\n\nc,{each("\"Open", "\"Chef\" knife")},d\ne")
-  expect places(sheet.misshapen) == ["4 Customer"]
-  expect places(read_sheet("{headings}\n\"a,\"\"\nb\",\"\",c,\"Open,\n\"d\",e").misshapen)
+  file = read_rows("{headings}\n\"a\nb\",,,,,,,,\n\nc,{each("\"Open", "\"Chef\" knife")},d\ne")
+  expect places(file.misshapen) == ["4 Customer"]
+  expect places(read_rows("{headings}\n\"a,\"\"\nb\",\"\",c,\"Open,\n\"d\",e").misshapen)
     == ["2 Price"]
-  expect places(read_sheet("Account,\"Open").misshapen) == ["1 column 2"]
+  expect places(read_rows("Account,\"Open").misshapen) == ["1 column 2"]
 
   // A quote that's a part of an earlier value doesn't move it.
   text = "{headings}\na,12\" Shop,c,{each("\"Open", "\"Chef\" knife")},e\nf".replace(
     "\n",
     each("\n", "\r"),
   )
-  expect places(read_sheet(text).misshapen) == ["2 Price"]
+  expect places(read_rows(text).misshapen) == ["2 Price"]
 }
