@@ -2,8 +2,8 @@
 import ./rules/calendar { long_date }
 import ./rules/letter_names { LetterName }
 import ./rules/names { Feature }
-import ./rules/proposal { Audience, Exception, Move, Proposal, Schedule }
-import ./rules/review { Case }
+import ./rules/proposal { Audience, Exception, Move, Plan, Proposal, Schedule }
+import ./rules/review { Case, Fault }
 import ./rules/roster { Roster, Source }
 
 pub table Standing | label: Str        | tone: Literal {
@@ -19,12 +19,24 @@ pub fn standing_of(case: Case, schedule: Schedule) -> Standing {
   if migration.lost_features().is_empty() { :ready } else { :losing }
 }
 
-pub fn destination_of(case: Case) -> Text {
+// Where a case ends up, in the diagram and in the table of customers.
+pub type Destination = plan(Plan) | exempt | contested | stranded
+
+pub fn destination_of(case: Case) -> Destination {
   match case.outcome {
-    :moved(migration) => migration.plan.title()
-    :exempt(_) => "Exempt"
-    :contested(_) => "Claimed twice"
-    :stranded(_) => "Stranded"
+    :moved(migration) => :plan(migration.plan)
+    :exempt(_) => :exempt
+    :contested(_) => :contested
+    :stranded(_) => :stranded
+  }
+}
+
+pub fn Destination.label(self) -> Text {
+  match self {
+    :plan(plan) => plan.title()
+    :exempt => Standing.exempt.label
+    :contested => Fault.contested.label
+    :stranded => Fault.stranded.label
   }
 }
 

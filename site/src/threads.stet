@@ -1,8 +1,8 @@
 // Lays out the diagram in which each customer is a thread from their old plan to their destination.
 // When there are too many to draw, those who fare alike are one band.
-import ./phrases { Standing, standing_of }
+import ./phrases { Destination, Standing, standing_of }
 import ./rules/names { OldPlan }
-import ./rules/proposal { Plan, Proposal }
+import ./rules/proposal { Proposal, Schedule }
 import ./rules/review { Case }
 
 const thread_spacing = 6
@@ -35,7 +35,9 @@ pub data Diagram {
   height: Int,
 }
 
-type End = plan(Plan) | exempt | contested | stranded
+// The customers who go from one bundle to another. `left` counts those who are above them in their
+// source, and `arrived` those above them at their end.
+data Route { cases: List<Case>, source: Bundle, end: Bundle, left: Int, arrived: Int }
 
 // This many customers take up that many pixels.
 data Scale { customers: Int, pixels: Int }
@@ -46,8 +48,9 @@ fn Scale.height_of(self, count: Int) -> Int {
 
 pub fn lay_out(cases: [Case], offered: [OldPlan], proposal: Proposal) -> Diagram {
   old_plans = offered.filter(plan => cases.any(case => case.customer.plan.is_same(plan)))
-  others = [End.exempt, :contested, :stranded].filter(end => cases.any(case => ends_at(case, end)))
-  places = proposal.plans.map(plan => End.plan(plan)) + others
+  others =
+    [Destination.exempt, :contested, :stranded].filter(end => cases.any(case => ends_at(case, end)))
+  places = proposal.plans.map(plan => Destination.plan(plan)) + others
 
   is_banded = cases.size > max_threads
   room = max(least_for_bands, banded_height - bundle_gap * max(old_plans.size, places.size))
@@ -62,44 +65,70 @@ pub fn lay_out(cases: [Case], offered: [OldPlan], proposal: Proposal) -> Diagram
     scale,
   )
 
-  // Taken in this order, threads that go the same way stay side by side.
-  var arrived = List.filled(places.size, 0)
+  routes = find_routes(cases, old_plans, places, diagram)
+  if is_banded {
+    diagram.bands = routes.flat_map(route => route.bands(proposal.schedule, scale))
+  } else {
+    diagram.threads = routes.flat_map(route => route.threads())
+  }
+
+  diagram
+}
+
+// Taken in this order, threads that go the same way stay side by side.
+fn find_routes(
+  cases: [Case],
+  old_plans: [OldPlan],
+  places: [Destination],
+  diagram: Diagram,
+) -> List<Route> {
+  var routes = List<Route>(), arrived = List.filled(places.size, 0)
   for i, old_plan in old_plans {
     var left = 0
     for j, end in places {
       going = cases.filter(it => it.customer.plan.is_same(old_plan) and ends_at(it, end))
-      (source, destination) = (copy diagram.sources[i], copy diagram.ends[j])
-      if is_banded {
-        standings = going.map(case => standing_of(case, proposal.schedule))
-        for standing in Standing.all.filter(it => standings.has(it)) {
-          count = standings.count(it => it == standing)
-          diagram.bands.push(Band {
-            label: "{source.label} → {destination.label}",
-            standing,
-            count,
-            from: source.part(left, count, scale),
-            to: destination.part(arrived[j], count, scale),
-          })
+      count = going.size
+      routes.push(Route {
+        cases: going,
+        source: diagram.sources[i],
+        end: diagram.ends[j],
+        left,
+        arrived: arrived[j],
+      })
 
-          left += count
-          arrived[j] += count
-        }
-      } else {
-        for case in going {
-          diagram.threads.push(Thread {
-            case,
-            from_y: source.thread_y(left),
-            to_y: destination.thread_y(arrived[j]),
-          })
-
-          left += 1
-          arrived[j] += 1
-        }
-      }
+      left += count
+      arrived[j] += count
     }
   }
 
-  diagram
+  routes
+}
+
+fn Route.threads(self) -> List<Thread> {
+  List.filled_by(@cases.size, i => Thread {
+    case: @cases[i],
+    from_y: @source.thread_y(@left + i),
+    to_y: @end.thread_y(@arrived + i),
+  })
+}
+
+fn Route.bands(self, schedule: Schedule, scale: Scale) -> List<Band> {
+  standings = @cases.map(case => standing_of(case, schedule))
+  var bands = List<Band>(), above = 0
+  for standing in Standing.all.filter(it => standings.has(it)) {
+    count = standings.count(it => it == standing)
+    bands.push(Band {
+      label: "{@source.label} → {@end.label}",
+      standing,
+      count,
+      from: @source.part(@left + above, count, scale),
+      to: @end.part(@arrived + above, count, scale),
+    })
+
+    above += count
+  }
+
+  bands
 }
 
 fn Bundle.thread_y(self, earlier: Int) -> Int {
@@ -110,7 +139,7 @@ fn Bundle.part(self, earlier: Int, count: Int, scale: Scale) -> (Int, Int) {
   (@top + scale.height_of(earlier), @top + scale.height_of(earlier + count))
 }
 
-fn ends_at(case: Case, end: End) -> Bool {
+fn ends_at(case: Case, end: Destination) -> Bool {
   match case.outcome {
     :moved(migration) => end is :plan(plan) and plan.id == migration.plan.id
     :exempt(_) => end is :exempt
@@ -123,16 +152,9 @@ fn source_bundle(plan: OldPlan, cases: [Case]) -> Bundle {
   Bundle { label: plan.label, count: cases.count(case => case.customer.plan.is_same(plan)) }
 }
 
-fn end_bundle(end: End, cases: [Case]) -> Bundle {
-  label: Text = match end {
-    :plan(plan) => plan.title()
-    :exempt => "Exempt"
-    :contested => "Claimed twice"
-    :stranded => "Stranded"
-  }
-
+fn end_bundle(end: Destination, cases: [Case]) -> Bundle {
   Bundle {
-    label,
+    label: end.label(),
     count: cases.count(case => ends_at(case, end)),
     is_dead_end: end is :contested | :stranded,
   }

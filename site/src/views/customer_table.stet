@@ -43,7 +43,7 @@ fn row_of(case: Case, schedule: Schedule, roster: Roster) -> Row {
     uses: customer.features.map(feature => "{feature.label}").join(", "),
     price: customer.price,
     guaranteed_through: customer.guaranteed_through,
-    destination: destination_of(case),
+    destination: destination_of(case).label(),
     moves_on,
     status: if faults.is_empty() { standing.label } else { faults.join(", ") },
     standing,

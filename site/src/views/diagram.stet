@@ -19,7 +19,7 @@ pub view Diagram() {
             role="presentation"
             class="thread {standing_of(thread.case, desk.schedule).name}"
             d="M 0 {thread.from_y} C {middle} {thread.from_y} {middle} {thread.to_y} {width} {thread.to_y}"
-            data-tip="{desk.roster.title_of(thread.case.customer)} → {destination_of(thread.case)}"
+            data-tip="{desk.roster.title_of(thread.case.customer)} → {destination_of(thread.case).label()}"
             on.click={viewing.open_customer(thread.case.customer.account)}
           />
         }
