@@ -42,6 +42,7 @@ pub live proposal = @request.proposal
 pub live schedule = @proposal.schedule
 pub live cases = review(@proposal, @customers)
 pub live migrations = @cases.filter_map(case => case.migration())
+pub live losing = @migrations.filter(migration => migration.loses_a_feature())
 pub live gaps = find_gaps(@proposal, @roster, @cases, @today)
 pub live problem_count = @gaps.size + @cases.sum(case => case.faults(@schedule).size)
 pub live record = @request.record()

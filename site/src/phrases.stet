@@ -16,7 +16,7 @@ pub table Standing | label: Str        | tone: Literal {
 pub fn standing_of(case: Case, schedule: Schedule) -> Standing {
   if not case.faults(schedule).is_empty() { return :blocked }
   :moved(migration) = case.outcome else return :exempt
-  if migration.lost_features().is_empty() { :ready } else { :losing }
+  if migration.loses_a_feature() { :losing } else { :ready }
 }
 
 // Where a case ends up, in the diagram and in the table of customers.

@@ -85,6 +85,11 @@ pub fn stretches(migration: Migration, schedule: Schedule, whole: Span) -> List<
   found
 }
 
+// Whether any of it is both too soon and beyond the end of the whole span.
+pub fn Stretch.is_too_soon_beyond(self, whole: Span) -> Bool {
+  @phase == :breach and @span.until > whole.until
+}
+
 pub fn guarantee_ends_on(migration: Migration) -> Date? {
   days_after(try migration.customer.guaranteed_through, 1)
 }

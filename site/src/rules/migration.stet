@@ -107,7 +107,7 @@ pub fn Migration.paid_through(self, schedule: Schedule) -> Date? {
 
 // Whether they pay more on that day than they do now, or are without a feature that they use.
 pub fn Migration.is_worse_off_on(self, day: Date) -> Bool {
-  @price_on(day) > @customer.price or (day >= @moves_on and not @lost_features().is_empty())
+  @price_on(day) > @customer.price or (day >= @moves_on and @loses_a_feature())
 }
 
 // Nothing gets better again after it has got worse, so the year's last day decides.
@@ -130,6 +130,8 @@ pub fn Migration.is_notice_late(self, schedule: Schedule) -> Bool {
 pub fn Migration.days_of_notice(self, schedule: Schedule) -> Int {
   time.days_between(schedule.notice_on, @moves_on)
 }
+
+pub fn Migration.loses_a_feature(self) -> Bool { not @lost_features().is_empty() }
 
 pub fn Migration.lost_features(self) -> List<Feature> {
   claim every feature: Feature {

@@ -44,7 +44,7 @@ view SignatureForm() {
   // The tick is for one version of the request, since any edit or load may change who loses what.
   var accepted: Request? = none
 
-  live losing = desk.migrations.count(migration => not migration.lost_features().is_empty())
+  live losing = desk.losing.size
   live can_sign =
     desk.problem_count == 0 and not @name.is_blank() and (@losing == 0 or @accepted == desk.request)
 

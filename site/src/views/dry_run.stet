@@ -31,7 +31,7 @@ pub view Figures() {
     </div>
     <div>
       <dt>"Lose a feature"</dt>
-      <dd>"{desk.migrations.count(it => not it.lost_features().is_empty()).with_commas()}"</dd>
+      <dd>"{desk.losing.size.with_commas()}"</dd>
       <dd>"that they use today"</dd>
     </div>
     <div>

@@ -82,17 +82,15 @@ view Repairs() {
 }
 
 view LossCard() {
-  live losing = desk.migrations.filter(migration => not migration.lost_features().is_empty())
-
-  <section class="finding losses" class.clear={@losing.is_empty()}>
-    <Heading title="Lost features" count={@losing.size}/>
-    if @losing.is_empty() {
+  <section class="finding losses" class.clear={desk.losing.is_empty()}>
+    <Heading title="Lost features" count={desk.losing.size}/>
+    if desk.losing.is_empty() {
       <p>"Everyone who moves keeps the features that they use."</p>
     } else {
-      <Paged count={@losing.size} page_size={page_size} label="Pages of Lost features">
+      <Paged count={desk.losing.size} page_size={page_size} label="Pages of Lost features">
         view items(from, until) {
           <ul>
-            for migration in @losing[from..until] key migration.customer.account {
+            for migration in desk.losing[from..until] key migration.customer.account {
               <li>
                 <CustomerLink account={migration.customer.account} name={migration.customer.name}/>
                 " Loses {name_features(migration.lost_features(), "and")} on {migration.plan.title()}."

@@ -6,6 +6,10 @@ import ../viewing
 
 pub const usual_page_size = 50
 
+// A table can't be told to show all of its rows, only how many. Each has at most a row for every
+// customer, so a page of this size holds them all.
+const every_row = max_customers
+
 // `items` draws those from `from` up to `until`.
 pub view Paged(
   count: Size,
@@ -33,5 +37,5 @@ pub view Paged(
 
 // The same, for a table.
 pub fn whole_if_printing(query: Query) -> Query {
-  if viewing.is_printing { Query { ..query, page: 1, page_size: max_customers } } else { query }
+  if viewing.is_printing { Query { ..query, page: 1, page_size: every_row } } else { query }
 }

@@ -98,7 +98,7 @@ view Lane(migration: Migration, whole: Span) {
 // Says what's beyond the end, and is red if any of that is too soon.
 view GoesOn(migration: Migration, whole: Span) {
   all = stretches(migration, desk.schedule, whole)
-  is_too_soon = all.any(it => it.phase == :breach and it.span.until > whole.until)
+  is_too_soon = all.any(it => it.is_too_soon_beyond(whole))
   tip = describe_beyond(migration, all, whole)
 
   <span class="goes-on" class.too-soon={is_too_soon} role="img" aria-label={tip} data-tip={tip}>
@@ -120,7 +120,7 @@ fn describe_beyond(migration: Migration, all: [Stretch], whole: Span) -> Text {
 
   if migration.moves_on >= whole.until { parts.push(describe_move(migration)) }
   for stretch in all {
-    if stretch.phase == :breach and stretch.span.until > whole.until {
+    if stretch.is_too_soon_beyond(whole) {
       parts.push("{describe_stretch(stretch)}, which is too soon")
     } else if stretch.span.from >= whole.until {
       parts.push(describe_stretch(stretch))
