@@ -131,7 +131,11 @@ pub fn Migration.days_of_notice(self, schedule: Schedule) -> Int {
   time.days_between(schedule.notice_on, @moves_on)
 }
 
-pub fn Migration.loses_a_feature(self) -> Bool { not @lost_features().is_empty() }
+pub fn Migration.loses_a_feature(self) -> Bool {
+  claim result == not @lost_features().is_empty()
+
+  @customer.features.any(feature => not feature.is_in(@plan.features))
+}
 
 pub fn Migration.lost_features(self) -> List<Feature> {
   claim every feature: Feature {

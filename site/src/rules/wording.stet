@@ -203,8 +203,10 @@ fn about_features(terms: Terms, details: Details, names: LetterNames) -> Text {
   for i, feature in terms.lost {
     invariant every named in terms.lost[..i] { text.contains(names.in_letters(:feature, named)) }
 
+    name = names.in_letters(:feature, feature)
     text.add("\n• ")
-    text.add(names.in_letters(:feature, feature))
+    text.add(name)
+    prove text.contains(name)
   }
 
   text
